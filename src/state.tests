@@ -1,0 +1,23 @@
+// These tests break each rule in `State.rules` on purpose. The routes never do, so nothing else
+// would notice if a rule were weakened or removed.
+
+// Returns the rule that `user_id` would break by making this edit to a State that has Ann's job.
+fn broken_rule(user_id: Str, make_edit: fn(edit State)) -> Text? {
+  var before = State {}
+  add_job(edit before, "job")
+  var after = copy before, tx = saved_state.fake_tx(user_id, Moment.epoch())
+  make_edit(edit after)
+  saved_state.run_rules(before, after, edit tx)
+  tx.broken_rule.map(rule => "{rule.text()}")
+}
+
+fn add_job(edit state: State, id: Str) {
+  job = Job { title: "Manual", creator: "ann", deadline: Date.from_day_number(0) }
+  state.jobs.put(id, Private(id, job))
+}
+
+test "a member keeps at most 1,000 jobs" {
+  expect broken_rule("ann", state => for i in 1..1_000 { add_job(edit state, "{i}") }) is none
+  expect broken_rule("ann", state => for i in 0..1_000 { add_job(edit state, "{i}") })
+    == "You can keep at most 1,000 jobs."
+}
