@@ -14,3 +14,18 @@ test "a member creates a job, and a guest can't" {
     expect anonymous().post("/jobs", job).status() == 401
   })
 }
+
+test "a calendar needs a real zone and some working time" {
+  with_server(() => {
+    ann = sign_up("ann")
+    for (calendar, status) in [
+      (`{"time_zone":"Asia/Tokyo","weekdays":["sun"],"opens":"08:30"}`, 201),
+      (`{"time_zone":"Mars/Olympus"}`, 400),
+      (`{"weekdays":[]}`, 400),
+      (`{"opens":"17:00"}`, 400),
+    ] {
+      job = `{"title":"Manual","deadline":"2027-03-12","calendar":` + calendar + "}"
+      expect ann.post("/jobs", job).status() == status
+    }
+  })
+}

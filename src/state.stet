@@ -3,10 +3,11 @@ import time { Date }
 import server/private_rows { Private }
 import server/saved_state { Tx }
 import server/store
+import ./calendar { Calendar }
 
 pub type Title = Text where 1 <= it.size <= 200
 
-pub data Job { title: Title, creator: Text, deadline: Date }
+pub data Job { title: Title, creator: Text, deadline: Date, calendar: Calendar }
 
 pub data JobIndexes { creator: store.Index<Text> }
 

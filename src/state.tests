@@ -12,7 +12,13 @@ fn broken_rule(user_id: Str, make_edit: fn(edit State)) -> Text? {
 }
 
 fn add_job(edit state: State, id: Str) {
-  job = Job { title: "Manual", creator: "ann", deadline: Date.from_day_number(0) }
+  job = Job {
+    title: "Manual",
+    creator: "ann",
+    deadline: Date.from_day_number(0),
+    calendar: Calendar {},
+  }
+
   state.jobs.put(id, Private(id, job))
 }
 

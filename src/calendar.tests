@@ -1,0 +1,50 @@
+fn at(text: Str) -> Moment { time.parse(text) else panic("that's a time") }
+
+fn on(text: Str) -> Date { Date.parse(text) else panic("that's a date") }
+
+fn hours_between(calendar: Calendar, from: Str, to: Str) -> Int {
+  clock = WorkClock(calendar)
+  (clock.time_at(at(to)) - clock.time_at(at(from))) / 1h.ms()
+}
+
+test "nights, weekends and holidays aren't working time" {
+  expect hours_between(Calendar {}, "2027-03-01T16:00:00Z", "2027-03-02T11:00:00Z") == 3
+  expect hours_between(Calendar {}, "2027-03-05T17:00:00Z", "2027-03-08T09:00:00Z") == 0
+
+  // A holiday counts once, and not at all on a Saturday.
+  holidays = Calendar { holidays: [on("2027-03-06"), on("2027-03-03"), on("2027-03-03")] }
+  expect hours_between(holidays, "2027-03-01T00:00:00Z", "2027-03-08T00:00:00Z") == 32
+}
+
+test "working hours follow the job's zone through a clock change" {
+  clock = WorkClock(Calendar { time_zone: "Europe/Paris" })
+  friday_close = clock.close_of(on("2027-03-26"))
+  expect clock.time_at(at("2027-03-26T15:00:00Z")) == friday_close - 1h.ms()
+  expect clock.start_moment(friday_close) == at("2027-03-29T07:00:00Z")
+  expect clock.end_date(friday_close) == on("2027-03-26")
+  expect clock.end_date(friday_close + 1) == on("2027-03-29")
+}
+
+test "there's no date beyond either end of the calendar" {
+  clock = WorkClock(Calendar { weekdays: copy Weekday.all[..] })
+  (first, last) = (on("0000-01-01"), on("9999-12-31"))
+  expect clock.date_of(clock.day_from(first)) == first
+  expect clock.date_of(clock.day_from(first) - 1) is none
+  expect clock.end_date(clock.close_of(last)) == last
+  expect clock.end_date(clock.close_of(last) + 1) is none
+}
+
+test "working days agree with a walk through the dates" (weekdays: Weekdays, days_off: List<u8>) {
+  dates = on("2027-01-01").through(on("2027-09-30"))
+  holidays = days_off.first_items(1_000).map(index => dates[index])
+  clock = WorkClock(Calendar { weekdays, holidays })
+  var day = clock.day_from(dates[0])
+  for date in dates {
+    if weekdays.has(Weekday.all[date.weekday() - 1]) and not holidays.has(date) {
+      expect clock.date_of(day) == date
+      day += 1
+    }
+
+    expect clock.close_of(date) == day * 8h.ms()
+  }
+}
