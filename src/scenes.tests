@@ -1,6 +1,44 @@
 // Steps that the scenario tests share. A scene begins on Monday 2027-03-01, just after 09:00 UTC.
-import server/scenarios { TestClient, anonymous, as_user }
+import json
+import server/scenarios { Reply, TestClient, anonymous, as_user }
 
-pub fn sign_up(name: Str) -> TestClient {
-  as_user(name).with_login(anonymous().post("/join", "name={name}&password={name}+password", :form))
+pub data User { id: Text, client: TestClient }
+
+pub fn join(name: Str) -> User {
+  reply = anonymous().post("/join", "name={name}&password={name}+password", :form)
+  User { id: reply.text_at("id"), client: as_user(name).with_login(reply) }
+}
+
+pub fn sign_up(name: Str) -> TestClient { join(name).client }
+
+// A job that's due in ten working days, with a translator who does 1,000 words a day, and a
+// reviewer who does 4,000.
+pub data Team { path: Text, manager: User, translator: User, reviewer: User }
+
+pub fn Team.new(name: Str = "acme") -> Team {
+  manager = join("{name}manager")
+  job = json.object().put("title", "{name} manual").put("deadline", "2027-03-12").finish()
+  path = "/jobs/{manager.client.post("/jobs", job).text_at("id")}"
+  team = Team {
+    path,
+    manager,
+    translator: join("{name}translator"),
+    reviewer: join("{name}reviewer"),
+  }
+
+  expect team.seat(team.translator, "translator", 1_000).status() == 200
+  expect team.seat(team.reviewer, "reviewer", 4_000).status() == 200
+  team
+}
+
+// Sends a request as the manager, to a path below the job's.
+pub fn Team.call(self, method: Str, path: Str, body: Str = "") -> Reply {
+  @manager.client.call(method, @path + path, body)
+}
+
+pub fn Team.get(self, path: Str) -> Reply { @manager.client.get(@path + path) }
+
+pub fn Team.seat(self, user: User, role: Str, daily_words: Int) -> Reply {
+  seat = json.object().put("role", role).put("daily_words", daily_words).finish()
+  @call("PUT", "/people/{user.id}", seat)
 }

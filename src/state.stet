@@ -4,6 +4,7 @@ import server/private_rows { Private }
 import server/saved_state { Tx }
 import server/store
 import ./calendar { Calendar }
+import ./crew { Seat }
 
 pub type Title = Text where 1 <= it.size <= 200
 
@@ -21,17 +22,31 @@ pub JobIndexes is store.Indexes<Text, Private<Job>> {
 // A private row's owner is the id of its job.
 pub type State {
   pub jobs: store.Table<Text, Private<Job>, store.InMemory, JobIndexes> = store.Table(),
+  pub seats: store.Table<(Text, Text), Private<Seat>> = store.Table(),  // by job and member
 }
 
 pub State is store.Tables
 
 pub const database = saved_state.Database<State>.new()
 
+// Anyone may create a job, and from then on it takes a seat to change it.
+fn State.lets_in(self, member: Str, job: Str) -> Bool {
+  not @jobs.has(job) or @seats.has((job, member))
+}
+
 pub State is saved_state.Stored {
   keeps_members = true
 
-  fn rules(_before: State, after: State, edit tx: Tx) {
-    State { jobs } = after  // A new table won't compile until it's listed here.
+  fn rules(before: State, after: State, edit tx: Tx) {
+    State { jobs, seats } = after  // A new table won't compile until it's listed here.
+
+    only_crew = jobs.all_changes(before.jobs, (job, _, _) => before.lets_in(tx.user_id, job))
+      and seats.all_changes(before.seats, ((job, _), _, _) => before.lets_in(tx.user_id, job))
+    kept_only_crew = tx.keeps_rule("only a job's people change it", only_crew)
+    proved require kept_only_crew
+
+    few_seats = seats.all_changes(before.seats, ((job, _), _, _) => seats.count_under(job) <= 200)
+    tx.guard_rule("seat quota", few_seats, message: "A job can have at most 200 people.")
 
     few_jobs = jobs.count_by(it => it.creator, tx.user_id) <= 1_000
     tx.guard_rule("job quota", few_jobs, message: "You can keep at most 1,000 jobs.")

@@ -20,10 +20,28 @@ fn add_job(edit state: State, id: Str) {
   }
 
   state.jobs.put(id, Private(id, job))
+  add_manager(edit state, id, "ann")
+}
+
+fn add_manager(edit state: State, job: Str, name: Str) {
+  state.seats.put((job, name), Private(job, Seat { name, role: :manager, daily_words: none }))
 }
 
 test "a member keeps at most 1,000 jobs" {
   expect broken_rule("ann", state => for i in 1..1_000 { add_job(edit state, "{i}") }) is none
   expect broken_rule("ann", state => for i in 0..1_000 { add_job(edit state, "{i}") })
     == "You can keep at most 1,000 jobs."
+}
+
+test "only a job's people change it" {
+  rule = "only a job's people change it"
+  expect broken_rule("ann", state => add_manager(edit state, "job", "bo")) is none
+  expect broken_rule("bo", state => add_manager(edit state, "job", "bo")) == rule
+  expect broken_rule("bo", state => state.jobs.remove("job")) == rule
+}
+
+test "a job has at most 200 people" {
+  added = each(199, 200)
+  broken = broken_rule("ann", state => for i in 0..added { add_manager(edit state, "job", "{i}") })
+  expect (broken is none) == (added == 199)
 }

@@ -1,0 +1,56 @@
+// Who may do what. Everyone on a job can read all of it, and their role says what they can change.
+import error
+import server/http
+import server/private_rows { Private, Reader }
+import server/saved_state { Tx }
+import ./crew { Role, Seat }
+import ./state { Job, State }
+
+// Someone who has a seat on a job. It's the only way for a handler to look inside that job's rows.
+pub check Viewer { reader: Reader, member: Text, role: Role }
+
+// To anyone without a seat, a job doesn't exist.
+pub fn viewer_for(state: State, caller: http.SignedIn<Text>, job: Str) -> Viewer {
+  claim if succeeds { state.seats.has((result.reader.owner, caller.id)) }
+
+  seated(state, private_rows.read_as(job), caller.id)
+}
+
+// The same inside a change, for someone whose role allows the action.
+pub fn writer_for(state: State, tx: Tx, job: Str, action: Action) -> Viewer {
+  claim if succeeds { state.seats.has((result.reader.owner, tx.user_id)) }
+
+  viewer = seated(state, private_rows.read_as(job), tx.user_id)
+  if not may(viewer.role, action) { fail error.forbidden("your role doesn't allow that") }
+  viewer
+}
+
+fn seated(state: State, take reader: Reader, member: Str) -> Viewer {
+  stored = error.found(state.seats.get((reader.owner, member)))
+  role = error.found(stored.read(reader)?.role)
+  Viewer { reader, member, role }
+}
+
+pub type Action = manage
+
+table may(role: Role, action: Action) -> Bool {
+  :manager | _       => true
+  _        | :manage => false
+}
+
+pub fn Viewer.job_id(self) -> Str { @reader.owner }
+
+pub fn Viewer.key(self, id: Str) -> (Text, Text) { (@job_id(), id) }
+
+pub fn Viewer.open<T: Copy>(self, stored: Private<T>) -> T {
+  stored.read(@reader) else panic("a row that's found under a job belongs to it")
+}
+
+pub fn Viewer.job(self, state: State) -> Job {
+  @open(state.jobs.get(@job_id()) else panic("a seat's job exists"))
+}
+
+// The job's people, by member id.
+pub fn Viewer.seats(self, state: State) -> Map<Text, Seat> {
+  Map.of(state.seats.all().under(@job_id()).to_list(), (((_, id), row)) => (id, @open(row)))
+}

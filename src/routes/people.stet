@@ -1,0 +1,74 @@
+// The routes for a job's people, their roles and their daily capacities.
+import error
+import json { Json }
+import server/http { Request, Response, SignedIn }
+import server/private_rows { Private }
+import server/verbs { Verbs }
+import ../access { Viewer }
+import ../crew { Capacity, Role, Seat }
+import ../state { database, State }
+import ./paging { Page, Wanted }
+
+pub fn add_routes(edit router: http.Router<Text>) {
+  router.read("GET /jobs/:job/people", list)
+  router.write("PUT /jobs/:job/people/:member", set_seat)
+  router.write("DELETE /jobs/:job/people/:member", remove)
+}
+
+data PersonView is Json { id: Text, name: Text, role: Role, daily_words: Int? }
+
+fn view(id: Str, seat: Seat) -> PersonView {
+  PersonView { id, name: seat.name, role: seat.role, daily_words: seat.daily_words }
+}
+
+fn list(caller: SignedIn<Text>, request: Request, job: Str, wanted: Wanted) -> Page<PersonView> {
+  database.read(request, state => {
+    viewer = access.viewer_for(state, caller, job)
+    rows = state.seats.all().under(job)
+    page = rows.page(wanted.from, wanted.limit, ((_, id), row) => view(id, viewer.open(row)))
+    Page { items: page.items, next: page.next }
+  })
+}
+
+data NewSeat is Json { role: Role, daily_words: Capacity? }
+
+fn set_seat(
+  caller: SignedIn<Text>,
+  request: Request,
+  job: Str,
+  member: Str,
+  new: NewSeat,
+) -> Response {
+  error.check(
+    (new.role is :manager) == (new.daily_words is none),
+    "translators and reviewers need daily_words, and managers have none",
+  )
+
+  database.write(request, caller, (state, tx) => {
+    viewer = access.writer_for(state, tx, job, :manage)
+    name = error.found(tx.members.get(member)).name
+    seat = Seat { name, role: new.role, daily_words: new.daily_words }
+    state.seats.put(viewer.key(member), Private(job, seat))
+    check_staffed(state, viewer)
+    http.json_of(200, view(member, seat))
+  })
+}
+
+fn remove(caller: SignedIn<Text>, request: Request, job: Str, member: Str) -> Response {
+  database.write(request, caller, (state, tx) => {
+    viewer = access.writer_for(state, tx, job, :manage)
+    if not state.seats.has(viewer.key(member)) { fail error.not_found() }
+    state.seats.remove(viewer.key(member))
+    check_staffed(state, viewer)
+    tx.withhold_stored_responses(member)
+    http.empty(204)
+  })
+}
+
+// Fails if a change of seats has left the job without someone that it needs.
+fn check_staffed(state: State, viewer: Viewer) {
+  seats = viewer.seats(state)
+  if not seats.any((_, seat) => seat.role is :manager) {
+    fail error.conflict("a job needs a manager", code: "last_manager")
+  }
+}
