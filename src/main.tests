@@ -1,4 +1,6 @@
 // These tests run the real server on a simulated network, disk and clock.
+import server/access_test { Customer }
+import server/request_search
 import server/scenarios { anonymous }
 import ./scenes { Team, join, sign_up }
 
@@ -37,8 +39,10 @@ test "only a manager changes the people, and someone who's removed sees nothing"
     expect team.reviewer.client.get(people).int_at("items.size") == 3
     expect team.reviewer.client.delete("{people}/{team.translator.id}").status() == 403
     expect team.seat(team.reviewer, "reviewer", 0).status() == 400
-    expect team.call("PUT", "/people/{team.reviewer.id}", `{"role":"reviewer"}`).status() == 400
-    expect team.call("PUT", "/people/nobody", `{"role":"manager"}`).status() == 404
+    expect team.call("PUT", "/people/{team.reviewer.id}", `{"name":"Bo","role":"reviewer"}`)
+        .status()
+      == 400
+    expect team.call("PUT", "/people/nobody", `{"name":"Bo","role":"manager"}`).status() == 404
 
     expect team.call("DELETE", "/people/{team.reviewer.id}").status() == 204
     expect team.reviewer.client.get(people).status() == 404
@@ -50,7 +54,50 @@ test "a job always has a manager" {
     team = Team()
     expect team.call("DELETE", "/people/{team.manager.id}").text_at("error") == "last_manager"
     expect team.seat(team.manager, "reviewer", 100).text_at("error") == "last_manager"
-    expect team.call("PUT", "/people/{join("bo").id}", `{"role":"manager"}`).status() == 200
+    expect team.call("PUT", "/people/{join("bo").id}", `{"name":"Bo","role":"manager"}`).status()
+      == 200
     expect team.call("DELETE", "/people/{team.manager.id}").status() == 204
   })
+}
+
+test "a job is listed for its people, and a manager can change or delete it" {
+  with_server(() => {
+    team = Team()
+    expect team.call("PATCH", "", `{"deadline":"2027-03-19"}`).text_at("title") == "acme manual"
+    expect team.reviewer.client.get("/jobs").text_at("items.0.deadline") == "2027-03-19"
+    expect sign_up("bo").get("/jobs").int_at("items.size") == 0
+
+    expect team.call("DELETE", "").status() == 204
+    expect team.get("").status() == 404
+    expect team.reviewer.client.get("/jobs").int_at("items.size") == 0
+  })
+}
+
+// The next two tests find each route by themselves, starting from the requests that this sends.
+fn set_up_customer(name: Str) -> Customer {
+  team = Team(name)
+  spare = join("{name}spare")
+  expect team.call("PUT", "/people/{spare.id}", `{"name":"Bo","role":"manager"}`).status() == 200
+
+  (manager, translator, reviewer) =
+    (team.manager.client, team.translator.client, team.reviewer.client)
+  writes = "POST PUT PATCH DELETE /jobs/:job/*"
+  Customer {
+    people: [manager, translator, reviewer],
+    refused: [(translator, writes), (reviewer, writes)],
+    leavers: [(spare.client, manager.new_request("DELETE", "{team.path}/people/{spare.id}", ""))],
+  }
+}
+
+test "each route keeps jobs and roles apart" {
+  set_time_limit(5m)
+
+  // Freelancers work for several agencies, so any manager who has a member's id may seat them.
+  access_test.run(with_server, set_up_customer, [
+    :shared_input("PUT /jobs/:job/people/:member", "member"),
+  ])
+}
+
+test "no sequence of requests breaks a rule" (seed: request_search.Seed) {
+  request_search.run(with_server, seed, set_up_customer)
 }

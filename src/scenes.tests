@@ -2,11 +2,11 @@
 import json
 import server/scenarios { Reply, TestClient, anonymous, as_user }
 
-pub data User { id: Text, client: TestClient }
+pub data User { id: Text, name: Text, client: TestClient }
 
 pub fn join(name: Str) -> User {
   reply = anonymous().post("/join", "name={name}&password={name}+password", :form)
-  User { id: reply.text_at("id"), client: as_user(name).with_login(reply) }
+  User { id: reply.text_at("id"), name, client: as_user(name).with_login(reply) }
 }
 
 pub fn sign_up(name: Str) -> TestClient { join(name).client }
@@ -39,6 +39,7 @@ pub fn Team.call(self, method: Str, path: Str, body: Str = "") -> Reply {
 pub fn Team.get(self, path: Str) -> Reply { @manager.client.get(@path + path) }
 
 pub fn Team.seat(self, user: User, role: Str, daily_words: Int) -> Reply {
-  seat = json.object().put("role", role).put("daily_words", daily_words).finish()
+  seat =
+    json.object().put("name", user.name).put("role", role).put("daily_words", daily_words).finish()
   @call("PUT", "/people/{user.id}", seat)
 }

@@ -19,15 +19,28 @@ pub JobIndexes is store.Indexes<Text, Private<Job>> {
   }
 }
 
-// A private row's owner is the id of its job.
+pub data SeatIndexes { member: store.Index<Text> }
+
+pub SeatIndexes is store.Indexes<(Text, Text), Private<Seat>> {
+  fn add_keys(edit self, key: (Text, Text), _stored: Private<Seat>) { @member.add(key.1) }
+}
+
+// A private row's owner is the id of its job, which its key begins with too. A seat's key ends with
+// its member's id.
 pub type State {
   pub jobs: store.Table<Text, Private<Job>, store.InMemory, JobIndexes> = store.Table(),
-  pub seats: store.Table<(Text, Text), Private<Seat>> = store.Table(),  // by job and member
+  pub seats: store.Table<(Text, Text), Private<Seat>, store.InMemory, SeatIndexes> = store.Table(),
 }
 
 pub State is store.Tables
 
 pub const database = saved_state.Database<State>.new()
+
+pub fn State.remove_job(edit self, job: Str) {
+  State { jobs: _, seats: _ } = self  // A new table won't compile until it's listed here.
+  @jobs.remove(job)
+  _ = @seats.remove_range(:under(job))
+}
 
 // Anyone may create a job, and from then on it takes a seat to change it.
 fn State.lets_in(self, member: Str, job: Str) -> Bool {

@@ -45,3 +45,11 @@ test "a job has at most 200 people" {
   broken = broken_rule("ann", state => for i in 0..added { add_manager(edit state, "job", "{i}") })
   expect (broken is none) == (added == 199)
 }
+
+test "removing a job removes its rows, and no others" {
+  var state = State {}
+  for id in ["a", "ab"] { add_job(edit state, id) }
+  state.remove_job("a")
+  expect state.jobs.all().keys() == ["ab"]
+  expect state.seats.all().keys() == [("ab", "ann")]
+}

@@ -6,7 +6,7 @@ import server/private_rows { Private }
 import server/verbs { Verbs }
 import ../access { Viewer }
 import ../crew { Capacity, Role, Seat }
-import ../state { database, State }
+import ../state { database, State, Title }
 import ./paging { Page, Wanted }
 
 pub fn add_routes(edit router: http.Router<Text>) {
@@ -30,7 +30,8 @@ fn list(caller: SignedIn<Text>, request: Request, job: Str, wanted: Wanted) -> P
   })
 }
 
-data NewSeat is Json { role: Role, daily_words: Capacity? }
+// The manager gives the name, so that a member's id doesn't reveal the name that they sign in with.
+data NewSeat is Json { name: Title, role: Role, daily_words: Capacity? }
 
 fn set_seat(
   caller: SignedIn<Text>,
@@ -46,8 +47,8 @@ fn set_seat(
 
   database.write(request, caller, (state, tx) => {
     viewer = access.writer_for(state, tx, job, :manage)
-    name = error.found(tx.members.get(member)).name
-    seat = Seat { name, role: new.role, daily_words: new.daily_words }
+    if tx.members.get(member) is none { fail error.not_found() }
+    seat = Seat { name: new.name, role: new.role, daily_words: new.daily_words }
     state.seats.put(viewer.key(member), Private(job, seat))
     check_staffed(state, viewer)
     http.json_of(200, view(member, seat))
