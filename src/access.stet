@@ -4,6 +4,7 @@ import server/http
 import server/private_rows { Private, Reader }
 import server/saved_state { Tx }
 import ./crew { Role, Seat }
+import ./passage { Passage, Work }
 import ./state { Job, State }
 
 // Someone who has a seat on a job. It's the only way for a handler to look inside that job's rows.
@@ -53,4 +54,22 @@ pub fn Viewer.job(self, state: State) -> Job {
 // The job's people, by member id.
 pub fn Viewer.seats(self, state: State) -> Map<Text, Seat> {
   Map.of(state.seats.all().under(@job_id()).to_list(), (((_, id), row)) => (id, @open(row)))
+}
+
+pub fn Viewer.work(self, state: State, id: Str) -> Work {
+  @to_work(id, error.found(state.passages.get(@key(id))))
+}
+
+// The job's passages, in the order that they were entered.
+pub fn Viewer.works(self, state: State) -> List<Work> {
+  var works = List<Work>()
+  for row in state.passages.all().under(@job_id()) {
+    works.push(@to_work(row.key().1, row.value()))
+  }
+
+  works
+}
+
+fn Viewer.to_work(self, id: Str, stored: Private<Passage>) -> Work {
+  Work { id, passage: @open(stored), is_held: false }
 }

@@ -12,6 +12,7 @@ import server/saved_state
 import ./access
 import ./routes/accounts
 import ./routes/jobs
+import ./routes/passages
 import ./routes/people
 import ./state { database }
 
@@ -23,6 +24,7 @@ fn add_routes(edit router: http.Router<Text>) {
   accounts.add_routes(edit router)
   jobs.add_routes(edit router)
   people.add_routes(edit router)
+  passages.add_routes(edit router)
   router.health("/healthz", () => true)
 }
 

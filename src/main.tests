@@ -73,9 +73,38 @@ test "a job is listed for its people, and a manager can change or delete it" {
   })
 }
 
+test "a manager enters, revises and removes a passage" {
+  with_server(() => {
+    team = Team()
+    path = "/passages/{team.add_passage(100)}"
+    revision = `{"source":{"words":200,"repeated_words":100,"discount_percent":70}}`
+    expect team.call("POST", "{path}/revisions", revision).int_at("revision") == 2
+    expect team.call("POST", "{path}/revisions", revision.replace("200", "99")).status() == 400
+    expect team.get("/passages").int_at("items.0.weighted_words") == 130
+    expect team.call("DELETE", path).status() == 204
+    expect team.get(path).status() == 404
+  })
+}
+
+test "unfinished work always has someone to do it" {
+  with_server(() => {
+    (team, bo) = (Team(), join("bo"))
+    id = team.add_passage(100)
+    expect team.call("DELETE", "/people/{team.translator.id}").text_at("error") == "unstaffed"
+    expect team.seat(team.translator, "reviewer", 100).text_at("error") == "unstaffed"
+    expect team.reassign(id, bo).text_at("error") == "unstaffed"
+    expect team.reassign(id, team.reviewer).text_at("error") == "unstaffed"
+
+    expect team.seat(bo, "translator", 500).status() == 200
+    expect team.reassign(id, bo).int_at("revision") == 1
+    expect team.call("DELETE", "/people/{team.translator.id}").status() == 204
+  })
+}
+
 // The next two tests find each route by themselves, starting from the requests that this sends.
 fn set_up_customer(name: Str) -> Customer {
   team = Team(name)
+  expect team.revise(team.add_passage(2), 3).status() == 201
   spare = join("{name}spare")
   expect team.call("PUT", "/people/{spare.id}", `{"name":"Bo","role":"manager"}`).status() == 200
 

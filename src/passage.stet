@@ -1,5 +1,6 @@
 // A passage, its progress, and the counting of its words.
 import json { Json }
+import server/store
 import ./crew { Role }
 
 pub type Words = Int where 0 <= it <= 1_000_000
@@ -37,7 +38,7 @@ pub type Passage {
 }
   claim @reviewed <= @translated <= @source.words
 
-pub Passage is Equal
+pub Passage is Equal, store.Row
 
 pub fn Passage.new(title: Str, source: Source, translator: Str, reviewer: Str) -> Passage {
   Passage { title, source, translator, reviewer }

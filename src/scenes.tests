@@ -43,3 +43,22 @@ pub fn Team.seat(self, user: User, role: Str, daily_words: Int) -> Reply {
     json.object().put("name", user.name).put("role", role).put("daily_words", daily_words).finish()
   @call("PUT", "/people/{user.id}", seat)
 }
+
+// Returns the new passage's id.
+pub fn Team.add_passage(self, words: Int) -> Text {
+  passage = json.object()
+    .put("title", "a passage for {@translator.name}")
+    .object("source", json.object().put("words", words))
+    .put("translator", @translator.id)
+    .put("reviewer", @reviewer.id)
+  @call("POST", "/passages", passage.finish()).text_at("id")
+}
+
+pub fn Team.revise(self, id: Str, words: Int) -> Reply {
+  revision = json.object().object("source", json.object().put("words", words))
+  @call("POST", "/passages/{id}/revisions", revision.finish())
+}
+
+pub fn Team.reassign(self, id: Str, translator: User) -> Reply {
+  @call("PATCH", "/passages/{id}", json.object().put("translator", translator.id).finish())
+}

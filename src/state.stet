@@ -5,6 +5,7 @@ import server/saved_state { Tx }
 import server/store
 import ./calendar { Calendar }
 import ./crew { Seat }
+import ./passage { Passage }
 
 pub type Title = Text where 1 <= it.size <= 200
 
@@ -30,6 +31,7 @@ pub SeatIndexes is store.Indexes<(Text, Text), Private<Seat>> {
 pub type State {
   pub jobs: store.Table<Text, Private<Job>, store.InMemory, JobIndexes> = store.Table(),
   pub seats: store.Table<(Text, Text), Private<Seat>, store.InMemory, SeatIndexes> = store.Table(),
+  pub passages: store.Table<(Text, Text), Private<Passage>> = store.Table(),
 }
 
 pub State is store.Tables
@@ -37,9 +39,11 @@ pub State is store.Tables
 pub const database = saved_state.Database<State>.new()
 
 pub fn State.remove_job(edit self, job: Str) {
-  State { jobs: _, seats: _ } = self  // A new table won't compile until it's listed here.
+  // A new table won't compile until it's listed here.
+  State { jobs: _, seats: _, passages: _ } = self
   @jobs.remove(job)
   _ = @seats.remove_range(:under(job))
+  _ = @passages.remove_range(:under(job))
 }
 
 // Anyone may create a job, and from then on it takes a seat to change it.
@@ -51,15 +55,20 @@ pub State is saved_state.Stored {
   keeps_members = true
 
   fn rules(before: State, after: State, edit tx: Tx) {
-    State { jobs, seats } = after  // A new table won't compile until it's listed here.
+    State { jobs, seats, passages } = after  // A new table won't compile until it's listed here.
 
     only_crew = jobs.all_changes(before.jobs, (job, _, _) => before.lets_in(tx.user_id, job))
       and seats.all_changes(before.seats, ((job, _), _, _) => before.lets_in(tx.user_id, job))
+      and passages.all_changes(before.passages, ((job, _), _, _) => before.lets_in(tx.user_id, job))
     kept_only_crew = tx.keeps_rule("only a job's people change it", only_crew)
     proved require kept_only_crew
 
     few_seats = seats.all_changes(before.seats, ((job, _), _, _) => seats.count_under(job) <= 200)
     tx.guard_rule("seat quota", few_seats, message: "A job can have at most 200 people.")
+
+    few_passages =
+      passages.all_changes(before.passages, ((job, _), _, _) => passages.count_under(job) <= 5_000)
+    tx.guard_rule("passage quota", few_passages, message: "A job can have at most 5,000 passages.")
 
     few_jobs = jobs.count_by(it => it.creator, tx.user_id) <= 1_000
     tx.guard_rule("job quota", few_jobs, message: "You can keep at most 1,000 jobs.")

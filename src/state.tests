@@ -1,6 +1,8 @@
 // These tests break each rule in `State.rules` on purpose. The routes never do, so nothing else
 // would notice if a rule were weakened or removed.
 
+import ./passage { Source }
+
 // Returns the rule that `user_id` would break by making this edit to a State that has Ann's job.
 fn broken_rule(user_id: Str, make_edit: fn(edit State)) -> Text? {
   var before = State {}
@@ -21,6 +23,11 @@ fn add_job(edit state: State, id: Str) {
 
   state.jobs.put(id, Private(id, job))
   add_manager(edit state, id, "ann")
+  add_passage(edit state, id, "first")
+}
+
+fn add_passage(edit state: State, job: Str, id: Str) {
+  state.passages.put((job, id), Private(job, Passage("Intro", Source { words: 9 }, "tom", "rae")))
 }
 
 fn add_manager(edit state: State, job: Str, name: Str) {
@@ -38,6 +45,7 @@ test "only a job's people change it" {
   expect broken_rule("ann", state => add_manager(edit state, "job", "bo")) is none
   expect broken_rule("bo", state => add_manager(edit state, "job", "bo")) == rule
   expect broken_rule("bo", state => state.jobs.remove("job")) == rule
+  expect broken_rule("bo", state => add_passage(edit state, "job", "new")) == rule
 }
 
 test "a job has at most 200 people" {
@@ -52,4 +60,11 @@ test "removing a job removes its rows, and no others" {
   state.remove_job("a")
   expect state.jobs.all().keys() == ["ab"]
   expect state.seats.all().keys() == [("ab", "ann")]
+  expect state.passages.all().keys() == [("ab", "first")]
+}
+
+test "a job has at most 5,000 passages" {
+  added = each(4_999, 5_000)
+  broken = broken_rule("ann", state => for i in 0..added { add_passage(edit state, "job", "{i}") })
+  expect (broken is none) == (added == 4_999)
 }

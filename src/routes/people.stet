@@ -6,6 +6,7 @@ import server/private_rows { Private }
 import server/verbs { Verbs }
 import ../access { Viewer }
 import ../crew { Capacity, Role, Seat }
+import ../passage { Stage }
 import ../state { database, State, Title }
 import ./paging { Page, Wanted }
 
@@ -71,5 +72,17 @@ fn check_staffed(state: State, viewer: Viewer) {
   seats = viewer.seats(state)
   if not seats.any((_, seat) => seat.role is :manager) {
     fail error.conflict("a job needs a manager", code: "last_manager")
+  }
+
+  for work in viewer.works(state) {
+    for stage in Stage.all {
+      if work.passage.work_left(stage) > 0
+          and seats.get(work.passage.person(stage))?.role != stage.role {
+        fail error.conflict(
+          "give their unfinished passages to someone else first",
+          code: "unstaffed",
+        )
+      }
+    }
   }
 }

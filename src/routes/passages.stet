@@ -1,0 +1,159 @@
+// The routes for a job's passages.
+import error
+import json { Json }
+import server/http { Created, Reply, Request, Response, SignedIn }
+import server/private_rows { Private }
+import server/verbs { Verbs }
+import ../access { Viewer }
+import ../passage { Passage, Source, Stage, Tally, Work }
+import ../state { database, State, Title }
+import ./paging { Page, Wanted }
+
+pub fn add_routes(edit router: http.Router<Text>) {
+  router.read("GET /jobs/:job/passages", list)
+  router.write("POST /jobs/:job/passages", create)
+  router.read("GET /jobs/:job/passages/:id", show)
+  router.write("PATCH /jobs/:job/passages/:id", change)
+  router.write("DELETE /jobs/:job/passages/:id", delete)
+  router.write("POST /jobs/:job/passages/:id/revisions", revise)
+}
+
+data PassageView is Json {
+  id: Text,
+  title: Text,
+  translator: Text,
+  reviewer: Text,
+  revision: Int,
+  source: Source,
+  weighted_words: Int,
+  words_translated: Int,
+  words_reviewed: Int,
+  tally: Tally,
+}
+
+fn view(work: Work) -> PassageView {
+  Passage { title, translator, reviewer, revision, source, translated, reviewed } = work.passage
+  PassageView {
+    id: work.id,
+    title,
+    translator,
+    reviewer,
+    revision,
+    source,
+    weighted_words: source.weighted_words(),
+    words_translated: translated,
+    words_reviewed: reviewed,
+    tally: work.tally(),
+  }
+}
+
+fn list(caller: SignedIn<Text>, request: Request, job: Str, wanted: Wanted) -> Page<PassageView> {
+  database.read(request, state => {
+    viewer = access.viewer_for(state, caller, job)
+    rows = state.passages.all().under(job)
+    page = rows.page(wanted.from, wanted.limit, ((_, id), _) => view(viewer.work(state, id)))
+    Page { items: page.items, next: page.next }
+  })
+}
+
+data NewPassage is Json { title: Title, source: Source, translator: Text, reviewer: Text }
+
+fn create(caller: SignedIn<Text>, request: Request, job: Str, new: NewPassage) -> Response {
+  database.write(request, caller, (state, tx) => {
+    viewer = access.writer_for(state, tx, job, :manage)
+    entered = Passage(new.title, new.source, new.translator, new.reviewer)
+    work = Work { id: tx.new_id(), passage: entered, is_held: false }
+    save(edit state, viewer, work)
+    Created(view(work)).respond()
+  })
+}
+
+fn show(caller: SignedIn<Text>, request: Request, job: Str, id: Str) -> PassageView {
+  database.read(request, state => view(access.viewer_for(state, caller, job).work(state, id)))
+}
+
+// These leave the text as it is, so changing them reopens nothing.
+data Editable is Json { title: Title, translator: Text, reviewer: Text }
+
+fn change(
+  caller: SignedIn<Text>,
+  request: Request,
+  job: Str,
+  id: Str,
+  patch: http.Patch<Editable>,
+) -> Response {
+  database.write(request, caller, (state, tx) => {
+    viewer = access.writer_for(state, tx, job, :manage)
+    var work = viewer.work(state, id)
+    Passage { title, translator, reviewer, .. } = work.passage
+    edited = patch.applied_to(Editable { title, translator, reviewer })
+    if edited.translator != translator {
+      check_seated(state, viewer, edited.translator, :translation)
+    }
+
+    if edited.reviewer != reviewer { check_seated(state, viewer, edited.reviewer, :review) }
+
+    work.passage.title = edited.title
+    work.passage.translator = edited.translator
+    work.passage.reviewer = edited.reviewer
+    save(edit state, viewer, work)
+    http.json_of(200, view(work))
+  })
+}
+
+fn delete(caller: SignedIn<Text>, request: Request, job: Str, id: Str) -> Response {
+  database.write(request, caller, (state, tx) => {
+    viewer = access.writer_for(state, tx, job, :manage)
+    if not state.passages.has(viewer.key(id)) { fail error.not_found() }
+    state.passages.remove(viewer.key(id))
+    http.empty(204)
+  })
+}
+
+data NewRevision is Json { source: Source }
+
+fn revise(
+  caller: SignedIn<Text>,
+  request: Request,
+  job: Str,
+  id: Str,
+  new: NewRevision,
+) -> Response {
+  database.write(request, caller, (state, tx) => {
+    viewer = access.writer_for(state, tx, job, :manage)
+    Created(view(reopen(edit state, viewer, id, new.source))).respond()
+  })
+}
+
+fn reopen(edit state: State, viewer: Viewer, id: Str, source: Source) -> Work {
+  // The passage is saved with all of its words to do again, and no other passage changes.
+  claim if succeeds {
+    result.passage.source == source
+      and result.passage.translated == 0
+      and result.passage.reviewed == 0
+      and state.passages.row(viewer.key(id)) == Private(viewer.job_id(), result.passage)
+      and state.passages.differs_only_at(old state.passages, viewer.key(id))
+  }
+
+  var work = viewer.work(state, id)
+  work.passage.revise(source)
+  save(edit state, viewer, work)
+  work
+}
+
+// Work that's left always has someone to do it, since a schedule needs their capacity.
+fn save(edit state: State, viewer: Viewer, work: Work) {
+  for stage in Stage.all {
+    if work.passage.work_left(stage) > 0 {
+      check_seated(state, viewer, work.passage.person(stage), stage)
+    }
+  }
+
+  state.passages.put(viewer.key(work.id), Private(viewer.job_id(), work.passage))
+}
+
+fn check_seated(state: State, viewer: Viewer, member: Str, stage: Stage) {
+  if viewer.seats(state).get(member)?.role != stage.role {
+    fail error.conflict("the passage needs a {stage.role} who is on this job", code: "unstaffed")
+  }
+}
