@@ -4,7 +4,7 @@ import server/http
 import server/private_rows { Private, Reader }
 import server/saved_state { Tx }
 import ./crew { Role, Seat }
-import ./passage { Passage, Work }
+import ./passage { Passage, Stage, Work }
 import ./state { Job, State }
 
 // Someone who has a seat on a job. It's the only way for a handler to look inside that job's rows.
@@ -32,11 +32,18 @@ fn seated(state: State, take reader: Reader, member: Str) -> Viewer {
   Viewer { reader, member, role }
 }
 
-pub type Action = manage
+pub type Action = manage | take_part
 
 table may(role: Role, action: Action) -> Bool {
-  :manager | _       => true
-  _        | :manage => false
+  :manager | _          => true
+  _        | :manage    => false
+  _        | :take_part => true
+}
+
+// People report their own work, and a manager can report anyone's.
+pub fn Viewer.permit_report(self, work: Work, stage: Stage) {
+  is_theirs = @role == stage.role and @member == work.passage.person(stage)
+  if not is_theirs and @role is not :manager { fail error.forbidden("that's someone else's work") }
 }
 
 pub fn Viewer.job_id(self) -> Str { @reader.owner }

@@ -1,8 +1,9 @@
 // These tests run the real server on a simulated network, disk and clock.
+import tasks
 import server/access_test { Customer }
 import server/request_search
 import server/scenarios { anonymous }
-import ./scenes { Team, join, sign_up }
+import ./scenes { Team, join, progress, sign_up }
 
 with scenarios
 
@@ -101,19 +102,81 @@ test "unfinished work always has someone to do it" {
   })
 }
 
+test "people report their own progress, and a manager anyone's" {
+  with_server(() => {
+    (team, bo) = (Team(), join("bo"))
+    expect team.seat(bo, "translator", 500).status() == 200
+    id = team.add_passage(100)
+    path = "{team.path}/passages/{id}/translated"
+    expect bo.client.put(path, progress(10)).status() == 403
+    expect team.manager.client.put(path, progress(10)).int_at("tally.waiting") == 90
+
+    for _ in 0..2 {
+      expect team.translate(id, 60).int_at("tally.translated") == 60
+    }
+
+    expect team.translate(id, 101).text_at("error") == "beyond_passage"
+    expect team.review(id, 61).text_at("error") == "ahead_of_translation"
+    expect team.review(id, 20).json_at("tally")
+      == `{"waiting":40,"blocked":0,"translated":40,"reviewed":20}`
+  })
+}
+
+test "changing a passage reopens that passage alone" {
+  with_server(() => {
+    team = Team()
+    (first, second) = (team.add_passage(100), team.add_passage(200))
+    team.finish(first, 100)
+    team.finish(second, 200)
+    expect team.revise(first, 150).int_at("tally.waiting") == 150
+    expect team.translate(first, 100).text_at("error") == "wrong_revision"
+    expect team.call("PATCH", "/passages/{second}", `{"title":"End"}`).int_at("tally.reviewed")
+      == 200
+  })
+}
+
+test "a passage whose translator has left needs another before it's reopened" {
+  with_server(() => {
+    (team, bo) = (Team(), join("bo"))
+    id = team.add_passage(100)
+    team.finish(id, 100)
+    expect team.call("DELETE", "/people/{team.translator.id}").status() == 204
+    expect team.revise(id, 100).text_at("error") == "unstaffed"
+    expect team.call("PUT", "/passages/{id}/reviewed", progress(0)).status() == 200
+    expect team.call("PUT", "/passages/{id}/translated", progress(0)).text_at("error")
+      == "unstaffed"
+    expect team.seat(bo, "translator", 500).status() == 200
+    expect team.reassign(id, bo).status() == 200
+    expect team.revise(id, 100).status() == 201
+  })
+}
+
+test "a report that races a revision never counts for the new text" {
+  with_server(() => {
+    team = Team()
+    id = team.add_passage(100)
+    _ = simulate(only: [], () => {
+      tasks.map_index(2, i => if i == 0 { team.translate(id, 100) } else { team.revise(id, 120) })
+    })
+
+    expect team.get("/passages/{id}").int_at("tally.waiting") == 120
+  })
+}
+
 // The next two tests find each route by themselves, starting from the requests that this sends.
 fn set_up_customer(name: Str) -> Customer {
   team = Team(name)
+  team.finish(team.add_passage(2), 1)
   expect team.revise(team.add_passage(2), 3).status() == 201
   spare = join("{name}spare")
   expect team.call("PUT", "/people/{spare.id}", `{"name":"Bo","role":"manager"}`).status() == 200
 
   (manager, translator, reviewer) =
     (team.manager.client, team.translator.client, team.reviewer.client)
-  writes = "POST PUT PATCH DELETE /jobs/:job/*"
+  writes = "POST PUT PATCH DELETE /jobs/:job/* except /jobs/:job/passages/:id"
   Customer {
     people: [manager, translator, reviewer],
-    refused: [(translator, writes), (reviewer, writes)],
+    refused: [(translator, "{writes}/translated"), (reviewer, "{writes}/reviewed")],
     leavers: [(spare.client, manager.new_request("DELETE", "{team.path}/people/{spare.id}", ""))],
   }
 }

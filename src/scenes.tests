@@ -62,3 +62,20 @@ pub fn Team.revise(self, id: Str, words: Int) -> Reply {
 pub fn Team.reassign(self, id: Str, translator: User) -> Reply {
   @call("PATCH", "/passages/{id}", json.object().put("translator", translator.id).finish())
 }
+
+pub fn progress(words: Int, revision: Int = 1) -> Text {
+  json.object().put("revision", revision).put("words", words).finish()
+}
+
+pub fn Team.translate(self, id: Str, words: Int) -> Reply {
+  @translator.client.put("{@path}/passages/{id}/translated", progress(words))
+}
+
+pub fn Team.review(self, id: Str, words: Int) -> Reply {
+  @reviewer.client.put("{@path}/passages/{id}/reviewed", progress(words))
+}
+
+pub fn Team.finish(self, id: Str, words: Int) {
+  expect @translate(id, words).status() == 200
+  expect @review(id, words).status() == 200
+}

@@ -5,7 +5,7 @@ import server/http { Created, Reply, Request, Response, SignedIn }
 import server/private_rows { Private }
 import server/verbs { Verbs }
 import ../access { Viewer }
-import ../passage { Passage, Source, Stage, Tally, Work }
+import ../passage { Passage, Refusal, Source, Stage, Tally, Words, Work }
 import ../state { database, State, Title }
 import ./paging { Page, Wanted }
 
@@ -16,6 +16,8 @@ pub fn add_routes(edit router: http.Router<Text>) {
   router.write("PATCH /jobs/:job/passages/:id", change)
   router.write("DELETE /jobs/:job/passages/:id", delete)
   router.write("POST /jobs/:job/passages/:id/revisions", revise)
+  router.write("PUT /jobs/:job/passages/:id/translated", report_translated)
+  router.write("PUT /jobs/:job/passages/:id/reviewed", report_reviewed)
 }
 
 data PassageView is Json {
@@ -139,6 +141,57 @@ fn reopen(edit state: State, viewer: Viewer, id: Str, source: Source) -> Work {
   work.passage.revise(source)
   save(edit state, viewer, work)
   work
+}
+
+// `words` is a running total, so a report that's sent twice counts once.
+data Progress is Json { revision: Int, words: Words }
+
+fn report_translated(
+  caller: SignedIn<Text>,
+  request: Request,
+  job: Str,
+  id: Str,
+  progress: Progress,
+) -> Response {
+  database.write(request, caller, (state, tx) => {
+    report(edit state, access.writer_for(state, tx, job, :take_part), id, :translation, progress)
+  })
+}
+
+fn report_reviewed(
+  caller: SignedIn<Text>,
+  request: Request,
+  job: Str,
+  id: Str,
+  progress: Progress,
+) -> Response {
+  database.write(request, caller, (state, tx) => {
+    report(edit state, access.writer_for(state, tx, job, :take_part), id, :review, progress)
+  })
+}
+
+fn report(
+  edit state: State,
+  viewer: Viewer,
+  id: Str,
+  stage: Stage,
+  progress: Progress,
+) -> Response {
+  var work = viewer.work(state, id)
+  viewer.permit_report(work, stage)
+  work.record(stage, progress.revision, progress.words) catch refusal { fail explain(refusal) }
+  save(edit state, viewer, work)
+  http.json_of(200, view(work))
+}
+
+fn explain(refusal: Refusal) -> error.Error {
+  match refusal {
+    :held => error.conflict("the passage is waiting for the client's answer", code: "blocked")
+    :old_revision => error.conflict("that isn't the passage's revision", code: "wrong_revision")
+    :beyond_passage => error.conflict("the passage has fewer words", code: "beyond_passage")
+    :ahead_of_translation =>
+      error.conflict("more words would be reviewed than translated", code: "ahead_of_translation")
+  }
 }
 
 // Work that's left always has someone to do it, since a schedule needs their capacity.
