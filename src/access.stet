@@ -64,19 +64,20 @@ pub fn Viewer.seats(self, state: State) -> Map<Text, Seat> {
 }
 
 pub fn Viewer.work(self, state: State, id: Str) -> Work {
-  @to_work(id, error.found(state.passages.get(@key(id))))
+  @to_work(state, id, error.found(state.passages.get(@key(id))))
 }
 
 // The job's passages, in the order that they were entered.
 pub fn Viewer.works(self, state: State) -> List<Work> {
   var works = List<Work>()
   for row in state.passages.all().under(@job_id()) {
-    works.push(@to_work(row.key().1, row.value()))
+    works.push(@to_work(state, row.key().1, row.value()))
   }
 
   works
 }
 
-fn Viewer.to_work(self, id: Str, stored: Private<Passage>) -> Work {
-  Work { id, passage: @open(stored), is_held: false }
+fn Viewer.to_work(self, state: State, id: Str, stored: Private<Passage>) -> Work {
+  is_held = state.questions.count_by(it => it.holding, @key(id)) > 0
+  Work { id, passage: @open(stored), is_held }
 }

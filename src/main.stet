@@ -14,6 +14,7 @@ import ./routes/accounts
 import ./routes/jobs
 import ./routes/passages
 import ./routes/people
+import ./routes/questions
 import ./state { database }
 
 // With the claims on these two functions, this shows that a job's rows are only read for its
@@ -25,6 +26,7 @@ fn add_routes(edit router: http.Router<Text>) {
   jobs.add_routes(edit router)
   people.add_routes(edit router)
   passages.add_routes(edit router)
+  questions.add_routes(edit router)
   router.health("/healthz", () => true)
 }
 

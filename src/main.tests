@@ -163,9 +163,39 @@ test "a report that races a revision never counts for the new text" {
   })
 }
 
+test "a question pauses only its passages, until every question about them is answered" {
+  with_server(() => {
+    team = Team()
+    (asked, other) = (team.add_passage(100), team.add_passage(200))
+    expect team.translate(asked, 40).status() == 200
+    (first, second) = (team.ask([asked]), team.ask([asked, asked]))
+    expect team.get("/passages/{asked}").int_at("tally.blocked") == 100
+    expect team.review(asked, 40).text_at("error") == "blocked"
+    expect team.translate(other, 50).int_at("tally.blocked") == 0
+
+    expect team.answer(first).status() == 200
+    expect team.translate(asked, 50).text_at("error") == "blocked"
+    expect team.answer(second).status() == 200
+    expect team.get("/passages/{asked}").int_at("tally.translated") == 40
+    expect team.get("/questions").text_at("items.1.answer.text") == "Yes."
+    expect team.call("POST", "/questions", `{"text":"?","passages":["x"]}`).status() == 400
+  })
+}
+
+test "when two answers arrive together, only one is recorded" {
+  with_server(() => {
+    team = Team()
+    id = team.ask([team.add_passage(100)])
+    statuses = simulate(only: [], () => tasks.map_index(2, _ => team.answer(id).status()))
+    expect statuses.sorted() == [200, 409]
+  })
+}
+
 // The next two tests find each route by themselves, starting from the requests that this sends.
 fn set_up_customer(name: Str) -> Customer {
   team = Team(name)
+  expect team.answer(team.ask([team.add_passage(2)])).status() == 200
+  _ = team.ask([team.add_passage(2)])
   team.finish(team.add_passage(2), 1)
   expect team.revise(team.add_passage(2), 3).status() == 201
   spare = join("{name}spare")
@@ -173,7 +203,7 @@ fn set_up_customer(name: Str) -> Customer {
 
   (manager, translator, reviewer) =
     (team.manager.client, team.translator.client, team.reviewer.client)
-  writes = "POST PUT PATCH DELETE /jobs/:job/* except /jobs/:job/passages/:id"
+  writes = "POST PUT PATCH DELETE /jobs/:job/* except /jobs/:job/questions /jobs/:job/passages/:id"
   Customer {
     people: [manager, translator, reviewer],
     refused: [(translator, "{writes}/translated"), (reviewer, "{writes}/reviewed")],

@@ -79,3 +79,13 @@ pub fn Team.finish(self, id: Str, words: Int) {
   expect @translate(id, words).status() == 200
   expect @review(id, words).status() == 200
 }
+
+// Returns the new question's id.
+pub fn Team.ask(self, passages: List<Text>) -> Text {
+  question = json.object().put("text", "{@translator.name} asks").put("passages", passages)
+  @translator.client.post("{@path}/questions", question.finish()).text_at("id")
+}
+
+pub fn Team.answer(self, id: Str) -> Reply {
+  @call("POST", "/questions/{id}/answer", `{"text":"Yes."}`)
+}

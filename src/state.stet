@@ -11,6 +11,19 @@ pub type Title = Text where 1 <= it.size <= 200
 
 pub data Job { title: Title, creator: Text, deadline: Date, calendar: Calendar }
 
+pub type Message = Text where 1 <= it.size <= 4_000
+pub type PassageIds = List<Text> where 1 <= it.size <= 100
+
+pub data Answer { text: Message, at: Moment }
+
+pub data Question {
+  text: Message,
+  passages: PassageIds,
+  asked_by: Text,
+  asked_at: Moment,
+  answer: Answer? = none,
+}
+
 pub data JobIndexes { creator: store.Index<Text> }
 
 pub JobIndexes is store.Indexes<Text, Private<Job>> {
@@ -26,12 +39,25 @@ pub SeatIndexes is store.Indexes<(Text, Text), Private<Seat>> {
   fn add_keys(edit self, key: (Text, Text), _stored: Private<Seat>) { @member.add(key.1) }
 }
 
+// The unanswered questions about each passage. This alone says whether a passage is held.
+pub data QuestionIndexes { holding: store.Index<(Text, Text)> }
+
+pub QuestionIndexes is store.Indexes<(Text, Text), Private<Question>> {
+  fn add_keys(edit self, key: (Text, Text), stored: Private<Question>) {
+    question = stored.read_for_index(@holding)
+    if question.answer is not none { return }
+    for id in question.passages { @holding.add((key.0, id)) }
+  }
+}
+
 // A private row's owner is the id of its job, which its key begins with too. A seat's key ends with
 // its member's id.
 pub type State {
   pub jobs: store.Table<Text, Private<Job>, store.InMemory, JobIndexes> = store.Table(),
   pub seats: store.Table<(Text, Text), Private<Seat>, store.InMemory, SeatIndexes> = store.Table(),
   pub passages: store.Table<(Text, Text), Private<Passage>> = store.Table(),
+  pub questions: store.Table<(Text, Text), Private<Question>, store.InMemory, QuestionIndexes> =
+    store.Table(),
 }
 
 pub State is store.Tables
@@ -40,10 +66,11 @@ pub const database = saved_state.Database<State>.new()
 
 pub fn State.remove_job(edit self, job: Str) {
   // A new table won't compile until it's listed here.
-  State { jobs: _, seats: _, passages: _ } = self
+  State { jobs: _, seats: _, passages: _, questions: _ } = self
   @jobs.remove(job)
   _ = @seats.remove_range(:under(job))
   _ = @passages.remove_range(:under(job))
+  _ = @questions.remove_range(:under(job))
 }
 
 // Anyone may create a job, and from then on it takes a seat to change it.
@@ -55,11 +82,16 @@ pub State is saved_state.Stored {
   keeps_members = true
 
   fn rules(before: State, after: State, edit tx: Tx) {
-    State { jobs, seats, passages } = after  // A new table won't compile until it's listed here.
+    // A new table won't compile until it's listed here.
+    State { jobs, seats, passages, questions } = after
 
     only_crew = jobs.all_changes(before.jobs, (job, _, _) => before.lets_in(tx.user_id, job))
       and seats.all_changes(before.seats, ((job, _), _, _) => before.lets_in(tx.user_id, job))
       and passages.all_changes(before.passages, ((job, _), _, _) => before.lets_in(tx.user_id, job))
+      and questions.all_changes(
+        before.questions,
+        ((job, _), _, _) => before.lets_in(tx.user_id, job),
+      )
     kept_only_crew = tx.keeps_rule("only a job's people change it", only_crew)
     proved require kept_only_crew
 
@@ -69,6 +101,16 @@ pub State is saved_state.Stored {
     few_passages =
       passages.all_changes(before.passages, ((job, _), _, _) => passages.count_under(job) <= 5_000)
     tx.guard_rule("passage quota", few_passages, message: "A job can have at most 5,000 passages.")
+
+    few_questions = questions.all_changes(
+      before.questions,
+      ((job, _), _, _) => questions.count_under(job) <= 2_000,
+    )
+    tx.guard_rule(
+      "question quota",
+      few_questions,
+      message: "A job can have at most 2,000 questions.",
+    )
 
     few_jobs = jobs.count_by(it => it.creator, tx.user_id) <= 1_000
     tx.guard_rule("job quota", few_jobs, message: "You can keep at most 1,000 jobs.")

@@ -24,6 +24,12 @@ fn add_job(edit state: State, id: Str) {
   state.jobs.put(id, Private(id, job))
   add_manager(edit state, id, "ann")
   add_passage(edit state, id, "first")
+  add_question(edit state, id, "why")
+}
+
+fn add_question(edit state: State, job: Str, id: Str) {
+  question = Question { text: "?", passages: ["first"], asked_by: "ann", asked_at: Moment.epoch() }
+  state.questions.put((job, id), Private(job, question))
 }
 
 fn add_passage(edit state: State, job: Str, id: Str) {
@@ -46,6 +52,7 @@ test "only a job's people change it" {
   expect broken_rule("bo", state => add_manager(edit state, "job", "bo")) == rule
   expect broken_rule("bo", state => state.jobs.remove("job")) == rule
   expect broken_rule("bo", state => add_passage(edit state, "job", "new")) == rule
+  expect broken_rule("bo", state => add_question(edit state, "job", "new")) == rule
 }
 
 test "a job has at most 200 people" {
@@ -61,10 +68,17 @@ test "removing a job removes its rows, and no others" {
   expect state.jobs.all().keys() == ["ab"]
   expect state.seats.all().keys() == [("ab", "ann")]
   expect state.passages.all().keys() == [("ab", "first")]
+  expect state.questions.all().keys() == [("ab", "why")]
 }
 
 test "a job has at most 5,000 passages" {
   added = each(4_999, 5_000)
   broken = broken_rule("ann", state => for i in 0..added { add_passage(edit state, "job", "{i}") })
   expect (broken is none) == (added == 4_999)
+}
+
+test "a job has at most 2,000 questions" {
+  added = each(1_999, 2_000)
+  broken = broken_rule("ann", state => for i in 0..added { add_question(edit state, "job", "{i}") })
+  expect (broken is none) == (added == 1_999)
 }
