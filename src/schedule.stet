@@ -1,0 +1,120 @@
+// Works backward from a deadline, to the latest time at which each piece of work can be done.
+
+// Milliseconds of working time before the deadline. A larger lead is earlier.
+pub type Lead = Int
+
+// One person's work on one passage, and how long it takes them at full capacity.
+pub data Task { person: Text, words: Size, length: Size }
+
+// The length is rounded down, so that many tasks that exactly fill a day don't overrun it.
+pub fn Task.new(person: Str, words: Size, daily_words: Int, day_length: Int) -> Task {
+  require daily_words > 0 and day_length > 0
+  claim (result.length + 1) * daily_words > words * day_length
+  claim (result.length == 0) == (words == 0)
+
+  length = if words == 0 { 0 } else { max(words * day_length / daily_words, 1) }
+  Task { person, words, length }
+}
+
+pub data Item { passage: Text, translation: Task, review: Task, goes_last: Bool = false }
+
+pub data Slot { task: Task, start: Lead, end: Lead }
+pub data Booking { passage: Text, translation: Slot, review: Slot }
+
+// The task's words that have to be done when this much time is left.
+pub fn Slot.words_due(self, lead: Lead) -> Int {
+  claim 0 <= result <= @task.words
+  claim if lead <= @end { result == @task.words }
+
+  if lead <= @end { return @task.words }
+  if lead >= @start { return 0 }
+  @task.words.mul_div(@start - lead, @start - @end, :ceiling)
+    else panic("a share of the words fits")
+}
+
+// Books every item, and returns the last to be worked on first.
+pub fn plan(items: [Item]) -> List<Booking> {
+  claim is_workable(result) and result.size == items.size
+
+  book_backward(in_working_order(items).reversed())
+}
+
+// The working time from a plan's first task to its last.
+pub fn length(bookings: [Booking]) -> Int {
+  bookings.map(booking => booking.translation.start).max() else 0
+}
+
+// Each translator takes their passages in the given order, and reviewers take them as they become
+// ready. So a reviewer doesn't wait for one translator while another has work for them.
+fn in_working_order(items: [Item]) -> List<Item> {
+  var busy_for = Map<Text, Int>(), arrivals = List<(Int, Item)>()
+  for item in items.sorted_by(each => each.goes_last) {
+    edit busy = busy_for.get_or_insert(item.translation.person, 0)
+    busy += item.translation.length
+    arrivals.push((if item.translation.length == 0 { 0 } else { busy }, item))
+  }
+
+  arrivals.sort_by(((ready, item)) => (item.goes_last, ready))
+  arrivals.map(((_, item)) => item)
+}
+
+fn book_backward(last_first: [Item]) -> List<Booking> {
+  claim is_workable(result)
+  claim result.size == last_first.size
+  claim every i, item in last_first {
+    result[i].translation.task == item.translation and result[i].review.task == item.review
+  }
+
+  var bookings = List<Booking>(), translators = Diary {}, reviewers = Diary {}
+  for item in last_first {
+    invariant is_workable(bookings)
+    invariant every booking in bookings {
+      translators.has(booking.translation) and reviewers.has(booking.review)
+    }
+
+    review = reviewers.book(item.review, 0)
+    translation = translators.book(item.translation, review.start)
+    bookings.push(Booking { passage: item.passage, translation, review })
+  }
+
+  bookings
+}
+
+// When each person's booked work starts.
+type Diary { starts: Map<Text, Lead> = Map() }
+
+fn Diary.free_until(self, person: Str) -> Lead { @starts.get(person) else 0 }
+
+// Books the latest slot that ends by `due`. A finished task takes up none of its person's time.
+fn Diary.book(edit self, task: Task, due: Lead) -> Slot {
+  if task.length == 0 { return Slot { task, start: due, end: due } }
+
+  end = max(due, @free_until(task.person))
+  @starts[task.person] = end + task.length
+  Slot { task, start: end + task.length, end }
+}
+
+spec fn Diary.has(self, slot: Slot) -> Bool {
+  slot.task.length == 0 or slot.start <= @free_until(slot.task.person)
+}
+
+// Each task has all the time that it takes, a review follows its translation and ends by the
+// deadline, and nobody has two translations or two reviews at once.
+spec fn is_workable(bookings: [Booking]) -> Bool {
+  every i, booking in bookings {
+    booking.translation.fits_task()
+      and booking.review.fits_task()
+      and booking.translation.end >= booking.review.start
+      and booking.review.end >= 0
+      and every j in 0..i {
+        not clash(booking.translation, bookings[j].translation)
+          and not clash(booking.review, bookings[j].review)
+      }
+  }
+}
+
+spec fn Slot.fits_task(self) -> Bool { @start - @end == @task.length }
+
+spec fn clash(a: Slot, b: Slot) -> Bool {
+  a.task.person == b.task.person and min(a.start, b.start) > max(a.end, b.end)
+}
