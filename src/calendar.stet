@@ -76,6 +76,11 @@ pub fn WorkClock.time_at(self, moment: Moment) -> WorkTime {
   min(@day_from(local.date) * @day_length + since_opening, @close_of(local.date))
 }
 
+// A working hour that's repeated when the clocks go back isn't negative time.
+pub fn WorkClock.between(self, from: Moment, to: Moment) -> Int {
+  max(@time_at(to) - @time_at(from), 0)
+}
+
 // The date of a working day. It's none outside the years 0 to 9999.
 pub fn WorkClock.date_of(self, day: Int) -> Date? {
   var low = first_day_number, high = last_day_number
@@ -88,9 +93,6 @@ pub fn WorkClock.date_of(self, day: Int) -> Date? {
   Date.from_day_number(low)
 }
 
-// The date on which work that takes until this time ends.
-pub fn WorkClock.end_date(self, end: WorkTime) -> Date? { @date_of(end.ceil_div(@day_length) - 1) }
-
 // The moment at which work begins, if it begins at this time. Between two days, that's the morning.
 pub fn WorkClock.start_moment(self, start: WorkTime) -> Moment? {
   date = try @date_of(start.floor_div(@day_length))
@@ -99,3 +101,6 @@ pub fn WorkClock.start_moment(self, start: WorkTime) -> Moment? {
     :unique(moment) | :ambiguous(moment, _) | :skipped(moment, _) => moment
   }
 }
+
+// The moment at which work ends, if it ends at this time. Between two days, that's the evening.
+pub fn WorkClock.end_moment(self, end: WorkTime) -> Moment? { (try @start_moment(end - 1)) + 1ms }

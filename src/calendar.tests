@@ -21,8 +21,8 @@ test "working hours follow the job's zone through a clock change" {
   friday_close = clock.close_of(on("2027-03-26"))
   expect clock.time_at(at("2027-03-26T15:00:00Z")) == friday_close - 1h.ms()
   expect clock.start_moment(friday_close) == at("2027-03-29T07:00:00Z")
-  expect clock.end_date(friday_close) == on("2027-03-26")
-  expect clock.end_date(friday_close + 1) == on("2027-03-29")
+  expect clock.end_moment(friday_close) == at("2027-03-26T16:00:00Z")
+  expect clock.end_moment(friday_close + 1) == at("2027-03-29T07:00:00.001Z")
 }
 
 test "there's no date beyond either end of the calendar" {
@@ -30,8 +30,8 @@ test "there's no date beyond either end of the calendar" {
   (first, last) = (on("0000-01-01"), on("9999-12-31"))
   expect clock.date_of(clock.day_from(first)) == first
   expect clock.date_of(clock.day_from(first) - 1) is none
-  expect clock.end_date(clock.close_of(last)) == last
-  expect clock.end_date(clock.close_of(last) + 1) is none
+  expect clock.end_moment(clock.close_of(last)) == at("9999-12-31T17:00:00Z")
+  expect clock.end_moment(clock.close_of(last) + 1) is none
 }
 
 test "working days agree with a walk through the dates" (weekdays: Weekdays, days_off: List<u8>) {

@@ -10,16 +10,21 @@ import server/members
 import server/private_rows
 import server/saved_state
 import ./access
+import ./changes
 import ./routes/accounts
 import ./routes/jobs
 import ./routes/passages
 import ./routes/people
 import ./routes/questions
+import ./routes/reports
 import ./state { database }
 
 // With the claims on these two functions, this shows that a job's rows are only read for its
 // people.
 claim never uses private_rows.read_as except [access.viewer_for, access.writer_for]
+
+// So that no route edits a job without first counting the client's silence.
+claim never uses access.writer_for except [changes.begin]
 
 fn add_routes(edit router: http.Router<Text>) {
   accounts.add_routes(edit router)
@@ -27,6 +32,7 @@ fn add_routes(edit router: http.Router<Text>) {
   people.add_routes(edit router)
   passages.add_routes(edit router)
   questions.add_routes(edit router)
+  reports.add_routes(edit router)
   router.health("/healthz", () => true)
 }
 

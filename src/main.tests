@@ -2,7 +2,7 @@
 import tasks
 import server/access_test { Customer }
 import server/request_search
-import server/scenarios { anonymous }
+import server/scenarios { anonymous, day, wait }
 import ./scenes { Team, join, progress, sign_up }
 
 with scenarios
@@ -191,6 +191,48 @@ test "when two answers arrive together, only one is recorded" {
   })
 }
 
+test "silence earns only the time when nothing else could be done" {
+  with_server(() => {
+    team = Team()
+    (asked, other) = (team.add_passage(100), team.add_passage(200))
+    team.start()
+    first = team.ask([asked])
+    wait(1h)
+    expect team.translate(other, 200).status() == 200
+    wait(1h)  // The reviewer still has work.
+    expect team.review(other, 200).status() == 200
+    expect team.report().int_at("extension.silence_minutes") == 0
+
+    wait(1h)
+    second = team.ask([asked])
+    wait(1h)  // Two questions earn this hour once.
+    expect team.report().int_at("extension.silence_minutes") == 120
+    expect team.answer(first).status() == 200
+    wait(30m)
+    expect team.answer(second).status() == 200
+    wait(1h)
+    expect team.report().text_at("extension.earned_deadline") == "2027-03-15T11:30:00.000Z"
+  })
+}
+
+test "silence is earned in working time from the start, and a later holiday takes none back" {
+  with_server(() => {
+    team = Team()
+    _ = team.ask([team.add_passage(100)])
+    wait(4 * day + 1h)
+    expect team.report().json_at("extension") == "null"
+    team.start()
+    expect team.call("POST", "/start").text_at("error") == "started"
+    wait(3 * day)  // It's Monday.
+    expect team.call("PATCH", "", `{"holidays":["2027-03-05"]}`).status() == 200
+    expect team.report().int_at("extension.silence_minutes") == 8 * 60
+
+    _ = team.add_passage(100)  // New work ends the stall.
+    wait(day)
+    expect team.report().int_at("extension.silence_minutes") == 8 * 60
+  })
+}
+
 // The next two tests find each route by themselves, starting from the requests that this sends.
 fn set_up_customer(name: Str) -> Customer {
   team = Team(name)
@@ -198,6 +240,7 @@ fn set_up_customer(name: Str) -> Customer {
   _ = team.ask([team.add_passage(2)])
   team.finish(team.add_passage(2), 1)
   expect team.revise(team.add_passage(2), 3).status() == 201
+  team.start()
   spare = join("{name}spare")
   expect team.call("PUT", "/people/{spare.id}", `{"name":"Bo","role":"manager"}`).status() == 200
 

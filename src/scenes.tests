@@ -89,3 +89,7 @@ pub fn Team.ask(self, passages: List<Text>) -> Text {
 pub fn Team.answer(self, id: Str) -> Reply {
   @call("POST", "/questions/{id}/answer", `{"text":"Yes."}`)
 }
+
+pub fn Team.start(self) { expect @call("POST", "/start").status() == 200 }
+
+pub fn Team.report(self) -> Reply { @get("/report") }

@@ -5,11 +5,19 @@ import server/saved_state { Tx }
 import server/store
 import ./calendar { Calendar }
 import ./crew { Seat }
+import ./extension { Baseline }
 import ./passage { Passage }
 
 pub type Title = Text where 1 <= it.size <= 200
 
-pub data Job { title: Title, creator: Text, deadline: Date, calendar: Calendar }
+// A job has a baseline once it has started.
+pub data Job {
+  title: Title,
+  creator: Text,
+  deadline: Date,
+  calendar: Calendar,
+  baseline: Baseline? = none,
+}
 
 pub type Message = Text where 1 <= it.size <= 4_000
 pub type PassageIds = List<Text> where 1 <= it.size <= 100

@@ -7,7 +7,9 @@ import server/private_rows { Private }
 import server/verbs { Verbs }
 import ../access
 import ../calendar { Calendar, Holidays }
+import ../changes
 import ../crew { Seat }
+import ../extension { Baseline, Silence }
 import ../state { database, Job, Title }
 import ./paging { Page, Wanted }
 
@@ -17,12 +19,15 @@ pub fn add_routes(edit router: http.Router<Text>) {
   router.read("GET /jobs/:job", show)
   router.write("PATCH /jobs/:job", change)
   router.write("DELETE /jobs/:job", delete)
+  router.write("POST /jobs/:job/start", start)
 }
 
-data JobView is Json { id: Text, title: Text, deadline: Date, calendar: Calendar }
+data JobView { id: Text, title: Text, deadline: Date, calendar: Calendar, started_at: Moment? }
+JobView is Json { writes_null = true }
 
 fn view(id: Str, job: Job) -> JobView {
-  JobView { id, title: job.title, deadline: job.deadline, calendar: job.calendar }
+  started_at = job.baseline?.started_at
+  JobView { id, title: job.title, deadline: job.deadline, calendar: job.calendar, started_at }
 }
 
 fn list(caller: SignedIn<Text>, request: Request, wanted: Wanted) -> Page<JobView> {
@@ -64,7 +69,7 @@ fn change(
   patch: http.Patch<Editable>,
 ) -> Response {
   database.write(request, caller, (state, tx) => {
-    var row = access.writer_for(state, tx, job, :manage).job(state)
+    var row = changes.begin(edit state, tx, job, :manage).job(state)
     current = Editable { title: row.title, deadline: row.deadline, holidays: row.calendar.holidays }
     edited = patch.applied_to(current)
     row.title = edited.title
@@ -77,8 +82,23 @@ fn change(
 
 fn delete(caller: SignedIn<Text>, request: Request, job: Str) -> Response {
   database.write(request, caller, (state, tx) => {
-    _ = access.writer_for(state, tx, job, :manage)
+    _ = changes.begin(edit state, tx, job, :manage)
     state.remove_job(job)
     http.empty(204)
+  })
+}
+
+// Fixes what was agreed with the client, which extensions are measured from.
+fn start(caller: SignedIn<Text>, request: Request, job: Str) -> Response {
+  database.write(request, caller, (state, tx) => {
+    viewer = changes.begin(edit state, tx, job, :manage)
+    var row = viewer.job(state)
+    if row.baseline is not none {
+      fail error.conflict("it has already started", code: "started")
+    }
+
+    row.baseline = Baseline { started_at: tx.now, deadline: row.deadline, silence: Silence(tx.now) }
+    state.jobs.put(job, Private(job, row))
+    http.json_of(200, view(job, row))
   })
 }

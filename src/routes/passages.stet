@@ -5,6 +5,7 @@ import server/http { Created, Reply, Request, Response, SignedIn }
 import server/private_rows { Private }
 import server/verbs { Verbs }
 import ../access { Viewer }
+import ../changes
 import ../passage { Passage, Refusal, Source, Stage, Tally, Words, Work }
 import ../state { database, State, Title }
 import ./paging { Page, Wanted }
@@ -62,7 +63,7 @@ data NewPassage is Json { title: Title, source: Source, translator: Text, review
 
 fn create(caller: SignedIn<Text>, request: Request, job: Str, new: NewPassage) -> Response {
   database.write(request, caller, (state, tx) => {
-    viewer = access.writer_for(state, tx, job, :manage)
+    viewer = changes.begin(edit state, tx, job, :manage)
     entered = Passage(new.title, new.source, new.translator, new.reviewer)
     work = Work { id: tx.new_id(), passage: entered, is_held: false }
     save(edit state, viewer, work)
@@ -85,7 +86,7 @@ fn change(
   patch: http.Patch<Editable>,
 ) -> Response {
   database.write(request, caller, (state, tx) => {
-    viewer = access.writer_for(state, tx, job, :manage)
+    viewer = changes.begin(edit state, tx, job, :manage)
     var work = viewer.work(state, id)
     Passage { title, translator, reviewer, .. } = work.passage
     edited = patch.applied_to(Editable { title, translator, reviewer })
@@ -105,7 +106,7 @@ fn change(
 
 fn delete(caller: SignedIn<Text>, request: Request, job: Str, id: Str) -> Response {
   database.write(request, caller, (state, tx) => {
-    viewer = access.writer_for(state, tx, job, :manage)
+    viewer = changes.begin(edit state, tx, job, :manage)
     if not state.passages.has(viewer.key(id)) { fail error.not_found() }
     state.passages.remove(viewer.key(id))
     http.empty(204)
@@ -122,7 +123,7 @@ fn revise(
   new: NewRevision,
 ) -> Response {
   database.write(request, caller, (state, tx) => {
-    viewer = access.writer_for(state, tx, job, :manage)
+    viewer = changes.begin(edit state, tx, job, :manage)
     Created(view(reopen(edit state, viewer, id, new.source))).respond()
   })
 }
@@ -154,7 +155,7 @@ fn report_translated(
   progress: Progress,
 ) -> Response {
   database.write(request, caller, (state, tx) => {
-    report(edit state, access.writer_for(state, tx, job, :take_part), id, :translation, progress)
+    report(edit state, changes.begin(edit state, tx, job, :take_part), id, :translation, progress)
   })
 }
 
@@ -166,7 +167,7 @@ fn report_reviewed(
   progress: Progress,
 ) -> Response {
   database.write(request, caller, (state, tx) => {
-    report(edit state, access.writer_for(state, tx, job, :take_part), id, :review, progress)
+    report(edit state, changes.begin(edit state, tx, job, :take_part), id, :review, progress)
   })
 }
 

@@ -5,6 +5,7 @@ import server/http { Request, Response, SignedIn }
 import server/private_rows { Private }
 import server/verbs { Verbs }
 import ../access { Viewer }
+import ../changes
 import ../crew { Capacity, Role, Seat }
 import ../passage { Stage }
 import ../state { database, State, Title }
@@ -47,7 +48,7 @@ fn set_seat(
   )
 
   database.write(request, caller, (state, tx) => {
-    viewer = access.writer_for(state, tx, job, :manage)
+    viewer = changes.begin(edit state, tx, job, :manage)
     if tx.members.get(member) is none { fail error.not_found() }
     seat = Seat { name: new.name, role: new.role, daily_words: new.daily_words }
     state.seats.put(viewer.key(member), Private(job, seat))
@@ -58,7 +59,7 @@ fn set_seat(
 
 fn remove(caller: SignedIn<Text>, request: Request, job: Str, member: Str) -> Response {
   database.write(request, caller, (state, tx) => {
-    viewer = access.writer_for(state, tx, job, :manage)
+    viewer = changes.begin(edit state, tx, job, :manage)
     if not state.seats.has(viewer.key(member)) { fail error.not_found() }
     state.seats.remove(viewer.key(member))
     check_staffed(state, viewer)

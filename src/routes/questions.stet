@@ -6,6 +6,7 @@ import server/http { Created, Reply, Request, Response, SignedIn }
 import server/private_rows { Private }
 import server/verbs { Verbs }
 import ../access
+import ../changes
 import ../state { Answer, database, Message, PassageIds, Question }
 import ./paging { Page, Wanted }
 
@@ -45,7 +46,7 @@ data NewQuestion is Json { text: Message, passages: PassageIds }
 fn ask(caller: SignedIn<Text>, request: Request, job: Str, new: NewQuestion) -> Response {
   NewQuestion { text, passages } = new
   database.write(request, caller, (state, tx) => {
-    viewer = access.writer_for(state, tx, job, :take_part)
+    viewer = changes.begin(edit state, tx, job, :take_part)
     error.check(
       passages.all(id => state.passages.has(viewer.key(id))),
       "this job has no such passage",
@@ -68,7 +69,7 @@ fn record_answer(
   new: NewAnswer,
 ) -> Response {
   database.write(request, caller, (state, tx) => {
-    viewer = access.writer_for(state, tx, job, :manage)
+    viewer = changes.begin(edit state, tx, job, :manage)
     var question = viewer.open(error.found(state.questions.get(viewer.key(id))))
     if question.answer is not none {
       fail error.conflict("it already has an answer", code: "answered")

@@ -1,0 +1,45 @@
+// The extension that a job has earned since it started, in milliseconds of working time.
+import time { Date }
+import server/store
+import ./calendar { WorkClock }
+import ./passage { Work }
+
+// What was agreed when the job started, and the silence since then.
+pub data Baseline { started_at: Moment, deadline: Date, silence: Silence }
+
+// The working time, up to `counted_to`, in which the job stood still for want of an answer.
+pub type Silence { pub readonly earned: Int, pub readonly counted_to: Moment }
+pub Silence is Equal, store.Row
+
+pub fn Silence.new(start: Moment) -> Silence { Silence { earned: 0, counted_to: start } }
+
+// Counts the time since the last count, through all of which the passages stood as in `works`.
+pub fn Silence.count_to(edit self, now: Moment, works: [Work], clock: WorkClock) {
+  // Nothing is earned while a word could be worked on, or while no question holds one up.
+  claim if works.any(work => is_unfinished(work) and not work.is_held) { @earned == old @earned }
+  claim if not works.any(work => is_unfinished(work) and work.is_held) { @earned == old @earned }
+
+  // No time is counted twice or taken back, even if the machine's clock is set back.
+  claim @counted_to >= now and @counted_to >= old @counted_to and @earned >= old @earned
+  claim if now <= old @counted_to { @earned == old @earned }
+
+  // All of the working time of a stall is earned.
+  claim if is_stalled(works) and now > old @counted_to {
+    @earned == old @earned + clock.between(old @counted_to, now)
+  }
+
+  if now <= @counted_to { return }
+  if is_stalled(works) { @earned += clock.between(@counted_to, now) }
+  @counted_to = now
+}
+
+pub fn is_stalled(works: [Work]) -> Bool {
+  claim result
+    == (works.any(work => is_unfinished(work))
+      and works.all(work => work.is_held or not is_unfinished(work)))
+
+  works.any(work => work.tally().blocked > 0)
+    and not works.any(work => work.tally().waiting > 0 or work.tally().translated > 0)
+}
+
+spec fn is_unfinished(work: Work) -> Bool { work.passage.reviewed < work.passage.source.words }
