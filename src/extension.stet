@@ -2,10 +2,49 @@
 import time { Date }
 import server/store
 import ./calendar { WorkClock }
+import ./crew { Role, Seat }
 import ./passage { Work }
 
 // What was agreed when the job started, and the silence since then.
-pub data Baseline { started_at: Moment, deadline: Date, silence: Silence }
+pub data Baseline {
+  started_at: Moment,
+  deadline: Date,
+  weighted_words: Size,
+  daily_words: TeamCapacity,
+  silence: Silence,
+}
+
+pub type TeamCapacity = Int where it >= 1
+
+// What a team can finish in a day, which the slower stage decides. It's none if a stage has nobody.
+pub fn team_capacity(seats: [Seat]) -> TeamCapacity? {
+  TeamCapacity.of(min(capacity_of(seats, :translator), capacity_of(seats, :reviewer)))
+}
+
+fn capacity_of(seats: [Seat], role: Role) -> Int {
+  seats
+    .filter(seat => seat.role == role)
+    .filter_map(seat => seat.daily_words)
+    .sum(words => Int(words))
+}
+
+// Text that's taken out offsets text that's added, so adding and removing it earns nothing.
+pub fn Baseline.added_words(self, weighted_words: Size) -> Size {
+  max(weighted_words - @weighted_words, 0)
+}
+
+// The time that the original team needs for the added text, given the job's size now.
+pub fn Baseline.time_for_added(self, weighted_words: Size, day_length: Size) -> Int {
+  claim if weighted_words <= @weighted_words {
+    result == 0
+  } else {
+    result * @daily_words
+      <= (weighted_words - @weighted_words) * day_length
+      < (result + 1) * @daily_words
+  }
+
+  @added_words(weighted_words) * day_length / @daily_words
+}
 
 // The working time, up to `counted_to`, in which the job stood still for want of an answer.
 pub type Silence { pub readonly earned: Int, pub readonly counted_to: Moment }

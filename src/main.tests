@@ -233,6 +233,48 @@ test "silence is earned in working time from the start, and a later holiday take
   })
 }
 
+test "added text earns the time that the original team needs for it" {
+  with_server(() => {
+    team = Team()
+    expect team.call("POST", "/start").text_at("error") == "empty"
+    agreed = team.add_passage(3_000)
+    team.start()
+    expect team.revise(agreed, 3_000).status() == 201
+    expect team.report().text_at("extension.earned_deadline") == "2027-03-12T17:00:00.000Z"
+
+    added = team.add_passage(1_000)
+    longer = `{"source":{"words":4000,"repeated_words":1000,"discount_percent":50}}`
+    expect team.call("POST", "/passages/{agreed}/revisions", longer).status() == 201
+
+    // Neither a slower team nor a deadline that has been moved earns any more.
+    expect team.seat(team.translator, "translator", 10).status() == 200
+    expect team.call("PATCH", "", `{"deadline":"2027-03-16"}`).status() == 200
+    earned = team.report()
+    expect earned.int_at("extension.added_weighted_words") == 1_500
+    expect earned.json_at("extension.working_days") == "1.50"
+    expect earned.text_at("extension.earned_deadline") == "2027-03-16T13:00:00.000Z"
+
+    expect team.call("DELETE", "/passages/{added}").status() == 204
+    expect team.report().int_at("extension.added_text_minutes") == 4 * 60
+    expect team.revise(agreed, 10).status() == 201
+    expect team.report().int_at("extension.added_text_minutes") == 0
+  })
+}
+
+test "where review is the slower stage, added text is timed by it" {
+  with_server(() => {
+    team = Team()
+    for reviewer in [team.reviewer, join("bo")] {
+      expect team.seat(reviewer, "reviewer", 100).status() == 200
+    }
+
+    _ = team.add_passage(100)
+    team.start()
+    _ = team.add_passage(100)
+    expect team.report().int_at("extension.added_text_minutes") == 4 * 60
+  })
+}
+
 // The next two tests find each route by themselves, starting from the requests that this sends.
 fn set_up_customer(name: Str) -> Customer {
   team = Team(name)

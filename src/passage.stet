@@ -138,3 +138,7 @@ pub fn tally(works: [Work]) -> Tally {
 
   total
 }
+
+pub fn weighted_words(works: [Work]) -> Int {
+  works.sum(work => work.passage.source.weighted_words())
+}

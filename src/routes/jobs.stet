@@ -10,6 +10,7 @@ import ../calendar { Calendar, Holidays }
 import ../changes
 import ../crew { Seat }
 import ../extension { Baseline, Silence }
+import ../passage
 import ../state { database, Job, Title }
 import ./paging { Page, Wanted }
 
@@ -97,7 +98,22 @@ fn start(caller: SignedIn<Text>, request: Request, job: Str) -> Response {
       fail error.conflict("it has already started", code: "started")
     }
 
-    row.baseline = Baseline { started_at: tx.now, deadline: row.deadline, silence: Silence(tx.now) }
+    weighted_words = passage.weighted_words(viewer.works(state))
+    if weighted_words == 0 {
+      fail error.conflict("enter the agreed passages first", code: "empty")
+    }
+
+    daily_words = extension.team_capacity(viewer.seats(state).values())
+      else fail error.conflict("a job needs a translator and a reviewer", code: "unstaffed")
+
+    row.baseline = Baseline {
+      started_at: tx.now,
+      deadline: row.deadline,
+      weighted_words,
+      daily_words,
+      silence: Silence(tx.now),
+    }
+
     state.jobs.put(job, Private(job, row))
     http.json_of(200, view(job, row))
   })
