@@ -3,8 +3,10 @@ import error
 import server/http
 import server/private_rows { Private, Reader }
 import server/saved_state { Tx }
+import ./calendar { WorkClock }
 import ./crew { Role, Seat }
 import ./passage { Passage, Stage, Work }
+import ./snapshot { Snapshot }
 import ./state { Job, State }
 
 // Someone who has a seat on a job. It's the only way for a handler to look inside that job's rows.
@@ -80,4 +82,17 @@ pub fn Viewer.works(self, state: State) -> List<Work> {
 fn Viewer.to_work(self, state: State, id: Str, stored: Private<Passage>) -> Work {
   is_held = state.questions.count_by(it => it.holding, @key(id)) > 0
   Work { id, passage: @open(stored), is_held }
+}
+
+pub fn Viewer.snapshot(self, state: State, now: Moment) -> Snapshot {
+  Job { calendar, deadline, baseline, tempo, .. } = @job(state)
+  Snapshot {
+    now,
+    clock: WorkClock(calendar),
+    deadline,
+    baseline,
+    tempo,
+    seats: @seats(state),
+    works: @works(state),
+  }
 }

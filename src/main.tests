@@ -47,6 +47,7 @@ test "only a manager changes the people, and someone who's removed sees nothing"
 
     expect team.call("DELETE", "/people/{team.reviewer.id}").status() == 204
     expect team.reviewer.client.get(people).status() == 404
+    expect team.reviewer.client.get("/jobs").int_at("items.size") == 0
   })
 }
 
@@ -275,6 +276,24 @@ test "where review is the slower stage, added text is timed by it" {
   })
 }
 
+test "a missed day is owed on the next, until a manager replans" {
+  with_server(() => {
+    team = Team()
+    _ = team.add_passage(4_000)  // It takes five of its ten days, and one of those is review.
+    expect team.call("POST", "/replan").text_at("error") == "not_started"
+    team.start()
+    page = team.get("/checkpoints?limit=5")
+    expect page.int_at("items.0.people.0.words") == 500
+    expect page.text_at("next") == "2027-03-08"
+    expect team.get("/checkpoints?limit=5&from=2027-03-08").json_at("next") == "null"
+
+    wait(2 * day)
+    expect team.get("/checkpoints").int_at("items.0.people.0.words") == 1_500
+    expect team.call("POST", "/replan").status() == 204
+    expect team.get("/checkpoints").int_at("items.0.people.0.words") == 625
+  })
+}
+
 // The next two tests find each route by themselves, starting from the requests that this sends.
 fn set_up_customer(name: Str) -> Customer {
   team = Team(name)
@@ -300,8 +319,10 @@ test "each route keeps jobs and roles apart" {
   set_time_limit(5m)
 
   // Freelancers work for several agencies, so any manager who has a member's id may seat them.
+  // Someone who leaves one job still lists those that they created.
   access_test.run(with_server, set_up_customer, [
     :shared_input("PUT /jobs/:job/people/:member", "member"),
+    :outlives_removal("GET /jobs"),
   ])
 }
 

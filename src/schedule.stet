@@ -1,4 +1,5 @@
 // Works backward from a deadline, to the latest time at which each piece of work can be done.
+import ./passage { Stage }
 
 // Milliseconds of working time before the deadline. A larger lead is earlier.
 pub type Lead = Int
@@ -20,6 +21,13 @@ pub data Item { passage: Text, translation: Task, review: Task, goes_last: Bool 
 
 pub data Slot { task: Task, start: Lead, end: Lead }
 pub data Booking { passage: Text, translation: Slot, review: Slot }
+
+pub fn Booking.slot(self, stage: Stage) -> read Slot {
+  match stage {
+    :translation => @translation
+    :review => @review
+  }
+}
 
 // The task's words that have to be done when this much time is left.
 pub fn Slot.words_due(self, lead: Lead) -> Int {

@@ -3,6 +3,7 @@ import time { Date }
 import ./calendar { WorkClock }
 import ./crew { Seat }
 import ./extension { Baseline }
+import ./pace { Tempo }
 import ./passage { Work }
 
 pub data Snapshot {
@@ -10,6 +11,10 @@ pub data Snapshot {
   clock: WorkClock,
   deadline: Date,
   baseline: Baseline?,
+  tempo: Tempo?,
   seats: Map<Text, Seat>,
   works: List<Work>,
 }
+
+// The working time until the deadline, which is negative once work has gone on past it.
+pub fn Snapshot.time_left(self) -> Int { @clock.close_of(@deadline) - @clock.time_at(@now) }

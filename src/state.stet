@@ -6,17 +6,19 @@ import server/store
 import ./calendar { Calendar }
 import ./crew { Seat }
 import ./extension { Baseline }
+import ./pace { Tempo }
 import ./passage { Passage }
 
 pub type Title = Text where 1 <= it.size <= 200
 
-// A job has a baseline once it has started.
+// A job has a baseline and a tempo once it has started.
 pub data Job {
   title: Title,
   creator: Text,
   deadline: Date,
   calendar: Calendar,
   baseline: Baseline? = none,
+  tempo: Tempo? = none,
 }
 
 pub type Message = Text where 1 <= it.size <= 4_000

@@ -10,6 +10,7 @@ import ../calendar { Calendar, Holidays }
 import ../changes
 import ../crew { Seat }
 import ../extension { Baseline, Silence }
+import ../pace { Tempo }
 import ../passage
 import ../state { database, Job, Title }
 import ./paging { Page, Wanted }
@@ -21,6 +22,7 @@ pub fn add_routes(edit router: http.Router<Text>) {
   router.write("PATCH /jobs/:job", change)
   router.write("DELETE /jobs/:job", delete)
   router.write("POST /jobs/:job/start", start)
+  router.write("POST /jobs/:job/replan", replan)
 }
 
 data JobView { id: Text, title: Text, deadline: Date, calendar: Calendar, started_at: Moment? }
@@ -114,7 +116,24 @@ fn start(caller: SignedIn<Text>, request: Request, job: Str) -> Response {
       silence: Silence(tx.now),
     }
 
+    row.tempo = Tempo(viewer.snapshot(state, tx.now))
+
     state.jobs.put(job, Private(job, row))
     http.json_of(200, view(job, row))
+  })
+}
+
+// Spreads the work that's left over the time that's left.
+fn replan(caller: SignedIn<Text>, request: Request, job: Str) -> Response {
+  database.write(request, caller, (state, tx) => {
+    viewer = changes.begin(edit state, tx, job, :manage)
+    var row = viewer.job(state)
+    if row.baseline is none {
+      fail error.conflict("it hasn't started", code: "not_started")
+    }
+
+    row.tempo = Tempo(viewer.snapshot(state, tx.now))
+    state.jobs.put(job, Private(job, row))
+    http.empty(204)
   })
 }

@@ -1,29 +1,40 @@
 // The routes that say how a job is going.
+import time { Date }
 import server/http { Request, SignedIn }
 import server/verbs { Verbs }
-import ../access { Viewer }
-import ../calendar { WorkClock }
+import ../access
+import ../checkpoints { Checkpoint }
 import ../report { Report }
-import ../snapshot { Snapshot }
-import ../state { database, State }
+import ../state { database }
+import ./paging { Page, PageSize }
 
 pub fn add_routes(edit router: http.Router<Text>) {
   router.read("GET /jobs/:job/report", show_report)
+  router.read("GET /jobs/:job/checkpoints", list_checkpoints)
 }
 
 fn show_report(caller: SignedIn<Text>, request: Request, job: Str) -> Report {
   now = Clock.now()
-  database.read(request, state => Report(load(state, access.viewer_for(state, caller, job), now)))
+  database.read(
+    request,
+    state => Report(access.viewer_for(state, caller, job).snapshot(state, now)),
+  )
 }
 
-fn load(state: State, viewer: Viewer, now: Moment) -> Snapshot {
-  job = viewer.job(state)
-  Snapshot {
-    now,
-    clock: WorkClock(job.calendar),
-    deadline: job.deadline,
-    baseline: job.baseline,
-    seats: viewer.seats(state),
-    works: viewer.works(state),
-  }
+data WantedDays is http.Query { from: Date?, limit: PageSize = 50 }
+
+fn list_checkpoints(
+  caller: SignedIn<Text>,
+  request: Request,
+  job: Str,
+  wanted: WantedDays,
+) -> Page<Checkpoint> {
+  now = Clock.now()
+  database.read(request, state => {
+    snapshot = access.viewer_for(state, caller, job).snapshot(state, now)
+    var items = checkpoints.upcoming(snapshot, wanted.from, wanted.limit + 1)
+    next = items.get(wanted.limit).map(checkpoint => "{checkpoint.date}")
+    items.truncate(wanted.limit)
+    Page { items, next }
+  })
 }

@@ -1,0 +1,52 @@
+// What each person should have done by the close of each working day that's left.
+import json { Json }
+import time { Date }
+import ./crew { Role }
+import ./pace { Tempo }
+import ./snapshot { Snapshot }
+
+pub data Checkpoint { date: Date, people: List<Target> }
+pub Checkpoint is Json
+
+// In weighted words. `words` is what's still to do that day, and the totals include work done.
+pub data Target {
+  id: Text,
+  name: Text,
+  role: Role,
+  words: Int,
+  target_total: Int,
+  minimum_total: Int,
+}
+
+// Returns up to `limit` checkpoints. Once the deadline has passed there's one, with all that's
+// left.
+pub fn upcoming(job: Snapshot, from: Date?, limit: Int) -> List<Checkpoint> {
+  day_length = job.clock.day_length
+  today = job.clock.time_at(job.now) / day_length
+  first = max(from.map(date => job.clock.day_from(date)) else today, today)
+  end = max(job.clock.close_of(job.deadline) / day_length, today + 1)
+
+  tempo = job.tempo else Tempo(job)  // A job that hasn't started is shown as if it started now.
+  loads = pace.loads(job, pace.plan(job))
+  var checkpoints = List<Checkpoint>()
+  for day in first..min(end, first + limit) {
+    date = job.clock.date_of(day) else panic("a day from now to a deadline has a date")
+    close = (day + 1) * day_length
+    people = loads.map(load => {
+      target = load.target_by(close, tempo)
+      earlier = if day == today { 0 } else { load.target_by(close - day_length, tempo) }
+      Target {
+        id: load.member,
+        name: load.name,
+        role: load.stage.role,
+        words: target - earlier,
+        target_total: load.done + target,
+        minimum_total: load.done + load.minimum_by(close),
+      }
+    })
+
+    checkpoints.push(Checkpoint { date, people })
+  }
+
+  checkpoints
+}

@@ -1,0 +1,59 @@
+import ./passage { Source }
+import ./samples { march, march_at, started_job }
+
+fn column(job: Snapshot, id: Str, field: fn(Target) -> Int) -> List<Int> {
+  upcoming(job, none, 99).flat_map(day => day.people.filter(it => it.id == id)).map(it => field(it))
+}
+
+fn daily_words(job: Snapshot, id: Str) -> List<Int> { column(job, id, it => it.words) }
+
+test "targets spread the spare time, and minimums use none of it" {
+  job = started_job(5, [1_000, 1_000])  // It takes two and a half of its five days.
+  expect daily_words(job, "tom") == [500, 500, 500, 500, 0]
+  expect daily_words(job, "rae") == [0, 0, 0, 1_000, 1_000]
+  expect column(job, "tom", it => it.minimum_total) == [0, 0, 500, 1_500, 2_000]
+  expect column(job, "rae", it => it.minimum_total) == [0, 0, 0, 0, 2_000]
+}
+
+test "a shortfall is added to today's words, and the totals stay where they were" {
+  var job = started_job(5, [1_000, 1_000])
+  job.works[0].record(:translation, 1, 300)
+  job.now = march_at(2, 12)
+  expect daily_words(job, "tom") == [700, 500, 500, 0]
+  expect column(job, "tom", it => it.target_total) == [1_000, 1_500, 2_000, 2_000]
+}
+
+test "other words take the place of a blocked passage's" {
+  var job = started_job(5, [1_000, 1_000])
+  job.works[each(0, 1)].is_held = true
+  expect daily_words(job, "tom") == [500, 500, 0, 0, 0]
+}
+
+test "repeated text is discounted" {
+  var job = started_job(5, [1])
+  job.works[0].passage.revise(Source { words: 3_000, repeated_words: 2_000, discount_percent: 50 })
+  job.tempo = none
+  expect daily_words(job, "tom") == [600, 600, 600, 200, 0]  // It takes three days of five.
+}
+
+test "what can't fit before the deadline is due at once" {
+  var job = started_job(2, [2_000, 2_000])
+  expect daily_words(job, "tom") == [4_000, 0]
+  job.now = march_at(6, 12)
+  expect upcoming(job, none, 99).map(it => it.date) == [march(8)]
+  expect daily_words(job, "rae") == [4_000]
+}
+
+expect upcoming(started_job(14, [1]), march(5), 2).map(it => it.date) == [march(5), march(8)]
+
+type PassageSize = Int where 1 <= it <= 1_500
+
+test "a job that fits has targets within capacity, which add up to it" (drawn: List<PassageSize>) {
+  sizes = drawn.first_items(10)  // Ten of them fit in March's 23 working days.
+  job = started_job(31, sizes.map(size => passage.SomeWords(size)))
+  for (id, capacity) in [("tom", 1_000), ("rae", 2_000)] {
+    expect daily_words(job, id).sum() == sizes.sum(size => Int(size))
+    expect daily_words(job, id).all(words => 0 <= words <= capacity)
+    expect column(job, id, it => it.target_total - it.minimum_total).all(margin => margin >= 0)
+  }
+}
