@@ -2,7 +2,7 @@
 import json { Json }
 import time { Date }
 import ./crew { Role }
-import ./pace { Tempo }
+import ./pace { Plans, Tempo }
 import ./snapshot { Snapshot }
 
 pub data Checkpoint { date: Date, people: List<Target> }
@@ -27,7 +27,7 @@ pub fn upcoming(job: Snapshot, from: Date?, limit: Int) -> List<Checkpoint> {
   end = max(job.clock.close_of(job.deadline) / day_length, today + 1)
 
   tempo = job.tempo else Tempo(job)  // A job that hasn't started is shown as if it started now.
-  loads = pace.loads(job, pace.plan(job))
+  loads = pace.loads(job, Plans(job))
   var checkpoints = List<Checkpoint>()
   for day in first..min(end, first + limit) {
     date = job.clock.date_of(day) else panic("a day from now to a deadline has a date")

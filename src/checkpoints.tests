@@ -1,3 +1,4 @@
+import ./crew { Seat }
 import ./passage { Source }
 import ./samples { march, march_at, started_job }
 
@@ -27,6 +28,15 @@ test "other words take the place of a blocked passage's" {
   var job = started_job(5, [1_000, 1_000])
   job.works[each(0, 1)].is_held = true
   expect daily_words(job, "tom") == [500, 500, 0, 0, 0]
+}
+
+test "words done in place of blocked ones count, even if review is the slower stage" {
+  var job = started_job(12, [2_000, 2_000])
+  job.seats["rae"] = Seat { name: "Rae", role: :reviewer, daily_words: 500 }
+  job.tempo = Tempo(job)
+  job.works[0].is_held = true
+  job.works[1].record(:translation, 1, 1_000)
+  expect daily_words(job, "tom")[..3] == [0, 1_000, 0]
 }
 
 test "repeated text is discounted" {

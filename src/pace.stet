@@ -21,9 +21,16 @@ fn Tempo.stretch(self, lead: Lead) -> Lead {
   lead.mul_div(@needed, @available, :ceiling) else panic("a share of a lead fits")
 }
 
-pub fn plan(job: Snapshot) -> List<Booking> {
-  schedule.plan(job.works.map(work => item(job, work)))
+// Two schedules of the work that's left. One is as if every question were answered now, and the
+// other leaves the blocked passages for last.
+pub data Plans { in_order: List<Booking>, blocked_last: List<Booking> }
+
+pub fn Plans.new(job: Snapshot) -> Plans {
+  items = job.works.map(work => Item { ..item(job, work), goes_last: work.is_held })
+  Plans { in_order: plan(job), blocked_last: schedule.plan(items) }
 }
+
+fn plan(job: Snapshot) -> List<Booking> { schedule.plan(job.works.map(work => item(job, work))) }
 
 fn item(job: Snapshot, work: Work) -> Item {
   Item {
@@ -48,36 +55,37 @@ pub type Load {
   pub readonly name: Text,
   pub readonly stage: Stage,
   pub readonly done: Int,
-  unblocked: Int,
   slots: List<Slot>,
+  unblocked_slots: List<Slot>,
   deadline: WorkTime,
 }
 
-pub fn loads(job: Snapshot, bookings: [Booking]) -> List<Load> {
+pub fn loads(job: Snapshot, plans: Plans) -> List<Load> {
   job.seats.filter_map((member, seat) => {
     stage = try Stage.all.first_where(each => each.role == seat.role)
-    load(job, bookings, member, seat.name, stage)
+    load(job, plans, member, seat.name, stage)
   })
 }
 
-fn load(job: Snapshot, bookings: [Booking], member: Str, name: Str, stage: Stage) -> Load {
-  var done = 0, unblocked = 0, slots = List<Slot>()
-  for work in job.works {
-    if work.passage.person(stage) != member { continue }
-    done += work.passage.source.weighted_words() - work.passage.work_left(stage)
-    if not work.is_held { unblocked += work.passage.work_left(stage) }
+fn load(job: Snapshot, plans: Plans, member: Str, name: Str, stage: Stage) -> Load {
+  theirs = job.works.filter(work => work.passage.person(stage) == member)
+  unblocked = Set.of(theirs.filter(work => not work.is_held).map(work => work.id))
+  Load {
+    member,
+    name,
+    stage,
+    done: passage.weighted_words(theirs) - theirs.sum(work => work.passage.work_left(stage)),
+    slots: plans.in_order
+      .filter(it => it.slot(stage).task.person == member)
+      .map(it => it.slot(stage)),
+    unblocked_slots: plans.blocked_last
+      .filter(it => unblocked.has(it.passage))
+      .map(it => it.slot(stage)),
+    deadline: job.clock.close_of(job.deadline),
   }
-
-  for booking in bookings {
-    slot = booking.slot(stage)
-    if slot.task.person == member { slots.push(slot) }
-  }
-
-  Load { member, name, stage, done, unblocked, slots, deadline: job.clock.close_of(job.deadline) }
 }
 
 // The further words that are needed by this time, if the deadline is to hold at full capacity.
-// Blocked passages keep their time in the schedule, and other words are owed in their place.
 pub fn Load.minimum_by(self, time: WorkTime) -> Int { @owed(@deadline - time) }
 
 // The further words that are needed by this time to keep up the tempo.
@@ -85,4 +93,7 @@ pub fn Load.target_by(self, time: WorkTime, tempo: Tempo) -> Int {
   @owed(tempo.stretch(@deadline - time))
 }
 
-fn Load.owed(self, lead: Lead) -> Int { min(@slots.sum(slot => slot.words_due(lead)), @unblocked) }
+// Other words are owed in place of blocked ones, but never more than if nothing were blocked.
+fn Load.owed(self, lead: Lead) -> Int {
+  min(@unblocked_slots.sum(slot => slot.words_due(lead)), @slots.sum(slot => slot.words_due(lead)))
+}
