@@ -289,7 +289,9 @@ test "a missed day is owed on the next, until a manager replans" {
 
     wait(2 * day)
     expect team.get("/checkpoints").int_at("items.0.people.0.words") == 1_500
+    expect team.report().int_at("behind.0.below_target") == 1_000
     expect team.call("POST", "/replan").status() == 204
+    expect team.report().text_at("status") == "on_track"
     expect team.get("/checkpoints").int_at("items.0.people.0.words") == 625
   })
 }

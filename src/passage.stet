@@ -102,7 +102,7 @@ pub fn Work.record(edit self, stage: Stage, revision: Int, words: Words) {
 pub data Tally { waiting: Int = 0, blocked: Int = 0, translated: Int = 0, reviewed: Int = 0 }
 pub Tally is Json
 
-spec fn Tally.counts_once(self, words: Int) -> Bool {
+pub spec fn Tally.counts_once(self, words: Int) -> Bool {
   @waiting + @blocked + @translated + @reviewed == words
     and @waiting >= 0
     and @blocked >= 0
@@ -141,4 +141,13 @@ pub fn tally(works: [Work]) -> Tally {
 
 pub fn weighted_words(works: [Work]) -> Int {
   works.sum(work => work.passage.source.weighted_words())
+}
+
+// The weighted words of this passage that a person could work on right now.
+pub fn Work.ready_for(self, member: Str, stage: Stage) -> Int {
+  if @is_held or @passage.person(stage) != member { return 0 }
+  match stage {
+    :translation => @passage.work_left(:translation)
+    :review => @passage.work_left(:review) - @passage.work_left(:translation)
+  }
 }

@@ -1,18 +1,88 @@
-// The report on a job: where its words stand, and what extension it has earned.
+// The report on a job: whether it's late, who is behind, and what extension it has earned.
 import json { Json }
 import time { Date }
+import ./calendar { WorkTime }
+import ./crew { Role }
 import ./extension { Baseline }
-import ./passage { Tally }
+import ./pace { Load, Plans, Tempo }
+import ./passage { Tally, Work }
+import ./schedule
 import ./snapshot { Snapshot }
 
-pub data Report { words: Tally, is_stalled: Bool, extension: Extension? }
+pub type Status = on_track | at_risk | late | done
+
+// `earliest_finish` is at full capacity from now, with every question answered. It's none once the
+// job is done, or if it would be after the year 9999.
+pub data Report {
+  status: Status,
+  deadline: Date,
+  earliest_finish: Moment?,
+  words: Tally,
+  is_stalled: Bool,
+  behind: List<Lag>,
+  extension: Extension?,
+}
+
 pub Report is Json { writes_null = true }
 
 pub fn Report.new(job: Snapshot) -> Report {
+  claim result.words.counts_once(job.works.sum(work => work.passage.source.words))
+
+  plans = Plans(job)
+  needed = schedule.length(plans.in_order)
+  behind = lags(job, plans)
   Report {
+    status: status_of(needed == 0, needed <= job.time_left(), behind.is_empty()),
+    deadline: job.deadline,
+    earliest_finish: if needed == 0 {
+      none
+    } else {
+      job.clock.end_moment(job.clock.time_at(job.now) + needed)
+    },
     words: passage.tally(job.works),
     is_stalled: extension.is_stalled(job.works),
+    behind,
     extension: job.baseline.map(baseline => earned(job, baseline)),
+  }
+}
+
+table status_of(is_finished: Bool, can_finish: Bool, is_keeping_up: Bool) -> Status {
+  true | _     | _     => :done
+  _    | false | _     => :late
+  _    | _     | false => :at_risk
+  _    | _     | _     => :on_track
+}
+
+// How many weighted words someone is short of their last checkpoint.
+pub data Lag { id: Text, name: Text, role: Role, below_target: Int, below_minimum: Int }
+
+fn lags(job: Snapshot, plans: Plans) -> List<Lag> {
+  tempo = job.tempo else return []
+  last_close = job.clock.time_at(job.now) / job.clock.day_length * job.clock.day_length
+  if last_close <= job.clock.time_at(tempo.set_at) { return [] }
+
+  pace.loads(job, plans)
+    .filter_map(load => lag(load, job.works, last_close, tempo))
+    .sorted_by(each => -each.below_target)
+}
+
+fn lag(load: Load, works: [Work], checkpoint: WorkTime, tempo: Tempo) -> Lag? {
+  claim if result is not none { works.any(work => can_work_on(load, work)) }
+
+  var ready = 0
+  for work in works { ready += work.ready_for(load.member, load.stage) }
+  below_target = min(load.target_by(checkpoint, tempo), ready)
+  if below_target <= 0 { return none }
+
+  below_minimum = min(load.minimum_by(checkpoint), ready)
+  Lag { id: load.member, name: load.name, role: load.stage.role, below_target, below_minimum }
+}
+
+spec fn can_work_on(load: Load, work: Work) -> Bool {
+  text = work.passage
+  not work.is_held and match load.stage {
+    :translation => text.translator == load.member and text.translated < text.source.words
+    :review => text.reviewer == load.member and text.reviewed < text.translated
   }
 }
 
