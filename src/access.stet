@@ -6,8 +6,8 @@ import server/saved_state { Tx }
 import ./calendar { WorkClock }
 import ./crew { Role, Seat }
 import ./passage { Passage, Stage, Work }
-import ./snapshot { Snapshot }
-import ./state { Job, State }
+import ./snapshot { OpenQuestion, Snapshot }
+import ./state { Job, Question, State }
 
 // Someone who has a seat on a job. It's the only way for a handler to look inside that job's rows.
 pub check Viewer { reader: Reader, member: Text, role: Role }
@@ -84,6 +84,18 @@ fn Viewer.to_work(self, state: State, id: Str, stored: Private<Passage>) -> Work
   Work { id, passage: @open(stored), is_held }
 }
 
+fn Viewer.open_questions(self, state: State) -> List<OpenQuestion> {
+  var found = List<OpenQuestion>()
+  for row in state.questions.all().under(@job_id()) {
+    Question { passages, asked_at, answer, .. } = @open(row.value())
+    if answer is none {
+      found.push(OpenQuestion { id: row.key().1, passages, asked_at })
+    }
+  }
+
+  found
+}
+
 pub fn Viewer.snapshot(self, state: State, now: Moment) -> Snapshot {
   Job { calendar, deadline, baseline, tempo, .. } = @job(state)
   Snapshot {
@@ -94,5 +106,6 @@ pub fn Viewer.snapshot(self, state: State, now: Moment) -> Snapshot {
     tempo,
     seats: @seats(state),
     works: @works(state),
+    open_questions: @open_questions(state),
   }
 }

@@ -174,8 +174,10 @@ test "a question pauses only its passages, until every question about them is an
     expect team.review(asked, 40).text_at("error") == "blocked"
     expect team.translate(other, 50).int_at("tally.blocked") == 0
 
+    expect team.report().text_at("answers_needed.1.needed_by") == "2027-03-12T16:19:12.000Z"
     expect team.answer(first).status() == 200
     expect team.translate(asked, 50).text_at("error") == "blocked"
+    expect team.report().int_at("answers_needed.size") == 1
     expect team.answer(second).status() == 200
     expect team.get("/passages/{asked}").int_at("tally.translated") == 40
     expect team.get("/questions").text_at("items.1.answer.text") == "Yes."

@@ -30,6 +30,18 @@ pub fn Plans.new(job: Snapshot) -> Plans {
   Plans { in_order: plan(job), blocked_last: schedule.plan(items) }
 }
 
+// The latest time at which work on each unfinished passage can resume. Blocked passages wait until
+// all other work is done, unless that order would itself make the job late, or later.
+pub fn Plans.latest_starts(self, job: Snapshot) -> Map<Text, WorkTime> {
+  can_wait = schedule.length(@blocked_last) <= max(job.time_left(), schedule.length(@in_order))
+  bookings = if can_wait { @blocked_last } else { @in_order }
+  deadline = job.clock.close_of(job.deadline)
+  Map.of(
+    bookings.filter(it => it.review.task.words > 0),
+    it => (it.passage, deadline - it.translation.start),
+  )
+}
+
 fn plan(job: Snapshot) -> List<Booking> { schedule.plan(job.works.map(work => item(job, work))) }
 
 fn item(job: Snapshot, work: Work) -> Item {

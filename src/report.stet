@@ -1,4 +1,5 @@
-// The report on a job: whether it's late, who is behind, and what extension it has earned.
+// The report on a job: whether it's late, who is behind, when answers are needed, and what
+// extension it has earned.
 import json { Json }
 import time { Date }
 import ./calendar { WorkTime }
@@ -20,6 +21,7 @@ pub data Report {
   words: Tally,
   is_stalled: Bool,
   behind: List<Lag>,
+  answers_needed: List<AnswerNeeded>,
   extension: Extension?,
 }
 
@@ -31,8 +33,10 @@ pub fn Report.new(job: Snapshot) -> Report {
   plans = Plans(job)
   needed = schedule.length(plans.in_order)
   behind = lags(job, plans)
+  answers_needed = needed_answers(job, plans)
+  is_keeping_up = behind.is_empty() and not answers_needed.any(answer => answer.is_overdue)
   Report {
-    status: status_of(needed == 0, needed <= job.time_left(), behind.is_empty()),
+    status: status_of(needed == 0, needed <= job.time_left(), is_keeping_up),
     deadline: job.deadline,
     earliest_finish: if needed == 0 {
       none
@@ -42,6 +46,7 @@ pub fn Report.new(job: Snapshot) -> Report {
     words: passage.tally(job.works),
     is_stalled: extension.is_stalled(job.works),
     behind,
+    answers_needed,
     extension: job.baseline.map(baseline => earned(job, baseline)),
   }
 }
@@ -84,6 +89,30 @@ spec fn can_work_on(load: Load, work: Work) -> Bool {
     :translation => text.translator == load.member and text.translated < text.source.words
     :review => text.reviewer == load.member and text.reviewed < text.translated
   }
+}
+
+// `needed_by` is none if the question holds up no words.
+pub data AnswerNeeded { question: Text, needed_by: Moment?, is_overdue: Bool }
+pub AnswerNeeded is Json { writes_null = true }
+
+// Returns the most urgent first.
+fn needed_answers(job: Snapshot, plans: Plans) -> List<AnswerNeeded> {
+  starts = plans.latest_starts(job)
+  answers = job.open_questions.map(question => {
+    needed_by = question.passages.filter_map(id => starts.get(id)).min().map(start => {
+      // The client can't have owed an answer before being asked.
+      if start < job.clock.time_at(question.asked_at) { return question.asked_at }
+      job.clock.start_moment(start) else panic("a time from a question to a deadline has a date")
+    })
+
+    AnswerNeeded {
+      question: question.id,
+      needed_by,
+      is_overdue: needed_by is some(due) and due < job.now,
+    }
+  })
+
+  answers.sorted_by(answer => (answer.needed_by is none, answer.needed_by else job.now))
 }
 
 pub type Days = Decimal(2)

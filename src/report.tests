@@ -1,6 +1,7 @@
 import ./checkpoints
 import ./passage { SomeWords, Stage }
 import ./samples { march_at, started_job }
+import ./snapshot { OpenQuestion }
 
 fn who_is_behind(job: Snapshot) -> List<(Text, Int, Int)> {
   Report(job).behind.map(it => (it.id, it.below_target, it.below_minimum))
@@ -43,6 +44,54 @@ test "a job that would outlast the calendar is late, with no finish" {
   expect Report(job).status == :late and Report(job).earliest_finish is none
 }
 
+fn ask(edit job: Snapshot, id: Str, about: [Int]) {
+  for index in about { job.works[index].is_held = true }
+  job.open_questions.push(OpenQuestion {
+    id,
+    passages: about.map(index => "{index}"),
+    asked_at: job.now,
+  })
+}
+
+fn answer_times(job: Snapshot) -> List<(Text, Moment?)> {
+  Report(job).answers_needed.map(it => (it.question, it.needed_by))
+}
+
+test "an answer is needed in time to translate and review its passages after the others" {
+  var job = started_job(12, [1_000, 1_000, 1_000, 1_000])
+  job.works[3].record(:translation, 1, 1_000)
+  job.works[3].record(:review, 1, 1_000)
+  ask(edit job, "finished", [3])
+  ask(edit job, "one", [1])
+  ask(edit job, "two", [1, 0])
+  expect answer_times(job)
+    == [("two", march_at(10, 13)), ("one", march_at(11, 13)), ("finished", none)]
+}
+
+test "an answer at the time that it's needed keeps the deadline, and a later one doesn't" {
+  var job = started_job(5, [1_000])
+  job.works[0].record(:translation, 1, each(0, 400, 1_000))
+  ask(edit job, "q", [0])
+  job.now = answer_times(job)[0].1 else panic("it holds words up")
+  expect Report(job).status == :on_track
+  job.now += 1ms
+  expect Report(job).status == :late and Report(job).answers_needed[0].is_overdue
+}
+
+test "an answer is needed early if there's no room for its passage at the end" {
+  var job = started_job(5, [5_000, 3_000])
+  job.works[0].record(:translation, 1, 5_000)
+  ask(edit job, "q", [0])
+  expect answer_times(job) == [("q", march_at(2, 9))]
+}
+
+test "an answer is never needed before it was asked for" {
+  var job = started_job(1, [1_000_000])
+  job.now = march_at(1, 12)
+  ask(edit job, "q", [0])
+  expect answer_times(job) == [("q", job.now)]
+}
+
 // Does this many more words of a stage, taking the passages in order.
 fn work_through(edit job: Snapshot, stage: Stage, words: Int) {
   var left = words
@@ -67,4 +116,26 @@ test "a team that does each day's words is never behind, and ends on time" (
   }
 
   expect Report(job).status == :done
+}
+
+type Percent = Int where 0 <= it <= 100
+type Day = Int where 1 <= it <= 31
+
+test "a question never puts anyone further behind" (
+  rows: List<(PassageSize, Percent, Bool)>,
+  due: Day,
+  today: Day,
+) {
+  var job = started_job(due, rows.map(row => SomeWords(row.0)))
+  job.now = march_at(today, 12)
+  for i, (size, done, _) in rows { job.works[i].record(:translation, 1, size * done / 100) }
+  unasked = Report(job).behind
+
+  for i, (_, _, is_asked) in rows {
+    if is_asked { ask(edit job, "{i}", [i]) }
+  }
+
+  for late in Report(job).behind {
+    expect unasked.any(it => it.id == late.id and it.below_target >= late.below_target)
+  }
 }

@@ -22,6 +22,7 @@ pub fn started_job(due: Int, sizes: [SomeWords]) -> Snapshot {
     tempo: none,
     seats: Map(),
     works: [],
+    open_questions: [],
   }
 
   job.seats["tom"] = Seat { name: "Tom", role: :translator, daily_words: 1_000 }

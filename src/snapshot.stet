@@ -6,6 +6,8 @@ import ./extension { Baseline }
 import ./pace { Tempo }
 import ./passage { Work }
 
+pub data OpenQuestion { id: Text, passages: List<Text>, asked_at: Moment }
+
 pub data Snapshot {
   now: Moment,
   clock: WorkClock,
@@ -14,6 +16,7 @@ pub data Snapshot {
   tempo: Tempo?,
   seats: Map<Text, Seat>,
   works: List<Work>,
+  open_questions: List<OpenQuestion>,
 }
 
 // The working time until the deadline, which is negative once work has gone on past it.
