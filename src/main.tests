@@ -1,8 +1,9 @@
 // These tests run the real server on a simulated network, disk and clock.
+import json
 import tasks
 import server/access_test { Customer }
 import server/request_search
-import server/scenarios { anonymous, day, wait }
+import server/scenarios { Reply, anonymous, day, move_clock, power_loss, start, wait }
 import ./scenes { Team, join, progress, sign_up }
 
 with scenarios
@@ -295,6 +296,58 @@ test "a missed day is owed on the next, until a manager replans" {
     expect team.call("POST", "/replan").status() == 204
     expect team.report().text_at("status") == "on_track"
     expect team.get("/checkpoints").int_at("items.0.people.0.words") == 625
+  })
+}
+
+test "a stall is counted through an outage, and not again if the clock is set back" {
+  with_server(() => {
+    team = Team()
+    id = team.add_passage(100)
+    team.start()
+    _ = team.ask([id])
+    power_loss()
+    wait(3h)
+    start([])
+    _ = team.ask([id])
+    move_clock(-2h)
+    _ = team.ask([id])
+    wait(2h)
+    expect team.report().int_at("extension.silence_minutes") == 3 * 60
+  })
+}
+
+fn ask_with_key(team: Team, passage_id: Text) -> Reply {
+  about: List<Text> = [passage_id]
+  question = json.object().put("text", "Which term?").put("passages", about).finish()
+  team.translator.client.with_header("idempotency-key", passage_id)
+    .post("{team.path}/questions", question)
+}
+
+test "whatever fails, an acknowledged question holds its passage, and a retry asks it once" {
+  with_server(() => {
+    team = Team()
+    ids = [team.add_passage(100), team.add_passage(100)]
+    team.start()
+    replies = simulate(() => tasks.map_index(2, i => ask_with_key(team, ids[i])))
+    for i, reply in replies {
+      if reply.end is :status(201) {
+        expect team.get("/passages/{ids[i]}").int_at("tally.blocked") == 100
+      }
+    }
+
+    for id in ids { expect ask_with_key(team, id).status() == 201 }
+    expect team.get("/questions").int_at("items.size") == 2
+    expect team.report().int_at("words.blocked") == 200
+  })
+}
+
+test "a session ends at logout, and logging in begins another" {
+  with_server(() => {
+    ann = sign_up("ann")
+    expect ann.post("/logout", "").status() == 204
+    expect ann.get("/jobs").status() == 401
+    login = anonymous().post("/login", `{"name":"ann","password":"ann password"}`)
+    expect scenarios.as_user("ann").with_login(login).get("/jobs").status() == 200
   })
 }
 
