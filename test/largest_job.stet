@@ -1,0 +1,79 @@
+// Gives the built server a job with as many passages and questions as it allows, kills it, and
+// checks what it reports after a restart.
+import exec
+import json
+import settings
+import web
+
+fn start_server() -> exec.Child {
+  program = settings.program("PROGRAM") else panic("PROGRAM isn't set")
+  options = exec.Start { output: :pipe, error: :inherit, overrides: exec.any_environment() }
+  :started(server) = exec.start(program, options) else panic("the server didn't start")
+  if Exec.stream(server, :output)?.next() is none { panic("the server never said that it's ready") }
+  server
+}
+
+fn send(api: web.Client, method: Str, path: Url, body: Str = "") -> json.Doc {
+  request = web.Request { method, body: :bytes("application/json", body) }
+  json.parse(api.request(path, request).body)
+}
+
+fn join(api: web.Client, name: Str) -> json.Doc {
+  send(
+    api,
+    "POST",
+    "/join",
+    json.object().put("name", name).put("password", "a long password").finish(),
+  )
+}
+
+// Returns the member id of a new person in this role.
+fn hire(api: web.Client, job: Str, role: Str) -> Text {
+  id = join(api, role).at("id").text()
+  seat = json.object().put("name", role).put("role", role).put("daily_words", 1_000_000)
+  _ = send(api, "PUT", "/jobs/{job}/people/{id}", seat.finish())
+  id
+}
+
+// Adds 5,000 passages of a million words, and asks about 4,000 of them.
+fn fill(api: web.Client, job: Str) {
+  passage = json.object()
+    .put("title", "t".repeat(200))
+    .object("source", json.object().put("words", 1_000_000))
+    .put("translator", hire(api, job, "translator"))
+    .put("reviewer", hire(api, job, "reviewer"))
+    .finish()
+  ids = List.filled_by(
+    5_000,
+    _ => send(api, "POST", "/jobs/{job}/passages", passage).at("id").text(),
+  )
+
+  for i in 0..2_000 {
+    first = i % 40 * 100
+    question =
+      json.object().put("text", "q".repeat(4_000)).put("passages", copy ids[first..first + 100])
+    _ = send(api, "POST", "/jobs/{job}/questions", question.finish())
+  }
+}
+
+fn main() {
+  url = settings.url("URL") else panic("URL isn't set")
+  var api = web.Client { site: web.site(url) }, server = start_server()
+  api.auth = web.bearer_from_secret(join(api, "manager").at("token").text(), url)
+  job = send(api, "POST", "/jobs", `{"title":"Archive","deadline":"9999-12-31"}`).at("id").text()
+  fill(api, job)
+  _ = send(api, "POST", "/jobs/{job}/start")
+
+  _ = exec.stop(server, :kill, 0s)
+  server = start_server()
+  report = json.parse(api.get("/jobs/{job}/report").body)
+  if report.at("words").at("blocked").int() != 4_000_000_000 { panic("blocked words are lost") }
+  if report.at("words").at("waiting").int() != 1_000_000_000 { panic("waiting words are lost") }
+  if report.at("answers_needed").items().count() != 2_000 { panic("questions are lost") }
+
+  page = json.parse(api.get("/jobs/{job}/checkpoints?limit=200").body)
+  if page.at("items").items().count() != 200 { panic("checkpoints are missing") }
+
+  _ = api.request("/jobs/{job}", web.Request { method: "DELETE" })
+  if exec.stop(server, :term, 10s) is not :exited(0) { panic("the server didn't stop cleanly") }
+}
