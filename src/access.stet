@@ -65,35 +65,35 @@ pub fn Viewer.seats(self, state: State) -> Map<Text, Seat> {
   Map.of(state.seats.all().under(@job_id()).to_list(), (((_, id), row)) => (id, @open(row)))
 }
 
+fn Viewer.open_questions(self, state: State) -> List<OpenQuestion> {
+  var found = List<OpenQuestion>()
+  for row in state.questions.all_with_key(it => it.unanswered, @job_id()) {
+    Question { passages, asked_at, .. } = @open(row.value())
+    found.push(OpenQuestion { id: row.key().1, passages, asked_at })
+  }
+
+  found
+}
+
+// The ids of the passages that are waiting for an answer.
+pub fn Viewer.held(self, state: State) -> Set<Text> {
+  var ids = Set<Text>()
+  for question in @open_questions(state) { ids.extend(question.passages) }
+  ids
+}
+
 pub fn Viewer.work(self, state: State, id: Str) -> Work {
-  @to_work(state, id, error.found(state.passages.get(@key(id))))
+  @to_work(id, error.found(state.passages.get(@key(id))), @held(state))
 }
 
 // The job's passages, in the order that they were entered.
 pub fn Viewer.works(self, state: State) -> List<Work> {
-  var works = List<Work>()
-  for row in state.passages.all().under(@job_id()) {
-    works.push(@to_work(state, row.key().1, row.value()))
-  }
-
-  works
+  held = @held(state)
+  state.passages.all().under(@job_id()).map(row => @to_work(row.key().1, row.value(), held))
 }
 
-fn Viewer.to_work(self, state: State, id: Str, stored: Private<Passage>) -> Work {
-  is_held = state.questions.count_by(it => it.holding, @key(id)) > 0
-  Work { id, passage: @open(stored), is_held }
-}
-
-fn Viewer.open_questions(self, state: State) -> List<OpenQuestion> {
-  var found = List<OpenQuestion>()
-  for row in state.questions.all().under(@job_id()) {
-    Question { passages, asked_at, answer, .. } = @open(row.value())
-    if answer is none {
-      found.push(OpenQuestion { id: row.key().1, passages, asked_at })
-    }
-  }
-
-  found
+pub fn Viewer.to_work(self, id: Str, stored: Private<Passage>, held: Set<Text>) -> Work {
+  Work { id, passage: @open(stored), is_held: held.has(id) }
 }
 
 pub fn Viewer.snapshot(self, state: State, now: Moment) -> Snapshot {

@@ -172,6 +172,7 @@ test "a question pauses only its passages, until every question about them is an
     expect team.translate(asked, 40).status() == 200
     (first, second) = (team.ask([asked]), team.ask([asked, asked]))
     expect team.get("/passages/{asked}").int_at("tally.blocked") == 100
+    expect team.get("/passages").int_at("items.0.tally.blocked") == 100
     expect team.review(asked, 40).text_at("error") == "blocked"
     expect team.translate(other, 50).int_at("tally.blocked") == 0
 

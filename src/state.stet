@@ -49,14 +49,12 @@ pub SeatIndexes is store.Indexes<(Text, Text), Private<Seat>> {
   fn add_keys(edit self, key: (Text, Text), _stored: Private<Seat>) { @member.add(key.1) }
 }
 
-// The unanswered questions about each passage. This alone says whether a passage is held.
-pub data QuestionIndexes { holding: store.Index<(Text, Text)> }
+// Each job's unanswered questions. These alone say which passages are held.
+pub data QuestionIndexes { unanswered: store.Index<Text> }
 
 pub QuestionIndexes is store.Indexes<(Text, Text), Private<Question>> {
   fn add_keys(edit self, key: (Text, Text), stored: Private<Question>) {
-    question = stored.read_for_index(@holding)
-    if question.answer is not none { return }
-    for id in question.passages { @holding.add((key.0, id)) }
+    if stored.read_for_index(@unanswered).answer is none { @unanswered.add(key.0) }
   }
 }
 

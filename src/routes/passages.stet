@@ -54,7 +54,11 @@ fn list(caller: SignedIn<Text>, request: Request, job: Str, wanted: Wanted) -> P
   database.read(request, state => {
     viewer = access.viewer_for(state, caller, job)
     rows = state.passages.all().under(job)
-    page = rows.page(wanted.from, wanted.limit, ((_, id), _) => view(viewer.work(state, id)))
+    held = viewer.held(state)
+    page = rows.page(wanted.from, wanted.limit, ((_, id), row) => {
+      view(viewer.to_work(id, row, held))
+    })
+
     Page { items: page.items, next: page.next }
   })
 }
