@@ -1,4 +1,6 @@
+import random
 import ./checkpoints
+import ./crew { Seat }
 import ./passage { SomeWords, Stage }
 import ./samples { march_at, started_job }
 import ./snapshot { OpenQuestion }
@@ -138,4 +140,53 @@ test "a question never puts anyone further behind" (
   for late in Report(job).behind {
     expect unasked.any(it => it.id == late.id and it.below_target >= late.below_target)
   }
+}
+
+// Does up to this many of a person's words, taking those that are ready in order.
+fn work_as(edit job: Snapshot, id: Str, words: Int) {
+  var left = words
+  for edit work in job.works {
+    for stage in Stage.all {
+      share = min(left, work.ready_for(id, stage))
+      work.record(stage, 1, work.passage.words_done(stage) + share)
+      left -= share
+    }
+  }
+}
+
+// A job of up to 30 passages, shared among two translators and two reviewers.
+fn shared_job(seed: Int) -> Snapshot {
+  var rng = random.new(seed)
+  sizes = List.filled_by(1 + rng.below(30), _ => SomeWords(1 + rng.below(3_000)))
+  var job = started_job(10 + rng.below(22), sizes)
+  job.seats = Map()
+  for role in [Role.translator, Role.reviewer] {
+    for i in 0..2 {
+      job.seats["{role} {i}"] = Seat { name: "", role, daily_words: 500 + rng.below(3_000) }
+    }
+  }
+
+  for edit work in job.works {
+    work.passage.translator = "translator {rng.below(2)}"
+    work.passage.reviewer = "reviewer {rng.below(2)}"
+  }
+
+  job.tempo = Tempo(job)
+  job
+}
+
+test "a larger team that does each morning's words is on track each evening" {
+  var job = shared_job(each(0..300))
+  if Report(job).status is :late { return }
+  for date in checkpoints.upcoming(job, none, 99).map(it => it.date) {
+    for target in checkpoints.upcoming(job, none, 1)[0].people {
+      work_as(edit job, target.id, target.words)
+    }
+
+    job.now = march_at(date.day, 17)
+    expect who_is_behind(job) == []
+    expect Report(job).status is :on_track | :done
+  }
+
+  expect Report(job).status == :done
 }
