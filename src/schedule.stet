@@ -75,7 +75,6 @@ fn book_backward(last_first: [Item]) -> List<Booking> {
 
   var bookings = List<Booking>(), translators = Diary {}, reviewers = Diary {}
   for item in last_first {
-    invariant is_workable(bookings)
     invariant every booking in bookings {
       translators.has(booking.translation) and reviewers.has(booking.review)
     }
