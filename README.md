@@ -90,8 +90,9 @@ Proved:
 - Only someone on a job can read its rows or change them. That trusts sign-in and the store.
 
 Only tested: which passages a question holds, that silence is counted before each change, working
-time and the conversion of extensions into dates, the daily targets and the size of a lag, when
-answers are needed, the status, what each role may do, and that data survives crashes and retries.
+time and the size of an extension, turning passages and capacities into the schedule's tasks, the
+daily targets and the size of a lag, when answers are needed, the status, what each role may do, and
+that data survives crashes and retries.
 
 Checked at run time: overflow, and the quotas. Those are 1,000 jobs for each creator, and 200 people,
 5,000 passages and 2,000 questions for each job. A passage has up to a million words, and a question

@@ -72,7 +72,9 @@ fn lags(job: Snapshot, plans: Plans) -> List<Lag> {
 }
 
 fn lag(load: Load, works: [Work], checkpoint: WorkTime, tempo: Tempo) -> Lag? {
-  claim if result is not none { works.any(work => can_work_on(load, work)) }
+  claim if result is some(found) {
+    found.id == load.member and works.any(work => can_work_on(load, work))
+  }
 
   var ready = 0
   for work in works { ready += work.ready_for(load.member, load.stage) }
