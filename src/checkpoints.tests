@@ -22,6 +22,7 @@ test "a shortfall is added to today's words, and the totals stay where they were
   job.now = march_at(2, 12)
   expect daily_words(job, "tom") == [700, 500, 500, 0]
   expect column(job, "tom", it => it.target_total) == [1_000, 1_500, 2_000, 2_000]
+  expect column(job, "tom", it => it.minimum_total) == [300, 500, 1_500, 2_000]
 }
 
 test "other words take the place of a blocked passage's" {

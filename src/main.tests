@@ -300,6 +300,23 @@ test "a missed day is owed on the next, until a manager replans" {
   })
 }
 
+test "a replan keeps the extension that has been earned" {
+  with_server(() => {
+    team = Team()
+    id = team.add_passage(100)
+    team.start()
+    _ = team.ask([id])
+    wait(2h)
+    _ = team.add_passage(500)
+    expect team.call("PATCH", "", `{"deadline":"2027-03-19"}`).status() == 200
+    earned = team.report()
+    expect earned.text_at("extension.earned_deadline") == "2027-03-15T15:00:00.000Z"
+
+    expect team.call("POST", "/replan").status() == 204
+    expect team.report().json_at("extension") == earned.json_at("extension")
+  })
+}
+
 test "a stall is counted through an outage, and not again if the clock is set back" {
   with_server(() => {
     team = Team()

@@ -36,6 +36,16 @@ test "a reviewer is only behind on words that have reached them, and aren't bloc
   expect who_is_behind(job) == [] and Report(job).is_stalled
 }
 
+test "even past the deadline, a lag is no more than the words that are ready" {
+  var job = started_job(5, [1_000, 1_000])
+  job.now = march_at(8, 9)
+  job.works[0].record(:translation, 1, 999)
+  job.works[1].record(:translation, 1, 300)
+  expect who_is_behind(job) == [("rae", 1_299, 1_299), ("tom", 701, 701)]
+  job.works[1].is_held = true
+  expect who_is_behind(job) == [("rae", 999, 999), ("tom", 1, 1)]
+}
+
 test "an impossible deadline is late at once, and nobody is blamed before a checkpoint" {
   job = started_job(1, [5_000])
   expect Report(job).status == :late and who_is_behind(job) == []
@@ -78,6 +88,15 @@ test "an answer at the time that it's needed keeps the deadline, and a later one
   expect Report(job).status == :on_track
   job.now += 1ms
   expect Report(job).status == :late and Report(job).answers_needed[0].is_overdue
+}
+
+// The forecast is in whole milliseconds, so only in the first is an answer overdue but not late.
+test "an overdue answer puts a job at risk, though nobody is behind" {
+  var job = started_job(5, [1_000])
+  ask(edit job, "q", [0])
+  job.now = march_at(4, 13) + 1us
+  expect Report(job).answers_needed[0].is_overdue and who_is_behind(job) == []
+  expect Report(job).status == :at_risk
 }
 
 test "an answer is needed early if there's no room for its passage at the end" {
