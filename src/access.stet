@@ -7,7 +7,7 @@ import ./calendar { WorkClock }
 import ./crew { Role, Seat }
 import ./passage { Passage, Stage, Work }
 import ./snapshot { OpenQuestion, Snapshot }
-import ./state { Job, Question, State }
+import ./state { Job, opened, Question, State }
 
 // Someone who has a seat on a job. It's the only way for a handler to look inside that job's rows.
 pub check Viewer { reader: Reader, member: Text, role: Role }
@@ -57,7 +57,9 @@ pub fn Viewer.open<T: Copy>(self, stored: Private<T>) -> T {
 }
 
 pub fn Viewer.job(self, state: State) -> Job {
-  @open(state.jobs.get(@job_id()) else panic("a seat's job exists"))
+  claim identical(opened(state.jobs.row(@job_id()), @job_id()), some(result))
+
+  state.job(@reader) else panic("a seat's job exists")
 }
 
 // The job's people, by member id.

@@ -14,6 +14,18 @@ pub data Baseline {
   silence: Silence,
 }
 
+// Whether this has the same terms as an earlier baseline, and at least its silence.
+pub fn Baseline.keeps(self, earlier: Baseline) -> Bool {
+  // A new term won't compile until it's listed here.
+  Baseline { started_at, deadline, weighted_words, daily_words, silence } = earlier
+  @started_at == started_at
+    and @deadline == deadline
+    and @weighted_words == weighted_words
+    and @daily_words == daily_words
+    and @silence.earned >= silence.earned
+    and @silence.counted_to >= silence.counted_to
+}
+
 pub type TeamCapacity = Int where it >= 1
 
 // What a team can finish in a day, which the slower stage decides. It's none if a stage has nobody.

@@ -19,9 +19,13 @@ import ./routes/questions
 import ./routes/reports
 import ./state { database }
 
-// With the claims on these two functions, this shows that a job's rows are only read for its
-// people.
-claim never uses private_rows.read_as except [access.viewer_for, access.writer_for]
+// With the claims on the first two functions, this shows that a job's rows are only read for its
+// people. The rules read them too, but only to accept or refuse a change to that job.
+claim never uses private_rows.read_as except [
+  access.viewer_for,
+  access.writer_for,
+  state.State.rules,
+]
 
 // So that no route edits a job without first counting the client's silence.
 claim never uses access.writer_for except [changes.begin]

@@ -1,6 +1,6 @@
 // The stored data, and the rules that every change to it has to pass.
 import time { Date }
-import server/private_rows { Private }
+import server/private_rows { Private, Reader }
 import server/saved_state { Tx }
 import server/store
 import ./calendar { Calendar }
@@ -72,6 +72,26 @@ pub State is store.Tables
 
 pub const database = saved_state.Database<State>.new()
 
+pub fn State.job(self, reader: Reader) -> Job? {
+  claim identical(result, opened(@jobs.row(reader.owner), reader.owner))
+
+  stored = try @jobs.get(reader.owner)
+  stored.read(reader)
+}
+
+// What a row holds, if it exists and belongs to this job.
+pub spec fn opened<T: Copy>(row: Private<T>?, job: Str) -> T? {
+  stored = try row
+  stored.read(private_rows.read_as(job))
+}
+
+pub fn State.save_job(edit self, id: Str, job: Job) {
+  claim identical(opened(@jobs.row(id), id), some(job))
+  claim @jobs.differs_only_at(old @jobs, id)
+
+  @jobs.put(id, Private(id, job))
+}
+
 pub fn State.remove_job(edit self, job: Str) {
   // A new table won't compile until it's listed here.
   State { jobs: _, seats: _, passages: _, questions: _ } = self
@@ -84,6 +104,14 @@ pub fn State.remove_job(edit self, job: Str) {
 // Anyone may create a job, and from then on it takes a seat to change it.
 fn State.lets_in(self, member: Str, job: Str) -> Bool {
   not @jobs.has(job) or @seats.has((job, member))
+}
+
+fn Job.starts_at(self, now: Moment) -> Bool {
+  @baseline is some(new)
+    and new.started_at == now
+    and new.deadline == @deadline
+    and new.silence.earned == 0
+    and new.silence.counted_to == now
 }
 
 pub State is saved_state.Stored {
@@ -102,6 +130,17 @@ pub State is saved_state.Stored {
       )
     kept_only_crew = tx.keeps_rule("only a job's people change it", only_crew)
     proved require kept_only_crew
+
+    baseline_stands = jobs.all_changes(before.jobs, (id, _, row) => {
+      reader = private_rows.read_as(id)
+      job = after.job(reader) else return row is none
+      agreed =
+        before.job(reader)?.baseline else return job.baseline is none or job.starts_at(tx.now)
+      job.baseline is some(baseline) and baseline.keeps(agreed)
+    })
+
+    kept_baseline = tx.keeps_rule("what was agreed and earned is kept", baseline_stands)
+    proved require kept_baseline
 
     few_seats = seats.all_changes(before.seats, ((job, _), _, _) => seats.count_under(job) <= 200)
     tx.guard_rule("seat quota", few_seats, message: "A job can have at most 200 people.")

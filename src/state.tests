@@ -1,13 +1,20 @@
 // These tests break each rule in `State.rules` on purpose. The routes never do, so nothing else
 // would notice if a rule were weakened or removed.
 
-import ./passage { Source }
+import ./calendar { WorkClock }
+import ./extension { Silence }
+import ./passage { Source, Work }
+import ./samples { march, march_at }
 
 // Returns the rule that `user_id` would break by making this edit to a State that has Ann's job.
 fn broken_rule(user_id: Str, make_edit: fn(edit State)) -> Text? {
   var before = State {}
   add_job(edit before, "job")
-  var after = copy before, tx = saved_state.fake_tx(user_id, Moment.epoch())
+  broken_from(before, user_id, march_at(1, 9), make_edit)
+}
+
+fn broken_from(before: State, user_id: Str, now: Moment, make_edit: fn(edit State)) -> Text? {
+  var after = copy before, tx = saved_state.fake_tx(user_id, now)
   make_edit(edit after)
   saved_state.run_rules(before, after, edit tx)
   tx.broken_rule.map(rule => "{rule.text()}")
@@ -81,4 +88,78 @@ test "a job has at most 2,000 questions" {
   added = each(1_999, 2_000)
   broken = broken_rule("ann", state => for i in 0..added { add_question(edit state, "job", "{i}") })
   expect (broken is none) == (added == 1_999)
+}
+
+fn edit_job(edit state: State, change: fn(edit Job)) {
+  stored = state.jobs.get("job") else panic("Ann has a job")
+  var job: Job = stored.read(private_rows.read_as("job")) else panic("it owns its row")
+  change(edit job)
+  state.jobs.put("job", Private("job", job))
+}
+
+// The silence of a job that has stood still between these hours of March 1.
+fn stall(from: Int, to: Int) -> Silence {
+  held = Work { id: "first", passage: Passage("", Source { words: 9 }, "", ""), is_held: true }
+  var silence = Silence(march_at(1, from))
+  silence.count_to(march_at(1, to), [held], WorkClock(Calendar {}))
+  silence
+}
+
+fn agreed(silence: Silence) -> Baseline {
+  Baseline {
+    started_at: march_at(1, 9),
+    deadline: Date.from_day_number(0),
+    weighted_words: 9,
+    daily_words: 100,
+    silence,
+  }
+}
+
+fn set_baseline(edit state: State, baseline: Baseline?) {
+  edit_job(edit state, job => job.baseline = baseline)
+}
+
+// Ann's job at 11:00, when it has stood still since it started at 9:00.
+fn stalled_job() -> State {
+  var state = State {}
+  add_job(edit state, "job")
+  set_baseline(edit state, agreed(stall(9, 11)))
+  state
+}
+
+test "a job starts now, with its own deadline and nothing earned" {
+  fair = agreed(stall(9, 9))
+  expect broken_rule("ann", state => set_baseline(edit state, fair)) is none
+  unfair = each(
+    agreed(stall(9, 10)),
+    agreed(stall(8, 8)),
+    Baseline { ..fair, started_at: march_at(1, 8) },
+    Baseline { ..fair, deadline: march(2) },
+  )
+  expect broken_rule("ann", state => set_baseline(edit state, unfair))
+    == "what was agreed and earned is kept"
+}
+
+test "nothing rewrites what was agreed, or takes back what was earned" {
+  kept = agreed(stall(9, 11))
+  rewritten: List<Baseline?> = [
+    none,
+    agreed(stall(11, 11)),
+    agreed(stall(9, 10)),
+    Baseline { ..kept, started_at: march_at(1, 11) },
+    Baseline { ..kept, deadline: march(2) },
+    Baseline { ..kept, weighted_words: 10 },
+    Baseline { ..kept, daily_words: 1 },
+  ]
+  for baseline in rewritten {
+    expect broken_from(
+      stalled_job(),
+      "ann",
+      march_at(1, 11),
+      state => set_baseline(edit state, baseline),
+    ) == "what was agreed and earned is kept"
+  }
+
+  expect broken_from(stalled_job(), "ann", march_at(1, 12), state => state.remove_job("job"))
+    is none
 }

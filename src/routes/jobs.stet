@@ -78,7 +78,7 @@ fn change(
     row.title = edited.title
     row.deadline = edited.deadline
     row.calendar.holidays = edited.holidays
-    state.jobs.put(job, Private(job, row))
+    state.save_job(job, row)
     http.json_of(200, view(job, row))
   })
 }
@@ -118,7 +118,7 @@ fn start(caller: SignedIn<Text>, request: Request, job: Str) -> Response {
 
     row.tempo = Tempo(viewer.snapshot(state, tx.now))
 
-    state.jobs.put(job, Private(job, row))
+    state.save_job(job, row)
     http.json_of(200, view(job, row))
   })
 }
@@ -133,7 +133,7 @@ fn replan(caller: SignedIn<Text>, request: Request, job: Str) -> Response {
     }
 
     row.tempo = Tempo(viewer.snapshot(state, tx.now))
-    state.jobs.put(job, Private(job, row))
+    state.save_job(job, row)
     http.empty(204)
   })
 }
