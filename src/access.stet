@@ -53,6 +53,8 @@ pub fn Viewer.job_id(self) -> Str { @reader.owner }
 pub fn Viewer.key(self, id: Str) -> (Text, Text) { (@job_id(), id) }
 
 pub fn Viewer.open<T: Copy>(self, stored: Private<T>) -> T {
+  claim identical(opened(stored, @job_id()), some(result))
+
   stored.read(@reader) else panic("a row that's found under a job belongs to it")
 }
 
@@ -68,30 +70,68 @@ pub fn Viewer.seats(self, state: State) -> Map<Text, Seat> {
 }
 
 fn Viewer.open_questions(self, state: State) -> List<OpenQuestion> {
-  var found = List<OpenQuestion>()
-  for row in state.questions.all_with_key(it => it.unanswered, @job_id()) {
-    Question { passages, asked_at, .. } = @open(row.value())
-    found.push(OpenQuestion { id: row.key().1, passages, asked_at })
+  claim every open in result {
+    opened(state.questions.row(@key(open.id)), @job_id()) is some(asked)
+      and asked.answer is none
+      and asked.passages == open.passages
   }
 
-  found
+  claim every id: Text {
+    if opened(state.questions.row(@key(id)), @job_id()) is some(asked) and asked.answer is none {
+      result.any(open => open.id == id)
+    }
+  }
+
+  keys = state.questions.all_with_key(it => it.unanswered, @job_id()).keys()
+  prove every key in keys { key.0 == @job_id() }
+  prove every key in keys {
+    if opened(state.questions.row(key), @job_id()) is some(asked) { asked.answer is none }
+  }
+
+  prove every id: Text {
+    if opened(state.questions.row(@key(id)), @job_id()) is some(asked) and asked.answer is none {
+      keys.has(@key(id))
+    }
+  }
+
+  keys.map(key => {
+    Question { passages, asked_at, .. } =
+      @open(state.questions.get(key) else panic("an index lists rows that exist"))
+    OpenQuestion { id: key.1, passages, asked_at }
+  })
 }
 
 // The ids of the passages that are waiting for an answer.
 pub fn Viewer.held(self, state: State) -> Set<Text> {
+  claim every id: Text { result.has(id) == state.holds(@job_id(), id) }
+
   var ids = Set<Text>()
   for question in @open_questions(state) { ids.extend(question.passages) }
   ids
 }
 
 pub fn Viewer.work(self, state: State, id: Str) -> Work {
+  claim if succeeds { result.id == id and state.has_work(@job_id(), result) }
+
   @to_work(id, error.found(state.passages.get(@key(id))), @held(state))
 }
 
 // The job's passages, in the order that they were entered.
 pub fn Viewer.works(self, state: State) -> List<Work> {
+  claim state.has_just(@job_id(), result)
+
   held = @held(state)
-  state.passages.all().under(@job_id()).map(row => @to_work(row.key().1, row.value(), held))
+  rows = state.passages.all().under(@job_id()).to_list()
+  prove every row in rows { row.0.0 == @job_id() }
+  prove every j in 0..rows.size {
+    every i in 0..j { rows[i].0 != rows[j].0 }
+  }
+
+  prove every id: Text {
+    if state.passages.has(@key(id)) { rows.any(row => row.0 == @key(id)) }
+  }
+
+  rows.map((((_, id), stored)) => @to_work(id, stored, held))
 }
 
 pub fn Viewer.to_work(self, id: Str, stored: Private<Passage>, held: Set<Text>) -> Work {
@@ -99,6 +139,11 @@ pub fn Viewer.to_work(self, id: Str, stored: Private<Passage>, held: Set<Text>) 
 }
 
 pub fn Viewer.snapshot(self, state: State, now: Moment) -> Snapshot {
+  claim state.has_just(@job_id(), result.works)
+  claim opened(state.jobs.row(@job_id()), @job_id()) is some(job)
+    and result.baseline == job.baseline
+    and result.deadline == job.deadline
+
   Job { calendar, deadline, baseline, tempo, .. } = @job(state)
   Snapshot {
     now,

@@ -1,4 +1,6 @@
 // The stored data, and the rules that every change to it has to pass.
+part state_terms
+
 import time { Date }
 import server/private_rows { Private, Reader }
 import server/saved_state { Tx }
@@ -7,7 +9,7 @@ import ./calendar { Calendar }
 import ./crew { Seat }
 import ./extension { Baseline }
 import ./pace { Tempo }
-import ./passage { Passage }
+import ./passage { Passage, Work }
 
 pub type Title = Text where 1 <= it.size <= 200
 
@@ -77,12 +79,6 @@ pub fn State.job(self, reader: Reader) -> Job? {
 
   stored = try @jobs.get(reader.owner)
   stored.read(reader)
-}
-
-// What a row holds, if it exists and belongs to this job.
-pub spec fn opened<T: Copy>(row: Private<T>?, job: Str) -> T? {
-  stored = try row
-  stored.read(private_rows.read_as(job))
 }
 
 pub fn State.save_job(edit self, id: Str, job: Job) {
