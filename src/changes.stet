@@ -1,19 +1,23 @@
 // The first step of every change to a job.
+import server/private_rows
 import server/saved_state { Tx }
 import ./access { Action, Viewer }
 import ./calendar { WorkClock }
-import ./state { opened, State }
+import ./state { opened, stall_shows_in_works, State }
 
 // Checks the caller's role, and counts the client's silence up to now. That has to come before any
 // edit, since nothing else records how the passages and the calendar stood in the meantime.
 pub fn begin(edit state: State, tx: Tx, job_id: Str, action: Action) -> Viewer {
+  spec reader = private_rows.read_as(job_id)
   claim if succeeds {
     result.job_id() == job_id
       and state.jobs.differs_only_at(old state.jobs, job_id)
       and opened((old state.jobs).row(job_id), job_id) is some(was)
       and opened(state.jobs.row(job_id), job_id) is some(counted)
       and if was.baseline is some(agreed) {
-        counted.baseline is some(kept) and kept.keeps(agreed)
+        counted.baseline is some(kept)
+          and kept.keeps(agreed)
+          and (old state).counts_to(reader, tx.now, kept.silence)
       } else {
         counted.baseline is none
       }
@@ -22,7 +26,10 @@ pub fn begin(edit state: State, tx: Tx, job_id: Str, action: Action) -> Viewer {
   viewer = access.writer_for(state, tx, job_id, action)
   var job = viewer.job(state)
   if edit job.baseline is some(baseline) {
-    baseline.silence.count_to(tx.now, viewer.works(state), WorkClock(job.calendar))
+    works = viewer.works(state)
+    proof stall_shows_in_works(state, reader, works)
+    baseline.silence.count_to(tx.now, works, WorkClock(job.calendar))
+    proof unfold state.counts_to(reader, tx.now, baseline.silence)
     state.save_job(job_id, job)
   }
 

@@ -93,4 +93,4 @@ pub fn is_stalled(works: [Work]) -> Bool {
     and not works.any(work => work.tally().waiting > 0 or work.tally().translated > 0)
 }
 
-spec fn is_unfinished(work: Work) -> Bool { work.passage.reviewed < work.passage.source.words }
+pub spec fn is_unfinished(work: Work) -> Bool { work.passage.reviewed < work.passage.source.words }

@@ -5,9 +5,9 @@ import time { Date }
 import server/private_rows { Private, Reader }
 import server/saved_state { Tx }
 import server/store
-import ./calendar { Calendar }
+import ./calendar { Calendar, WorkClock }
 import ./crew { Seat }
-import ./extension { Baseline }
+import ./extension { Baseline, Silence }
 import ./pace { Tempo }
 import ./passage { Passage, Work }
 
@@ -110,6 +110,11 @@ fn Job.starts_at(self, now: Moment) -> Bool {
     and new.silence.counted_to == now
 }
 
+fn State.has_counted(self, reader: Reader, now: Moment) -> Bool {
+  baseline = @job(reader)?.baseline else return true
+  baseline.silence.counted_to >= now
+}
+
 pub State is saved_state.Stored {
   keeps_members = true
 
@@ -137,6 +142,26 @@ pub State is saved_state.Stored {
 
     kept_baseline = tx.keeps_rule("what was agreed and earned is kept", baseline_stands)
     proved require kept_baseline
+
+    is_counted = jobs.all_changes(
+      before.jobs,
+      (job, _, _) => after.has_counted(private_rows.read_as(job), tx.now),
+    )
+      and passages.all_changes(
+        before.passages,
+        ((job, _), _, _) => after.has_counted(private_rows.read_as(job), tx.now),
+      )
+      and questions.all_changes(
+        before.questions,
+        ((job, _), _, _) => after.has_counted(private_rows.read_as(job), tx.now),
+      )
+    kept_counted = tx.keeps_rule("silence is counted up to each change", is_counted)
+    proved require kept_counted
+
+    // The count goes by the rows as they were before the change. Testing that would read them all.
+    if not tx.skips_proof {
+      proved require after.counts_fairly(before, tx.now)
+    }
 
     few_seats = seats.all_changes(before.seats, ((job, _), _, _) => seats.count_under(job) <= 200)
     tx.guard_rule("seat quota", few_seats, message: "A job can have at most 200 people.")

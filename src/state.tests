@@ -163,3 +163,17 @@ test "nothing rewrites what was agreed, or takes back what was earned" {
   expect broken_from(stalled_job(), "ann", march_at(1, 12), state => state.remove_job("job"))
     is none
 }
+
+test "a started job doesn't change until its silence is counted" {
+  (is_counted, edited) = (each(false, true), each(0..3))
+  broken = broken_from(stalled_job(), "ann", march_at(1, 12), state => {
+    if is_counted { set_baseline(edit state, agreed(stall(9, 12))) }
+    match edited {
+      0 => add_passage(edit state, "job", "new")
+      1 => add_question(edit state, "job", "new")
+      else => edit_job(edit state, job => job.calendar.holidays = [march(1)])
+    }
+  })
+
+  expect broken == if is_counted { none } else { "silence is counted up to each change" }
+}
