@@ -71,12 +71,22 @@ pub fn WorkClock.close_of(self, date: Date) -> WorkTime {
 }
 
 pub fn WorkClock.time_at(self, moment: Moment) -> WorkTime {
-  local = @zone.to_local(moment)
+  local = @latest_shown(moment)
   since_opening = max(local.time.ms_since_midnight() - @opens.ms_since_midnight(), 0)
   min(@day_from(local.date) * @day_length + since_opening, @close_of(local.date))
 }
 
-// A working hour that's repeated when the clocks go back isn't negative time.
+// The latest time that the job's clocks have shown by this moment. When they go back, it stands
+// still until they catch up, or the repeated hour could be counted twice.
+fn WorkClock.latest_shown(self, moment: Moment) -> zone.LocalTime {
+  local = @zone.to_local(moment)
+  :ambiguous(first, second) = @zone.to_moment(local) else return local
+  if moment < second { return local }
+
+  change = @zone.next_change(first) else panic("the clocks change between those two")
+  @zone.to_local(change - 1ms)
+}
+
 pub fn WorkClock.between(self, from: Moment, to: Moment) -> Int {
   max(@time_at(to) - @time_at(from), 0)
 }

@@ -25,6 +25,26 @@ test "working hours follow the job's zone through a clock change" {
   expect clock.end_moment(friday_close + 1) == at("2027-03-29T07:00:00.001Z")
 }
 
+test "an hour that's repeated counts once, however often the time is counted" {
+  (time_zone, change, worked) = each(
+    ("Europe/London", "2027-10-31T01:00:00Z", 180m),
+    ("America/Santiago", "2027-04-04T03:00:00Z", 179m),     // It goes back from midnight.
+    ("America/Havana", "2027-11-07T05:00:00Z", 179m),       // It goes back to midnight.
+    ("Australia/Lord_Howe", "2027-04-03T15:00:00Z", 210m),  // It goes back by half an hour.
+  )
+  clock = WorkClock(Calendar {
+    time_zone,
+    weekdays: copy Weekday.all[..],
+    opens: TimeOfDay { hour: 0, minute: 0, second: 0, ms: 0 },
+    closes: TimeOfDay { hour: 23, minute: 59, second: 0, ms: 0 },
+  })
+
+  first = at(change) - 2h + each(0us, 1us, 7m)
+  counted = List.filled_by(24, i => clock.between(first + 10m * i, first + 10m * (i + 1)))
+  expect counted.sum() == clock.between(first, first + 4h)
+  expect counted.sum() == worked.ms()
+}
+
 test "there's no date beyond either end of the calendar" {
   clock = WorkClock(Calendar { weekdays: copy Weekday.all[..] })
   (first, last) = (on("0000-01-01"), on("9999-12-31"))
