@@ -26,6 +26,9 @@ fn Tempo.stretch(self, lead: Lead) -> Lead {
 pub data Plans { in_order: List<Booking>, blocked_last: List<Booking> }
 
 pub fn Plans.new(job: Snapshot) -> Plans {
+  claim gets_done(job, result.in_order)
+  claim gets_done(job, result.blocked_last)
+
   items = job.works.map(work => Item { ..item(job, work), goes_last: work.is_held })
   Plans { in_order: plan(job), blocked_last: schedule.plan(items) }
 }
@@ -42,9 +45,41 @@ pub fn Plans.latest_starts(self, job: Snapshot) -> Map<Text, WorkTime> {
   )
 }
 
-fn plan(job: Snapshot) -> List<Booking> { schedule.plan(job.works.map(work => item(job, work))) }
+fn plan(job: Snapshot) -> List<Booking> {
+  claim gets_done(job, result)
+
+  schedule.plan(job.works.map(work => item(job, work)))
+}
+
+// The bookings can all be kept, and there's one for each passage, with all of its remaining work.
+pub spec fn gets_done(job: Snapshot, bookings: [Booking]) -> Bool {
+  schedule.is_workable(bookings) and bookings.size == job.works.size and every work in job.works {
+    any booking in bookings {
+      booking.passage == work.id
+        and is_task_for(job, work, :translation, booking.translation.task)
+        and is_task_for(job, work, :review, booking.review.task)
+    }
+  }
+}
+
+// The task is for the passage's own person, and takes their capacity's time, to the millisecond.
+spec fn is_task_for(job: Snapshot, work: Work, stage: Stage, booked: Task) -> Bool {
+  booked.person == work.passage.person(stage)
+    and booked.words == work.passage.work_left(stage)
+    and if booked.words == 0 {
+      booked.length == 0
+    } else {
+      booked.length > 0
+        and job.seats.get(booked.person)?.daily_words is some(capacity)
+        and (booked.length + 1) * capacity > booked.words * job.clock.day_length
+    }
+}
 
 fn item(job: Snapshot, work: Work) -> Item {
+  claim result.passage == work.id
+  claim is_task_for(job, work, :translation, result.translation)
+  claim is_task_for(job, work, :review, result.review)
+
   Item {
     passage: work.id,
     translation: task(job, work, :translation),
@@ -53,6 +88,8 @@ fn item(job: Snapshot, work: Work) -> Item {
 }
 
 fn task(job: Snapshot, work: Work, stage: Stage) -> Task {
+  claim is_task_for(job, work, stage, result)
+
   (person, words) = (work.passage.person(stage), work.passage.work_left(stage))
   if words == 0 { return Task { person, words, length: 0 } }  // They may have left the job since.
 

@@ -12,6 +12,7 @@ pub fn Task.new(person: Str, words: Size, daily_words: Int, day_length: Int) -> 
   require daily_words > 0 and day_length > 0
   claim (result.length + 1) * daily_words > words * day_length
   claim (result.length == 0) == (words == 0)
+  claim result.length <= 1 or result.length * daily_words <= words * day_length
 
   length = if words == 0 { 0 } else { max(words * day_length / daily_words, 1) }
   Task { person, words, length }
@@ -21,6 +22,12 @@ pub data Item { passage: Text, translation: Task, review: Task, goes_last: Bool 
 
 pub data Slot { task: Task, start: Lead, end: Lead }
 pub data Booking { passage: Text, translation: Slot, review: Slot }
+
+pub spec fn Item.tasks(self) -> (Text, Task, Task) { (@passage, @translation, @review) }
+
+pub spec fn Booking.tasks(self) -> (Text, Task, Task) {
+  (@passage, @translation.task, @review.task)
+}
 
 pub fn Booking.slot(self, stage: Stage) -> read Slot {
   match stage {
@@ -40,38 +47,58 @@ pub fn Slot.words_due(self, lead: Lead) -> Int {
     else panic("a share of the words fits")
 }
 
-// Books every item, and returns the last to be worked on first.
+// Books every item once, and returns the last to be worked on first.
 pub fn plan(items: [Item]) -> List<Booking> {
   claim is_workable(result) and result.size == items.size
+  claim is_permutation(result.map(booking => booking.tasks()), items.map(item => item.tasks()))
+  claim every item in items { result.any(booking => booking.tasks() == item.tasks()) }
 
-  book_backward(in_working_order(items).reversed())
+  last_first = in_working_order(items).reversed()
+  prove is_permutation(last_first, items)
+  proof permutation_map(last_first, items, item => item.tasks())
+  bookings = book_backward(last_first)
+  prove bookings.map(booking => booking.tasks()) == last_first.map(item => item.tasks())
+  bookings
 }
 
 // The working time from a plan's first task to its last.
 pub fn length(bookings: [Booking]) -> Int {
+  claim every booking in bookings { booking.translation.start <= result }
+  claim if bookings.is_empty() {
+    result == 0
+  } else {
+    bookings.any(booking => booking.translation.start == result)
+  }
+
   bookings.map(booking => booking.translation.start).max() else 0
 }
 
 // Each translator takes their passages in the given order, and reviewers take them as they become
 // ready. So a reviewer doesn't wait for one translator while another has work for them.
 fn in_working_order(items: [Item]) -> List<Item> {
+  claim is_permutation(result, items)
+
   var busy_for = Map<Text, Int>(), arrivals = List<(Int, Item)>()
-  for item in items.sorted_by(each => each.goes_last) {
+  queue = items.sorted_by(each => each.goes_last)
+  for at, item in queue {
+    invariant arrivals.map(each => each.1) == queue[..at]
+
     edit busy = busy_for.get_or_insert(item.translation.person, 0)
     busy += item.translation.length
     arrivals.push((if item.translation.length == 0 { 0 } else { busy }, item))
   }
 
+  spec queued = arrivals
   arrivals.sort_by(((ready, item)) => (item.goes_last, ready))
-  arrivals.map(((_, item)) => item)
+  proof permutation_map(arrivals, queued, each => each.1)
+  proof permutation_transitive(arrivals.map(each => each.1), queue, items)
+  arrivals.map(each => each.1)
 }
 
 fn book_backward(last_first: [Item]) -> List<Booking> {
   claim is_workable(result)
   claim result.size == last_first.size
-  claim every i, item in last_first {
-    result[i].translation.task == item.translation and result[i].review.task == item.review
-  }
+  claim every i, item in last_first { result[i].tasks() == item.tasks() }
 
   var bookings = List<Booking>(), translators = Diary {}, reviewers = Diary {}
   for item in last_first {
@@ -107,7 +134,7 @@ spec fn Diary.has(self, slot: Slot) -> Bool {
 
 // Each task has all the time that it takes, a review follows its translation and ends by the
 // deadline, and nobody has two translations or two reviews at once.
-spec fn is_workable(bookings: [Booking]) -> Bool {
+pub spec fn is_workable(bookings: [Booking]) -> Bool {
   every i, booking in bookings {
     booking.translation.fits_task()
       and booking.review.fits_task()
