@@ -135,14 +135,35 @@ fn load(job: Snapshot, plans: Plans, member: Str, name: Str, stage: Stage) -> Lo
 }
 
 // The further words that are needed by this time, if the deadline is to hold at full capacity.
-pub fn Load.minimum_by(self, time: WorkTime) -> Int { @owed(@deadline - time) }
+pub fn Load.minimum_by(self, time: WorkTime) -> Int {
+  claim result >= 0
+
+  @owed(@deadline - time)
+}
 
 // The further words that are needed by this time to keep up the tempo.
 pub fn Load.target_by(self, time: WorkTime, tempo: Tempo) -> Int {
-  @owed(tempo.stretch(@deadline - time))
+  claim result >= @minimum_by(time)
+
+  lead = @deadline - time
+  stretched = tempo.stretch(lead)
+  proof more_is_owed_later(self, lead, stretched)
+  @owed(stretched)
 }
 
 // Other words are owed in place of blocked ones, but never more than if nothing were blocked.
 fn Load.owed(self, lead: Lead) -> Int {
   min(@unblocked_slots.sum(slot => slot.words_due(lead)), @slots.sum(slot => slot.words_due(lead)))
+}
+
+proof fn more_is_owed_later(theirs: Load, earlier: Lead, later: Lead) {
+  require later <= earlier
+  claim theirs.owed(earlier) <= theirs.owed(later)
+
+  prove every slot: Slot { slot.words_due(earlier) <= slot.words_due(later) } by {
+    schedule.more_is_due_later(slot, earlier, later)
+  }
+
+  sum_le(theirs.slots, slot => slot.words_due(earlier), slot => slot.words_due(later))
+  sum_le(theirs.unblocked_slots, slot => slot.words_due(earlier), slot => slot.words_due(later))
 }

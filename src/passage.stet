@@ -17,6 +17,10 @@ pub Source is Json
 pub fn Source.weighted_words(self) -> Int {
   claim 1 <= result <= @words
   claim result >= @words - @repeated_words
+  claim result == max(
+    (100 * (@words - @repeated_words) + (100 - @discount_percent) * @repeated_words).ceil_div(100),
+    1,
+  )
 
   max(@words - @repeated_words * @discount_percent / 100, 1)
 }
@@ -62,6 +66,9 @@ pub fn Passage.words_done(self, stage: Stage) -> Words {
 pub fn Passage.work_left(self, stage: Stage) -> Int {
   claim 0 <= result <= @source.words
   claim (result == 0) == (@words_done(stage) == @source.words)
+  claim (result - 1) * @source.words
+    < @source.weighted_words() * (@source.words - @words_done(stage))
+    <= result * @source.words
 
   (@source.weighted_words() * (@source.words - @words_done(stage))).ceil_div(@source.words)
 }

@@ -29,6 +29,7 @@ pub Report is Json { writes_null = true }
 
 pub fn Report.new(job: Snapshot) -> Report {
   claim result.words.counts_once(job.works.sum(work => work.passage.source.words))
+  claim every found in result.behind { found.is_fair(job.works) }
 
   plans = Plans(job)
   needed = schedule.length(plans.in_order)
@@ -62,6 +63,8 @@ table status_of(is_finished: Bool, can_finish: Bool, is_keeping_up: Bool) -> Sta
 pub data Lag { id: Text, name: Text, role: Role, below_target: Int, below_minimum: Int }
 
 fn lags(job: Snapshot, plans: Plans) -> List<Lag> {
+  claim every found in result { found.is_fair(job.works) }
+
   tempo = job.tempo else return []
   last_close = job.clock.time_at(job.now) / job.clock.day_length * job.clock.day_length
   if last_close <= job.clock.time_at(tempo.set_at) { return [] }
@@ -76,13 +79,37 @@ fn lag(load: Load, works: [Work], checkpoint: WorkTime, tempo: Tempo) -> Lag? {
     found.id == load.member and works.any(work => can_work_on(load, work))
   }
 
+  claim if result is some(found) { found.is_fair(works) }
+
   var ready = 0
-  for work in works { ready += work.ready_for(load.member, load.stage) }
+  for at, work in works {
+    invariant ready == works[..at].sum(each => workable_words(each, load.member, load.stage.role))
+
+    ready += work.ready_for(load.member, load.stage)
+  }
+
   below_target = min(load.target_by(checkpoint, tempo), ready)
   if below_target <= 0 { return none }
 
   below_minimum = min(load.minimum_by(checkpoint), ready)
   Lag { id: load.member, name: load.name, role: load.stage.role, below_target, below_minimum }
+}
+
+// Neither part of a lag is more than the words that its person could work on now.
+spec fn Lag.is_fair(self, works: [Work]) -> Bool {
+  @below_target > 0
+    and 0 <= @below_minimum <= @below_target <= works.sum(work => workable_words(work, @id, @role))
+}
+
+// In weighted words. A reviewer can't work on what's still to be translated.
+spec fn workable_words(work: Work, member: Str, role: Role) -> Int {
+  text = work.passage
+  match role {
+    _ if work.is_held => 0
+    :translator if text.translator == member => text.work_left(:translation)
+    :reviewer if text.reviewer == member => text.work_left(:review) - text.work_left(:translation)
+    else => 0
+  }
 }
 
 spec fn can_work_on(load: Load, work: Work) -> Bool {
