@@ -143,6 +143,8 @@ pub fn Viewer.snapshot(self, state: State, now: Moment) -> Snapshot {
   claim opened(state.jobs.row(@job_id()), @job_id()) is some(job)
     and result.baseline == job.baseline
     and result.deadline == job.deadline
+    and identical(result.clock, WorkClock(job.calendar))
+    and result.now == now
 
   Job { calendar, deadline, baseline, tempo, .. } = @job(state)
   Snapshot {

@@ -30,6 +30,11 @@ pub Report is Json { writes_null = true }
 pub fn Report.new(job: Snapshot) -> Report {
   claim result.words.counts_once(job.works.sum(work => work.passage.source.words))
   claim every found in result.behind { found.is_fair(job.works) }
+  claim if job.baseline is some(baseline) {
+    result.extension is some(given) and given.is_earned(job, baseline)
+  } else {
+    result.extension is none
+  }
 
   plans = Plans(job)
   needed = schedule.length(plans.in_order)
@@ -159,6 +164,8 @@ pub data Extension {
 pub Extension is Json { writes_null = true }
 
 fn earned(job: Snapshot, baseline: Baseline) -> Extension {
+  claim result.is_earned(job, baseline)
+
   var silence = copy baseline.silence
   silence.count_to(job.now, job.works, job.clock)
   silence_minutes = silence.earned / 1m.ms()
@@ -176,4 +183,27 @@ fn earned(job: Snapshot, baseline: Baseline) -> Extension {
     original_deadline: baseline.deadline,
     earned_deadline: job.clock.end_moment(job.clock.close_of(baseline.deadline) + total),
   }
+}
+
+// The silence that has been counted, any stall since then, and the time for the job's growth. Their
+// total is added to the deadline that was agreed, and not to today's.
+spec fn Extension.is_earned(self, job: Snapshot, agreed: Baseline) -> Bool {
+  opaque
+  (clock, since) = (job.clock, agreed.silence.counted_to)
+  stall = if job.now > since and extension.is_stalled(job.works) {
+    clock.between(since, job.now)
+  } else {
+    0
+  }
+
+  growth = job.works.sum(work => work.passage.source.weighted_words()) - agreed.weighted_words
+  total = (@silence_minutes + @added_text_minutes) * 60_000
+
+  @silence_minutes == (agreed.silence.earned + stall) / 60_000
+    and @added_weighted_words == max(growth, 0)
+    and @added_text_minutes
+      == @added_weighted_words * clock.day_length / agreed.daily_words / 60_000
+    and @original_deadline == agreed.deadline
+    and Int.min_value() <= clock.close_of(agreed.deadline) + total <= Int.max_value()
+    and @earned_deadline == clock.end_moment(clock.close_of(agreed.deadline) + total)
 }
