@@ -1,5 +1,6 @@
 // Turns the schedule of a job's remaining work into what each person owes by a given time.
 import ./calendar { WorkTime }
+import ./extension
 import ./passage { Stage, Work }
 import ./schedule { Booking, Item, Lead, Slot, Task }
 import ./snapshot { Snapshot }
@@ -53,13 +54,17 @@ fn plan(job: Snapshot) -> List<Booking> {
 
 // The bookings can all be kept, and there's one for each passage, with all of its remaining work.
 pub spec fn gets_done(job: Snapshot, bookings: [Booking]) -> Bool {
-  schedule.is_workable(bookings) and bookings.size == job.works.size and every work in job.works {
-    any booking in bookings {
-      booking.passage == work.id
-        and is_task_for(job, work, :translation, booking.translation.task)
-        and is_task_for(job, work, :review, booking.review.task)
-    }
-  }
+  schedule.is_workable(bookings)
+    and schedule.is_within_total(bookings)
+    and bookings.size == job.works.size
+    and job.works.all(work => bookings.any(booking => is_booking_for(job, work, booking)))
+    and bookings.all(booking => job.works.any(work => is_booking_for(job, work, booking)))
+}
+
+spec fn is_booking_for(job: Snapshot, work: Work, booking: Booking) -> Bool {
+  booking.passage == work.id
+    and is_task_for(job, work, :translation, booking.translation.task)
+    and is_task_for(job, work, :review, booking.review.task)
 }
 
 // The task is for the passage's own person, and takes their capacity's time, to the millisecond.
@@ -73,6 +78,23 @@ spec fn is_task_for(job: Snapshot, work: Work, stage: Stage, booked: Task) -> Bo
         and job.seats.get(booked.person)?.daily_words is some(capacity)
         and (booked.length + 1) * capacity > booked.words * job.clock.day_length
     }
+}
+
+pub proof fn no_time_is_needed_once_done(job: Snapshot, bookings: [Booking]) {
+  require gets_done(job, bookings)
+  claim (schedule.length(bookings) == 0) == job.works.all(work => not extension.is_unfinished(work))
+
+  if job.works.all(work => not extension.is_unfinished(work)) {
+    prove every work in job.works {
+      work.passage.work_left(:translation) == 0 and work.passage.work_left(:review) == 0
+    }
+
+    prove every booking in bookings {
+      booking.translation.task.length + booking.review.task.length == 0
+    }
+
+    prove schedule.total_length(bookings) == 0
+  }
 }
 
 fn item(job: Snapshot, work: Work) -> Item {

@@ -36,8 +36,27 @@ pub fn Report.new(job: Snapshot) -> Report {
     result.extension is none
   }
 
+  // It's done just when every word is reviewed.
+  claim (result.status is :done) == job.works.all(work => not extension.is_unfinished(work))
+
+  // A job that's on track has no warning, and one that's at risk has one.
+  spec has_warning =
+    not result.behind.is_empty() or result.answers_needed.any(answer => answer.is_overdue)
+  claim if result.status is :on_track { not has_warning }
+  claim if result.status is :at_risk { has_warning }
+  claim every answer in result.answers_needed {
+    answer.is_overdue == (answer.needed_by is some(due) and due < job.now)
+  }
+
+  // An unfinished job is late just when its schedule would have had to begin already.
+  claim if result.status is not :done {
+    (result.status is :late)
+      == Plans(job).in_order.any(booking => booking.translation.start > job.time_left())
+  }
+
   plans = Plans(job)
   needed = schedule.length(plans.in_order)
+  proof pace.no_time_is_needed_once_done(job, plans.in_order)
   behind = lags(job, plans)
   answers_needed = needed_answers(job, plans)
   is_keeping_up = behind.is_empty() and not answers_needed.any(answer => answer.is_overdue)
@@ -131,6 +150,10 @@ pub AnswerNeeded is Json { writes_null = true }
 
 // Returns the most urgent first.
 fn needed_answers(job: Snapshot, plans: Plans) -> List<AnswerNeeded> {
+  claim every answer in result {
+    answer.is_overdue == (answer.needed_by is some(due) and due < job.now)
+  }
+
   starts = plans.latest_starts(job)
   answers = job.open_questions.map(question => {
     needed_by = question.passages.filter_map(id => starts.get(id)).min().map(start => {

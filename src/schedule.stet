@@ -55,8 +55,10 @@ pub proof fn more_is_due_later(slot: Slot, earlier: Lead, later: Lead) {
 // Books every item once, and returns the last to be worked on first.
 pub fn plan(items: [Item]) -> List<Booking> {
   claim is_workable(result) and result.size == items.size
+  claim is_within_total(result)
   claim is_permutation(result.map(booking => booking.tasks()), items.map(item => item.tasks()))
   claim every item in items { result.any(booking => booking.tasks() == item.tasks()) }
+  claim every booking in result { items.any(item => booking.tasks() == item.tasks()) }
 
   last_first = in_working_order(items).reversed()
   prove is_permutation(last_first, items)
@@ -102,6 +104,7 @@ fn in_working_order(items: [Item]) -> List<Item> {
 
 fn book_backward(last_first: [Item]) -> List<Booking> {
   claim is_workable(result)
+  claim is_within_total(result)
   claim result.size == last_first.size
   claim every i, item in last_first { result[i].tasks() == item.tasks() }
 
@@ -109,6 +112,12 @@ fn book_backward(last_first: [Item]) -> List<Booking> {
   for item in last_first {
     invariant every booking in bookings {
       translators.has(booking.translation) and reviewers.has(booking.review)
+    }
+
+    invariant is_within_total(bookings) and total_length(bookings) >= 0
+    invariant every person: Text {
+      translators.free_until(person) <= total_length(bookings)
+        and reviewers.free_until(person) <= total_length(bookings)
     }
 
     review = reviewers.book(item.review, 0)
@@ -150,6 +159,15 @@ pub spec fn is_workable(bookings: [Booking]) -> Bool {
           and not clash(booking.review, bookings[j].review)
       }
   }
+}
+
+// The work takes no longer than if only one person worked at a time.
+pub spec fn is_within_total(bookings: [Booking]) -> Bool {
+  every booking in bookings { booking.translation.start <= total_length(bookings) }
+}
+
+pub spec fn total_length(bookings: [Booking]) -> Int {
+  bookings.sum(booking => booking.translation.task.length + booking.review.task.length)
 }
 
 spec fn Slot.fits_task(self) -> Bool { @start - @end == @task.length }
