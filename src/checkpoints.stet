@@ -1,8 +1,10 @@
 // What each person should have done by the close of each working day that's left.
 import json { Json }
 import time { Date }
+import ./calendar { WorkTime }
 import ./crew { Role }
-import ./pace { Plans, Tempo }
+import ./pace { Load, Plans, Tempo }
+import ./passage { Stage }
 import ./snapshot { Snapshot }
 
 pub data Checkpoint { date: Date, people: List<Target> }
@@ -21,6 +23,10 @@ pub data Target {
 // Returns up to `limit` checkpoints. Once the deadline has passed there's one, with all that's
 // left.
 pub fn upcoming(job: Snapshot, from: Date?, limit: Int) -> List<Checkpoint> {
+  claim every checkpoint in result {
+    checkpoint.people.all(target => target.counts_work_done(job))
+  }
+
   day_length = job.clock.day_length
   today = job.clock.time_at(job.now) / day_length
   first = max(from.map(date => job.clock.day_from(date)) else today, today)
@@ -32,21 +38,34 @@ pub fn upcoming(job: Snapshot, from: Date?, limit: Int) -> List<Checkpoint> {
   for day in first..min(end, first + limit) {
     date = job.clock.date_of(day) else panic("a day from now to a deadline has a date")
     close = (day + 1) * day_length
-    people = loads.map(load => {
-      target = load.target_by(close, tempo)
-      earlier = if day == today { 0 } else { load.target_by(close - day_length, tempo) }
-      Target {
-        id: load.member,
-        name: load.name,
-        role: load.stage.role,
-        words: target - earlier,
-        target_total: load.done + target,
-        minimum_total: load.done + load.minimum_by(close),
-      }
-    })
-
+    previous_close: WorkTime? = if day == today { none } else { close - day_length }
+    people = loads.map(load => Target(load, tempo, previous_close, close))
     checkpoints.push(Checkpoint { date, people })
   }
 
   checkpoints
+}
+
+// Today has no `previous_close`, since any shortfall is due today.
+fn Target.new(load: Load, tempo: Tempo, previous_close: WorkTime?, close: WorkTime) -> Target {
+  claim result.id == load.member and result.role == load.stage.role
+  claim load.done <= result.minimum_total <= result.target_total
+
+  target = load.target_by(close, tempo)
+  earlier = previous_close.map(at => load.target_by(at, tempo)) else 0
+  Target {
+    id: load.member,
+    name: load.name,
+    role: load.stage.role,
+    words: target - earlier,
+    target_total: load.done + target,
+    minimum_total: load.done + load.minimum_by(close),
+  }
+}
+
+// Neither total is less than the words that are done, and whoever meets the target meets the
+// minimum.
+spec fn Target.counts_work_done(self, job: Snapshot) -> Bool {
+  stage = if @role is :translator { Stage.translation } else { Stage.review }
+  pace.words_done(job.works, @id, stage) <= @minimum_total <= @target_total
 }

@@ -1,5 +1,5 @@
 import ./crew { Seat }
-import ./passage { Source }
+import ./passage { Percent, Source, Stage }
 import ./samples { march, march_at, started_job }
 
 fn column(job: Snapshot, id: Str, field: fn(Target) -> Int) -> List<Int> {
@@ -66,5 +66,46 @@ test "a job that fits has targets within capacity, which add up to it" (drawn: L
     expect daily_words(job, id).sum() == sizes.sum(size => Int(size))
     expect daily_words(job, id).all(words => 0 <= words <= capacity)
     expect column(job, id, it => it.target_total - it.minimum_total).all(margin => margin >= 0)
+  }
+}
+
+data Drawn {
+  words: PassageSize,
+  discount: Percent,
+  translated: Percent,
+  reviewed: Percent,
+  is_held: Bool,
+}
+
+type Day = Int where 1 <= it <= 31
+
+test "the days add up to just the words that aren't blocked" (
+  rows: List<Drawn>,
+  due: Day,
+  today: Day,
+) {
+  var job = started_job(due, rows.map(row => passage.SomeWords(row.words)))
+  job.now = march_at(today, 12)
+  for i, row in rows {
+    edit work = job.works[i]
+    work.passage.revise(Source {
+      words: row.words,
+      repeated_words: row.words / 2,
+      discount_percent: row.discount,
+    })
+
+    work.record(:translation, 2, row.words * row.translated / 100)
+    work.record(:review, 2, work.passage.translated * row.reviewed / 100)
+    work.is_held = row.is_held
+  }
+
+  for (id, stage) in [("tom", Stage.translation), ("rae", Stage.review)] {
+    free = job.works.filter(work => not work.is_held).sum(work => work.passage.work_left(stage))
+    blocked = job.works.filter(work => work.is_held).sum(work => work.passage.work_left(stage))
+    expect daily_words(job, id).sum() == free and daily_words(job, id).all(words => words >= 0)
+
+    total = passage.weighted_words(job.works) - blocked
+    expect column(job, id, it => it.target_total).last() == total
+    expect column(job, id, it => it.minimum_total).last() == total
   }
 }

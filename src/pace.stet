@@ -132,6 +132,8 @@ pub type Load {
 }
 
 pub fn loads(job: Snapshot, plans: Plans) -> List<Load> {
+  claim every each in result { each.done == words_done(job.works, each.member, each.stage) }
+
   job.seats.filter_map((member, seat) => {
     stage = try Stage.all.first_where(each => each.role == seat.role)
     load(job, plans, member, seat.name, stage)
@@ -139,6 +141,8 @@ pub fn loads(job: Snapshot, plans: Plans) -> List<Load> {
 }
 
 fn load(job: Snapshot, plans: Plans, member: Str, name: Str, stage: Stage) -> Load {
+  claim result.done == words_done(job.works, result.member, result.stage)
+
   theirs = job.works.filter(work => work.passage.person(stage) == member)
   unblocked = Set.of(theirs.filter(work => not work.is_held).map(work => work.id))
   Load {
@@ -154,6 +158,12 @@ fn load(job: Snapshot, plans: Plans, member: Str, name: Str, stage: Stage) -> Lo
       .map(it => it.slot(stage)),
     deadline: job.clock.close_of(job.deadline),
   }
+}
+
+// The weighted words that have been done, in the passages that are now this person's.
+pub spec fn words_done(works: [Work], member: Str, stage: Stage) -> Int {
+  theirs = works.filter(work => work.passage.person(stage) == member)
+  theirs.sum(work => work.passage.source.weighted_words() - work.passage.work_left(stage))
 }
 
 // The further words that are needed by this time, if the deadline is to hold at full capacity.
