@@ -92,6 +92,9 @@ pub type Refusal = held | old_revision | beyond_passage | ahead_of_translation
 pub fn Work.record(edit self, stage: Stage, revision: Int, words: Words) {
   claim if @is_held or revision != @passage.revision { fails }
   claim if fails { identical(self, old self) } else { @passage.words_done(stage) == words }
+  claim @id == old @id
+    and @passage.source == old @passage.source
+    and @passage.revision == old @passage.revision
 
   if revision != @passage.revision { fail Refusal.old_revision }
   if @is_held { fail Refusal.held }

@@ -81,6 +81,13 @@ pub fn State.job(self, reader: Reader) -> Job? {
   stored.read(reader)
 }
 
+fn State.passage(self, reader: Reader, id: Str) -> Passage? {
+  claim identical(result, opened(@passages.row((reader.owner, id)), reader.owner))
+
+  stored = try @passages.get((reader.owner, id))
+  stored.read(reader)
+}
+
 pub fn State.save_job(edit self, id: Str, job: Job) {
   claim identical(opened(@jobs.row(id), id), some(job))
   claim @jobs.differs_only_at(old @jobs, id)
@@ -162,6 +169,33 @@ pub State is saved_state.Stored {
     if not tx.skips_proof {
       proved require after.counts_fairly(before, tx.now)
     }
+
+    reopens_alone = passages.all_changes(before.passages, (key, old_row, new_row) => {
+      if old_row is none or new_row is none { return true }
+      reader = private_rows.read_as(key.0)
+      was = before.passage(reader, key.1) else return false
+      saved = after.passage(reader, key.1) else return false
+      if saved.revision == was.revision { return saved.source == was.source }
+      saved.revision > was.revision
+        and saved.translated == 0
+        and passages.all_changes(before.passages, (other, _, _) => other == key)
+    })
+
+    kept_reopens_alone = tx.keeps_rule("new text reopens its passage alone", reopens_alone)
+    proved require kept_reopens_alone
+
+    question_stands = questions.all_changes(before.questions, ((job, _), old_row, new_row) => {
+      old_stored = old_row else return true
+      new_stored = new_row else return not jobs.has(job)
+      reader = private_rows.read_as(job)
+      was = old_stored.read(reader) else return false
+      was.answer is none
+        and new_stored.read(reader) is some(saved)
+        and saved.passages == was.passages
+    })
+
+    kept_question = tx.keeps_rule("a question keeps its passages and its answer", question_stands)
+    proved require kept_question
 
     few_seats = seats.all_changes(before.seats, ((job, _), _, _) => seats.count_under(job) <= 200)
     tx.guard_rule("seat quota", few_seats, message: "A job can have at most 200 people.")

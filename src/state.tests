@@ -177,3 +177,53 @@ test "a started job doesn't change until its silence is counted" {
 
   expect broken == if is_counted { none } else { "silence is counted up to each change" }
 }
+
+test "new text reopens its passage, and no other" {
+  var before = State {}
+  add_job(edit before, "job")
+  add_passage(edit before, "job", "second")
+  fresh = Passage("Intro", Source { words: 20 }, "tom", "rae")
+  var revised = copy fresh
+  revised.revise(fresh.source)
+  var begun = Work { id: "first", passage: revised, is_held: false }
+  begun.record(:translation, 2, 5)
+
+  (saved, also_second, is_fair) = each(
+    (revised, false, true),
+    (revised, true, false),
+    (fresh, false, false),
+    (begun.passage, false, false),
+  )
+  broken = broken_from(before, "ann", march_at(1, 9), state => {
+    state.passages.put(("job", "first"), Private("job", saved))
+    if also_second { state.passages.put(("job", "second"), Private("job", saved)) }
+  })
+
+  expect broken == if is_fair { none } else { "new text reopens its passage alone" }
+}
+
+fn save_question(edit state: State, about: PassageIds, answer: Answer?) {
+  question = Question {
+    text: "?",
+    passages: about,
+    asked_by: "ann",
+    asked_at: Moment.epoch(),
+    answer,
+  }
+
+  state.questions.put(("job", "why"), Private("job", question))
+}
+
+test "a question holds the same passages until it's answered, and that's final" {
+  rule = "a question keeps its passages and its answer"
+  yes = Answer { text: "Yes.", at: Moment.epoch() }
+  expect broken_rule("ann", state => save_question(edit state, ["first"], yes)) is none
+  expect broken_rule("ann", state => save_question(edit state, ["first", "second"], none)) == rule
+  expect broken_rule("ann", state => state.questions.remove(("job", "why"))) == rule
+
+  var answered = State {}
+  add_job(edit answered, "job")
+  save_question(edit answered, ["first"], yes)
+  expect broken_from(answered, "ann", yes.at, state => save_question(edit state, ["first"], none))
+    == rule
+}

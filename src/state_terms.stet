@@ -20,7 +20,7 @@ pub spec fn State.holds(self, job: Str, passage_id: Str) -> Bool {
 }
 
 pub spec fn State.has_work(self, job: Str, work: Work) -> Bool {
-  opened(@passages.row((job, work.id)), job) == work.passage
+  identical(opened(@passages.row((job, work.id)), job), some(work.passage))
     and work.is_held == @holds(job, work.id)
 }
 

@@ -7,7 +7,7 @@ import server/verbs { Verbs }
 import ../access { Viewer }
 import ../changes
 import ../passage { Passage, Refusal, Source, Stage, Tally, Words, Work }
-import ../state { database, State, Title }
+import ../state { database, opened, State, Title }
 import ./paging { Page, Wanted }
 
 pub fn add_routes(edit router: http.Router<Text>) {
@@ -70,6 +70,7 @@ fn create(caller: SignedIn<Text>, request: Request, job: Str, new: NewPassage) -
     viewer = changes.begin(edit state, tx, job, :manage)
     entered = Passage(new.title, new.source, new.translator, new.reviewer)
     work = Work { id: tx.new_id(), passage: entered, is_held: false }
+    if state.passages.has(viewer.key(work.id)) { panic("a new id isn't in use") }
     save(edit state, viewer, work)
     Created(view(work)).respond()
   })
@@ -201,6 +202,11 @@ fn explain(refusal: Refusal) -> error.Error {
 
 // Work that's left always has someone to do it, since a schedule needs their capacity.
 fn save(edit state: State, viewer: Viewer, work: Work) {
+  claim if succeeds {
+    identical(opened(state.passages.row(viewer.key(work.id)), viewer.job_id()), some(work.passage))
+      and state.passages.differs_only_at(old state.passages, viewer.key(work.id))
+  }
+
   for stage in Stage.all {
     if work.passage.work_left(stage) > 0 {
       check_seated(state, viewer, work.passage.person(stage), stage)
