@@ -4,6 +4,7 @@ import tasks
 import server/access_test { Customer }
 import server/request_search
 import server/scenarios { Reply, anonymous, day, move_clock, power_loss, start, wait }
+import ./model { Model, Step }
 import ./scenes { Team, join, progress, sign_up }
 
 with scenarios
@@ -331,6 +332,20 @@ test "a stall is counted through an outage, and not again if the clock is set ba
     _ = team.ask([id])
     wait(2h)
     expect team.report().int_at("extension.silence_minutes") == 3 * 60
+  })
+}
+
+type Steps = List<Step> where it.size <= 24
+
+test "the words and the extension agree with a plain model" (steps: Steps) {
+  set_time_limit(5m)
+  with_server(() => {
+    var job = Model()
+    for step in steps {
+      job.take_step(step)
+      job.take_step(:pass(1))
+      job.expect_server_agrees()
+    }
   })
 }
 
