@@ -15,6 +15,9 @@ pub check Viewer { reader: Reader, member: Text, role: Role }
 // To anyone without a seat, a job doesn't exist.
 pub fn viewer_for(state: State, caller: http.SignedIn<Text>, job: Str) -> Viewer {
   claim if succeeds { state.seats.has((result.reader.owner, caller.id)) }
+  claim if not state.seats.has((job, caller.id)) {
+    fails refusal and identical(refusal, error.not_found())
+  }
 
   seated(state, private_rows.read_as(job), caller.id)
 }
@@ -22,6 +25,9 @@ pub fn viewer_for(state: State, caller: http.SignedIn<Text>, job: Str) -> Viewer
 // The same inside a change, for someone whose role allows the action.
 pub fn writer_for(state: State, tx: Tx, job: Str, action: Action) -> Viewer {
   claim if succeeds { state.seats.has((result.reader.owner, tx.user_id)) }
+  claim if not state.seats.has((job, tx.user_id)) {
+    fails refusal and identical(refusal, error.not_found())
+  }
 
   viewer = seated(state, private_rows.read_as(job), tx.user_id)
   if not may(viewer.role, action) { fail error.forbidden("your role doesn't allow that") }

@@ -4,6 +4,7 @@ import tasks
 import server/access_test { Customer }
 import server/request_search
 import server/scenarios { Reply, anonymous, day, move_clock, power_loss, start, wait }
+import server/two_worlds
 import ./model { Model, Step }
 import ./scenes { Team, join, progress, sign_up }
 
@@ -381,6 +382,28 @@ test "a session ends at logout, and logging in begins another" {
     expect ann.get("/jobs").status() == 401
     login = anonymous().post("/login", `{"name":"ann","password":"ann password"}`)
     expect scenarios.as_user("ann").with_login(login).get("/jobs").status() == 200
+  })
+}
+
+test "nobody else can tell that a job exists, even if they share its translator" {
+  set_time_limit(5m)
+  two_worlds.run(with_server, worlds => {
+    (team, rival) = (Team(), Team("rival"))
+    expect rival.seat(team.translator, "translator", 1_000).status() == 200
+    _ = rival.ask([rival.add_passage(100)])
+    rival.start()
+    outsiders = [rival.manager.client, team.reviewer.client, anonymous()]
+    _ = worlds.secretly(owner: team.manager.client, outsiders, () => {
+      reply = team.manager.client.post("/jobs", `{"title":"Merger","deadline":"2027-03-05"}`)
+      hidden = Team { ..team, path: "/jobs/{reply.text_at("id")}", reviewer: rival.reviewer }
+      expect hidden.seat(hidden.translator, "translator", 1_000).status() == 200
+      expect hidden.seat(hidden.reviewer, "reviewer", 1_000).status() == 200
+      _ = hidden.ask([hidden.add_passage(200)])
+      hidden.start()
+      reply
+    })
+
+    worlds.also_get(["/jobs?limit=1"])
   })
 }
 
