@@ -340,6 +340,29 @@ type Steps = List<Step> where it.size <= 24
 
 test "the words and the extension agree with a plain model" (steps: Steps) {
   set_time_limit(5m)
+  follow_model(steps)
+}
+
+// Generated steps seldom keep a job stalled for this long.
+test "each kind of change agrees with the model, in a stall that spans a weekend" {
+  change = each(
+    Step.add(1),
+    :revise(1, 3),
+    :remove(0),
+    :translate(0, 1),
+    :review(1, 1),
+    :ask(0, 1),
+    :answer(0),
+    :replan,
+    :move_deadline,
+    :slow_down,
+    :crash,
+  )
+  days = List.filled(4, Step.pass(20))
+  follow_model([Step.finish(1)] + days + [change] + days)
+}
+
+fn follow_model(steps: [Step]) {
   with_server(() => {
     var job = Model()
     for step in steps {
