@@ -29,7 +29,6 @@ pub fn begin(edit state: State, tx: Tx, job_id: Str, action: Action) -> Viewer {
     works = viewer.works(state)
     proof stall_shows_in_works(state, reader, works)
     baseline.silence.count_to(tx.now, works, WorkClock(job.calendar))
-    proof unfold state.counts_to(reader, tx.now, baseline.silence)
     state.save_job(job_id, job)
   }
 

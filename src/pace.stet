@@ -85,15 +85,9 @@ pub proof fn no_time_is_needed_once_done(job: Snapshot, bookings: [Booking]) {
   claim (schedule.length(bookings) == 0) == job.works.all(work => not extension.is_unfinished(work))
 
   if job.works.all(work => not extension.is_unfinished(work)) {
-    prove every work in job.works {
-      work.passage.work_left(:translation) == 0 and work.passage.work_left(:review) == 0
-    }
-
     prove every booking in bookings {
       booking.translation.task.length + booking.review.task.length == 0
     }
-
-    prove schedule.total_length(bookings) == 0
   }
 }
 
@@ -192,10 +186,14 @@ proof fn more_is_owed_later(theirs: Load, earlier: Lead, later: Lead) {
   require later <= earlier
   claim theirs.owed(earlier) <= theirs.owed(later)
 
+  // It's true of each slot.
   prove every slot: Slot { slot.words_due(earlier) <= slot.words_due(later) } by {
     schedule.more_is_due_later(slot, earlier, later)
   }
 
+  // So it's true of the sum over all of them.
   sum_le(theirs.slots, slot => slot.words_due(earlier), slot => slot.words_due(later))
+
+  // The same goes for the unblocked ones, and so for the lesser of the two sums.
   sum_le(theirs.unblocked_slots, slot => slot.words_due(earlier), slot => slot.words_due(later))
 }

@@ -106,11 +106,7 @@ fn lag(load: Load, works: [Work], checkpoint: WorkTime, tempo: Tempo) -> Lag? {
   claim if result is some(found) { found.is_fair(works) }
 
   var ready = 0
-  for at, work in works {
-    invariant ready == works[..at].sum(each => workable_words(each, load.member, load.stage.role))
-
-    ready += work.ready_for(load.member, load.stage)
-  }
+  for work in works { ready += work.ready_for(load.member, load.stage) }
 
   below_target = min(load.target_by(checkpoint, tempo), ready)
   if below_target <= 0 { return none }

@@ -61,7 +61,6 @@ pub fn plan(items: [Item]) -> List<Booking> {
   claim every booking in result { items.any(item => booking.tasks() == item.tasks()) }
 
   last_first = in_working_order(items).reversed()
-  prove is_permutation(last_first, items)
   proof permutation_map(last_first, items, item => item.tasks())
   bookings = book_backward(last_first)
   prove bookings.map(booking => booking.tasks()) == last_first.map(item => item.tasks())

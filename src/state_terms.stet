@@ -60,12 +60,6 @@ spec fn has_work_left(row: Passage?) -> Bool {
 pub proof fn stall_shows_in_works(state: State, reader: Reader, works: [Work]) {
   require state.has_just(reader.owner, works)
   claim extension.is_stalled(works) == state.stands_still(reader)
-
-  unfold state.stands_still(reader)
-  prove every work in works {
-    has_work_left(opened(state.passages.row((reader.owner, work.id)), reader.owner))
-      == extension.is_unfinished(work)
-  }
 }
 
 // Whether this is the job's stored silence, brought up to now. It has gained the working time since
