@@ -6,6 +6,8 @@
 - Should an earned extension move the deadline by itself? It doesn't, since the client has to agree.
   So after a stall, a revision or added text, people can show as behind until a manager moves the
   deadline or replans.
+- Should a job be `at_risk` some time before an answer is needed? It isn't. That time is the last
+  that keeps the deadline, so a millisecond after an answer is overdue, the job is already `late`.
 - Does redoing a changed passage earn time? Only growth does: the job's weighted words now, less
   those at the start.
 - Does the discount for repeated text apply to review too? It does.
@@ -21,9 +23,13 @@
    their capacity.
 6. Nobody is called behind for words that they can't work on.
 7. Only a job's own people can see or change it.
+8. What was agreed at a job's start never changes, and silence that's been counted is never taken
+   back.
 
 ## Other rules
 - A deadline is the close of work on its date, or on the last working day before it.
+- Working time goes by the job's wall clock. When the clocks change, a repeated hour counts once, and
+  a skipped hour still counts.
 - A capacity is for one job. Nothing compares a person's capacities across jobs.
 - Weighted words are rounded up, and a passage weighs at least one.
 - The schedule has translators take passages in the order entered, and reviewers take whole passages

@@ -78,21 +78,48 @@ The **report** has:
 
 ## What's proved, and what isn't
 
-Proved:
-- The report's four word counts are never negative, and add up to the words of the passages that
-  were loaded. A passage has blocked words only if it's held.
-- A count of silence adds nothing if some passage could be worked on, or if none is held up, and it
-  only moves forward in time. Added text earns nothing unless the job has grown.
-- Reopening a passage clears its progress, and changes no other passage.
-- In the full-capacity schedule, each task has all the time that it takes, review follows translation
-  and ends by the deadline, and nobody has two translations or two reviews at once.
-- Someone is behind only if they have unblocked words that are ready for them.
-- Only someone on a job can read its rows or change them. That trusts sign-in and the store.
+The proofs trust sign-in and the store, and say nothing of a request that panics.
 
-Only tested: which passages a question holds, that silence is counted before each change, working
-time and the size of an extension, turning passages and capacities into the schedule's tasks, the
-daily targets and the size of a lag, when answers are needed, the status, what each role may do, and
-that data survives crashes and retries.
+Proved of every route that saves, including any that's added later:
+- Only someone on a job changes it.
+- A job starts with nothing earned. What was agreed then never changes, and counted silence is never
+  taken back.
+- When a started job's calendar, passages or questions change, its silence is counted from the rows
+  as they stood before. It gains the working time since the last count if work was left and all of
+  it was held, and otherwise nothing. Counts only move forward in time.
+- A passage's source changes only with a new revision, which clears its progress and changes no
+  other passage.
+- A question keeps the passages that it names, and its answer is final.
+
+Proved of reading a job:
+- Only someone on a job can read its rows. The check gives anyone else the same refusal, whether or
+  not the job exists.
+- A report or a checkpoint is worked out from each of the job's passages once. A passage there is
+  held just if one of that job's unanswered questions names it.
+- The report's four word counts are never negative, and add up to the job's words. A passage has
+  blocked words only if it's held.
+- The full-capacity schedule books each passage's remaining work once, for its own translator and
+  reviewer. Each task has the time that their capacity needs, to the millisecond. Review follows
+  translation and ends by the deadline, and nobody has two translations or two reviews at once.
+- A job is `done` just if every word is reviewed, and otherwise `late` just if that schedule would
+  have had to begin already. Failing those, it's `at_risk` just if the report lists someone as behind
+  or an answer as overdue.
+- Neither part of a lag is more than the unblocked weighted words that are ready for that person.
+- A checkpoint's `minimum_total` is at least the words that are done, and at most its `target_total`.
+- The report's extension is the counted silence, any stall since, and the starting team's time for
+  the job's growth. Their minutes are added to the deadline that was agreed.
+
+Only tested:
+- Working time: how hours, holidays and time zones turn into it, and back into dates. The proofs
+  about silence, the extension and lateness all take that as given.
+- The words and the team's capacity that a start records, and an extension's `working_days`.
+- That the schedule is no longer than working in its order takes. Another order may be shorter.
+- The daily targets beyond those bounds, that everyone who is behind is listed, and by just how much.
+- When answers are needed, and that the report lists every open question.
+- That each route accepts a valid request, saves what was asked and sends what was worked out, and
+  which passages show as held in their list. A plain model checks the words and the extension.
+- What each role may do, that no other reply gives a job away, and that data survives crashes and
+  retries.
 
 Checked at run time: overflow, and the quotas. Those are 1,000 jobs for each creator, and 200 people,
 5,000 passages and 2,000 questions for each job. A passage has up to a million words, and a question
