@@ -6,7 +6,7 @@ import server/request_search
 import server/scenarios { Reply, anonymous, day, move_clock, power_loss, start, wait }
 import server/two_worlds
 import ./model { Model, Step }
-import ./scenes { Team, join, progress, sign_up }
+import ./scenes { Team, User, join, progress, sign_up }
 
 with scenarios
 
@@ -299,6 +299,37 @@ test "a missed day is owed on the next, until a manager replans" {
     expect team.call("POST", "/replan").status() == 204
     expect team.report().text_at("status") == "on_track"
     expect team.get("/checkpoints").int_at("items.0.people.0.words") == 625
+  })
+}
+
+// A started job in which the team's translator and Una each have 2,000 words. Review takes eight of
+// its ten days, so the passage that's reviewed first has to be begun at once.
+fn share_a_slow_reviewer(una: User) -> (Team, Text) {
+  team = Team()
+  expect team.seat(team.reviewer, "reviewer", 500).status() == 200
+  expect team.seat(una, "translator", 1_000).status() == 200
+  _ = team.add_passage(2_000)
+  unas = team.add_passage(2_000)
+  expect team.reassign(unas, una).status() == 200
+  team.start()
+  (team, unas)
+}
+
+// Today's words for the team's translator, and for Una, who signed up first.
+fn words_today(team: Team) -> (Int, Int) {
+  page = team.get("/checkpoints")
+  (page.int_at("items.0.people.1.words"), page.int_at("items.0.people.0.words"))
+}
+
+test "a translator who works ahead isn't blamed in place of an idle one" {
+  with_server(() => {
+    (team, unas) = share_a_slow_reviewer(join("una"))
+    expect words_today(team) == (1_000, 0)
+    expect team.call("PUT", "/passages/{unas}/translated", progress(100)).status() == 200
+    wait(8h)
+    expect team.report().text_at("behind.0.name") == team.translator.name
+    expect team.report().int_at("behind.0.below_target") == 1_000
+    expect team.report().int_at("behind.size") == 1
   })
 }
 
