@@ -209,3 +209,21 @@ test "a larger team that does each morning's words is on track each evening" {
 
   expect Report(job).status == :done
 }
+
+test "nobody is behind by more than they left of their day's words, whatever the others do" {
+  seed = each(0..300)
+  var job = shared_job(seed), rng = random.new(-seed)
+  for date in checkpoints.upcoming(job, none, 99).map(it => it.date) {
+    var left_undone = Map<Text, Int>()
+    for target in checkpoints.upcoming(job, none, 1)[0].people {
+      words = [0, target.words / 2, target.words, target.words + rng.below(2_000)][rng.below(4)]
+      work_as(edit job, target.id, words)
+      left_undone[target.id] = target.words - words
+    }
+
+    job.now = march_at(date.day, 17)
+    for (id, below_target, _) in who_is_behind(job) {
+      expect below_target <= (left_undone.get(id) else panic("everyone has a target"))
+    }
+  }
+}
