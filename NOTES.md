@@ -33,7 +33,9 @@
 - A capacity is for one job. Nothing compares a person's capacities across jobs.
 - Weighted words are rounded up, and a passage weighs at least one.
 - The schedule has translators take passages in the order entered, and reviewers take whole passages
-  as they become ready. People may work in any order, and review part of a passage.
+  as they're due to become ready. People may work in any order, and review part of a passage.
+- For targets and answer times, that order is settled at the start, at a replan, and when a passage's
+  translator or a translator's capacity changes. In between, nobody's progress puts anyone behind.
 - Checkpoints are worked out from the work that's left, so later days can shift, and past ones aren't
   kept. Any shortfall is due today, even if that's beyond someone's capacity.
 - Nobody is behind until a working day has closed since the start or the last replan.

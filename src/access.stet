@@ -159,6 +159,7 @@ pub fn Viewer.snapshot(self, state: State, now: Moment) -> Snapshot {
     deadline,
     baseline,
     tempo,
+    head_starts: state.head_starts.get(@job_id()).map(row => @open(row)) else Map(),
     seats: @seats(state),
     works: @works(state),
     open_questions: @open_questions(state),

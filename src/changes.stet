@@ -1,8 +1,9 @@
-// The first step of every change to a job.
-import server/private_rows
+// The steps that changes to a job share.
+import server/private_rows { Private }
 import server/saved_state { Tx }
 import ./access { Action, Viewer }
 import ./calendar { WorkClock }
+import ./pace
 import ./state { opened, stall_shows_in_works, State }
 
 // Checks the caller's role, and counts the client's silence up to now. That has to come before any
@@ -33,4 +34,10 @@ pub fn begin(edit state: State, tx: Tx, job_id: Str, action: Action) -> Viewer {
   }
 
   viewer
+}
+
+// Settles the order of reviews afresh, from the work that's left now.
+pub fn settle_order(edit state: State, viewer: Viewer) {
+  head_starts = pace.head_starts(viewer.works(state))
+  state.head_starts.put(viewer.job_id(), Private(viewer.job_id(), head_starts))
 }

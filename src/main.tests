@@ -333,6 +333,30 @@ test "a translator who works ahead isn't blamed in place of an idle one" {
   })
 }
 
+test "the order of reviews stands until a manager replans, or changes who translates or how fast" {
+  change = each("replan", "reassign", "capacity")
+  with_server(() => {
+    una = join("una")
+    (team, unas) = share_a_slow_reviewer(una)
+    expect team.call("PUT", "/passages/{unas}/translated", progress(100)).status() == 200
+    added = team.add_passage(1)
+    expect team.call("PATCH", "/passages/{added}", `{"title":"End"}`).status() == 200
+    expect team.seat(una, "translator", 1_000).status() == 200
+    expect words_today(team).1 == 0
+
+    _ = match change {
+      "replan" => team.call("POST", "/replan")
+      "reassign" => team.reassign(added, una)
+      else => team.seat(team.translator, "translator", 1_001)
+    }
+
+    power_loss()
+    start([])
+    expect team.translate(team.get("/passages").text_at("items.0.id"), 500).status() == 200
+    expect words_today(team).0 == 0
+  })
+}
+
 test "a replan keeps the extension that has been earned" {
   with_server(() => {
     team = Team()

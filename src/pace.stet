@@ -1,7 +1,7 @@
 // Turns the schedule of a job's remaining work into what each person owes by a given time.
 import ./calendar { WorkTime }
 import ./extension
-import ./passage { Stage, Work }
+import ./passage { Passage, Stage, Work }
 import ./schedule { Booking, Item, Lead, Slot, Task }
 import ./snapshot { Snapshot }
 
@@ -11,7 +11,7 @@ import ./snapshot { Snapshot }
 pub data Tempo { set_at: Moment, needed: Int, available: Int }
 
 pub fn Tempo.new(job: Snapshot) -> Tempo {
-  Tempo { set_at: job.now, needed: schedule.length(plan(job)), available: job.time_left() }
+  Tempo { set_at: job.now, needed: schedule.length(forecast(job)), available: job.time_left() }
 }
 
 // The point in the full-capacity schedule that a team at this tempo has reached.
@@ -22,16 +22,30 @@ fn Tempo.stretch(self, lead: Lead) -> Lead {
   lead.mul_div(@needed, @available, :ceiling) else panic("a share of a lead fits")
 }
 
-// Two schedules of the work that's left. One is as if every question were answered now, and the
-// other leaves the blocked passages for last.
+// The weighted words that had been translated when the order of reviews was last settled, by
+// passage and revision. If the order went by today's progress, whoever worked ahead would move to
+// the front of the queue, and so take over an idle colleague's lag.
+pub type HeadStarts = Map<(Text, Int), Int>
+
+pub fn head_starts(works: [Work]) -> HeadStarts {
+  Map.of(works.filter(work => work.passage.translated > 0), work => {
+    done = work.passage.source.weighted_words() - work.passage.work_left(:translation)
+    ((work.id, work.passage.revision), done)
+  })
+}
+
+// Two schedules of the work that's left, in the settled order. One is as if every question were
+// answered now, and the other leaves the blocked passages for last.
 pub data Plans { in_order: List<Booking>, blocked_last: List<Booking> }
 
 pub fn Plans.new(job: Snapshot) -> Plans {
   claim gets_done(job, result.in_order)
   claim gets_done(job, result.blocked_last)
 
-  items = job.works.map(work => Item { ..item(job, work), goes_last: work.is_held })
-  Plans { in_order: plan(job), blocked_last: schedule.plan(items) }
+  Plans {
+    in_order: schedule.plan(job.works.map(work => settled_item(job, work, goes_last: false))),
+    blocked_last: schedule.plan(job.works.map(work => settled_item(job, work, work.is_held))),
+  }
 }
 
 // The latest time at which work on each unfinished passage can resume. Blocked passages wait until
@@ -46,7 +60,8 @@ pub fn Plans.latest_starts(self, job: Snapshot) -> Map<Text, WorkTime> {
   )
 }
 
-fn plan(job: Snapshot) -> List<Booking> {
+// The work that's left, with reviews in the order that passages would become ready from now.
+pub fn forecast(job: Snapshot) -> List<Booking> {
   claim gets_done(job, result)
 
   schedule.plan(job.works.map(work => item(job, work)))
@@ -96,11 +111,23 @@ fn item(job: Snapshot, work: Work) -> Item {
   claim is_task_for(job, work, :translation, result.translation)
   claim is_task_for(job, work, :review, result.review)
 
-  Item {
-    passage: work.id,
-    translation: task(job, work, :translation),
-    review: task(job, work, :review),
-  }
+  (translation, review) = (task(job, work, :translation), task(job, work, :review))
+  Item { passage: work.id, translation, review, queued_length: translation.length }
+}
+
+fn settled_item(job: Snapshot, work: Work, goes_last: Bool) -> Item {
+  Item { ..item(job, work), queued_length: settled_length(job, work), goes_last }
+}
+
+// The time that a passage's translation still needed when the order was settled. Until the job
+// starts, that's now.
+fn settled_length(job: Snapshot, work: Work) -> Size {
+  if job.tempo is none { return task(job, work, :translation).length }
+
+  Passage { translator, revision, source, .. } = work.passage
+  daily_words = job.seats.get(translator)?.daily_words else return 0  // They've finished and left.
+  head_start = job.head_starts.get((work.id, revision)) else 0
+  Task(translator, source.weighted_words() - head_start, daily_words, job.clock.day_length).length
 }
 
 fn task(job: Snapshot, work: Work, stage: Stage) -> Task {

@@ -51,12 +51,12 @@ pub fn Report.new(job: Snapshot) -> Report {
   // An unfinished job is late just when its schedule would have had to begin already.
   claim if result.status is not :done {
     (result.status is :late)
-      == Plans(job).in_order.any(booking => booking.translation.start > job.time_left())
+      == pace.forecast(job).any(booking => booking.translation.start > job.time_left())
   }
 
-  plans = Plans(job)
-  needed = schedule.length(plans.in_order)
-  proof pace.no_time_is_needed_once_done(job, plans.in_order)
+  (plans, forecast) = (Plans(job), pace.forecast(job))
+  needed = schedule.length(forecast)
+  proof pace.no_time_is_needed_once_done(job, forecast)
   behind = lags(job, plans)
   answers_needed = needed_answers(job, plans)
   is_keeping_up = behind.is_empty() and not answers_needed.any(answer => answer.is_overdue)

@@ -20,6 +20,7 @@ pub fn started_job(due: Int, sizes: [SomeWords]) -> Snapshot {
     deadline: march(due),
     baseline: none,
     tempo: none,
+    head_starts: Map(),
     seats: Map(),
     works: [],
     open_questions: [],

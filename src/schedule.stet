@@ -18,7 +18,14 @@ pub fn Task.new(person: Str, words: Size, daily_words: Int, day_length: Int) -> 
   Task { person, words, length }
 }
 
-pub data Item { passage: Text, translation: Task, review: Task, goes_last: Bool = false }
+// `queued_length` is how long the translation counts as taking, in deciding the order of reviews.
+pub data Item {
+  passage: Text,
+  translation: Task,
+  review: Task,
+  queued_length: Size,
+  goes_last: Bool = false,
+}
 
 pub data Slot { task: Task, start: Lead, end: Lead }
 pub data Booking { passage: Text, translation: Slot, review: Slot }
@@ -90,7 +97,7 @@ fn in_working_order(items: [Item]) -> List<Item> {
     invariant arrivals.map(each => each.1) == queue[..at]
 
     edit busy = busy_for.get_or_insert(item.translation.person, 0)
-    busy += item.translation.length
+    busy += item.queued_length
     arrivals.push((if item.translation.length == 0 { 0 } else { busy }, item))
   }
 

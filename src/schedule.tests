@@ -2,7 +2,8 @@
 fn task(person: Str, words: Size) -> Task { Task(person, words, 1, 1) }
 
 fn item(translator: Str, to_translate: Size, to_review: Size) -> Item {
-  Item { passage: "", translation: task(translator, to_translate), review: task("rae", to_review) }
+  (translation, review) = (task(translator, to_translate), task("rae", to_review))
+  Item { passage: "", translation, review, queued_length: translation.length }
 }
 
 test "translation is booked to leave just enough time for review" {
@@ -57,7 +58,7 @@ test "a plan is as long as the work really takes" (
   for i, (translator, reviewer, waiting, translated, goes_last) in rows {
     (translation, review) =
       (task(translator.name, waiting), task(reviewer.name, waiting + translated))
-    items.push(Item { passage: "{i}", translation, review, goes_last })
+    items.push(Item { passage: "{i}", translation, review, queued_length: waiting, goes_last })
   }
 
   bookings = plan(items)

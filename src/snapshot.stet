@@ -3,7 +3,7 @@ import time { Date }
 import ./calendar { WorkClock }
 import ./crew { Seat }
 import ./extension { Baseline }
-import ./pace { Tempo }
+import ./pace { HeadStarts, Tempo }
 import ./passage { Work }
 
 pub data OpenQuestion { id: Text, passages: List<Text>, asked_at: Moment }
@@ -14,6 +14,7 @@ pub data Snapshot {
   deadline: Date,
   baseline: Baseline?,
   tempo: Tempo?,
+  head_starts: HeadStarts,
   seats: Map<Text, Seat>,
   works: List<Work>,
   open_questions: List<OpenQuestion>,

@@ -8,7 +8,7 @@ import server/store
 import ./calendar { Calendar, WorkClock }
 import ./crew { Seat }
 import ./extension { Baseline, Silence }
-import ./pace { Tempo }
+import ./pace { HeadStarts, Tempo }
 import ./passage { Passage, Work }
 
 pub type Title = Text where 1 <= it.size <= 200
@@ -68,6 +68,9 @@ pub type State {
   pub passages: store.Table<(Text, Text), Private<Passage>> = store.Table(),
   pub questions: store.Table<(Text, Text), Private<Question>, store.InMemory, QuestionIndexes> =
     store.Table(),
+
+  // These are apart from their job's row, since they can be large, and each change rewrites that.
+  pub head_starts: store.Table<Text, Private<HeadStarts>> = store.Table(),
 }
 
 pub State is store.Tables
@@ -97,8 +100,9 @@ pub fn State.save_job(edit self, id: Str, job: Job) {
 
 pub fn State.remove_job(edit self, job: Str) {
   // A new table won't compile until it's listed here.
-  State { jobs: _, seats: _, passages: _, questions: _ } = self
+  State { jobs: _, seats: _, passages: _, questions: _, head_starts: _ } = self
   @jobs.remove(job)
+  @head_starts.remove(job)
   _ = @seats.remove_range(:under(job))
   _ = @passages.remove_range(:under(job))
   _ = @questions.remove_range(:under(job))
@@ -127,7 +131,7 @@ pub State is saved_state.Stored {
 
   fn rules(before: State, after: State, edit tx: Tx) {
     // A new table won't compile until it's listed here.
-    State { jobs, seats, passages, questions } = after
+    State { jobs, seats, passages, questions, head_starts } = after
 
     only_crew = jobs.all_changes(before.jobs, (job, _, _) => before.lets_in(tx.user_id, job))
       and seats.all_changes(before.seats, ((job, _), _, _) => before.lets_in(tx.user_id, job))
@@ -135,6 +139,10 @@ pub State is saved_state.Stored {
       and questions.all_changes(
         before.questions,
         ((job, _), _, _) => before.lets_in(tx.user_id, job),
+      )
+      and head_starts.all_changes(
+        before.head_starts,
+        (job, _, _) => before.lets_in(tx.user_id, job),
       )
     kept_only_crew = tx.keeps_rule("only a job's people change it", only_crew)
     proved require kept_only_crew

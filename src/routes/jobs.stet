@@ -117,6 +117,7 @@ fn start(caller: SignedIn<Text>, request: Request, job: Str) -> Response {
     }
 
     row.tempo = Tempo(viewer.snapshot(state, tx.now))
+    changes.settle_order(edit state, viewer)
 
     state.save_job(job, row)
     http.json_of(200, view(job, row))
@@ -133,6 +134,7 @@ fn replan(caller: SignedIn<Text>, request: Request, job: Str) -> Response {
     }
 
     row.tempo = Tempo(viewer.snapshot(state, tx.now))
+    changes.settle_order(edit state, viewer)
     state.save_job(job, row)
     http.empty(204)
   })

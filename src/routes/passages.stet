@@ -97,6 +97,7 @@ fn change(
     edited = patch.applied_to(Editable { title, translator, reviewer })
     if edited.translator != translator {
       check_seated(state, viewer, edited.translator, :translation)
+      changes.settle_order(edit state, viewer)
     }
 
     if edited.reviewer != reviewer { check_seated(state, viewer, edited.reviewer, :review) }

@@ -51,6 +51,12 @@ fn set_seat(
     viewer = changes.begin(edit state, tx, job, :manage)
     if tx.members.get(member) is none { fail error.not_found() }
     seat = Seat { name: new.name, role: new.role, daily_words: new.daily_words }
+    if viewer.seats(state).get(member) is some(was)
+        and was.role is :translator
+        and was.daily_words != seat.daily_words {
+      changes.settle_order(edit state, viewer)
+    }
+
     state.seats.put(viewer.key(member), Private(job, seat))
     check_staffed(state, viewer)
     http.json_of(200, view(member, seat))
