@@ -167,6 +167,7 @@ fn work_as(edit job: Snapshot, id: Str, words: Int) {
   for edit work in job.works {
     for stage in Stage.all {
       share = min(left, work.ready_for(id, stage))
+      if share == 0 { continue }
       work.record(stage, 1, work.passage.words_done(stage) + share)
       left -= share
     }
@@ -226,4 +227,29 @@ test "nobody is behind by more than they left of their day's words, whatever the
       expect below_target <= (left_undone.get(id) else panic("everyone has a target"))
     }
   }
+}
+
+// Everyone does today's words, and the day closes.
+fn work_a_day(edit job: Snapshot) {
+  today = checkpoints.upcoming(job, none, 1)[0]
+  for target in today.people { work_as(edit job, target.id, target.words) }
+  job.now = today.date.start_of_day() + 17h
+}
+
+test "the checkpoints clear the other work in time for a long blocked passage" {
+  var job = started_job(22, [SomeWords(4_000)] + List.filled(10, SomeWords(1_000)))
+  ask(edit job, "q", [0])
+  expect answer_times(job) == [("q", march_at(15, 9))]
+  for _ in 0..10 { work_a_day(edit job) }
+  expect job.now == march_at(12, 17) and Report(job).status == :on_track
+  expect answer_times(job) == [("q", march_at(15, 9))]
+}
+
+test "a job isn't late while it fits with its blocked passages last" {
+  var job = started_job(11, [2_000, 4_000])
+  ask(edit job, "q", [0])
+  for _ in 0..2 { work_a_day(edit job) }
+  expect answer_times(job) == [("q", march_at(9, 9))]
+  expect Report(job).status == :on_track
+  expect Report(job).earliest_finish is some(finish) and finish <= march_at(11, 17)
 }
