@@ -253,3 +253,26 @@ test "a job isn't late while it fits with its blocked passages last" {
   expect Report(job).status == :on_track
   expect Report(job).earliest_finish is some(finish) and finish <= march_at(11, 17)
 }
+
+test "while a team meets its checkpoints, it's on track, and no answer is needed any sooner" {
+  seed = each(0..300)
+  var job = shared_job(seed), rng = random.new(-seed)
+
+  // The job fits, with at most three days to spare.
+  finish = job.clock.time_at(Report(job).earliest_finish else panic("work is left"))
+  job.deadline =
+    job.clock.date_of(finish / job.clock.day_length + rng.below(3)) else panic("it has a date")
+  job.tempo = Tempo(job)
+  for i in 0..=rng.below(3) { ask(edit job, "{i}", [rng.below(job.works.size)]) }
+
+  loop {
+    told = Map.of(answer_times(job), ((id, due)) => (id, due else panic("it holds words up")))
+    work_a_day(edit job)
+    if told.any((_, due) => due < job.now) { break }
+
+    expect Report(job).status == :on_track
+    for (id, due) in answer_times(job) {
+      expect due is some(new) and told.get(id) is some(was) and new >= was
+    }
+  }
+}
