@@ -48,14 +48,18 @@ pub fn Plans.new(job: Snapshot) -> Plans {
   }
 }
 
-// The latest time at which work on each unfinished passage can resume. Blocked passages wait until
-// all other work is done, unless that order would itself make the job late, or later.
-pub fn Plans.latest_starts(self, job: Snapshot) -> Map<Text, WorkTime> {
+// The schedule that answer times come from. Blocked passages wait until all other work is done,
+// unless that order would itself make the job late, or later.
+fn Plans.for_answers(self, job: Snapshot) -> List<Booking> {
   can_wait = schedule.length(@blocked_last) <= max(job.time_left(), schedule.length(@in_order))
-  bookings = if can_wait { @blocked_last } else { @in_order }
+  if can_wait { @blocked_last } else { @in_order }
+}
+
+// The latest time at which work on each unfinished passage can resume.
+pub fn Plans.latest_starts(self, job: Snapshot) -> Map<Text, WorkTime> {
   deadline = job.clock.close_of(job.deadline)
   Map.of(
-    bookings.filter(it => it.review.task.words > 0),
+    @for_answers(job).filter(it => it.review.task.words > 0),
     it => (it.passage, deadline - it.translation.start),
   )
 }
@@ -149,19 +153,30 @@ pub type Load {
   pub readonly done: Int,
   slots: List<Slot>,
   unblocked_slots: List<Slot>,
+  promised_slots: List<Slot>,  // The unblocked work that the answer times count on.
   deadline: WorkTime,
 }
 
 pub fn loads(job: Snapshot, plans: Plans) -> List<Load> {
   claim every each in result { each.done == words_done(job.works, each.member, each.stage) }
 
+  var promised = plans.for_answers(job)
+  if schedule.length(promised) > job.time_left() { promised.clear() }  // It can't be kept.
+
   job.seats.filter_map((member, seat) => {
     stage = try Stage.all.first_where(each => each.role == seat.role)
-    load(job, plans, member, seat.name, stage)
+    load(job, plans, promised, member, seat.name, stage)
   })
 }
 
-fn load(job: Snapshot, plans: Plans, member: Str, name: Str, stage: Stage) -> Load {
+fn load(
+  job: Snapshot,
+  plans: Plans,
+  promised: [Booking],
+  member: Str,
+  name: Str,
+  stage: Stage,
+) -> Load {
   claim result.done == words_done(job.works, result.member, result.stage)
 
   theirs = job.works.filter(work => work.passage.person(stage) == member)
@@ -177,6 +192,7 @@ fn load(job: Snapshot, plans: Plans, member: Str, name: Str, stage: Stage) -> Lo
     unblocked_slots: plans.blocked_last
       .filter(it => unblocked.has(it.passage))
       .map(it => it.slot(stage)),
+    promised_slots: promised.filter(it => unblocked.has(it.passage)).map(it => it.slot(stage)),
     deadline: job.clock.close_of(job.deadline),
   }
 }
@@ -191,36 +207,18 @@ pub spec fn words_done(works: [Work], member: Str, stage: Stage) -> Int {
 pub fn Load.minimum_by(self, time: WorkTime) -> Int {
   claim result >= 0
 
-  @owed(@deadline - time)
+  lead = @deadline - time
+  max(@owed(lead), @promised_slots.sum(slot => slot.words_due(lead)))
 }
 
 // The further words that are needed by this time to keep up the tempo.
 pub fn Load.target_by(self, time: WorkTime, tempo: Tempo) -> Int {
   claim result >= @minimum_by(time)
 
-  lead = @deadline - time
-  stretched = tempo.stretch(lead)
-  proof more_is_owed_later(self, lead, stretched)
-  @owed(stretched)
+  max(@owed(tempo.stretch(@deadline - time)), @minimum_by(time))
 }
 
 // Other words are owed in place of blocked ones, but never more than if nothing were blocked.
 fn Load.owed(self, lead: Lead) -> Int {
   min(@unblocked_slots.sum(slot => slot.words_due(lead)), @slots.sum(slot => slot.words_due(lead)))
-}
-
-proof fn more_is_owed_later(theirs: Load, earlier: Lead, later: Lead) {
-  require later <= earlier
-  claim theirs.owed(earlier) <= theirs.owed(later)
-
-  // It's true of each slot.
-  prove every slot: Slot { slot.words_due(earlier) <= slot.words_due(later) } by {
-    schedule.more_is_due_later(slot, earlier, later)
-  }
-
-  // So it's true of the sum over all of them.
-  sum_le(theirs.slots, slot => slot.words_due(earlier), slot => slot.words_due(later))
-
-  // The same goes for the unblocked ones, and so for the lesser of the two sums.
-  sum_le(theirs.unblocked_slots, slot => slot.words_due(earlier), slot => slot.words_due(later))
 }

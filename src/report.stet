@@ -48,15 +48,18 @@ pub fn Report.new(job: Snapshot) -> Report {
     answer.is_overdue == (answer.needed_by is some(due) and due < job.now)
   }
 
-  // An unfinished job is late just when its schedule would have had to begin already.
+  // An unfinished job is late just when its schedule would have had to begin already, even with the
+  // blocked passages last.
   claim if result.status is not :done {
     (result.status is :late)
-      == pace.forecast(job).any(booking => booking.translation.start > job.time_left())
+      == (pace.forecast(job).any(booking => booking.translation.start > job.time_left())
+        and Plans(job).blocked_last.any(booking => booking.translation.start > job.time_left()))
   }
 
   (plans, forecast) = (Plans(job), pace.forecast(job))
-  needed = schedule.length(forecast)
+  needed = min(schedule.length(forecast), schedule.length(plans.blocked_last))
   proof pace.no_time_is_needed_once_done(job, forecast)
+  proof pace.no_time_is_needed_once_done(job, plans.blocked_last)
   behind = lags(job, plans)
   answers_needed = needed_answers(job, plans)
   is_keeping_up = behind.is_empty() and not answers_needed.any(answer => answer.is_overdue)

@@ -54,11 +54,6 @@ pub fn Slot.words_due(self, lead: Lead) -> Int {
     else panic("a share of the words fits")
 }
 
-pub proof fn more_is_due_later(slot: Slot, earlier: Lead, later: Lead) {
-  require later <= earlier
-  claim slot.words_due(earlier) <= slot.words_due(later)
-}
-
 // Books every item once, and returns the last to be worked on first.
 pub fn plan(items: [Item]) -> List<Booking> {
   claim is_workable(result) and result.size == items.size
