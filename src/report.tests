@@ -276,3 +276,13 @@ test "while a team meets its checkpoints, it's on track, and no answer is needed
     }
   }
 }
+
+test "words done in place of blocked ones meet a checkpoint, while review is the slower stage" {
+  var job = started_job(16, [1_000, 2_000, 2_000])
+  job.seats["rae"] = Seat { name: "Rae", role: :reviewer, daily_words: 500 }
+  job.tempo = Tempo(job)
+  ask(edit job, "q", [0])
+  expect who_is_behind(Snapshot { ..job, now: march_at(1, 17) }) == [("tom", 917, 0)]
+  work_a_day(edit job)
+  expect job.works[1].passage.translated == 1_000 and who_is_behind(job) == []
+}
