@@ -212,9 +212,11 @@ test "a larger team that does each morning's words is on track each evening" {
 }
 
 test "nobody is behind by more than they left of their day's words, whatever the others do" {
-  seed = each(0..300)
+  (seed, has_questions) = (each(0..300), each(false, true))
   var job = shared_job(seed), rng = random.new(-seed)
   for date in checkpoints.upcoming(job, none, 99).map(it => it.date) {
+    if has_questions and rng.below(3) == 0 { ask(edit job, "{date}", [rng.below(job.works.size)]) }
+
     var left_undone = Map<Text, Int>()
     for target in checkpoints.upcoming(job, none, 1)[0].people {
       words = [0, target.words / 2, target.words, target.words + rng.below(2_000)][rng.below(4)]
