@@ -1,7 +1,7 @@
 // Turns the schedule of a job's remaining work into what each person owes by a given time.
 import ./calendar { WorkTime }
 import ./extension
-import ./passage { Passage, Stage, Work }
+import ./passage { Stage, Work }
 import ./schedule { Booking, Item, Lead, Slot, Task }
 import ./snapshot { Snapshot }
 
@@ -34,9 +34,12 @@ pub fn head_starts(works: [Work]) -> HeadStarts {
   })
 }
 
-// Two schedules of the work that's left, in the settled order. One is as if every question were
-// answered now, and the other leaves the blocked passages for last.
-pub data Plans { in_order: List<Booking>, blocked_last: List<Booking> }
+// Schedules of the work that's left, in the settled order.
+pub data Plans {
+  in_order: List<Booking>,  // As if every question were answered now.
+  blocked_last: List<Booking>,
+  as_settled: List<Booking>,  // Like `in_order`, but as if nothing had been translated since.
+}
 
 pub fn Plans.new(job: Snapshot) -> Plans {
   claim gets_done(job, result.in_order)
@@ -45,6 +48,9 @@ pub fn Plans.new(job: Snapshot) -> Plans {
   Plans {
     in_order: schedule.plan(job.works.map(work => settled_item(job, work, goes_last: false))),
     blocked_last: schedule.plan(job.works.map(work => settled_item(job, work, work.is_held))),
+    as_settled: schedule.plan(job.works.map(work => {
+      Item { ..settled_item(job, work, goes_last: false), translation: settled_task(job, work) }
+    })),
   }
 }
 
@@ -120,18 +126,21 @@ fn item(job: Snapshot, work: Work) -> Item {
 }
 
 fn settled_item(job: Snapshot, work: Work, goes_last: Bool) -> Item {
-  Item { ..item(job, work), queued_length: settled_length(job, work), goes_last }
+  Item { ..item(job, work), queued_length: settled_task(job, work).length, goes_last }
 }
 
-// The time that a passage's translation still needed when the order was settled. Until the job
-// starts, that's now.
-fn settled_length(job: Snapshot, work: Work) -> Size {
-  if job.tempo is none { return task(job, work, :translation).length }
+// The translation that a passage still needed when the order was settled. Until the job starts,
+// that's now.
+fn settled_task(job: Snapshot, work: Work) -> Task {
+  left = task(job, work, :translation)
+  if job.tempo is none { return left }
 
-  Passage { translator, revision, source, .. } = work.passage
-  daily_words = job.seats.get(translator)?.daily_words else return 0  // They've finished and left.
-  head_start = job.head_starts.get((work.id, revision)) else 0
-  Task(translator, source.weighted_words() - head_start, daily_words, job.clock.day_length).length
+  daily_words = job.seats.get(left.person)?.daily_words else return left  // They've left the job.
+  head_start = job.head_starts.get((work.id, work.passage.revision)) else 0
+
+  // More is left than there was if a report has since been corrected downward.
+  words = max(work.passage.source.weighted_words() - head_start, left.words)
+  Task(left.person, words, daily_words, job.clock.day_length)
 }
 
 fn task(job: Snapshot, work: Work, stage: Stage) -> Task {
@@ -151,7 +160,9 @@ pub type Load {
   pub readonly name: Text,
   pub readonly stage: Stage,
   pub readonly done: Int,
+  left: Int,
   slots: List<Slot>,
+  settled_slots: List<Slot>,
   unblocked_slots: List<Slot>,
   promised_slots: List<Slot>,  // The unblocked work that the answer times count on.
   deadline: WorkTime,
@@ -181,20 +192,25 @@ fn load(
 
   theirs = job.works.filter(work => work.passage.person(stage) == member)
   unblocked = Set.of(theirs.filter(work => not work.is_held).map(work => work.id))
+  left = theirs.sum(work => work.passage.work_left(stage))
   Load {
     member,
     name,
     stage,
-    done: passage.weighted_words(theirs) - theirs.sum(work => work.passage.work_left(stage)),
-    slots: plans.in_order
-      .filter(it => it.slot(stage).task.person == member)
-      .map(it => it.slot(stage)),
+    done: passage.weighted_words(theirs) - left,
+    left,
+    slots: slots_of(plans.in_order, member, stage),
+    settled_slots: slots_of(plans.as_settled, member, stage),
     unblocked_slots: plans.blocked_last
       .filter(it => unblocked.has(it.passage))
       .map(it => it.slot(stage)),
     promised_slots: promised.filter(it => unblocked.has(it.passage)).map(it => it.slot(stage)),
     deadline: job.clock.close_of(job.deadline),
   }
+}
+
+fn slots_of(bookings: [Booking], member: Str, stage: Stage) -> List<Slot> {
+  bookings.filter(it => it.slot(stage).task.person == member).map(it => it.slot(stage))
 }
 
 // The weighted words that have been done, in the passages that are now this person's.
@@ -208,7 +224,7 @@ pub fn Load.minimum_by(self, time: WorkTime) -> Int {
   claim result >= 0
 
   lead = @deadline - time
-  max(@owed(lead), @promised_slots.sum(slot => slot.words_due(lead)))
+  max(@owed(lead), words_due(@promised_slots, lead))
 }
 
 // The further words that are needed by this time to keep up the tempo.
@@ -218,7 +234,26 @@ pub fn Load.target_by(self, time: WorkTime, tempo: Tempo) -> Int {
   max(@owed(tempo.stretch(@deadline - time)), @minimum_by(time))
 }
 
-// Other words are owed in place of blocked ones, but never more than if nothing were blocked.
+// Other words are owed in place of blocked ones, but only until the person has done as many, in any
+// of their passages, as they would have with nothing blocked.
 fn Load.owed(self, lead: Lead) -> Int {
-  min(@unblocked_slots.sum(slot => slot.words_due(lead)), @slots.sum(slot => slot.words_due(lead)))
+  can_wait = @settled_slots.sum(slot => slot.task.words - slot.words_due(lead))
+  min(words_due(@unblocked_slots, lead), max(@left - can_wait, 0))
+}
+
+// How far this person is below their target and their minimum for a time that has passed. A
+// question never puts them further behind.
+pub fn Load.shortfalls_at(self, time: WorkTime, tempo: Tempo) -> (Int, Int) {
+  claim 0 <= result.1 <= result.0
+
+  lead = @deadline - time
+  below_target = min(@target_by(time, tempo), words_due(@slots, tempo.stretch(lead)))
+  below_minimum = min(@minimum_by(time), words_due(@slots, lead))
+  (below_target, min(below_minimum, below_target))
+}
+
+fn words_due(slots: [Slot], lead: Lead) -> Int {
+  claim result >= 0
+
+  slots.sum(slot => slot.words_due(lead))
 }

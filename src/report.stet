@@ -111,10 +111,11 @@ fn lag(load: Load, works: [Work], checkpoint: WorkTime, tempo: Tempo) -> Lag? {
   var ready = 0
   for work in works { ready += work.ready_for(load.member, load.stage) }
 
-  below_target = min(load.target_by(checkpoint, tempo), ready)
+  (short_of_target, short_of_minimum) = load.shortfalls_at(checkpoint, tempo)
+  below_target = min(short_of_target, ready)
   if below_target <= 0 { return none }
 
-  below_minimum = min(load.minimum_by(checkpoint), ready)
+  below_minimum = min(short_of_minimum, ready)
   Lag { id: load.member, name: load.name, role: load.stage.role, below_target, below_minimum }
 }
 
