@@ -109,3 +109,11 @@ test "the days add up to just the words that aren't blocked" (
     expect column(job, id, it => it.minimum_total).last() == total
   }
 }
+
+test "a passage that's reopened after a finished job was replanned isn't all due at once" {
+  var job = started_job(5, [2_000])
+  for stage in Stage.all { job.works[0].record(stage, 1, 2_000) }
+  job.tempo = Tempo(job)
+  job.works[0].passage.revise(Source { words: 2_000 })
+  expect daily_words(job, "tom") == [0, 0, 1_000, 1_000, 0]
+}
