@@ -19,7 +19,7 @@ fn Tempo.stretch(self, lead: Lead) -> Lead {
   claim result <= lead              // So a target is never later than the schedule.
   claim if lead > 0 { result > 0 }  // And the schedule's end isn't due before the deadline.
 
-  if lead <= 0 or not 0 <= @needed < @available { return lead }
+  if lead <= 0 or not 0 < @needed < @available { return lead }
   lead.mul_div(@needed, @available, :ceiling) else panic("a share of a lead fits")
 }
 
