@@ -106,6 +106,18 @@ test "unfinished work always has someone to do it" {
   })
 }
 
+test "a translator who becomes a reviewer isn't given their own passage" {
+  with_server(() => {
+    team = Team()
+    id = team.add_passage(100)
+    expect team.translate(id, 100).status() == 200
+    expect team.seat(team.translator, "reviewer", 1_000).status() == 200
+    themselves = json.object().put("reviewer", team.translator.id).finish()
+    expect team.call("PATCH", "/passages/{id}", themselves).status() == 409
+    expect team.review(id, 100).status() == 200
+  })
+}
+
 test "people report their own progress, and a manager anyone's" {
   with_server(() => {
     (team, bo) = (Team(), join("bo"))
