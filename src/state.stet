@@ -192,6 +192,14 @@ pub State is saved_state.Stored {
     kept_reopens_alone = tx.keeps_rule("new text reopens its passage alone", reopens_alone)
     proved require kept_reopens_alone
 
+    has_two_people = passages.all_changes(before.passages, ((job, id), _, _) => {
+      saved = after.passage(private_rows.read_as(job), id) else return true
+      saved.translator != saved.reviewer
+    })
+
+    kept_two_people = tx.keeps_rule("a passage's translator isn't its reviewer", has_two_people)
+    proved require kept_two_people
+
     question_stands = questions.all_changes(before.questions, ((job, _), old_row, new_row) => {
       old_stored = old_row else return true
       new_stored = new_row else return not jobs.has(job)

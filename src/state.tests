@@ -230,3 +230,9 @@ test "a question holds the same passages until it's answered, and that's final" 
   expect broken_from(answered, "ann", yes.at, state => save_question(edit state, ["first"], none))
     == rule
 }
+
+test "a passage's translator isn't its reviewer" {
+  own = Private("job", Passage("Intro", Source { words: 9 }, "tom", "tom"))
+  expect broken_rule("ann", state => state.passages.put(("job", "first"), own))
+    == "a passage's translator isn't its reviewer"
+}
