@@ -214,6 +214,10 @@ fn save(edit state: State, viewer: Viewer, work: Work) {
     }
   }
 
+  if work.passage.translator == work.passage.reviewer {
+    fail error.conflict("someone else has to review the passage", code: "own_review")
+  }
+
   state.passages.put(viewer.key(work.id), Private(viewer.job_id(), work.passage))
 }
 
