@@ -68,3 +68,18 @@ test "working days agree with a walk through the dates" (weekdays: Weekdays, day
     expect clock.close_of(date) == day * 8h.ms()
   }
 }
+
+fn sunday_night(time_zone: ZoneName, closes: TimeOfDay) -> WorkClock {
+  opens = TimeOfDay { hour: 0, minute: 0, second: 0, ms: 0 }
+  WorkClock(Calendar { time_zone, weekdays: [:sun], opens, closes })
+}
+
+test "a day that closes in a skipped hour ends when the clocks go forward" {
+  clock = sunday_night("Europe/Paris", TimeOfDay { hour: 2, minute: 30, second: 0, ms: 0 })
+  expect clock.end_moment(clock.close_of(on("2027-03-28"))) == at("2027-03-28T01:00:00Z")
+}
+
+test "work that would end in the year 10000, in UTC, has no end" {
+  clock = WorkClock(Calendar { time_zone: "America/Los_Angeles" })
+  expect clock.end_moment(clock.close_of(on("9999-12-31"))) is none
+}
