@@ -83,3 +83,26 @@ test "work that would end in the year 10000, in UTC, has no end" {
   clock = WorkClock(Calendar { time_zone: "America/Los_Angeles" })
   expect clock.end_moment(clock.close_of(on("9999-12-31"))) is none
 }
+
+test "a working time's moment is the last before the work clock passes it" {
+  (time_zone, date) = each(
+    (ZoneName("Europe/Paris"), "2027-03-28"),
+    (ZoneName("America/Havana"), "2027-03-14"),       // It skips midnight.
+    (ZoneName("Australia/Lord_Howe"), "2027-10-03"),  // It skips half an hour.
+    (ZoneName("Europe/London"), "2027-10-31"),        // It goes back.
+  )
+  clock = sunday_night(time_zone, TimeOfDay { hour: 4, minute: 0, second: 0, ms: 0 })
+  start = clock.close_of(on(date)) - each(1..=24) * 10m.ms()
+  moment = clock.start_moment(start) else panic("it has a date")
+  expect clock.time_at(moment) <= start < clock.time_at(moment + 1ms)
+}
+
+test "a time at the calendar's end can be read back, in any zone" {
+  time_zone = ZoneName(each("Pacific/Kiritimati", "UTC", "America/Los_Angeles", "Pacific/Honolulu"))
+  clock = WorkClock(Calendar { time_zone })
+  late = clock.close_of(on("9999-12-31")) - each(1..=8) * 1h.ms()
+  start = clock.start_moment(late) else panic("an answer before the deadline has a time")
+  for moment in [start, clock.end_moment(late) else start] {
+    expect time.parse(json.encode(moment).replace(`"`, "")) == moment
+  }
+}
