@@ -29,6 +29,7 @@ pub type WorkTime = Int
 const first_monday = -719_533
 const first_day_number = -719_528
 const last_day_number = 2_932_896
+const last_moment = Moment.from_ms((last_day_number + 1) * 24h.ms() - 1)
 
 pub type WorkClock {
   zone: zone.Zone,
@@ -104,13 +105,20 @@ pub fn WorkClock.date_of(self, day: Int) -> Date? {
 }
 
 // The moment at which work begins, if it begins at this time. Between two days, that's the morning.
+// For a time that the clocks skip, or that's past the year 9999 in UTC, it's the last one before.
 pub fn WorkClock.start_moment(self, start: WorkTime) -> Moment? {
   date = try @date_of(start.floor_div(@day_length))
   time_of_day = @opens.plus(Duration.from_ms(start.floor_mod(@day_length)))
-  match @zone.to_moment(zone.LocalTime { date, time: time_of_day }) {
-    :unique(moment) | :ambiguous(moment, _) | :skipped(moment, _) => moment
+  moment = match @zone.to_moment(zone.LocalTime { date, time: time_of_day }) {
+    :unique(first) | :ambiguous(first, _) => first
+    :skipped(before, _) => (@zone.next_change(before) else panic("the clocks go forward")) - 1ms
   }
+
+  min(moment, last_moment)
 }
 
 // The moment at which work ends, if it ends at this time. Between two days, that's the evening.
-pub fn WorkClock.end_moment(self, end: WorkTime) -> Moment? { (try @start_moment(end - 1)) + 1ms }
+pub fn WorkClock.end_moment(self, end: WorkTime) -> Moment? {
+  moment = (try @start_moment(end - 1)) + 1ms
+  if moment <= last_moment { moment } else { none }
+}
