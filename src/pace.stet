@@ -103,6 +103,7 @@ spec fn is_task_for(job: Snapshot, work: Work, stage: Stage, booked: Task) -> Bo
       booked.length > 0
         and job.seats.get(booked.person)?.daily_words is some(capacity)
         and (booked.length + 1) * capacity > booked.words * job.clock.day_length
+        and (booked.length == 1 or booked.length * capacity <= booked.words * job.clock.day_length)
     }
 }
 

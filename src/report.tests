@@ -231,6 +231,20 @@ test "nobody is behind by more than they left of their day's words, whatever the
   }
 }
 
+test "a translator who does some of their words is behind by the rest" {
+  var job = shared_job(each(0..100))
+  job.now = march_at(each(1, 5, 9), 9)
+  target = checkpoints.upcoming(job, none, 1)[0].people[0]
+
+  // They stop short of finishing a passage, which could move their others later.
+  first = job.works.first_where(work => work.passage.translator == target.id) else return
+  words = min(target.words / 2, first.passage.source.words - 1)
+  work_as(edit job, target.id, words)
+  job.now += 8h
+  lag = who_is_behind(job).first_where(it => it.0 == target.id).map(it => it.1) else 0
+  expect lag == target.words - words
+}
+
 // Everyone does today's words, and the day closes.
 fn work_a_day(edit job: Snapshot) {
   today = checkpoints.upcoming(job, none, 1)[0]
