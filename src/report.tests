@@ -245,8 +245,9 @@ test "a translator who does some of their words is behind by the rest" {
   expect lag == target.words - words
 }
 
-// Everyone does today's words, and the day closes.
-fn work_a_day(edit job: Snapshot) {
+// Everyone looks up their words at this hour of the next working day, and does them by its close.
+fn work_a_day(edit job: Snapshot, hour: Int = 9) {
+  job.now = checkpoints.upcoming(job, none, 1)[0].date.start_of_day() + 1h * hour
   today = checkpoints.upcoming(job, none, 1)[0]
   for target in today.people { work_as(edit job, target.id, target.words) }
   job.now = today.date.start_of_day() + 17h
@@ -256,7 +257,8 @@ test "the checkpoints clear the other work in time for a long blocked passage" {
   var job = started_job(22, [SomeWords(4_000)] + List.filled(10, SomeWords(1_000)))
   ask(edit job, "q", [0])
   expect answer_times(job) == [("q", march_at(15, 9))]
-  for _ in 0..10 { work_a_day(edit job) }
+  hour = each(9, 10)
+  for _ in 0..10 { work_a_day(edit job, hour) }
   expect job.now == march_at(12, 17) and Report(job).status == :on_track
   expect answer_times(job) == [("q", march_at(15, 9))]
 }
@@ -271,7 +273,7 @@ test "a job isn't late while it fits with its blocked passages last" {
 }
 
 test "while a team meets its checkpoints, it's on track, and no answer is needed any sooner" {
-  seed = each(0..300)
+  (seed, hour) = (each(0..300), each(9, 14))
   var job = shared_job(seed), rng = random.new(-seed)
 
   // The job fits, with at most three days to spare.
@@ -283,7 +285,7 @@ test "while a team meets its checkpoints, it's on track, and no answer is needed
 
   loop {
     told = Map.of(answer_times(job), ((id, due)) => (id, due else panic("it holds words up")))
-    work_a_day(edit job)
+    work_a_day(edit job, hour)
     if told.any((_, due) => due < job.now) { break }
 
     expect Report(job).status == :on_track
