@@ -57,8 +57,8 @@ pub fn Plans.new(job: Snapshot) -> Plans {
 
 // The schedule that answer times come from. Blocked passages wait until all other work is done,
 // unless that order would itself make the job late, or later.
-fn Plans.for_answers(self, job: Snapshot) -> List<Booking> {
-  can_wait = schedule.length(@blocked_last) <= max(job.time_left(), schedule.length(@in_order))
+fn Plans.for_answers(self, time_left: Int) -> List<Booking> {
+  can_wait = schedule.length(@blocked_last) <= max(time_left, schedule.length(@in_order))
   if can_wait { @blocked_last } else { @in_order }
 }
 
@@ -66,7 +66,7 @@ fn Plans.for_answers(self, job: Snapshot) -> List<Booking> {
 pub fn Plans.latest_starts(self, job: Snapshot) -> Map<Text, WorkTime> {
   deadline = job.clock.close_of(job.deadline)
   Map.of(
-    @for_answers(job).filter(it => it.review.task.words > 0),
+    @for_answers(job.time_left()).filter(it => it.review.task.words > 0),
     it => (it.passage, deadline - it.translation.start),
   )
 }
@@ -173,8 +173,10 @@ pub type Load {
 pub fn loads(job: Snapshot, plans: Plans) -> List<Load> {
   claim every each in result { each.done == words_done(job.works, each.member, each.stage) }
 
-  var promised = plans.for_answers(job)
-  if schedule.length(promised) > job.time_left() { promised.clear() }  // It can't be kept.
+  // All of today counts, since its progress may not have been reported yet.
+  time_left = job.clock.close_of(job.deadline) - job.last_close()
+  var promised = plans.for_answers(time_left)
+  if schedule.length(promised) > time_left { promised.clear() }  // It can't be kept.
 
   job.seats.filter_map((member, seat) => {
     stage = try Stage.all.first_where(each => each.role == seat.role)

@@ -93,7 +93,7 @@ fn lags(job: Snapshot, plans: Plans) -> List<Lag> {
   claim every found in result { found.is_fair(job.works) }
 
   tempo = job.tempo else return []
-  last_close = job.clock.time_at(job.now) / job.clock.day_length * job.clock.day_length
+  last_close = job.last_close()
   if last_close <= job.clock.time_at(tempo.set_at) { return [] }
 
   pace.loads(job, plans)

@@ -1,6 +1,6 @@
 // A whole job at one moment, as the plain values that reports are worked out from.
 import time { Date }
-import ./calendar { WorkClock }
+import ./calendar { WorkClock, WorkTime }
 import ./crew { Seat }
 import ./extension { Baseline }
 import ./pace { HeadStarts, Tempo }
@@ -22,3 +22,7 @@ pub data Snapshot {
 
 // The working time until the deadline, which is negative once work has gone on past it.
 pub fn Snapshot.time_left(self) -> Int { @clock.close_of(@deadline) - @clock.time_at(@now) }
+
+pub fn Snapshot.last_close(self) -> WorkTime {
+  @clock.time_at(@now) / @clock.day_length * @clock.day_length
+}
