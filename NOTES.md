@@ -4,14 +4,23 @@
 - Is "no other work could proceed" about the whole job, or about one person? It's taken to be the
   whole job, so an idle translator earns nothing while a colleague can still translate or review.
 - Should an earned extension move the deadline by itself? It doesn't, since the client has to agree.
-  So after a stall, a revision or added text, people can show as behind until a manager moves the
-  deadline or replans.
-- Should a job be `at_risk` some time before an answer is needed? It isn't. That time is the last
-  that keeps the deadline, so a millisecond after an answer is overdue, the job is already `late`.
+- Should an answer, a revision or added text replan the job by itself? It doesn't, since that would
+  also excuse real lags. So until a manager replans, a translator whose only passage was blocked is
+  behind as soon as it's answered, and 4,000 added words can all be due today in a job that fits.
+  Likewise a reviewer is behind as soon as an overdue translation reaches them.
+- Should the schedule try other orders of passages? It tries the order entered, and blocked passages
+  last. If last doesn't fit, an answer can be asked for weeks sooner than another order would need.
+  And an early answer puts its passage back in order, which can turn an on-track job `late`.
+- Should a job be `at_risk` some time before an answer is needed? It isn't, so by the time an answer
+  is overdue, the job is usually `late` already.
+- Should sign-up be closed, or an account's storage be limited? Anyone can join, and the quotas let
+  one account fill over 15 GB of memory, after which nobody can add data. A stranger who has a
+  member's id can also put them on a job, which only its managers can undo.
 - Does redoing a changed passage earn time? Only growth does: the job's weighted words now, less
   those at the start.
 - Does the discount for repeated text apply to review too? It does.
-- May someone both translate and review on one job? No, each person has one role there.
+- May someone both translate and review on one job? Each person has one role at a time. Only a
+  passage's current translator is kept from reviewing it, and not one who handed it on.
 
 ## What must always hold
 1. Every word is counted once, as waiting, blocked, translated or reviewed.
@@ -25,6 +34,9 @@
 7. Only a job's own people can see or change it.
 8. What was agreed at a job's start never changes, and silence that's been counted is never taken
    back.
+9. Whoever does their checkpoint's words isn't behind that evening, whatever their colleagues do,
+   unless the job has been changed or a question asked or answered since.
+10. A passage's translator isn't its reviewer.
 
 ## Other rules
 - A deadline is the close of work on its date, or on the last working day before it.
@@ -35,12 +47,17 @@
 - The schedule has translators take passages in the order entered, and reviewers take whole passages
   as they're due to become ready. People may work in any order, and review part of a passage.
 - For targets and answer times, that order is settled at the start, at a replan, and when a passage's
-  translator or a translator's capacity changes. In between, nobody's progress puts anyone behind.
+  translator or a translator's capacity changes.
+- A translator's target counts words in any of their passages, so a job can go late with nobody
+  behind if they leave a reviewer waiting.
+- A question can raise a checkpoint, to clear other work before the answer's time, but it never raises
+  a lag. Rounding can move a lag by a word.
 - Checkpoints are worked out from the work that's left, so later days can shift, and past ones aren't
   kept. Any shortfall is due today, even if that's beyond someone's capacity.
 - Nobody is behind until a working day has closed since the start or the last replan.
-- The forecast knows only what's been reported, so a tight job can show as late until the day's
-  progress is in.
+- After a replan with no work left, targets are just the minimums until the next one.
+- The forecast knows only what's been reported, so a tight job can show as late, or need an answer
+  sooner, until the day's progress is in.
 - A report of progress can be corrected downward. It's refused for a held passage or an old revision.
 - A question blocks all of its passages' unreviewed words. A finished passage stays reviewed, but is
   blocked if it's reopened before the answer comes. An answer is final.
@@ -51,4 +68,7 @@
 - A job keeps at least one manager. Someone with unfinished passages can't be removed or change role,
   and a passage whose people have left needs new ones before it's reopened.
 - Anyone can sign up, and a manager can add anyone whose member id they have.
-- A finish or an earned deadline that would be after the year 9999 is null.
+- A finish or an earned deadline that would be after the year 9999 in UTC is null, and an answer's
+  time is then that year's last moment.
+- A title or a name has up to 200 bytes, which is 66 characters of Japanese. A question or an answer
+  has up to 4,000.

@@ -67,13 +67,13 @@ A **checkpoint** is the close of a working day. For each person it has the `word
 day, the `target_total` that keeps a steady pace, and the `minimum_total` that leaves no time spare.
 
 The **report** has:
-- `status`: `done`, `late` (full capacity won't meet the deadline), `at_risk` (someone is behind, or
-  an answer is overdue) or `on_track`
+- `status`: `done`, `late` (the schedule misses the deadline even at full capacity), `at_risk`
+  (someone is behind, or an answer is overdue) or `on_track`
 - `earliest_finish`: at full capacity from now, if every question were answered
 - `words`: how many are waiting, blocked, translated and reviewed
 - `is_stalled`: whether all the work that's left is blocked
-- `behind`: who missed their last checkpoint, and by how much
-- `answers_needed`: the last moment for each open question's answer, most urgent first
+- `behind`: who is short of their last checkpoint, worked out for the job as it now stands
+- `answers_needed`: when the schedule needs each open question's answer, most urgent first
 - `extension`: the working time that silence and added text have earned, and the deadline it gives
 
 ## What's proved, and what isn't
@@ -90,6 +90,7 @@ Proved of every route that saves, including any that's added later:
 - A passage's source changes only with a new revision, which clears its progress and changes no
   other passage.
 - A question keeps the passages that it names, and its answer is final.
+- A passage is never saved with its translator as its reviewer.
 
 Proved of reading a job:
 - Only someone on a job can read its rows. The check gives anyone else the same refusal, whether or
@@ -102,8 +103,8 @@ Proved of reading a job:
   reviewer. Each task has the time that their capacity needs, to the millisecond. Review follows
   translation and ends by the deadline, and nobody has two translations or two reviews at once.
 - A job is `done` just if every word is reviewed, and otherwise `late` just if that schedule would
-  have had to begin already. Failing those, it's `at_risk` just if the report lists someone as behind
-  or an answer as overdue.
+  have had to begin already, even with blocked passages last. Failing those, it's `at_risk` just if
+  the report lists someone as behind or an answer as overdue.
 - Neither part of a lag is more than the unblocked weighted words that are ready for that person.
 - A checkpoint's `minimum_total` is at least the words that are done, and at most its `target_total`.
 - The report's extension is the counted silence, any stall since, and the starting team's time for
@@ -114,8 +115,10 @@ Only tested:
   about silence, the extension and lateness all take that as given.
 - The words and the team's capacity that a start records, and an extension's `working_days`.
 - That the schedule is no longer than working in its order takes. Another order may be shorter.
-- The daily targets beyond those bounds, that everyone who is behind is listed, and by just how much.
-- When answers are needed, and that the report lists every open question.
+- The daily targets beyond those bounds, who is listed as behind, and by just how much.
+- When answers are needed, that meeting the checkpoints keeps those times, and that the report lists
+  every open question.
+- The report's `earliest_finish`.
 - That each route accepts a valid request, saves what was asked and sends what was worked out, and
   which passages show as held in their list. A plain model checks the words and the extension.
 - What each role may do, that no other reply gives a job away, and that data survives crashes and
