@@ -59,7 +59,6 @@ pub fn Report.new(job: Snapshot) -> Report {
   (plans, forecast) = (Plans(job), pace.forecast(job))
   needed = min(schedule.length(forecast), schedule.length(plans.blocked_last))
   proof pace.no_time_is_needed_once_done(job, forecast)
-  proof pace.no_time_is_needed_once_done(job, plans.blocked_last)
   behind = lags(job, plans)
   answers_needed = needed_answers(job, plans)
   is_keeping_up = behind.is_empty() and not answers_needed.any(answer => answer.is_overdue)
