@@ -35,7 +35,7 @@
 8. What was agreed at a job's start never changes, and silence that's been counted is never taken
    back.
 9. Whoever does their checkpoint's words isn't behind that evening, whatever their colleagues do,
-   unless the job has been changed or a question asked or answered since.
+   unless the job was changed, a report corrected, or a question asked or answered meanwhile.
 10. A passage's translator isn't its reviewer.
 
 ## Other rules
