@@ -1,9 +1,6 @@
 # Notes
 
 ## Open questions
-- Is "no other work could proceed" about the whole job, or about one person? It's taken to be the
-  whole job, so an idle translator earns nothing while a colleague can still translate or review.
-- Should an earned extension move the deadline by itself? It doesn't, since the client has to agree.
 - Should an answer, a revision or added text replan the job by itself? It doesn't, since that would
   also excuse real lags. So until a manager replans, a translator whose only passage was blocked is
   behind as soon as it's answered, and 4,000 added words can all be due today in a job that fits.
@@ -13,14 +10,8 @@
   And an early answer puts its passage back in order, which can turn an on-track job `late`.
 - Should a job be `at_risk` some time before an answer is needed? It isn't, so by the time an answer
   is overdue, the job is usually `late` already.
-- Should sign-up be closed, or an account's storage be limited? Anyone can join, and the quotas let
-  one account fill over 15 GB of memory, after which nobody can add data. A stranger who has a
-  member's id can also put them on a job, which only its managers can undo.
 - Does redoing a changed passage earn time? Only growth does: the job's weighted words now, less
   those at the start.
-- Does the discount for repeated text apply to review too? It does.
-- May someone both translate and review on one job? Each person has one role at a time. Only a
-  passage's current translator is kept from reviewing it, and not one who handed it on.
 
 ## What must always hold
 1. Every word is counted once, as waiting, blocked, translated or reviewed.
@@ -40,6 +31,12 @@
 
 ## Other rules
 - A deadline is the close of work on its date, or on the last working day before it.
+- Only a manager moves the deadline. An earned extension doesn't, since the client has to agree.
+- A stall is about the whole job, so an idle translator earns nothing while a colleague can still
+  translate or review.
+- The discount for repeated text applies to review too.
+- Each person has one role at a time. Only a passage's current translator is kept from reviewing it,
+  and not one who handed it on.
 - Working time goes by the job's wall clock. When the clocks change, a repeated hour counts once, and
   a skipped hour still counts.
 - A capacity is for one job. Nothing compares a person's capacities across jobs.
@@ -67,7 +64,8 @@
 - Added text is timed at the starting team's daily capacity, in the slower of translation and review.
 - A job keeps at least one manager. Someone with unfinished passages can't be removed or change role,
   and a passage whose people have left needs new ones before it's reopened.
-- Anyone can sign up, and a manager can add anyone whose member id they have.
+- Anyone can sign up, and a manager can add anyone whose member id they have. Only that job's
+  managers can undo it.
 - A finish or an earned deadline that would be after the year 9999 in UTC is null, and an answer's
   time is then that year's last moment.
 - A title or a name has up to 200 bytes, which is 66 characters of Japanese. A question or an answer

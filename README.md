@@ -10,7 +10,12 @@ silence or added text has earned. A question pauses only the passages that it's 
     tmp/main
 
 It listens on `HOST` and `PORT` (127.0.0.1:8080), and keeps its data in the folder `DATA` (data/).
-To serve it under a name, list that in `HOSTS`. Then, in another shell:
+To serve it under a name, list that in `HOSTS`.
+
+**Run it where only the agency's people can reach it.** Anyone who can reach the service can join,
+and one account can fill its memory, after which nobody can add data.
+
+To try it, in another shell:
 
 ```sh
 url=127.0.0.1:8080
