@@ -294,6 +294,62 @@ test "where review is the slower stage, added text is timed by it" {
   })
 }
 
+// A team that translates 2,500 words a day and reviews 8,000, and the ids of its passages.
+fn fast_team(sizes: [Int]) -> (Team, List<Text>) {
+  team = Team()
+  expect team.seat(team.translator, "translator", 2_500).status() == 200
+  expect team.seat(team.reviewer, "reviewer", 8_000).status() == 200
+  (team, sizes.map(words => team.add_passage(words)))
+}
+
+fn added_text(team: Team) -> (Int, Int) {
+  report = team.report()
+  (report.int_at("extension.added_weighted_words"), report.int_at("extension.added_text_minutes"))
+}
+
+test "a client's change doesn't take translated words off the extension" {
+  (change, earned) = each(
+    ("extend", (3_700, 710)),
+    ("rewrite", (8_000, 1_536)),
+    ("delete", (3_000, 576)),
+    ("delete untouched", (0, 0)),
+  )
+  with_server(() => {
+    (team, ids) = fast_team([5_000; 4])
+    team.start()
+    team.finish(ids[0], 5_000)
+    _ = team.add_passage(3_000)
+    expect added_text(team) == (3_000, 576)
+
+    match change {
+      "extend" => expect team.revise(ids[0], 5_200, repeated: 5_000, discount: 90).status() == 201
+      "rewrite" => for _ in 0..2 { expect team.revise(ids[0], 5_000).status() == 201 }
+      "delete" => expect team.call("DELETE", "/passages/{ids[0]}").status() == 204
+      else => expect team.call("DELETE", "/passages/{ids[1]}").status() == 204
+    }
+
+    power_loss()
+    start([])
+    expect added_text(team) == earned
+  })
+}
+
+test "discarded work is weighted and rounded down, and only counts after the start" {
+  is_started = each(true, false)
+  with_server(() => {
+    (team, ids) = fast_team([1_000])
+    expect team.revise(ids[0], 1_000, repeated: 500, discount: 50).status() == 201
+    if is_started { team.start() }
+    expect team.call("PUT", "/passages/{ids[0]}/translated", progress(333, 2)).status() == 200
+    expect team.revise(ids[0], 1_000, repeated: 500, discount: 50).status() == 201
+    if not is_started { team.start() }
+
+    expect added_text(team) == if is_started { (249, 47) } else { (0, 0) }
+    expect team.report().json_at("words")
+      == `{"waiting":1000,"blocked":0,"translated":0,"reviewed":0}`
+  })
+}
+
 test "a missed day is owed on the next, until a manager replans" {
   with_server(() => {
     team = Team()

@@ -54,9 +54,12 @@ pub fn Team.add_passage(self, words: Int) -> Text {
   @call("POST", "/passages", passage.finish()).text_at("id")
 }
 
-pub fn Team.revise(self, id: Str, words: Int) -> Reply {
-  revision = json.object().object("source", json.object().put("words", words))
-  @call("POST", "/passages/{id}/revisions", revision.finish())
+pub fn Team.revise(self, id: Str, words: Int, repeated: Int = 0, discount: Int = 0) -> Reply {
+  source = json.object()
+    .put("words", words)
+    .put("repeated_words", repeated)
+    .put("discount_percent", discount)
+  @call("POST", "/passages/{id}/revisions", json.object().object("source", source).finish())
 }
 
 pub fn Team.reassign(self, id: Str, translator: User) -> Reply {
