@@ -5,25 +5,28 @@ import ./calendar { WorkClock }
 import ./crew { Role, Seat }
 import ./passage { Work }
 
-// What was agreed when the job started, and the silence since then.
+// What was agreed when the job started, and the silence and the discarded work since then.
 pub data Baseline {
   started_at: Moment,
   deadline: Date,
   weighted_words: Size,
   daily_words: TeamCapacity,
   silence: Silence,
+  // The weighted words that were translated, and then revised or deleted.
+  discarded_words: Size = 0,
 }
 
-// Whether this has the same terms as an earlier baseline, and at least its silence.
+// Whether this has the same terms as an earlier baseline, and at least what it had earned.
 pub fn Baseline.keeps(self, earlier: Baseline) -> Bool {
   // A new term won't compile until it's listed here.
-  Baseline { started_at, deadline, weighted_words, daily_words, silence } = earlier
+  Baseline { started_at, deadline, weighted_words, daily_words, silence, discarded_words } = earlier
   @started_at == started_at
     and @deadline == deadline
     and @weighted_words == weighted_words
     and @daily_words == daily_words
     and @silence.earned >= silence.earned
     and @silence.counted_to >= silence.counted_to
+    and @discarded_words >= discarded_words
 }
 
 pub type TeamCapacity = Int where it >= 1

@@ -32,6 +32,7 @@ pub type Model {
   unanswered: List<Asked> = [],
   hour: Int = 9,  // It's counted from midnight on the first Monday.
   silent_hours: Int = 0,
+  discarded: Int = 0,
 }
 
 const agreed_words = 300
@@ -49,13 +50,14 @@ pub fn Model.take_step(edit self, step: Step) {
   match step {
     :add(size) => @parts.push(Part { id: @team.add_passage(100 * size), words: 100 * size })
     :revise(at, size) => if at < @parts.size {
-      Part { id, revision, .. } = @parts[at]
+      Part { id, revision, translated, .. } = @parts[at]
+      @discarded += translated
       expect @team.revise(id, 100 * size).status() == 201
       @parts[at] = Part { id, words: 100 * size, revision: revision + 1 }
     }
     :remove(at) => if at < @parts.size {
       expect @team.call("DELETE", "/passages/{@parts[at].id}").status() == 204
-      _ = @parts.remove(at)
+      @discarded += @parts.remove(at).translated
     }
     :translate(at, size) => @report(at, "translated", 100 * size)
     :review(at, size) => @report(at, "reviewed", 100 * size)
@@ -131,7 +133,7 @@ pub fn Model.expect_server_agrees(self) {
   expect 60 * @silent_hours - report.int_at("extension.silence_minutes") is 0 | 1
 
   // The team that started the job does 1,000 words in eight hours.
-  growth = max(@parts.sum(part => part.words) - agreed_words, 0)
+  growth = max(@parts.sum(part => part.words) + @discarded - agreed_words, 0)
   expect report.int_at("extension.added_text_minutes") == growth * 8 * 60 / 1_000
   expect report.text_at("extension.original_deadline") == "2027-03-12"
 }

@@ -30,8 +30,7 @@ pub type HeadStarts = Map<(Text, Int), Int>
 
 pub fn head_starts(works: [Work]) -> HeadStarts {
   Map.of(works.filter(work => work.passage.translated > 0), work => {
-    done = work.passage.source.weighted_words() - work.passage.work_left(:translation)
-    ((work.id, work.passage.revision), done)
+    ((work.id, work.passage.revision), Int(work.passage.work_translated()))
   })
 }
 

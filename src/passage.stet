@@ -73,6 +73,15 @@ pub fn Passage.work_left(self, stage: Stage) -> Int {
   (@source.weighted_words() * (@source.words - @words_done(stage))).ceil_div(@source.words)
 }
 
+// The weighted words that have been translated, rounded down.
+pub fn Passage.work_translated(self) -> Size {
+  claim result * @source.words
+    <= @source.weighted_words() * @translated
+    < (result + 1) * @source.words
+
+  @source.weighted_words() - @work_left(:translation)
+}
+
 // Replaces the text, which has to be translated and reviewed afresh.
 pub fn Passage.revise(edit self, source: Source) {
   claim @source == source and @translated == 0 and @reviewed == 0 and @revision > old @revision

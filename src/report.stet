@@ -218,7 +218,8 @@ spec fn Extension.is_earned(self, job: Snapshot, agreed: Baseline) -> Bool {
     0
   }
 
-  growth = job.works.sum(work => work.passage.source.weighted_words()) - agreed.weighted_words
+  size = job.works.sum(work => work.passage.source.weighted_words())
+  growth = size + agreed.discarded_words - agreed.weighted_words
   total = (@silence_minutes + @added_text_minutes) * 60_000
 
   @silence_minutes == (agreed.silence.earned + stall) / 60_000

@@ -192,6 +192,19 @@ pub State is saved_state.Stored {
     kept_reopens_alone = tx.keeps_rule("new text reopens its passage alone", reopens_alone)
     proved require kept_reopens_alone
 
+    keeps_work = passages.all_changes(before.passages, (key, _, _) => {
+      reader = private_rows.read_as(key.0)
+      was = before.passage(reader, key.1) else return true
+      if after.passage(reader, key.1)?.revision == was.revision { return true }
+      earlier = before.job(reader)?.baseline else return true
+      baseline = after.job(reader)?.baseline else return true
+      baseline.discarded_words == earlier.discarded_words + was.work_translated()
+        and passages.all_changes(before.passages, (other, _, _) => other == key)
+    })
+
+    kept_work = tx.keeps_rule("translated text that goes is counted as discarded", keeps_work)
+    proved require kept_work
+
     has_two_people = passages.all_changes(before.passages, ((job, id), _, _) => {
       saved = after.passage(private_rows.read_as(job), id) else return true
       saved.translator != saved.reviewer

@@ -205,6 +205,37 @@ test "new text reopens its passage, and no other" {
   expect broken == if is_fair { none } else { "new text reopens its passage alone" }
 }
 
+test "a started job counts what was translated in a passage that's revised or deleted" {
+  var work = Work {
+    id: "first",
+    passage: Passage("", Source { words: 9 }, "a", "b"),
+    is_held: false,
+  }
+
+  work.record(:translation, 1, 5)
+  var before = stalled_job()
+  before.passages.put(("job", "first"), Private("job", work.passage))
+  work.passage.revise(Source { words: 9 })
+
+  (is_deleted, discarded_words) = (each(false, true), each(0, 4, 5, 6))
+  broken = broken_from(before, "ann", march_at(1, 11), state => {
+    set_baseline(edit state, Baseline { ..agreed(stall(9, 11)), discarded_words })
+    state.passages.put(("job", "first"), Private("job", work.passage))
+    if is_deleted { state.passages.remove(("job", "first")) }
+  })
+
+  rule = "translated text that goes is counted as discarded"
+  expect broken == if discarded_words == 5 { none } else { rule }
+}
+
+test "discarded work is never taken back" {
+  var before = stalled_job()
+  kept = agreed(stall(9, 11))
+  set_baseline(edit before, Baseline { ..kept, discarded_words: 1 })
+  expect broken_from(before, "ann", march_at(1, 11), state => set_baseline(edit state, kept))
+    == "what was agreed and earned is kept"
+}
+
 fn save_question(edit state: State, about: PassageIds, answer: Answer?) {
   question = Question {
     text: "?",
