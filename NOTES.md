@@ -10,8 +10,6 @@
   And an early answer puts its passage back in order, which can turn an on-track job `late`.
 - Should a job be `at_risk` some time before an answer is needed? It isn't, so by the time an answer
   is overdue, the job is usually `late` already.
-- Does redoing a changed passage earn time? Only growth does: the job's weighted words now, less
-  those at the start.
 
 ## What must always hold
 1. Every word is counted once, as waiting, blocked, translated or reviewed.
@@ -28,6 +26,7 @@
 9. Whoever does their checkpoint's words isn't behind that evening, whatever their colleagues do,
    unless the job was changed, a report corrected, or a question asked or answered meanwhile.
 10. A passage's translator isn't its reviewer.
+11. Work that's already been translated is never subtracted from the extension.
 
 ## Other rules
 - A deadline is the close of work on its date, or on the last working day before it.
@@ -61,6 +60,8 @@
 - An answer's time assumes full capacity, with other work done first if the deadline allows that. It's
   never before the question was asked.
 - Extensions count from the start, in working time, and are added to the deadline as it was then.
+- Discarded work is in none of the report's four word counts. A job that was saved before it was
+  counted begins with none.
 - Added text is timed at the starting team's daily capacity, in the slower of translation and review.
 - A job keeps at least one manager. Someone with unfinished passages can't be removed or change role,
   and a passage whose people have left needs new ones before it's reopened.

@@ -81,6 +81,10 @@ The **report** has:
 - `answers_needed`: when the schedule needs each open question's answer, most urgent first
 - `extension`: the working time that silence and added text have earned, and the deadline it gives
 
+When a started job's passage is revised or deleted, the weighted words that were translated in it,
+rounded down, are *discarded work*. `added_weighted_words` is the job's weighted words now, plus all
+its discarded work, less its weighted words at the start, and never below zero.
+
 ## What's proved, and what isn't
 
 The proofs trust sign-in and the store, and say nothing of a request that panics.
@@ -94,6 +98,8 @@ Proved of every route that saves, including any that's added later:
   it was held, and otherwise nothing. Counts only move forward in time.
 - A passage's source changes only with a new revision, which clears its progress and changes no
   other passage.
+- When a started job's passage is revised or deleted, its discarded work grows by just the weighted
+  words that were translated there. It never shrinks.
 - A question keeps the passages that it names, and its answer is final.
 - A passage is never saved with its translator as its reviewer.
 
@@ -113,7 +119,7 @@ Proved of reading a job:
 - Neither part of a lag is more than the unblocked weighted words that are ready for that person.
 - A checkpoint's `minimum_total` is at least the words that are done, and at most its `target_total`.
 - The report's extension is the counted silence, any stall since, and the starting team's time for
-  the job's growth. Their minutes are added to the deadline that was agreed.
+  `added_weighted_words`. Their minutes are added to the deadline that was agreed.
 
 Only tested:
 - Working time: how hours, holidays and time zones turn into it, and back into dates. The proofs

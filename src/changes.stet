@@ -4,6 +4,7 @@ import server/saved_state { Tx }
 import ./access { Action, Viewer }
 import ./calendar { WorkClock }
 import ./pace
+import ./passage { Passage }
 import ./state { opened, stall_shows_in_works, State }
 
 // Checks the caller's role, and counts the client's silence up to now. That has to come before any
@@ -34,6 +35,15 @@ pub fn begin(edit state: State, tx: Tx, job_id: Str, action: Action) -> Viewer {
   }
 
   viewer
+}
+
+// Keeps what was translated in a passage that's being revised or deleted in the job's extension.
+pub fn discard(edit state: State, viewer: Viewer, text: Passage) {
+  var job = viewer.job(state)
+  if edit job.baseline is some(baseline) {
+    baseline.discarded_words += text.work_translated()
+    state.save_job(viewer.job_id(), job)
+  }
 }
 
 // Settles the order of reviews afresh, from the work that's left now.

@@ -43,18 +43,19 @@ fn capacity_of(seats: [Seat], role: Role) -> Int {
     .sum(words => Int(words))
 }
 
-// Text that's taken out offsets text that's added, so adding and removing it earns nothing.
+// Untranslated text that's taken out offsets text that's added, so adding and removing it earns
+// nothing.
 pub fn Baseline.added_words(self, weighted_words: Size) -> Size {
-  max(weighted_words - @weighted_words, 0)
+  max(weighted_words + @discarded_words - @weighted_words, 0)
 }
 
 // The time that the original team needs for the added text, given the job's size now.
 pub fn Baseline.time_for_added(self, weighted_words: Size, day_length: Size) -> Int {
-  claim if weighted_words <= @weighted_words {
+  claim if weighted_words + @discarded_words <= @weighted_words {
     result == 0
   } else {
     result * @daily_words
-      <= (weighted_words - @weighted_words) * day_length
+      <= (weighted_words + @discarded_words - @weighted_words) * day_length
       < (result + 1) * @daily_words
   }
 

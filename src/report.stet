@@ -207,8 +207,8 @@ fn earned(job: Snapshot, baseline: Baseline) -> Extension {
   }
 }
 
-// The silence that has been counted, any stall since then, and the time for the job's growth. Their
-// total is added to the deadline that was agreed, and not to today's.
+// The silence that has been counted, any stall since then, and the time for the job's growth and
+// discarded work. Their total is added to the deadline that was agreed, and not to today's.
 spec fn Extension.is_earned(self, job: Snapshot, agreed: Baseline) -> Bool {
   opaque
   (clock, since) = (job.clock, agreed.silence.counted_to)

@@ -118,6 +118,7 @@ fn Job.starts_at(self, now: Moment) -> Bool {
     and new.started_at == now
     and new.deadline == @deadline
     and new.silence.earned == 0
+    and new.discarded_words == 0
     and new.silence.counted_to == now
 }
 

@@ -138,6 +138,7 @@ test "a job starts now, with its own deadline and nothing earned" {
     agreed(stall(8, 8)),
     Baseline { ..fair, started_at: march_at(1, 8) },
     Baseline { ..fair, deadline: march(2) },
+    Baseline { ..fair, discarded_words: 1 },
   )
   expect broken_rule("ann", state => set_baseline(edit state, unfair))
     == "what was agreed and earned is kept"

@@ -113,7 +113,7 @@ fn change(
 fn delete(caller: SignedIn<Text>, request: Request, job: Str, id: Str) -> Response {
   database.write(request, caller, (state, tx) => {
     viewer = changes.begin(edit state, tx, job, :manage)
-    if not state.passages.has(viewer.key(id)) { fail error.not_found() }
+    changes.discard(edit state, viewer, viewer.work(state, id).passage)
     state.passages.remove(viewer.key(id))
     http.empty(204)
   })
@@ -145,6 +145,7 @@ fn reopen(edit state: State, viewer: Viewer, id: Str, source: Source) -> Work {
   }
 
   var work = viewer.work(state, id)
+  changes.discard(edit state, viewer, work.passage)
   work.passage.revise(source)
   save(edit state, viewer, work)
   work
