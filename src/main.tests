@@ -6,6 +6,7 @@ import server/request_search
 import server/scenarios { Reply, anonymous, day, move_clock, power_loss, start, wait }
 import server/two_worlds
 import ./model { Model, Step }
+import ./samples { march_at }
 import ./scenes { Team, User, join, progress, sign_up }
 
 with scenarios
@@ -347,6 +348,35 @@ test "discarded work is weighted and rounded down, and only counts after the sta
     expect added_text(team) == if is_started { (249, 47) } else { (0, 0) }
     expect team.report().json_at("words")
       == `{"waiting":1000,"blocked":0,"translated":0,"reviewed":0}`
+  })
+}
+
+fn wait_until(moment: Moment) { wait(moment - Clock.now()) }
+
+// The job's status, and whether its first answer is urgent and overdue.
+fn urgency(team: Team) -> Text {
+  report = team.report()
+  flags = ["is_urgent", "is_overdue"].map(flag => report.json_at("answers_needed.0.{flag}"))
+  "{report.text_at("status")} {flags.join(" ")}"
+}
+
+test "an answer is urgent for a working day before it's overdue" {
+  (deadline, urgent_on, needed_on) = each(("2027-03-12", 1, 2), ("2027-03-18", 5, 8))
+  with_server(() => {
+    (team, ids) = fast_team([4_000; 5])
+    expect team.call("PATCH", "", json.object().put("deadline", deadline).finish()).status() == 200
+    team.start()
+    _ = team.ask(ids)
+    expect team.report().text_at("answers_needed.0.needed_by")
+      == "2027-03-0{needed_on}T13:00:00.000Z"
+
+    wait_until(march_at(urgent_on, 13) - 1m)
+    expect team.report().text_at("status") == "on_track"
+    wait(1m)
+    expect team.report().text_at("status") == "at_risk"
+    expect urgency(team) == "at_risk true false"
+    wait_until(march_at(needed_on, 13) + 1m)
+    expect urgency(team) == "late true true"
   })
 }
 
