@@ -48,6 +48,16 @@ pub fn Report.new(job: Snapshot) -> Report {
     answer.is_overdue == (answer.needed_by is some(due) and due < job.now)
   }
 
+  // While a job is on track, there's over a working day in which to chase any answer.
+  claim if result.status is :on_track {
+    every answer in result.answers_needed {
+      if answer.needed_by is some(due) {
+        due >= job.now
+          and job.clock.time_at(due) - job.clock.time_at(job.now) > job.clock.day_length
+      }
+    }
+  }
+
   // An unfinished job is late just when its schedule would have had to begin already, even with the
   // blocked passages last.
   claim if result.status is not :done {
