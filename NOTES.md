@@ -8,8 +8,6 @@
 - Should the schedule try other orders of passages? It tries the order entered, and blocked passages
   last. If last doesn't fit, an answer can be asked for weeks sooner than another order would need.
   And an early answer puts its passage back in order, which can turn an on-track job `late`.
-- Should a job be `at_risk` some time before an answer is needed? It isn't, so by the time an answer
-  is overdue, the job is usually `late` already.
 
 ## What must always hold
 1. Every word is counted once, as waiting, blocked, translated or reviewed.

@@ -73,12 +73,13 @@ day, the `target_total` that keeps a steady pace, and the `minimum_total` that l
 
 The **report** has:
 - `status`: `done`, `late` (the schedule misses the deadline even at full capacity), `at_risk`
-  (someone is behind, or an answer is overdue) or `on_track`
+  (someone is behind, or an answer is urgent) or `on_track`
 - `earliest_finish`: at full capacity from now, if every question were answered
 - `words`: how many are waiting, blocked, translated and reviewed
 - `is_stalled`: whether all the work that's left is blocked
 - `behind`: who is short of their last checkpoint, worked out for the job as it now stands
-- `answers_needed`: when the schedule needs each open question's answer, most urgent first
+- `answers_needed`: when the schedule needs each open question's answer, soonest first. One
+  `is_overdue` once its `needed_by` is past, and `is_urgent` from one working day before that
 - `extension`: the working time that silence and added text have earned, and the deadline it gives
 
 When a started job's passage is revised or deleted, the weighted words that were translated in it,
@@ -115,7 +116,9 @@ Proved of reading a job:
   translation and ends by the deadline, and nobody has two translations or two reviews at once.
 - A job is `done` just if every word is reviewed, and otherwise `late` just if that schedule would
   have had to begin already, even with blocked passages last. Failing those, it's `at_risk` just if
-  the report lists someone as behind or an answer as overdue.
+  the report lists someone as behind or an answer as urgent.
+- A listed answer is overdue just if its time is past, and urgent just if it's past or at most one
+  working day away.
 - Neither part of a lag is more than the unblocked weighted words that are ready for that person.
 - A checkpoint's `minimum_total` is at least the words that are done, and at most its `target_total`.
 - The report's extension is the counted silence, any stall since, and the starting team's time for

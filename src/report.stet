@@ -41,12 +41,10 @@ pub fn Report.new(job: Snapshot) -> Report {
 
   // A job that's on track has no warning, and one that's at risk has one.
   spec has_warning =
-    not result.behind.is_empty() or result.answers_needed.any(answer => answer.is_overdue)
+    not result.behind.is_empty() or result.answers_needed.any(answer => answer.is_urgent)
   claim if result.status is :on_track { not has_warning }
   claim if result.status is :at_risk { has_warning }
-  claim every answer in result.answers_needed {
-    answer.is_overdue == (answer.needed_by is some(due) and due < job.now)
-  }
+  claim every answer in result.answers_needed { answer.is_flagged_right(job) }
 
   // While a job is on track, there's over a working day in which to chase any answer.
   claim if result.status is :on_track {
@@ -71,7 +69,7 @@ pub fn Report.new(job: Snapshot) -> Report {
   proof pace.no_time_is_needed_once_done(job, forecast)
   behind = lags(job, plans)
   answers_needed = needed_answers(job, plans)
-  is_keeping_up = behind.is_empty() and not answers_needed.any(answer => answer.is_overdue)
+  is_keeping_up = behind.is_empty() and not answers_needed.any(answer => answer.is_urgent)
   Report {
     status: status_of(needed == 0, needed <= job.time_left(), is_keeping_up),
     deadline: job.deadline,
@@ -154,16 +152,23 @@ spec fn can_work_on(load: Load, work: Work) -> Bool {
 }
 
 // `needed_by` is none if the question holds up no words.
-pub data AnswerNeeded { question: Text, needed_by: Moment?, is_overdue: Bool }
+pub data AnswerNeeded { question: Text, needed_by: Moment?, is_urgent: Bool, is_overdue: Bool }
 pub AnswerNeeded is Json { writes_null = true }
+
+// It's overdue once its time is past, and urgent from a working day before that.
+spec fn AnswerNeeded.is_flagged_right(self, job: Snapshot) -> Bool {
+  due = @needed_by else return not @is_urgent and not @is_overdue
+  time_left = job.clock.time_at(due) - job.clock.time_at(job.now)
+  @is_overdue == (due < job.now)
+    and @is_urgent == (@is_overdue or time_left <= job.clock.day_length)
+}
 
 // Returns the most urgent first.
 fn needed_answers(job: Snapshot, plans: Plans) -> List<AnswerNeeded> {
-  claim every answer in result {
-    answer.is_overdue == (answer.needed_by is some(due) and due < job.now)
-  }
+  claim every answer in result { answer.is_flagged_right(job) }
 
   starts = plans.latest_starts(job)
+  urgent_until = job.clock.time_at(job.now) + job.clock.day_length
   answers = job.open_questions.map(question => {
     needed_by = question.passages.filter_map(id => starts.get(id)).min().map(start => {
       // The client can't have owed an answer before being asked.
@@ -174,6 +179,8 @@ fn needed_answers(job: Snapshot, plans: Plans) -> List<AnswerNeeded> {
     AnswerNeeded {
       question: question.id,
       needed_by,
+      is_urgent: needed_by is some(due)
+        and (due < job.now or job.clock.time_at(due) <= urgent_until),
       is_overdue: needed_by is some(due) and due < job.now,
     }
   })

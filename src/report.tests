@@ -85,7 +85,7 @@ test "an answer at the time that it's needed keeps the deadline, and a later one
   job.works[0].record(:translation, 1, each(0, 400, 1_000))
   ask(edit job, "q", [0])
   job.now = answer_times(job)[0].1 else panic("it holds words up")
-  expect Report(job).status == :on_track
+  expect Report(job).status == :at_risk and not Report(job).answers_needed[0].is_overdue
   job.now += 1ms
   expect Report(job).status == :late and Report(job).answers_needed[0].is_overdue
 }
@@ -97,6 +97,13 @@ test "an overdue answer puts a job at risk, though nobody is behind" {
   job.now = march_at(4, 13) + 1us
   expect Report(job).answers_needed[0].is_overdue and who_is_behind(job) == []
   expect Report(job).status == :at_risk
+}
+
+test "a question that holds up no words is never urgent" {
+  var job = started_job(1, [100, 100])
+  for stage in Stage.all { job.works[0].record(stage, 1, 100) }
+  ask(edit job, "q", [0])
+  expect Report(job).status == :on_track and not Report(job).answers_needed[0].is_urgent
 }
 
 test "an answer is needed early if there's no room for its passage at the end" {
@@ -253,13 +260,21 @@ fn work_a_day(edit job: Snapshot, hour: Int = 9) {
   job.now = today.date.start_of_day() + 17h
 }
 
+// The job isn't late, nobody is behind and no answer is overdue, though one may be urgent.
+fn is_keeping_up(job: Snapshot) -> Bool {
+  Report { status, behind, answers_needed, .. } = Report(job)
+  status == (if answers_needed.any(it => it.is_urgent) { Status.at_risk } else { Status.on_track })
+    and behind.is_empty()
+    and not answers_needed.any(it => it.is_overdue)
+}
+
 test "the checkpoints clear the other work in time for a long blocked passage" {
   var job = started_job(22, [SomeWords(4_000)] + List.filled(10, SomeWords(1_000)))
   ask(edit job, "q", [0])
   expect answer_times(job) == [("q", march_at(15, 9))]
   hour = each(9, 10)
   for _ in 0..10 { work_a_day(edit job, hour) }
-  expect job.now == march_at(12, 17) and Report(job).status == :on_track
+  expect job.now == march_at(12, 17) and is_keeping_up(job)
   expect answer_times(job) == [("q", march_at(15, 9))]
 }
 
@@ -272,7 +287,7 @@ test "a job isn't late while it fits with its blocked passages last" {
   expect Report(job).earliest_finish is some(finish) and finish <= march_at(11, 17)
 }
 
-test "while a team meets its checkpoints, it's on track, and no answer is needed any sooner" {
+test "while a team meets its checkpoints, it keeps up, and no answer is needed any sooner" {
   (seed, hour) = (each(0..300), each(9, 14))
   var job = shared_job(seed), rng = random.new(-seed)
 
@@ -288,7 +303,7 @@ test "while a team meets its checkpoints, it's on track, and no answer is needed
     work_a_day(edit job, hour)
     if told.any((_, due) => due < job.now) { break }
 
-    expect Report(job).status == :on_track
+    expect is_keeping_up(job)
     for (id, due) in answer_times(job) {
       expect due is some(new) and told.get(id) is some(was) and new >= was
     }
