@@ -2,12 +2,7 @@ import random
 import ./checkpoints
 import ./crew { Seat }
 import ./passage { SomeWords, Stage }
-import ./samples { march_at, started_job }
-import ./snapshot { OpenQuestion }
-
-fn who_is_behind(job: Snapshot) -> List<(Text, Int, Int)> {
-  Report(job).behind.map(it => (it.id, it.below_target, it.below_minimum))
-}
+import ./samples { ask, march_at, shared_job, started_job, who_is_behind, work_a_day, work_as }
 
 test "an idle job is at risk days before it's late" {
   var job = started_job(5, [1_000, 1_000])
@@ -54,15 +49,6 @@ test "an impossible deadline is late at once, and nobody is blamed before a chec
 test "a job that would outlast the calendar is late, with no finish" {
   job = started_job(1, List.filled(3_000, SomeWords(1_000_000)))
   expect Report(job).status == :late and Report(job).earliest_finish is none
-}
-
-fn ask(edit job: Snapshot, id: Str, about: [Int]) {
-  for index in about { job.works[index].is_held = true }
-  job.open_questions.push(OpenQuestion {
-    id,
-    passages: about.map(index => "{index}"),
-    asked_at: job.now,
-  })
 }
 
 fn answer_times(job: Snapshot) -> List<(Text, Moment?)> {
@@ -168,40 +154,6 @@ test "a question never puts anyone further behind" (
   }
 }
 
-// Does up to this many of a person's words, taking those that are ready in order.
-fn work_as(edit job: Snapshot, id: Str, words: Int) {
-  var left = words
-  for edit work in job.works {
-    for stage in Stage.all {
-      share = min(left, work.ready_for(id, stage))
-      if share == 0 { continue }
-      work.record(stage, 1, work.passage.words_done(stage) + share)
-      left -= share
-    }
-  }
-}
-
-// A job of up to 30 passages, shared among two translators and two reviewers.
-fn shared_job(seed: Int) -> Snapshot {
-  var rng = random.new(seed)
-  sizes = List.filled_by(1 + rng.below(30), _ => SomeWords(1 + rng.below(3_000)))
-  var job = started_job(10 + rng.below(22), sizes)
-  job.seats = Map()
-  for role in [Role.translator, Role.reviewer] {
-    for i in 0..2 {
-      job.seats["{role} {i}"] = Seat { name: "", role, daily_words: 500 + rng.below(3_000) }
-    }
-  }
-
-  for edit work in job.works {
-    work.passage.translator = "translator {rng.below(2)}"
-    work.passage.reviewer = "reviewer {rng.below(2)}"
-  }
-
-  job.tempo = Tempo(job)
-  job
-}
-
 test "a larger team that does each morning's words is on track each evening" {
   var job = shared_job(each(0..300))
   if Report(job).status is :late { return }
@@ -250,14 +202,6 @@ test "a translator who does some of their words is behind by the rest" {
   job.now += 8h
   lag = who_is_behind(job).first_where(it => it.0 == target.id).map(it => it.1) else 0
   expect lag == target.words - words
-}
-
-// Everyone looks up their words at this hour of the next working day, and does them by its close.
-fn work_a_day(edit job: Snapshot, hour: Int = 9) {
-  job.now = checkpoints.upcoming(job, none, 1)[0].date.start_of_day() + 1h * hour
-  today = checkpoints.upcoming(job, none, 1)[0]
-  for target in today.people { work_as(edit job, target.id, target.words) }
-  job.now = today.date.start_of_day() + 17h
 }
 
 // The job isn't late, nobody is behind and no answer is overdue, though one may be urgent.

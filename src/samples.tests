@@ -1,10 +1,13 @@
-// Jobs for the tests that need no server.
+// Jobs and steps for the tests that need no server.
+import random
 import time { Date }
 import ./calendar { Calendar, WorkClock }
-import ./crew { Seat }
+import ./checkpoints
+import ./crew { Role, Seat }
 import ./pace { Tempo }
-import ./passage { Passage, SomeWords, Source, Work }
-import ./snapshot { Snapshot }
+import ./passage { Passage, SomeWords, Source, Stage, Work }
+import ./report { Report }
+import ./snapshot { OpenQuestion, Snapshot }
 
 // A day of March 2027, which begins on a Monday.
 pub fn march(day: Int) -> Date { Date.of(2027, 3, day) else panic("March has that day") }
@@ -38,4 +41,59 @@ pub fn started_job(due: Int, sizes: [SomeWords]) -> Snapshot {
 
   job.tempo = Tempo(job)
   job
+}
+
+pub fn who_is_behind(job: Snapshot) -> List<(Text, Int, Int)> {
+  Report(job).behind.map(it => (it.id, it.below_target, it.below_minimum))
+}
+
+pub fn ask(edit job: Snapshot, id: Str, about: [Int]) {
+  for index in about { job.works[index].is_held = true }
+  job.open_questions.push(OpenQuestion {
+    id,
+    passages: about.map(index => "{index}"),
+    asked_at: job.now,
+  })
+}
+
+// Does up to this many of a person's words, taking those that are ready in order.
+pub fn work_as(edit job: Snapshot, id: Str, words: Int) {
+  var left = words
+  for edit work in job.works {
+    for stage in Stage.all {
+      share = min(left, work.ready_for(id, stage))
+      if share == 0 { continue }
+      work.record(stage, 1, work.passage.words_done(stage) + share)
+      left -= share
+    }
+  }
+}
+
+// A job of up to 30 passages, shared among two translators and two reviewers.
+pub fn shared_job(seed: Int) -> Snapshot {
+  var rng = random.new(seed)
+  sizes = List.filled_by(1 + rng.below(30), _ => SomeWords(1 + rng.below(3_000)))
+  var job = started_job(10 + rng.below(22), sizes)
+  job.seats = Map()
+  for role in [Role.translator, Role.reviewer] {
+    for i in 0..2 {
+      job.seats["{role} {i}"] = Seat { name: "", role, daily_words: 500 + rng.below(3_000) }
+    }
+  }
+
+  for edit work in job.works {
+    work.passage.translator = "translator {rng.below(2)}"
+    work.passage.reviewer = "reviewer {rng.below(2)}"
+  }
+
+  job.tempo = Tempo(job)
+  job
+}
+
+// Everyone looks up their words at this hour of the next working day, and does them by its close.
+pub fn work_a_day(edit job: Snapshot, hour: Int = 9) {
+  job.now = checkpoints.upcoming(job, none, 1)[0].date.start_of_day() + 1h * hour
+  today = checkpoints.upcoming(job, none, 1)[0]
+  for target in today.people { work_as(edit job, target.id, target.words) }
+  job.now = today.date.start_of_day() + 17h
 }
