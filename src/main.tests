@@ -380,6 +380,31 @@ test "an answer is urgent for a working day before it's overdue" {
   })
 }
 
+test "a prompt answer doesn't make a job late, whether or not it has started" {
+  is_started = each(true, false)
+  with_server(() => {
+    team = Team()
+    expect team.seat(team.translator, "translator", 2_000).status() == 200
+    (first, _) = (team.add_passage(4_000), team.add_passage(11_000))
+    if is_started { team.start() }
+    question = team.ask([first])
+    expect team.report().text_at("status") == "on_track"
+    expect team.report().text_at("earliest_finish").starts_with("2027-03-12T11:00:0")
+
+    expect team.answer(question).status() == 200
+    power_loss()
+    start([])
+    for step in ["/start", "/replan"] {
+      expect team.report().text_at("status") == "on_track"
+      expect team.report().text_at("earliest_finish").starts_with("2027-03-12T11:00:0")
+      expect team.get("/checkpoints").int_at("items.0.people.0.words") <= 2_000
+      _ = team.call("POST", step)
+    }
+
+    expect team.report().text_at("status") == "on_track"
+  })
+}
+
 test "a missed day is owed on the next, until a manager replans" {
   with_server(() => {
     team = Team()
