@@ -2,7 +2,7 @@ import random
 import ./checkpoints
 import ./crew { Seat }
 import ./passage { SomeWords, Stage }
-import ./samples { ask, march_at, shared_job, started_job, who_is_behind, work_a_day, work_as }
+import ./samples { ask, leave_spare_days, march_at, shared_job, started_job, who_is_behind, work_a_day, work_as }
 
 test "an idle job is at risk days before it's late" {
   var job = started_job(5, [1_000, 1_000])
@@ -234,12 +234,7 @@ test "a job isn't late while it fits with its blocked passages last" {
 test "while a team meets its checkpoints, it keeps up, and no answer is needed any sooner" {
   (seed, hour) = (each(0..300), each(9, 14))
   var job = shared_job(seed), rng = random.new(-seed)
-
-  // The job fits, with at most three days to spare.
-  finish = job.clock.time_at(Report(job).earliest_finish else panic("work is left"))
-  job.deadline =
-    job.clock.date_of(finish / job.clock.day_length + rng.below(3)) else panic("it has a date")
-  job.tempo = Tempo(job)
+  leave_spare_days(edit job, rng.below(3))
   for i in 0..=rng.below(3) { ask(edit job, "{i}", [rng.below(job.works.size)]) }
 
   loop {

@@ -97,3 +97,18 @@ pub fn work_a_day(edit job: Snapshot, hour: Int = 9) {
   for target in today.people { work_as(edit job, target.id, target.words) }
   job.now = today.date.start_of_day() + 17h
 }
+
+// Answers the oldest open question, or a later one.
+pub fn answer(edit job: Snapshot, index: Int = 0) {
+  _ = job.open_questions.remove(index)
+  for edit work in job.works {
+    work.is_held = job.open_questions.any(question => question.passages.has(work.id))
+  }
+}
+
+// Starts the job afresh, with its deadline this many days after the one on which it could finish.
+pub fn leave_spare_days(edit job: Snapshot, days: Int) {
+  finish = job.clock.time_at(Report(job).earliest_finish else panic("work is left"))
+  job.deadline = job.clock.date_of(finish / job.clock.day_length + days) else panic("it has a date")
+  job.tempo = Tempo(job)
+}
