@@ -5,9 +5,6 @@
   also excuse real lags. So until a manager replans, a translator whose only passage was blocked is
   behind as soon as it's answered, and 4,000 added words can all be due today in a job that fits.
   Likewise a reviewer is behind as soon as an overdue translation reaches them.
-- Should the schedule try other orders of passages? It tries the order entered, and blocked passages
-  last. If last doesn't fit, an answer can be asked for weeks sooner than another order would need.
-  And an early answer puts its passage back in order, which can turn an on-track job `late`.
 
 ## What must always hold
 1. Every word is counted once, as waiting, blocked, translated or reviewed.
@@ -25,6 +22,7 @@
    unless the job was changed, a report corrected, or a question asked or answered meanwhile.
 10. A passage's translator isn't its reviewer.
 11. Work that's already been translated is never subtracted from the extension.
+12. An answer never makes a job finish later.
 
 ## Other rules
 - A deadline is the close of work on its date, or on the last working day before it.
@@ -38,10 +36,14 @@
   a skipped hour still counts.
 - A capacity is for one job. Nothing compares a person's capacities across jobs.
 - Weighted words are rounded up, and a passage weighs at least one.
-- The schedule has translators take passages in the order entered, and reviewers take whole passages
-  as they're due to become ready. People may work in any order, and review part of a passage.
-- For targets and answer times, that order is settled at the start, at a replan, and when a passage's
-  translator or a translator's capacity changes.
+- The schedule has reviewers take whole passages as they're due to become ready. People may work in
+  any order, and review part of a passage.
+- For targets and answer times, the order of reviews is settled at the start, at a replan, and when a
+  passage's translator or a translator's capacity changes.
+- An order that was kept at an answer is fixed, for reviews too. The start or a replan drops it,
+  unless it's still shorter.
+- If after an answer the job only fits in the order entered, with its reviews settled afresh, the
+  checkpoints switch to that.
 - A translator's target counts words in any of their passages, so a job can go late with nobody
   behind if they leave a reviewer waiting.
 - A question can raise a checkpoint, to clear other work before the answer's time, but it never raises

@@ -86,6 +86,16 @@ When a started job's passage is revised or deleted, the weighted words that were
 rounded down, are *discarded work*. `added_weighted_words` is the job's weighted words now, plus all
 its discarded work, less its weighted words at the start, and never below zero.
 
+Not every order of passages is searched. The finish is the earliest of three:
+1. The order entered.
+2. The order that the checkpoints follow. That's the order entered too, until an answer comes while
+   the third is shorter than both others. The job then keeps that order, with the answered passages
+   still last, and any new ones after them.
+3. That order, with the passages that are blocked now last.
+
+Answer times come from the third if it fits the deadline or is no longer than the second, and
+otherwise from the second. So an answer may be asked for sooner than the best order needs.
+
 ## What's proved, and what isn't
 
 The proofs trust sign-in and the store, and say nothing of a request that panics.
@@ -115,7 +125,7 @@ Proved of reading a job:
   reviewer. Each task has the time that their capacity needs, to the millisecond. Review follows
   translation and ends by the deadline, and nobody has two translations or two reviews at once.
 - A job is `done` just if every word is reviewed, and otherwise `late` just if that schedule would
-  have had to begin already, even with blocked passages last. Failing those, it's `at_risk` just if
+  have had to begin already, in each of the three orders. Failing those, it's `at_risk` just if
   the report lists someone as behind or an answer as urgent.
 - A listed answer is overdue just if its time is past, and urgent just if it's past or at most one
   working day away.
@@ -132,7 +142,8 @@ Only tested:
 - The daily targets beyond those bounds, who is listed as behind, and by just how much.
 - When answers are needed, that meeting the checkpoints keeps those times, and that the report lists
   every open question.
-- The report's `earliest_finish`.
+- The report's `earliest_finish`, that no answer makes it later, and that the checkpoints then meet
+  the deadline.
 - That each route accepts a valid request, saves what was asked and sends what was worked out, and
   which passages show as held in their list. A plain model checks the words and the extension.
 - What each role may do, that no other reply gives a job away, and that data survives crashes and

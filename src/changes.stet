@@ -5,6 +5,7 @@ import ./access { Action, Viewer }
 import ./calendar { WorkClock }
 import ./pace
 import ./passage { Passage }
+import ./snapshot { Snapshot }
 import ./state { opened, stall_shows_in_works, State }
 
 // Checks the caller's role, and counts the client's silence up to now. That has to come before any
@@ -50,4 +51,21 @@ pub fn discard(edit state: State, viewer: Viewer, text: Passage) {
 pub fn settle_order(edit state: State, viewer: Viewer) {
   head_starts = pace.head_starts(viewer.works(state))
   state.head_starts.put(viewer.job_id(), Private(viewer.job_id(), head_starts))
+}
+
+// Adjusts the job's plan as it stands now, and saves the parts of it that have their own tables.
+pub fn adjust_plan(
+  edit state: State,
+  viewer: Viewer,
+  now: Moment,
+  adjust: fn(edit Snapshot),
+) -> Snapshot {
+  var job = viewer.snapshot(state, now)
+  (head_starts, places) = (job.head_starts, job.places)
+  adjust(edit job)
+
+  id = viewer.job_id()
+  if job.head_starts != head_starts { state.head_starts.put(id, Private(id, job.head_starts)) }
+  if job.places != places { state.places.put(id, Private(id, job.places)) }
+  job
 }

@@ -11,7 +11,13 @@ import ./snapshot { Snapshot }
 pub data Tempo { set_at: Moment, needed: Int, available: Int }
 
 pub fn Tempo.new(job: Snapshot) -> Tempo {
-  Tempo { set_at: job.now, needed: schedule.length(forecast(job)), available: job.time_left() }
+  Tempo { set_at: job.now, needed: time_needed(job), available: job.time_left() }
+}
+
+// The working time that the job would need at full capacity, if its order were settled now.
+pub fn time_needed(job: Snapshot) -> Int {
+  items = job.works.map(work => Item { ..item(job, work), place: job.place_of(work.id) })
+  schedule.length(schedule.plan(items))
 }
 
 // The point in the full-capacity schedule that a team at this tempo has reached.
@@ -54,6 +60,11 @@ pub fn Plans.new(job: Snapshot) -> Plans {
   }
 }
 
+// The working time that the shorter schedule needs.
+pub fn Plans.length(self) -> Int {
+  min(schedule.length(@in_order), schedule.length(@blocked_last))
+}
+
 // The schedule that answer times come from. Blocked passages wait until all other work is done,
 // unless that order would itself make the job late, or later.
 fn Plans.for_answers(self, time_left: Int) -> List<Booking> {
@@ -70,7 +81,8 @@ pub fn Plans.latest_starts(self, job: Snapshot) -> Map<Text, WorkTime> {
   )
 }
 
-// The work that's left, with reviews in the order that passages would become ready from now.
+// The work that's left, translated in the order entered, and reviewed in the order that passages
+// would become ready from now.
 pub fn forecast(job: Snapshot) -> List<Booking> {
   claim gets_done(job, result)
 
@@ -127,7 +139,8 @@ fn item(job: Snapshot, work: Work) -> Item {
 }
 
 fn settled_item(job: Snapshot, work: Work, goes_last: Bool) -> Item {
-  Item { ..item(job, work), queued_length: settled_task(job, work).length, goes_last }
+  queued_length = settled_task(job, work).length
+  Item { ..item(job, work), queued_length, place: job.place_of(work.id), goes_last }
 }
 
 // The translation that a passage still needed when the order was settled. Until the job starts,
@@ -167,6 +180,7 @@ pub type Load {
   unblocked_slots: List<Slot>,
   promised_slots: List<Slot>,  // The unblocked work that the answer times count on.
   deadline: WorkTime,
+  is_any_order: Bool,  // Whether the words that they owe don't depend on which passages they take.
 }
 
 pub fn loads(job: Snapshot, plans: Plans) -> List<Load> {
@@ -209,6 +223,9 @@ fn load(
       .map(it => it.slot(stage)),
     promised_slots: promised.filter(it => unblocked.has(it.passage)).map(it => it.slot(stage)),
     deadline: job.clock.close_of(job.deadline),
+
+    // Nobody is shown an order that was kept, so they can't be expected to follow it.
+    is_any_order: not job.places.is_empty() and not job.works.any(work => work.is_held),
   }
 }
 
@@ -241,7 +258,8 @@ pub fn Load.target_by(self, time: WorkTime, tempo: Tempo) -> Int {
 // of their passages, as they would have with nothing blocked.
 fn Load.owed(self, lead: Lead) -> Int {
   can_wait = @settled_slots.sum(slot => slot.task.words - slot.words_due(lead))
-  min(words_due(@unblocked_slots, lead), max(@left - can_wait, 0))
+  owed = max(@left - can_wait, 0)
+  if @is_any_order { owed } else { min(words_due(@unblocked_slots, lead), owed) }
 }
 
 // How far this person is below their target and their minimum for a time that has passed. A

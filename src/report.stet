@@ -56,16 +56,17 @@ pub fn Report.new(job: Snapshot) -> Report {
     }
   }
 
-  // An unfinished job is late just when its schedule would have had to begin already, even with the
-  // blocked passages last.
+  // An unfinished job is late just when each of the schedules that are tried would have had to
+  // begin already.
   claim if result.status is not :done {
     (result.status is :late)
       == (pace.forecast(job).any(booking => booking.translation.start > job.time_left())
+        and Plans(job).in_order.any(booking => booking.translation.start > job.time_left())
         and Plans(job).blocked_last.any(booking => booking.translation.start > job.time_left()))
   }
 
   (plans, forecast) = (Plans(job), pace.forecast(job))
-  needed = min(schedule.length(forecast), schedule.length(plans.blocked_last))
+  needed = min(schedule.length(forecast), plans.length())
   proof pace.no_time_is_needed_once_done(job, forecast)
   behind = lags(job, plans)
   answers_needed = needed_answers(job, plans)

@@ -2,7 +2,9 @@ import random
 import ./checkpoints
 import ./crew { Seat }
 import ./passage { SomeWords, Stage }
-import ./samples { ask, leave_spare_days, march_at, shared_job, started_job, who_is_behind, work_a_day, work_as }
+import ./samples {
+  ask, leave_spare_days, march_at, shared_job, started_job, who_is_behind, work_a_day, work_as,
+}
 
 test "an idle job is at risk days before it's late" {
   var job = started_job(5, [1_000, 1_000])

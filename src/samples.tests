@@ -1,6 +1,7 @@
 // Jobs and steps for the tests that need no server.
 import random
 import time { Date }
+import ./adjust
 import ./calendar { Calendar, WorkClock }
 import ./checkpoints
 import ./crew { Role, Seat }
@@ -24,6 +25,7 @@ pub fn started_job(due: Int, sizes: [SomeWords]) -> Snapshot {
     baseline: none,
     tempo: none,
     head_starts: Map(),
+    places: Map(),
     seats: Map(),
     works: [],
     open_questions: [],
@@ -100,10 +102,13 @@ pub fn work_a_day(edit job: Snapshot, hour: Int = 9) {
 
 // Answers the oldest open question, or a later one.
 pub fn answer(edit job: Snapshot, index: Int = 0) {
+  before = job
   _ = job.open_questions.remove(index)
   for edit work in job.works {
     work.is_held = job.open_questions.any(question => question.passages.has(work.id))
   }
+
+  adjust.to_answer(edit job, before)
 }
 
 // Starts the job afresh, with its deadline this many days after the one on which it could finish.

@@ -19,11 +19,13 @@ pub fn Task.new(person: Str, words: Size, daily_words: Int, day_length: Int) -> 
 }
 
 // `queued_length` is how long the translation counts as taking, in deciding the order of reviews.
+// An item comes after those with a lower `place`.
 pub data Item {
   passage: Text,
   translation: Task,
   review: Task,
   queued_length: Size,
+  place: Int = 0,
   goes_last: Bool = false,
 }
 
@@ -87,7 +89,7 @@ fn in_working_order(items: [Item]) -> List<Item> {
   claim is_permutation(result, items)
 
   var busy_for = Map<Text, Int>(), arrivals = List<(Int, Item)>()
-  queue = items.sorted_by(each => each.goes_last)
+  queue = items.sorted_by(each => (each.goes_last, each.place))
   for at, item in queue {
     invariant arrivals.map(each => each.1) == queue[..at]
 
@@ -97,7 +99,7 @@ fn in_working_order(items: [Item]) -> List<Item> {
   }
 
   spec queued = arrivals
-  arrivals.sort_by(((ready, item)) => (item.goes_last, ready))
+  arrivals.sort_by(((ready, item)) => (item.goes_last, item.place, ready))
   proof permutation_map(arrivals, queued, each => each.1)
   proof permutation_transitive(arrivals.map(each => each.1), queue, items)
   arrivals.map(each => each.1)

@@ -3,6 +3,7 @@ import time { Date }
 import ./calendar { WorkClock, WorkTime }
 import ./crew { Seat }
 import ./extension { Baseline }
+import ./order { Places }
 import ./pace { HeadStarts, Tempo }
 import ./passage { Work }
 
@@ -15,6 +16,7 @@ pub data Snapshot {
   baseline: Baseline?,
   tempo: Tempo?,
   head_starts: HeadStarts,
+  places: Places,
   seats: Map<Text, Seat>,
   works: List<Work>,
   open_questions: List<OpenQuestion>,
@@ -22,6 +24,8 @@ pub data Snapshot {
 
 // The working time until the deadline, which is negative once work has gone on past it.
 pub fn Snapshot.time_left(self) -> Int { @clock.close_of(@deadline) - @clock.time_at(@now) }
+
+pub fn Snapshot.place_of(self, passage: Str) -> Int { @places.get(passage) else @places.size }
 
 pub fn Snapshot.last_close(self) -> WorkTime {
   @clock.time_at(@now) / @clock.day_length * @clock.day_length

@@ -33,6 +33,7 @@ fn add_job(edit state: State, id: Str) {
   add_passage(edit state, id, "first")
   add_question(edit state, id, "why")
   state.head_starts.put(id, Private(id, pace.head_starts([])))
+  state.places.put(id, Private(id, Places()))
 }
 
 fn add_question(edit state: State, job: Str, id: Str) {
@@ -60,6 +61,7 @@ test "only a job's people change it" {
   expect broken_rule("bo", state => add_manager(edit state, "job", "bo")) == rule
   expect broken_rule("bo", state => state.jobs.remove("job")) == rule
   expect broken_rule("bo", state => state.head_starts.remove("job")) == rule
+  expect broken_rule("bo", state => state.places.remove("job")) == rule
   expect broken_rule("bo", state => add_passage(edit state, "job", "new")) == rule
   expect broken_rule("bo", state => add_question(edit state, "job", "new")) == rule
 }
@@ -76,6 +78,7 @@ test "removing a job removes its rows, and no others" {
   state.remove_job("a")
   expect state.jobs.all().keys() == ["ab"]
   expect state.head_starts.all().keys() == ["ab"]
+  expect state.places.all().keys() == ["ab"]
   expect state.seats.all().keys() == [("ab", "ann")]
   expect state.passages.all().keys() == [("ab", "first")]
   expect state.questions.all().keys() == [("ab", "why")]

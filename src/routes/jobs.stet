@@ -6,11 +6,11 @@ import server/http { Created, Reply, Request, Response, SignedIn }
 import server/private_rows { Private }
 import server/verbs { Verbs }
 import ../access
+import ../adjust
 import ../calendar { Calendar, Holidays }
 import ../changes
 import ../crew { Seat }
 import ../extension { Baseline, Silence }
-import ../pace { Tempo }
 import ../passage
 import ../state { database, Job, Title }
 import ./paging { Page, Wanted }
@@ -116,8 +116,8 @@ fn start(caller: SignedIn<Text>, request: Request, job: Str) -> Response {
       silence: Silence(tx.now),
     }
 
-    row.tempo = Tempo(viewer.snapshot(state, tx.now))
-    changes.settle_order(edit state, viewer)
+    row.tempo =
+      changes.adjust_plan(edit state, viewer, tx.now, plan => adjust.replan(edit plan)).tempo
 
     state.save_job(job, row)
     http.json_of(200, view(job, row))
@@ -133,8 +133,8 @@ fn replan(caller: SignedIn<Text>, request: Request, job: Str) -> Response {
       fail error.conflict("it hasn't started", code: "not_started")
     }
 
-    row.tempo = Tempo(viewer.snapshot(state, tx.now))
-    changes.settle_order(edit state, viewer)
+    row.tempo =
+      changes.adjust_plan(edit state, viewer, tx.now, plan => adjust.replan(edit plan)).tempo
     state.save_job(job, row)
     http.empty(204)
   })

@@ -6,6 +6,7 @@ import server/http { Created, Reply, Request, Response, SignedIn }
 import server/private_rows { Private }
 import server/verbs { Verbs }
 import ../access
+import ../adjust
 import ../changes
 import ../state { Answer, database, Message, PassageIds, Question }
 import ./paging { Page, Wanted }
@@ -75,8 +76,10 @@ fn record_answer(
       fail error.conflict("it already has an answer", code: "answered")
     }
 
+    before = viewer.snapshot(state, tx.now)
     question.answer = Answer { text: new.text, at: tx.now }
     state.questions.put(viewer.key(id), Private(job, question))
+    _ = changes.adjust_plan(edit state, viewer, tx.now, plan => adjust.to_answer(edit plan, before))
     http.json_of(200, view(id, question))
   })
 }
