@@ -405,6 +405,107 @@ test "a prompt answer doesn't make a job late, whether or not it has started" {
   })
 }
 
+// The role of each person who is behind, and how far they're below their target.
+fn lags(team: Team) -> List<(Text, Int)> {
+  report = team.report()
+  List.filled_by(report.int_at("behind.size"), i => {
+    (report.text_at("behind.{i}.role"), report.int_at("behind.{i}.below_target"))
+  })
+}
+
+// A job whose five passages were all blocked at its start, just after the answer on Thursday.
+fn answered_after_a_stall() -> (Team, List<Text>) {
+  (team, ids) = fast_team([4_000; 5])
+  team.start()
+  question = team.ask(ids)
+  wait(3 * day)
+  expect team.answer(question).status() == 200
+  (team, ids)
+}
+
+test "nobody is behind for a stall, then or later" {
+  with_server(() => {
+    (team, ids) = answered_after_a_stall()
+    expect team.report().text_at("status") == "late"
+    expect team.report().int_at("extension.silence_minutes") == 1_440
+    expect lags(team) == []
+
+    expect team.translate(ids[0], 2_500).status() == 200
+    wait(day)
+    expect lags(team) == []
+    power_loss()
+    start([])
+    expect lags(team) == []
+  })
+}
+
+test "being excused for a stall doesn't hide an idle day after it" {
+  with_server(() => {
+    (team, _) = answered_after_a_stall()
+    expect team.call("PATCH", "", `{"deadline":"2027-03-17"}`).status() == 200
+    wait(day)
+    expect lags(team) == [("translator", 2_125)]
+  })
+}
+
+test "an answer brings back the lag that its question hid, and no more" {
+  with_server(() => {
+    (team, ids) = fast_team([4_000; 5])
+    team.start()
+    wait(day)
+    expect lags(team) == [("translator", 2_125)]
+    question = team.ask(ids)
+    expect lags(team) == []
+    wait(2 * day)
+    expect team.answer(question).status() == 200
+    expect lags(team) == [("translator", 2_125)]
+  })
+}
+
+// A job that's due on March 26 and on pace, on the morning of Thursday, March 4.
+fn on_pace_for_three_days() -> Team {
+  (team, ids) = fast_team([4_000; 5])
+  expect team.call("PATCH", "", `{"deadline":"2027-03-26"}`).status() == 200
+  team.start()
+  wait(2 * day + 8h)
+  expect team.translate(ids[0], 3_200).status() == 200
+  wait(16h)
+  team
+}
+
+test "added words put nobody behind" {
+  with_server(() => {
+    team = on_pace_for_three_days()
+    _ = team.add_passage(4_000)
+    expect team.report().text_at("status") == "on_track" and lags(team) == []
+  })
+}
+
+test "a late translation counts against its reviewer only from when it arrives" {
+  with_server(() => {
+    (team, ids) = fast_team([4_000; 5])
+    team.start()
+    wait(10 * day)
+    for id in ids { expect team.translate(id, 4_000).status() == 200 }
+    expect lags(team) == []
+    wait(day)
+    expect lags(team) == [("reviewer", 8_000)]
+  })
+}
+
+test "a passage that's handed over doesn't put its new translator behind" {
+  with_server(() => {
+    ((team, ids), una) = (fast_team([20_000]), join("una"))
+    expect team.seat(una, "translator", 2_500).status() == 200
+    team.start()
+    wait(2 * day)
+    expect team.reassign(ids[0], una).status() == 200
+    expect lags(team) == []
+    wait(day)
+    expect lags(team) == [("translator", 2_500)]
+  })
+}
+
 test "a missed day is owed on the next, until a manager replans" {
   with_server(() => {
     team = Team()
