@@ -1,5 +1,7 @@
 // What a change to a job does to its report and its checkpoints, in drawn jobs.
 import random { Rng }
+import ./checkpoints
+import ./passage { Passage, SomeWords, Source, Stage, Work }
 import ./report { Report }
 import ./samples { answer, ask, leave_spare_days, shared_job, who_is_behind, work_a_day }
 import ./snapshot { Snapshot }
@@ -32,4 +34,133 @@ test "no answer makes a job finish later, and its checkpoints then meet the dead
   }
 
   expect Report(job).status == :done
+}
+
+fn add_passage(edit job: Snapshot, edit rng: Rng) {
+  source = Source { words: SomeWords(1 + rng.below(4_000)) }
+  passage = Passage("", source, "translator {rng.below(2)}", "reviewer {rng.below(2)}")
+  job.works.push(Work { id: "{job.works.size}", passage, is_held: false })
+}
+
+fn revise(edit job: Snapshot, edit rng: Rng) {
+  index = rng.below(job.works.size)
+  job.works[index].passage.revise(Source { words: SomeWords(1 + rng.below(4_000)) })
+}
+
+// Reports up to this many more of a person's words, taking those that are ready in order.
+fn report_words(edit job: Snapshot, id: Str, words: Int) {
+  var left = words
+  for i in 0..job.works.size {
+    for stage in Stage.all {
+      share = min(left, job.works[i].ready_for(id, stage))
+      if share == 0 { continue }
+      text = job.works[i].passage
+      job.works[i].record(stage, text.revision, text.words_done(stage) + share)
+      left -= share
+    }
+  }
+}
+
+type Event = answered | added | revised | worked
+
+fn happen(edit job: Snapshot, event: Event, edit rng: Rng) {
+  match event {
+    :answered => if not job.open_questions.is_empty() {
+      answer(edit job, rng.below(job.open_questions.size))
+    }
+    :added => add_passage(edit job, edit rng)
+    :revised => revise(edit job, edit rng)
+    :worked => report_words(edit job, job.seats.keys()[rng.below(4)], rng.below(4_000))
+  }
+}
+
+// A job that fitted at its start, after a few days of questions, changes and uneven work.
+fn eventful_job(seed: Int) -> Snapshot {
+  var job = shared_job(seed), rng = random.new(-seed)
+  leave_spare_days(edit job, rng.below(15))
+  for _ in 0..rng.below(16) {
+    job.now += 1h * rng.below(24)
+    if rng.below(5) == 0 { ask_about_some(edit job, edit rng) }
+    happen(edit job, if rng.below(2) == 0 { :worked } else { Event.all[rng.below(4)] }, edit rng)
+  }
+
+  job.now += 1h * rng.below(24)
+  job
+}
+
+// Everyone's `below_target` and `below_minimum`.
+fn lags(job: Snapshot) -> Map<Text, (Int, Int)> {
+  var found = Map.of(job.seats.keys(), id => (id, (0, 0)))
+  for (id, below_target, below_minimum) in who_is_behind(job) {
+    found[id] = (below_target, below_minimum)
+  }
+
+  found
+}
+
+fn lag_in(all: Map<Text, (Int, Int)>, id: Str) -> (Int, Int) {
+  all.get(id) else panic("it has all")
+}
+
+fn ready(job: Snapshot, id: Str) -> Int {
+  job.works.sum(work => work.ready_for(id, :translation) + work.ready_for(id, :review))
+}
+
+fn capacity(job: Snapshot, id: Str) -> Int {
+  job.seats.get(id)?.daily_words else panic("they aren't a manager")
+}
+
+fn pass_to_next_close(edit job: Snapshot) {
+  job.now = job.clock.end_moment(job.last_close() + job.clock.day_length) else panic("it's soon")
+}
+
+test "new words give nobody a larger lag, and a client's change wipes none" {
+  (seed, event) = (each(0..300), each(Event.added, :revised, :worked))
+  var job = eventful_job(seed), rng = random.new(seed)
+  before = lags(job)
+  happen(edit job, event, edit rng)
+  for id, (below_target, below_minimum) in lags(job) {
+    was = lag_in(before, id)
+    expect below_target <= was.0 and below_minimum <= was.1
+    if event is not :worked { expect below_target == min(was.0, ready(job, id)) }
+  }
+}
+
+test "questions and their answers leave each lag as it was" {
+  (seed, is_stall) = (each(0..300), each(false, true))
+  var job = eventful_job(seed), rng = random.new(seed)
+  while not job.open_questions.is_empty() { answer(edit job) }
+  before = lags(job)
+  for _ in 0..3 { ask_about_some(edit job, edit rng) }
+  if is_stall {
+    ask(edit job, "all", List.filled_by(job.works.size, i => i))
+    job.now += 1h * rng.below(200)
+  }
+
+  while not job.open_questions.is_empty() {
+    happen(edit job, :answered, edit rng)
+    for id, lag in lags(job) {
+      expect lag.0 <= lag_in(before, id).0 and lag.1 <= lag_in(before, id).1
+    }
+  }
+
+  for id, lag in lags(job) { expect lag.0 == lag_in(before, id).0 }
+}
+
+test "words count against someone no faster than they could do them" {
+  (seed, event) = (each(0..300), each(Event.all))
+  var job = eventful_job(seed), rng = random.new(seed)
+  before = job
+  happen(edit job, event, edit rng)
+  (at_event, since) = (lags(job), job.clock.time_at(job.now))
+  for _ in 0..2 {
+    pass_to_next_close(edit job)
+    for id, (below_target, _) in lags(job) {
+      // Someone who had words already could have worked on them earlier that day.
+      had_words = ready(before, id) > 0 or not before.open_questions.is_empty()
+      time = job.last_close() - if had_words { before.last_close() } else { since }
+      could_do = (capacity(job, id) * time).ceil_div(job.clock.day_length)
+      expect below_target <= lag_in(at_event, id).0 + could_do + 1
+    }
+  }
 }
