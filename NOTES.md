@@ -1,10 +1,10 @@
 # Notes
 
 ## Open questions
-- Should an answer, a revision or added text replan the job by itself? It doesn't, since that would
-  also excuse real lags. So until a manager replans, a translator whose only passage was blocked is
-  behind as soon as it's answered, and 4,000 added words can all be due today in a job that fits.
-  Likewise a reviewer is behind as soon as an overdue translation reaches them.
+- Is the part of a day before a question a lag? Blocked words can't be reported, so if the question is
+  still open at that day's close, it isn't. The answer brings back only the lag that had been shown.
+- Should a passage that's handed over bring its lag along? It doesn't, since its new translator or
+  reviewer couldn't work on it. It's still due in their checkpoint today, and counts as they could do it.
 
 ## What must always hold
 1. Every word is counted once, as waiting, blocked, translated or reviewed.
@@ -14,7 +14,8 @@
 4. Changing a passage reopens that passage alone.
 5. If a job fits its deadline, a team that keeps to the schedule meets it, with nobody working beyond
    their capacity.
-6. Nobody is called behind for words that they can't work on.
+6. Nobody is called behind for words that they can't work on, or for time in which they couldn't work
+   on them. A question never clears a lag of their own for good.
 7. Only a job's own people can see or change it.
 8. What was agreed at a job's start never changes, and silence that's been counted is never taken
    back.
@@ -42,15 +43,22 @@
   passage's translator or a translator's capacity changes.
 - An order that was kept at an answer is fixed, for reviews too. The start or a replan drops it,
   unless it's still shorter.
-- If after an answer the job only fits in the order entered, with its reviews settled afresh, the
-  checkpoints switch to that.
+- The report doesn't show a kept order. Once nothing is blocked, its targets can be met in any order.
+- If after an answer, a revision or a new passage the job only fits in the order entered, with its
+  reviews settled afresh, the checkpoints switch to that, unless they'd miss by under a minute.
 - A translator's target counts words in any of their passages, so a job can go late with nobody
   behind if they leave a reviewer waiting.
 - A question can raise a checkpoint, to clear other work before the answer's time, but it never raises
   a lag. Rounding can move a lag by a word.
 - Checkpoints are worked out from the work that's left, so later days can shift, and past ones aren't
   kept. Any shortfall is due today, even if that's beyond someone's capacity.
-- Nobody is behind until a working day has closed since the start or the last replan.
+- Nobody is behind until a working day has closed since the start or the last replan. A replan wipes
+  hidden lags too, and a lag that had been limited to someone's capacity stays limited, from zero.
+- While a lag is limited like that, an earlier deadline or a lower capacity can't raise it past the
+  limit.
+- A hidden lag comes back as far as the answer frees words, less any that other work has made up. One
+  that was hidden before this was recorded doesn't come back.
+- A reviewer's lag on a passage ends when that passage is revised.
 - After a replan with no work left, targets are just the minimums until the next one.
 - The forecast knows only what's been reported, so a tight job can show as late, or need an answer
   sooner, until the day's progress is in.

@@ -82,6 +82,10 @@ The **report** has:
   `is_overdue` once its `needed_by` is past, and `is_urgent` from one working day before that
 - `extension`: the working time that silence and added text have earned, and the deadline it gives
 
+An answer, a revision, a new passage, a handover or a translation reaching its reviewer gives nobody a
+new or larger lag, and the words that it brings count against someone no faster than their capacity.
+The lag that they had stays. If a question hides it, the answer brings it back.
+
 When a started job's passage is revised or deleted, the weighted words that were translated in it,
 rounded down, are *discarded work*. `added_weighted_words` is the job's weighted words now, plus all
 its discarded work, less its weighted words at the start, and never below zero.
@@ -139,7 +143,8 @@ Only tested:
   about silence, the extension and lateness all take that as given.
 - The words and the team's capacity that a start records, and an extension's `working_days`.
 - That the schedule is no longer than working in its order takes. Another order may be shorter.
-- The daily targets beyond those bounds, who is listed as behind, and by just how much.
+- The daily targets beyond those bounds, who is listed as behind, and by just how much. That includes
+  all of what a change, a question or an answer does to a lag.
 - When answers are needed, that meeting the checkpoints keeps those times, and that the report lists
   every open question.
 - The report's `earliest_finish`, that no answer makes it later, and that the checkpoints then meet

@@ -161,6 +161,7 @@ pub fn Viewer.snapshot(self, state: State, now: Moment) -> Snapshot {
     tempo,
     head_starts: state.head_starts.get(@job_id()).map(row => @open(row)) else Map(),
     places: state.places.get(@job_id()).map(row => @open(row)) else Map(),
+    allowances: state.allowances.get(@job_id()).map(row => @open(row)) else Map(),
     seats: @seats(state),
     works: @works(state),
     open_questions: @open_questions(state),

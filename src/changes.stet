@@ -2,6 +2,7 @@
 import server/private_rows { Private }
 import server/saved_state { Tx }
 import ./access { Action, Viewer }
+import ./adjust { Change }
 import ./calendar { WorkClock }
 import ./pace
 import ./passage { Passage }
@@ -58,14 +59,26 @@ pub fn adjust_plan(
   edit state: State,
   viewer: Viewer,
   now: Moment,
-  adjust: fn(edit Snapshot),
+  alter: fn(edit Snapshot),
 ) -> Snapshot {
   var job = viewer.snapshot(state, now)
-  (head_starts, places) = (job.head_starts, job.places)
-  adjust(edit job)
+  (head_starts, places, allowances) = (job.head_starts, job.places, job.allowances)
+  alter(edit job)
 
   id = viewer.job_id()
   if job.head_starts != head_starts { state.head_starts.put(id, Private(id, job.head_starts)) }
   if job.places != places { state.places.put(id, Private(id, job.places)) }
+  if job.allowances != allowances { state.allowances.put(id, Private(id, job.allowances)) }
   job
+}
+
+// The job as it is before an edit, to pass to `follow` after it. It's none until the job starts.
+pub fn if_started(state: State, viewer: Viewer, now: Moment) -> Snapshot? {
+  if viewer.job(state).tempo is none { none } else { viewer.snapshot(state, now) }
+}
+
+// Adjusts the job's plan to the edit that has been made since `before`.
+pub fn follow(edit state: State, viewer: Viewer, before: Snapshot?, change: Change) {
+  was = before else return
+  _ = adjust_plan(edit state, viewer, was.now, job => adjust.follow(edit job, was, change))
 }

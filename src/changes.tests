@@ -1,14 +1,20 @@
 // What a change to a job does to its report and its checkpoints, in drawn jobs.
 import random { Rng }
-import ./checkpoints
+import ./allowance
 import ./passage { Passage, SomeWords, Source, Stage, Work }
 import ./report { Report }
 import ./samples { answer, ask, leave_spare_days, shared_job, who_is_behind, work_a_day }
 import ./snapshot { Snapshot }
 
+fn ask_about(edit job: Snapshot, id: Str, about: [Int]) {
+  before = job
+  ask(edit job, id, about)
+  adjust.follow(edit job, before, :question(id))
+}
+
 fn ask_about_some(edit job: Snapshot, edit rng: Rng) {
   about = List.filled_by(1 + rng.below(4), _ => rng.below(job.works.size))
-  ask(edit job, "{rng.below(1_000_000_000)}", about)
+  ask_about(edit job, "{rng.below(1_000_000_000)}", about)
 }
 
 fn earliest_finish(job: Snapshot) -> Moment { Report(job).earliest_finish else job.now }
@@ -39,12 +45,15 @@ test "no answer makes a job finish later, and its checkpoints then meet the dead
 fn add_passage(edit job: Snapshot, edit rng: Rng) {
   source = Source { words: SomeWords(1 + rng.below(4_000)) }
   passage = Passage("", source, "translator {rng.below(2)}", "reviewer {rng.below(2)}")
+  before = job
   job.works.push(Work { id: "{job.works.size}", passage, is_held: false })
+  adjust.follow(edit job, before, :new_text)
 }
 
 fn revise(edit job: Snapshot, edit rng: Rng) {
-  index = rng.below(job.works.size)
+  (before, index) = (job, rng.below(job.works.size))
   job.works[index].passage.revise(Source { words: SomeWords(1 + rng.below(4_000)) })
+  adjust.follow(edit job, before, :new_text)
 }
 
 // Reports up to this many more of a person's words, taking those that are ready in order.
@@ -55,6 +64,7 @@ fn report_words(edit job: Snapshot, id: Str, words: Int) {
       share = min(left, job.works[i].ready_for(id, stage))
       if share == 0 { continue }
       text = job.works[i].passage
+      if stage is :translation { allowance.limit_to_ready(edit job, text.reviewer) }
       job.works[i].record(stage, text.revision, text.words_done(stage) + share)
       left -= share
     }
@@ -127,13 +137,14 @@ test "new words give nobody a larger lag, and a client's change wipes none" {
 }
 
 test "questions and their answers leave each lag as it was" {
-  (seed, is_stall) = (each(0..300), each(false, true))
+  // In job 1,162, a reviewer's hidden lag is on words that were revised before the answer.
+  (seed, is_stall) = (each(List.filled_by(300, i => i) + [1_162]), each(false, true))
   var job = eventful_job(seed), rng = random.new(seed)
   while not job.open_questions.is_empty() { answer(edit job) }
   before = lags(job)
   for _ in 0..3 { ask_about_some(edit job, edit rng) }
   if is_stall {
-    ask(edit job, "all", List.filled_by(job.works.size, i => i))
+    ask_about(edit job, "all", List.filled_by(job.works.size, i => i))
     job.now += 1h * rng.below(200)
   }
 

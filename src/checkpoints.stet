@@ -1,6 +1,7 @@
 // What each person should have done by the close of each working day that's left.
 import json { Json }
 import time { Date }
+import ./allowance
 import ./calendar { WorkTime }
 import ./crew { Role }
 import ./pace { Load, Plans, Tempo }
@@ -39,7 +40,10 @@ pub fn upcoming(job: Snapshot, from: Date?, limit: Int) -> List<Checkpoint> {
     date = job.clock.date_of(day) else panic("a day from now to a deadline has a date")
     close = (day + 1) * day_length
     previous_close: WorkTime? = if day == today { none } else { close - day_length }
-    people = loads.map(load => Target(load, tempo, previous_close, close))
+    people = loads.map(load => {
+      Target(load, allowance.tempo_for(job, load.member, tempo), previous_close, close)
+    })
+
     checkpoints.push(Checkpoint { date, people })
   }
 

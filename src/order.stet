@@ -30,9 +30,10 @@ pub fn plan_to_fit(edit job: Snapshot) -> Plans {
   if not job.places.is_empty() { job.head_starts = pace.head_starts(job.works) }
 
   plans = Plans(job)
-  if plans.length() <= job.time_left() or schedule.length(pace.forecast(job)) > job.time_left() {
-    return plans
-  }
+
+  // It's not worth moving everyone's work.
+  nearly_fits = plans.length() - job.time_left() < 1m.ms()
+  if nearly_fits or schedule.length(pace.forecast(job)) > job.time_left() { return plans }
 
   job.places.clear()
   job.head_starts = pace.head_starts(job.works)

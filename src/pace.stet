@@ -174,6 +174,8 @@ pub type Load {
   pub readonly name: Text,
   pub readonly stage: Stage,
   pub readonly done: Int,
+  pub readonly ready: Int,
+  pub readonly has_blocked: Bool,
   left: Int,
   slots: List<Slot>,
   settled_slots: List<Slot>,
@@ -215,6 +217,8 @@ fn load(
     name,
     stage,
     done: passage.weighted_words(theirs) - left,
+    ready: passage.ready_words(theirs, member, stage),
+    has_blocked: theirs.any(work => work.is_held and work.passage.work_left(stage) > 0),
     left,
     slots: slots_of(plans.in_order, member, stage),
     settled_slots: slots_of(plans.as_settled, member, stage),
@@ -268,9 +272,38 @@ pub fn Load.shortfalls_at(self, time: WorkTime, tempo: Tempo) -> (Int, Int) {
   claim 0 <= result.1 <= result.0
 
   lead = @deadline - time
-  below_target = min(@target_by(time, tempo), words_due(@slots, tempo.stretch(lead)))
+  below_target = min(@target_by(time, tempo), @due_in_order(time, tempo))
   below_minimum = min(@minimum_by(time), words_due(@slots, lead))
   (below_target, min(below_minimum, below_target))
+}
+
+// The further words that this tempo would need by this time, if nothing were blocked.
+pub fn Load.due_in_order(self, time: WorkTime, tempo: Tempo) -> Int {
+  claim result >= 0
+
+  words_due(@slots, tempo.stretch(@deadline - time))
+}
+
+// This tempo as of now, brought forward if that's needed for this many words to stay due.
+pub fn Load.tempo_that_keeps(self, words: Int, tempo: Tempo, job: Snapshot) -> Tempo {
+  reached = tempo.stretch(job.time_left())
+  if reached <= 0 or @short_at(reached) >= words { return Tempo { ..tempo, set_at: job.now } }
+
+  too_late = first_lead(2, reached, lead => @short_at(lead) < words)
+  Tempo { set_at: job.now, needed: too_late - 1, available: job.time_left() }
+}
+
+fn Load.short_at(self, lead: Lead) -> Int { min(@owed(lead), words_due(@slots, lead)) }
+
+// The smallest lead from `from` that passes a test which larger ones pass too, or else `to`.
+fn first_lead(from: Lead, to: Lead, passes: fn(Lead) -> Bool) -> Lead {
+  var low = from, high = to
+  while low < high {
+    middle = low + (high - low) / 2
+    if passes(middle) { high = middle } else { low = middle + 1 }
+  }
+
+  low
 }
 
 fn words_due(slots: [Slot], lead: Lead) -> Int {

@@ -170,3 +170,9 @@ pub fn Work.ready_for(self, member: Str, stage: Stage) -> Int {
     :review => @passage.work_left(:review) - @passage.work_left(:translation)
   }
 }
+
+pub fn ready_words(works: [Work], member: Str, stage: Stage) -> Int {
+  var ready = 0
+  for work in works { ready += work.ready_for(member, stage) }
+  ready
+}

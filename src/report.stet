@@ -2,7 +2,7 @@
 // extension it has earned.
 import json { Json }
 import time { Date }
-import ./calendar { WorkTime }
+import ./allowance
 import ./crew { Role }
 import ./extension { Baseline }
 import ./pace { Load, Plans, Tempo }
@@ -101,25 +101,22 @@ fn lags(job: Snapshot, plans: Plans) -> List<Lag> {
   claim every found in result { found.is_fair(job.works) }
 
   tempo = job.tempo else return []
-  last_close = job.last_close()
-  if last_close <= job.clock.time_at(tempo.set_at) { return [] }
+  if job.last_close() <= job.clock.time_at(tempo.set_at) { return [] }
 
   pace.loads(job, plans)
-    .filter_map(load => lag(load, job.works, last_close, tempo))
+    .filter_map(load => lag(job, load, tempo))
     .sorted_by(each => -each.below_target)
 }
 
-fn lag(load: Load, works: [Work], checkpoint: WorkTime, tempo: Tempo) -> Lag? {
+fn lag(job: Snapshot, load: Load, tempo: Tempo) -> Lag? {
   claim if result is some(found) {
-    found.id == load.member and works.any(work => can_work_on(load, work))
+    found.id == load.member and job.works.any(work => can_work_on(load, work))
   }
 
-  claim if result is some(found) { found.is_fair(works) }
+  claim if result is some(found) { found.is_fair(job.works) }
 
-  var ready = 0
-  for work in works { ready += work.ready_for(load.member, load.stage) }
-
-  (short_of_target, short_of_minimum) = load.shortfalls_at(checkpoint, tempo)
+  ready = passage.ready_words(job.works, load.member, load.stage)
+  (short_of_target, short_of_minimum) = allowance.shortfalls(job, load, tempo)
   below_target = min(short_of_target, ready)
   if below_target <= 0 { return none }
 

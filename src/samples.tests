@@ -26,6 +26,7 @@ pub fn started_job(due: Int, sizes: [SomeWords]) -> Snapshot {
     tempo: none,
     head_starts: Map(),
     places: Map(),
+    allowances: Map(),
     seats: Map(),
     works: [],
     open_questions: [],
@@ -103,12 +104,12 @@ pub fn work_a_day(edit job: Snapshot, hour: Int = 9) {
 // Answers the oldest open question, or a later one.
 pub fn answer(edit job: Snapshot, index: Int = 0) {
   before = job
-  _ = job.open_questions.remove(index)
+  id = job.open_questions.remove(index).id
   for edit work in job.works {
     work.is_held = job.open_questions.any(question => question.passages.has(work.id))
   }
 
-  adjust.to_answer(edit job, before)
+  adjust.follow(edit job, before, :answer(id))
 }
 
 // Starts the job afresh, with its deadline this many days after the one on which it could finish.

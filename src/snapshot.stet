@@ -1,11 +1,12 @@
 // A whole job at one moment, as the plain values that reports are worked out from.
 import time { Date }
+import ./allowance { Allowances }
 import ./calendar { WorkClock, WorkTime }
 import ./crew { Seat }
 import ./extension { Baseline }
 import ./order { Places }
 import ./pace { HeadStarts, Tempo }
-import ./passage { Work }
+import ./passage { Stage, Work }
 
 pub data OpenQuestion { id: Text, passages: List<Text>, asked_at: Moment }
 
@@ -17,6 +18,7 @@ pub data Snapshot {
   tempo: Tempo?,
   head_starts: HeadStarts,
   places: Places,
+  allowances: Allowances,
   seats: Map<Text, Seat>,
   works: List<Work>,
   open_questions: List<OpenQuestion>,
@@ -26,6 +28,21 @@ pub data Snapshot {
 pub fn Snapshot.time_left(self) -> Int { @clock.close_of(@deadline) - @clock.time_at(@now) }
 
 pub fn Snapshot.place_of(self, passage: Str) -> Int { @places.get(passage) else @places.size }
+
+// The weighted words that are done in this person's passages. It's none unless they're a translator
+// or a reviewer on the job.
+pub fn Snapshot.done_by(self, member: Str) -> Int? {
+  role = try @seats.get(member)?.role
+  stage = try Stage.all.first_where(each => each.role == role)
+  var done = 0
+  for work in @works {
+    if work.passage.person(stage) == member {
+      done += work.passage.source.weighted_words() - work.passage.work_left(stage)
+    }
+  }
+
+  done
+}
 
 pub fn Snapshot.last_close(self) -> WorkTime {
   @clock.time_at(@now) / @clock.day_length * @clock.day_length

@@ -5,6 +5,7 @@ import time { Date }
 import server/private_rows { Private, Reader }
 import server/saved_state { Tx }
 import server/store
+import ./allowance { Allowances }
 import ./calendar { Calendar, WorkClock }
 import ./crew { Seat }
 import ./extension { Baseline, Silence }
@@ -73,6 +74,7 @@ pub type State {
   // These are apart from their job's row, since they can be large, and each change rewrites that.
   pub head_starts: store.Table<Text, Private<HeadStarts>> = store.Table(),
   pub places: store.Table<Text, Private<Places>> = store.Table(),
+  pub allowances: store.Table<Text, Private<Allowances>> = store.Table(),
 }
 
 pub State is store.Tables
@@ -102,10 +104,12 @@ pub fn State.save_job(edit self, id: Str, job: Job) {
 
 pub fn State.remove_job(edit self, job: Str) {
   // A new table won't compile until it's listed here.
-  State { jobs: _, seats: _, passages: _, questions: _, head_starts: _, places: _ } = self
+  State { jobs: _, seats: _, passages: _, questions: _, head_starts: _, places: _, allowances: _ } =
+    self
   @jobs.remove(job)
   @head_starts.remove(job)
   @places.remove(job)
+  @allowances.remove(job)
   _ = @seats.remove_range(:under(job))
   _ = @passages.remove_range(:under(job))
   _ = @questions.remove_range(:under(job))
@@ -135,7 +139,7 @@ pub State is saved_state.Stored {
 
   fn rules(before: State, after: State, edit tx: Tx) {
     // A new table won't compile until it's listed here.
-    State { jobs, seats, passages, questions, head_starts, places } = after
+    State { jobs, seats, passages, questions, head_starts, places, allowances } = after
 
     only_crew = jobs.all_changes(before.jobs, (job, _, _) => before.lets_in(tx.user_id, job))
       and seats.all_changes(before.seats, ((job, _), _, _) => before.lets_in(tx.user_id, job))
@@ -149,6 +153,7 @@ pub State is saved_state.Stored {
         (job, _, _) => before.lets_in(tx.user_id, job),
       )
       and places.all_changes(before.places, (job, _, _) => before.lets_in(tx.user_id, job))
+      and allowances.all_changes(before.allowances, (job, _, _) => before.lets_in(tx.user_id, job))
     kept_only_crew = tx.keeps_rule("only a job's people change it", only_crew)
     proved require kept_only_crew
 

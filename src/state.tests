@@ -34,6 +34,7 @@ fn add_job(edit state: State, id: Str) {
   add_question(edit state, id, "why")
   state.head_starts.put(id, Private(id, pace.head_starts([])))
   state.places.put(id, Private(id, Places()))
+  state.allowances.put(id, Private(id, Allowances()))
 }
 
 fn add_question(edit state: State, job: Str, id: Str) {
@@ -62,6 +63,7 @@ test "only a job's people change it" {
   expect broken_rule("bo", state => state.jobs.remove("job")) == rule
   expect broken_rule("bo", state => state.head_starts.remove("job")) == rule
   expect broken_rule("bo", state => state.places.remove("job")) == rule
+  expect broken_rule("bo", state => state.allowances.remove("job")) == rule
   expect broken_rule("bo", state => add_passage(edit state, "job", "new")) == rule
   expect broken_rule("bo", state => add_question(edit state, "job", "new")) == rule
 }
@@ -79,6 +81,7 @@ test "removing a job removes its rows, and no others" {
   expect state.jobs.all().keys() == ["ab"]
   expect state.head_starts.all().keys() == ["ab"]
   expect state.places.all().keys() == ["ab"]
+  expect state.allowances.all().keys() == ["ab"]
   expect state.seats.all().keys() == [("ab", "ann")]
   expect state.passages.all().keys() == [("ab", "first")]
   expect state.questions.all().keys() == [("ab", "why")]

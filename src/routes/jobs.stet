@@ -72,13 +72,16 @@ fn change(
   patch: http.Patch<Editable>,
 ) -> Response {
   database.write(request, caller, (state, tx) => {
-    var row = changes.begin(edit state, tx, job, :manage).job(state)
+    viewer = changes.begin(edit state, tx, job, :manage)
+    before = changes.if_started(state, viewer, tx.now)
+    var row = viewer.job(state)
     current = Editable { title: row.title, deadline: row.deadline, holidays: row.calendar.holidays }
     edited = patch.applied_to(current)
     row.title = edited.title
     row.deadline = edited.deadline
     row.calendar.holidays = edited.holidays
     state.save_job(job, row)
+    changes.follow(edit state, viewer, before, :terms)
     http.json_of(200, view(job, row))
   })
 }

@@ -5,6 +5,7 @@ import server/http { Created, Reply, Request, Response, SignedIn }
 import server/private_rows { Private }
 import server/verbs { Verbs }
 import ../access { Viewer }
+import ../allowance
 import ../changes
 import ../passage { Passage, Refusal, Source, Stage, Tally, Words, Work }
 import ../state { database, opened, State, Title }
@@ -71,7 +72,9 @@ fn create(caller: SignedIn<Text>, request: Request, job: Str, new: NewPassage) -
     entered = Passage(new.title, new.source, new.translator, new.reviewer)
     work = Work { id: tx.new_id(), passage: entered, is_held: false }
     if state.passages.has(viewer.key(work.id)) { panic("a new id isn't in use") }
+    before = changes.if_started(state, viewer, tx.now)
     save(edit state, viewer, work)
+    changes.follow(edit state, viewer, before, :new_text)
     Created(view(work)).respond()
   })
 }
@@ -95,6 +98,8 @@ fn change(
     var work = viewer.work(state, id)
     Passage { title, translator, reviewer, .. } = work.passage
     edited = patch.applied_to(Editable { title, translator, reviewer })
+    is_handed_over = edited.translator != translator or edited.reviewer != reviewer
+    before = if is_handed_over { changes.if_started(state, viewer, tx.now) } else { none }
     if edited.translator != translator {
       check_seated(state, viewer, edited.translator, :translation)
       changes.settle_order(edit state, viewer)
@@ -106,6 +111,7 @@ fn change(
     work.passage.translator = edited.translator
     work.passage.reviewer = edited.reviewer
     save(edit state, viewer, work)
+    changes.follow(edit state, viewer, before, :handover)
     http.json_of(200, view(work))
   })
 }
@@ -113,8 +119,10 @@ fn change(
 fn delete(caller: SignedIn<Text>, request: Request, job: Str, id: Str) -> Response {
   database.write(request, caller, (state, tx) => {
     viewer = changes.begin(edit state, tx, job, :manage)
+    before = changes.if_started(state, viewer, tx.now)
     changes.discard(edit state, viewer, viewer.work(state, id).passage)
     state.passages.remove(viewer.key(id))
+    changes.follow(edit state, viewer, before, :terms)
     http.empty(204)
   })
 }
@@ -130,7 +138,10 @@ fn revise(
 ) -> Response {
   database.write(request, caller, (state, tx) => {
     viewer = changes.begin(edit state, tx, job, :manage)
-    Created(view(reopen(edit state, viewer, id, new.source))).respond()
+    before = changes.if_started(state, viewer, tx.now)
+    work = reopen(edit state, viewer, id, new.source)
+    changes.follow(edit state, viewer, before, :new_text)
+    Created(view(work)).respond()
   })
 }
 
@@ -162,7 +173,8 @@ fn report_translated(
   progress: Progress,
 ) -> Response {
   database.write(request, caller, (state, tx) => {
-    report(edit state, changes.begin(edit state, tx, job, :take_part), id, :translation, progress)
+    viewer = changes.begin(edit state, tx, job, :take_part)
+    report(edit state, viewer, tx.now, id, :translation, progress)
   })
 }
 
@@ -174,20 +186,33 @@ fn report_reviewed(
   progress: Progress,
 ) -> Response {
   database.write(request, caller, (state, tx) => {
-    report(edit state, changes.begin(edit state, tx, job, :take_part), id, :review, progress)
+    viewer = changes.begin(edit state, tx, job, :take_part)
+    report(edit state, viewer, tx.now, id, :review, progress)
   })
 }
 
 fn report(
   edit state: State,
   viewer: Viewer,
+  now: Moment,
   id: Str,
   stage: Stage,
   progress: Progress,
 ) -> Response {
   var work = viewer.work(state, id)
   viewer.permit_report(work, stage)
+  translated = work.passage.translated
   work.record(stage, progress.revision, progress.words) catch refusal { fail explain(refusal) }
+  if work.passage.translated > translated and viewer.job(state).tempo is not none {
+    reviewer = work.passage.reviewer
+    _ = changes.adjust_plan(
+      edit state,
+      viewer,
+      now,
+      job => allowance.limit_to_ready(edit job, reviewer),
+    )
+  }
+
   save(edit state, viewer, work)
   http.json_of(200, view(work))
 }

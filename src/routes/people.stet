@@ -51,6 +51,7 @@ fn set_seat(
     viewer = changes.begin(edit state, tx, job, :manage)
     if tx.members.get(member) is none { fail error.not_found() }
     seat = Seat { name: new.name, role: new.role, daily_words: new.daily_words }
+    before = changes.if_started(state, viewer, tx.now)
     if viewer.seats(state).get(member) is some(was)
         and was.role is :translator
         and was.daily_words != seat.daily_words {
@@ -59,6 +60,7 @@ fn set_seat(
 
     state.seats.put(viewer.key(member), Private(job, seat))
     check_staffed(state, viewer)
+    changes.follow(edit state, viewer, before, :terms)
     http.json_of(200, view(member, seat))
   })
 }

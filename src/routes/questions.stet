@@ -6,7 +6,6 @@ import server/http { Created, Reply, Request, Response, SignedIn }
 import server/private_rows { Private }
 import server/verbs { Verbs }
 import ../access
-import ../adjust
 import ../changes
 import ../state { Answer, database, Message, PassageIds, Question }
 import ./paging { Page, Wanted }
@@ -53,9 +52,11 @@ fn ask(caller: SignedIn<Text>, request: Request, job: Str, new: NewQuestion) -> 
       "this job has no such passage",
     )
 
+    before = changes.if_started(state, viewer, tx.now)
     question_id = tx.new_id()
     question = Question { text, passages, asked_by: tx.user_id, asked_at: tx.now }
     state.questions.insert(viewer.key(question_id), Private(job, question))
+    changes.follow(edit state, viewer, before, :question(question_id))
     Created(view(question_id, question)).respond()
   })
 }
@@ -76,10 +77,10 @@ fn record_answer(
       fail error.conflict("it already has an answer", code: "answered")
     }
 
-    before = viewer.snapshot(state, tx.now)
+    before = viewer.snapshot(state, tx.now)  // The order matters even before the start.
     question.answer = Answer { text: new.text, at: tx.now }
     state.questions.put(viewer.key(id), Private(job, question))
-    _ = changes.adjust_plan(edit state, viewer, tx.now, plan => adjust.to_answer(edit plan, before))
+    changes.follow(edit state, viewer, before, :answer(id))
     http.json_of(200, view(id, question))
   })
 }
