@@ -481,6 +481,38 @@ test "added words put nobody behind" {
   })
 }
 
+// The translator's words in each checkpoint.
+fn daily_words(team: Team) -> List<Int> {
+  page = team.get("/checkpoints")
+  List.filled_by(page.int_at("items.size"), i => page.int_at("items.{i}.people.0.words"))
+}
+
+test "added words are spread over the days that are left" {
+  with_server(() => {
+    team = on_pace_for_three_days()
+    _ = team.add_passage(4_000)
+    power_loss()
+    start([])
+    words = daily_words(team)
+    expect words.sum() == 20_800 and words.size == 17
+    expect words[..16].all(it => it is 1_297 | 1_298)  // The last day is mostly for review.
+  })
+}
+
+test "once the deadline has moved by the length of a stall, the old pace is back" {
+  with_server(() => {
+    (team, ids) = fast_team([4_000; 5])
+    team.start()
+    question = team.ask(ids)
+    wait(day)
+    expect team.answer(question).status() == 200
+    expect daily_words(team)[0] is 2_361 | 2_362
+    expect team.call("PATCH", "", `{"deadline":"2027-03-15"}`).status() == 200
+    wait(day)
+    expect lags(team) == [("translator", 2_125)]
+  })
+}
+
 test "a late translation counts against its reviewer only from when it arrives" {
   with_server(() => {
     (team, ids) = fast_team([4_000; 5])
