@@ -1,6 +1,7 @@
 // What a change to a job does to its report and its checkpoints, in drawn jobs.
 import random { Rng }
 import ./allowance
+import ./checkpoints
 import ./passage { Passage, SomeWords, Source, Stage, Work }
 import ./report { Report }
 import ./samples { answer, ask, leave_spare_days, shared_job, who_is_behind, work_a_day }
@@ -174,4 +175,49 @@ test "words count against someone no faster than they could do them" {
       expect below_target <= lag_in(at_event, id).0 + could_do + 1
     }
   }
+}
+
+// An eventful job just after a change by the client. It's none if there was none, or the job is
+// late.
+fn fits_after(seed: Int, event: Event) -> Snapshot? {
+  var job = eventful_job(seed), rng = random.new(seed)
+  if event is :answered and job.open_questions.is_empty() { return none }
+  happen(edit job, event, edit rng)
+  if Report(job).status is :late { none } else { job }
+}
+
+test "if a client's change fits, nobody is asked for more than their capacity and their own lag" {
+  job = fits_after(each(0..300), each(Event.answered, :added, :revised)) else return
+  own = lags(job)
+  for i, checkpoint in checkpoints.upcoming(job, none, 99) {
+    for target in checkpoint.people {
+      lag = if i == 0 { lag_in(own, target.id).0 } else { 0 }
+      expect 0 <= target.words <= capacity(job, target.id) + lag + 1
+    }
+  }
+}
+
+test "after a client's change, a translator who does nothing is behind by that day's words" {
+  var job = fits_after(each(0..300), each(Event.answered, :added, :revised)) else return
+  if not job.open_questions.is_empty() { return }  // Those can raise a checkpoint and not a lag.
+  today = checkpoints.upcoming(job, none, 1)[0]
+  pass_to_next_close(edit job)
+  for target in today.people.filter(it => it.role is :translator) {
+    expect target.words - lag_in(lags(job), target.id).0 is 0 | 1
+  }
+}
+
+test "after a client's change, a team that does each day's words is never behind, and ends on time" {
+  var job = fits_after(each(0..300), each(Event.answered, :added, :revised)) else return
+  while not job.open_questions.is_empty() { answer(edit job) }
+  while job.time_left() > 0 {
+    for target in checkpoints.upcoming(job, none, 1)[0].people {
+      report_words(edit job, target.id, target.words)
+    }
+
+    pass_to_next_close(edit job)
+    expect who_is_behind(job) == []
+  }
+
+  expect Report(job).status == :done
 }
