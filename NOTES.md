@@ -44,8 +44,8 @@
 - An order that was kept at an answer is fixed, for reviews too. The start or a replan drops it,
   unless it's still shorter.
 - The report doesn't show a kept order. Once nothing is blocked, its targets can be met in any order.
-- If after an answer, a revision or a new passage the job only fits in the order entered, with its
-  reviews settled afresh, the checkpoints switch to that, unless they'd miss by under a minute.
+- If after an answer, a revision or a new passage the checkpoints would miss the deadline by a minute
+  or more, and another of the orders fits, they switch to it.
 - A translator's target counts words in any of their passages, so a job can go late with nobody
   behind if they leave a reviewer waiting.
 - A question can raise a checkpoint, to clear other work before the answer's time, but it never raises
@@ -56,6 +56,10 @@
   hidden lags too, and a lag that had been limited to someone's capacity stays limited, from zero.
 - While a lag is limited like that, an earlier deadline or a lower capacity can't raise it past the
   limit.
+- A client's change slows only the people whose work no longer keeps the job's pace, and the reviewers
+  who wait for them. Someone who was ahead uses that up first. If the deadline then moves or work is
+  taken away, the job's own pace comes back before any lag shrinks.
+- A late translation isn't spread, so its reviewer's checkpoint can ask for more than their lag shows.
 - A hidden lag comes back as far as the answer frees words, less any that other work has made up. One
   that was hidden before this was recorded doesn't come back.
 - A reviewer's lag on a passage ends when that passage is revised.

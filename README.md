@@ -86,6 +86,10 @@ An answer, a revision, a new passage, a handover or a translation reaching its r
 new or larger lag, and the words that it brings count against someone no faster than their capacity.
 The lag that they had stays. If a question hides it, the answer brings it back.
 
+If the job still fits after an answer, a revision or a new passage, the checkpoints spread the work
+over the days left, and ask nobody for more in a day than their capacity plus their own lag. If it
+doesn't, it's `late`, and they show what the deadline demands.
+
 When a started job's passage is revised or deleted, the weighted words that were translated in it,
 rounded down, are *discarded work*. `added_weighted_words` is the job's weighted words now, plus all
 its discarded work, less its weighted words at the start, and never below zero.
@@ -144,7 +148,7 @@ Only tested:
 - The words and the team's capacity that a start records, and an extension's `working_days`.
 - That the schedule is no longer than working in its order takes. Another order may be shorter.
 - The daily targets beyond those bounds, who is listed as behind, and by just how much. That includes
-  all of what a change, a question or an answer does to a lag.
+  all of what a change, a question or an answer does to a lag, and how the work is then spread.
 - When answers are needed, that meeting the checkpoints keeps those times, and that the report lists
   every open question.
 - The report's `earliest_finish`, that no answer makes it later, and that the checkpoints then meet

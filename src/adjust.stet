@@ -1,7 +1,7 @@
 // How a job's plan follows a change to the job.
-import ./allowance
+import ./allowance { Allowance }
 import ./order
-import ./pace { Plans, Tempo }
+import ./pace { Load, Plans, Tempo }
 import ./snapshot { Snapshot }
 
 // `new_text` is a revision or a new passage, and `handover` gives a passage to someone else.
@@ -14,23 +14,32 @@ fn Change.is_from_client(self) -> Bool { self is :answer(_) | :new_text }
 // `job` is the job just after the change.
 pub fn follow(edit job: Snapshot, before: Snapshot, change: Change) {
   job.allowances = allowance.carried_over(job, before)
-  if change is :terms { return }
+  if change is :terms and job.allowances.all((_, own) => own.tempo is none) { return }
 
   old_plans = Plans(before)
   if change is :answer(_) { job.places = order.kept_for_answer(before, old_plans) }
   plans = if change.is_from_client() { order.plan_to_fit(edit job) } else { Plans(job) }
   usual = job.tempo else return
+  fits = order.fits(job, plans.length())
 
+  // Translators come first, since a reviewer's tempo depends on theirs.
   old_loads = Map.of(pace.loads(before, old_plans), load => (load.member, load))
-  for load in pace.loads(job, plans) {
+  for load in pace.loads(job, plans).sorted_by(each => each.stage is :review) {
     was = old_loads.get(load.member) else continue
     var own = allowance.held_at(job, load, before, was, usual)
+
+    // Time that's given, or work that's taken away, first goes to restoring the job's own tempo.
+    is_relieved = own.tempo is not none
+      and load.due_in_order(job.time_now(), usual) < was.due_in_order(before.time_now(), usual)
     match change {
-      :question(id) => if not own.hide(job, load, usual, id) { continue }
+      :question(id) => if not own.hide(job, load, usual, id) and own.tempo is none { continue }
       :answer(id) => own.bring_back(job, load, was, id)
-      :new_text | :handover | :terms => {}
+      :terms => if not is_relieved { continue }
+      :new_text | :handover => own.lower_to_ready(load.ready)
     }
 
+    if is_relieved { own.tempo = none }
+    if fits and (is_relieved or change.is_from_client()) { spread(edit own, job, load, usual) }
     if change.is_from_client() {
       own.tempo = load.tempo_that_keeps(own.limit.target_now, own.tempo else usual, job)
     }
@@ -38,6 +47,22 @@ pub fn follow(edit job: Snapshot, before: Snapshot, change: Change) {
     if change is not :handover | :terms { own.keep_hidden(job, load, usual) }
     job.allowances[load.member] = own
   }
+}
+
+// Puts off all that's due from this person but their own lag, over the days that are left.
+fn spread(edit own: Allowance, job: Snapshot, load: Load, usual: Tempo) {
+  own.drop_credit()
+
+  // A reviewer isn't asked to get ahead of their translators.
+  current = own.tempo else usual
+  awaited = job.works.filter(work => {
+    work.passage.reviewer == load.member and work.passage.work_left(:translation) > 0
+  })
+
+  tempos = [current] + awaited.map(work => allowance.tempo_for(job, work.passage.translator, usual))
+  latest = tempos.max_by(tempo => tempo.stretch(job.time_left())) else panic("it has their own")
+  eased = load.tempo_that_asks(own.limit.target_now, latest, job)
+  if eased.stretch(job.time_left()) > current.stretch(job.time_left()) { own.tempo = eased }
 }
 
 // Spreads the work that's left over the time that's left.

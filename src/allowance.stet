@@ -62,14 +62,22 @@ fn due_at_close(job: Snapshot, load: Load, usual: Tempo) -> (Int, Int) {
 
   if job.last_close() <= job.clock.time_at(usual.set_at) { return (0, 0) }
   tempo = tempo_for(job, load.member, usual)
-  load.shortfalls_at(max(job.last_close(), job.clock.time_at(tempo.set_at)), tempo)
+  due_at(job, load, usual, max(job.last_close(), job.clock.time_at(tempo.set_at)))
+}
+
+// A person's own tempo was fitted to their lag, so all that it asks of them counts.
+fn due_at(job: Snapshot, load: Load, usual: Tempo, time: WorkTime) -> (Int, Int) {
+  claim 0 <= result.1 <= result.0
+
+  tempo = job.allowances.get(load.member)?.tempo else return load.shortfalls_at(time, usual)
+  (target, minimum) = load.shortfalls_at(time, tempo)
+  (max(target, load.owed_by(time, tempo)), minimum)
 }
 
 // What the schedule alone holds against this person, of the words that are ready for them.
 fn due(job: Snapshot, load: Load, usual: Tempo) -> Standing {
   (target, minimum) = due_at_close(job, load, usual)
-  (target_now, minimum_now) =
-    load.shortfalls_at(job.clock.time_at(job.now), tempo_for(job, load.member, usual))
+  (target_now, minimum_now) = due_at(job, load, usual, job.time_now())
   Standing { target, minimum, target_now, minimum_now }.combine(Standing.all(load.ready), min)
 }
 
@@ -93,7 +101,7 @@ fn Allowance.limit_now(self, job: Snapshot, member: Str, done: Int) -> Standing 
     limit.minimum = @limit.minimum_now + by_close
   }
 
-  by_now = capacity_between(job, member, since, job.clock.time_at(job.now))
+  by_now = capacity_between(job, member, since, job.time_now())
   limit.target_now += by_now
   limit.minimum_now += by_now
   limit.combine(Standing.all(done - @done), (a, b) => a - b)
@@ -127,11 +135,17 @@ pub fn carried_over(job: Snapshot, before: Snapshot) -> Allowances {
   carried
 }
 
+pub fn Allowance.lower_to_ready(edit self, ready: Int) { @lower_to(Standing.all(ready)) }
+
 // Lowers the limit to `most`. Someone who owes nothing keeps no credit, which could hide a later
 // lag.
 fn Allowance.lower_to(edit self, most: Standing) {
-  @limit = if most.target_now == 0 { Standing {} } else { @limit.combine(most, min) }
+  @limit = @limit.combine(most, min)
+  if most.target_now == 0 { @drop_credit() }
+  if most.minimum_now == 0 { @limit = Standing { ..@limit, minimum: 0, minimum_now: 0 } }
 }
+
+pub fn Allowance.drop_credit(edit self) { @limit = @limit.combine(Standing {}, max) }
 
 // Before more of a translation reaches this reviewer, limits their lag to the words that they had.
 pub fn limit_to_ready(edit job: Snapshot, reviewer: Str) {
@@ -164,7 +178,7 @@ pub fn held_at(job: Snapshot, load: Load, before: Snapshot, was: Load, usual: Te
 
 // Today can't have added more to a lag than there has been time to do.
 fn Allowance.limit_today(edit self, job: Snapshot, member: Str) {
-  today = capacity_between(job, member, job.last_close(), job.clock.time_at(job.now))
+  today = capacity_between(job, member, job.last_close(), job.time_now())
   @limit.target_now = min(@limit.target_now, @limit.target + today)
   @limit.minimum_now = min(@limit.minimum_now, @limit.minimum + today)
 }

@@ -3,8 +3,8 @@ import ./pace { Plans }
 import ./schedule { Booking }
 import ./snapshot { Snapshot }
 
-// Each passage's place in an order that was kept from before an answer. It's empty if none was, and
-// passages that have been added since come last.
+// Each passage's place in an order that a change by the client has fixed. It's empty if none has,
+// and passages that have been added since come last.
 pub type Places = Map<Text, Int>
 
 // The order that a job has to keep if it's to finish no later once a question has been answered.
@@ -23,19 +23,29 @@ fn places_in(bookings: [Booking]) -> Places {
   places
 }
 
-// Plans the job. If it only fits in the forecast's order, that becomes the settled one, since
-// checkpoints go by the settled order.
+// Whether a schedule of this length meets the deadline. A miss of under a minute isn't worth
+// reordering everyone's work for.
+pub fn fits(job: Snapshot, length: Int) -> Bool { length - job.time_left() < 1m.ms() }
+
+// Plans the job so that its checkpoints fit the deadline if any of the orders does.
 pub fn plan_to_fit(edit job: Snapshot) -> Plans {
   // Head starts can't move a passage that has a place, and without them its targets might not fit.
   if not job.places.is_empty() { job.head_starts = pace.head_starts(job.works) }
 
+  // The checkpoints ask for the lesser of these two.
   plans = Plans(job)
+  if fits(job, min(schedule.length(plans.blocked_last), schedule.length(plans.as_settled))) {
+    return plans
+  }
 
-  // It's not worth moving everyone's work.
-  nearly_fits = plans.length() - job.time_left() < 1m.ms()
-  if nearly_fits or schedule.length(pace.forecast(job)) > job.time_left() { return plans }
+  if fits(job, schedule.length(plans.in_order)) {
+    job.places = places_in(plans.in_order)
+  } else if fits(job, schedule.length(pace.forecast(job))) {
+    job.places.clear()
+  } else {
+    return plans
+  }
 
-  job.places.clear()
   job.head_starts = pace.head_starts(job.works)
   Plans(job)
 }

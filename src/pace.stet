@@ -21,7 +21,7 @@ pub fn time_needed(job: Snapshot) -> Int {
 }
 
 // The point in the full-capacity schedule that a team at this tempo has reached.
-fn Tempo.stretch(self, lead: Lead) -> Lead {
+pub fn Tempo.stretch(self, lead: Lead) -> Lead {
   claim result <= lead              // So a target is never later than the schedule.
   claim if lead > 0 { result > 0 }  // And the schedule's end isn't due before the deadline.
 
@@ -255,7 +255,11 @@ pub fn Load.minimum_by(self, time: WorkTime) -> Int {
 pub fn Load.target_by(self, time: WorkTime, tempo: Tempo) -> Int {
   claim result >= @minimum_by(time)
 
-  max(@owed(tempo.stretch(@deadline - time)), @minimum_by(time))
+  max(@owed_by(time, tempo), @minimum_by(time))
+}
+
+pub fn Load.owed_by(self, time: WorkTime, tempo: Tempo) -> Int {
+  @owed(tempo.stretch(@deadline - time))
 }
 
 // Other words are owed in place of blocked ones, but only until the person has done as many, in any
@@ -284,16 +288,24 @@ pub fn Load.due_in_order(self, time: WorkTime, tempo: Tempo) -> Int {
   words_due(@slots, tempo.stretch(@deadline - time))
 }
 
+// This tempo as of now, put back as far as it must be, or can be, for only this many words to be
+// due.
+pub fn Load.tempo_that_asks(self, words: Int, tempo: Tempo, job: Snapshot) -> Tempo {
+  reached = tempo.stretch(job.time_left())
+  if @owed(reached) <= words { return Tempo { ..tempo, set_at: job.now } }
+
+  needed = first_lead(reached, job.time_left(), lead => @owed(lead) <= words)
+  Tempo { set_at: job.now, needed, available: job.time_left() }
+}
+
 // This tempo as of now, brought forward if that's needed for this many words to stay due.
 pub fn Load.tempo_that_keeps(self, words: Int, tempo: Tempo, job: Snapshot) -> Tempo {
   reached = tempo.stretch(job.time_left())
-  if reached <= 0 or @short_at(reached) >= words { return Tempo { ..tempo, set_at: job.now } }
+  if reached <= 0 or @owed(reached) >= words { return Tempo { ..tempo, set_at: job.now } }
 
-  too_late = first_lead(2, reached, lead => @short_at(lead) < words)
+  too_late = first_lead(2, reached, lead => @owed(lead) < words)
   Tempo { set_at: job.now, needed: too_late - 1, available: job.time_left() }
 }
-
-fn Load.short_at(self, lead: Lead) -> Int { min(@owed(lead), words_due(@slots, lead)) }
 
 // The smallest lead from `from` that passes a test which larger ones pass too, or else `to`.
 fn first_lead(from: Lead, to: Lead, passes: fn(Lead) -> Bool) -> Lead {

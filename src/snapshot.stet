@@ -24,6 +24,8 @@ pub data Snapshot {
   open_questions: List<OpenQuestion>,
 }
 
+pub fn Snapshot.time_now(self) -> WorkTime { @clock.time_at(@now) }
+
 // The working time until the deadline, which is negative once work has gone on past it.
 pub fn Snapshot.time_left(self) -> Int { @clock.close_of(@deadline) - @clock.time_at(@now) }
 
