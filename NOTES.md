@@ -41,7 +41,7 @@
   any order, and review part of a passage.
 - For targets and answer times, the order of reviews is settled at the start, at a replan, and when a
   passage's translator or a translator's capacity changes.
-- An order that was kept at an answer is fixed, for reviews too. The start or a replan drops it,
+- An order that was kept at an answer is fixed, for reviews too. Settling the order drops it,
   unless it's still shorter.
 - The report doesn't show a kept order. Once nothing is blocked, its targets can be met in any order.
 - If after an answer, a revision or a new passage the checkpoints would miss the deadline by a minute

@@ -4,7 +4,7 @@ import server/saved_state { Tx }
 import ./access { Action, Viewer }
 import ./adjust { Change }
 import ./calendar { WorkClock }
-import ./pace
+import ./order
 import ./passage { Passage }
 import ./snapshot { Snapshot }
 import ./state { opened, stall_shows_in_works, State }
@@ -48,10 +48,9 @@ pub fn discard(edit state: State, viewer: Viewer, text: Passage) {
   }
 }
 
-// Settles the order of reviews afresh, from the work that's left now.
-pub fn settle_order(edit state: State, viewer: Viewer) {
-  head_starts = pace.head_starts(viewer.works(state))
-  state.head_starts.put(viewer.job_id(), Private(viewer.job_id(), head_starts))
+// Settles the order of work afresh, from what's left now.
+pub fn settle_order(edit state: State, viewer: Viewer, now: Moment) {
+  _ = adjust_plan(edit state, viewer, now, job => order.settle(edit job))
 }
 
 // Adjusts the job's plan as it stands now, and saves the parts of it that have their own tables.

@@ -405,6 +405,23 @@ test "a prompt answer doesn't make a job late, whether or not it has started" {
   })
 }
 
+test "an order that was kept for an answer goes once a handover makes it the longer one" {
+  with_server(() => {
+    (team, una) = (Team(), join("una"))
+    for translator in [team.translator, una] {
+      expect team.seat(translator, "translator", 2_000).status() == 200
+    }
+
+    (first, _) = (team.add_passage(4_000), team.add_passage(11_000))
+    team.start()
+    expect team.answer(team.ask([first])).status() == 200
+    expect team.reassign(first, una).status() == 200
+
+    // Una's passage is reviewed first again, so Tom has until 2.75 days before the deadline.
+    expect team.get("/checkpoints").int_at("items.6.people.0.minimum_total") == 10_500
+  })
+}
+
 // The role of each person who is behind, and how far they're below their target.
 fn lags(team: Team) -> List<(Text, Int)> {
   report = team.report()

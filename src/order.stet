@@ -53,5 +53,6 @@ pub fn plan_to_fit(edit job: Snapshot) -> Plans {
 // Settles the order from the work that's left. One that was kept stays only if it's shorter.
 pub fn settle(edit job: Snapshot) {
   job.head_starts = pace.head_starts(job.works)
+  if job.places.is_empty() { return }
   if schedule.length(pace.forecast(job)) <= pace.time_needed(job) { job.places.clear() }
 }

@@ -98,19 +98,17 @@ fn change(
     var work = viewer.work(state, id)
     Passage { title, translator, reviewer, .. } = work.passage
     edited = patch.applied_to(Editable { title, translator, reviewer })
-    is_handed_over = edited.translator != translator or edited.reviewer != reviewer
+    has_new_translator = edited.translator != translator
+    is_handed_over = has_new_translator or edited.reviewer != reviewer
     before = if is_handed_over { changes.if_started(state, viewer, tx.now) } else { none }
-    if edited.translator != translator {
-      check_seated(state, viewer, edited.translator, :translation)
-      changes.settle_order(edit state, viewer)
-    }
-
+    if has_new_translator { check_seated(state, viewer, edited.translator, :translation) }
     if edited.reviewer != reviewer { check_seated(state, viewer, edited.reviewer, :review) }
 
     work.passage.title = edited.title
     work.passage.translator = edited.translator
     work.passage.reviewer = edited.reviewer
     save(edit state, viewer, work)
+    if has_new_translator { changes.settle_order(edit state, viewer, tx.now) }
     changes.follow(edit state, viewer, before, :handover)
     http.json_of(200, view(work))
   })

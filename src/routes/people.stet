@@ -52,14 +52,13 @@ fn set_seat(
     if tx.members.get(member) is none { fail error.not_found() }
     seat = Seat { name: new.name, role: new.role, daily_words: new.daily_words }
     before = changes.if_started(state, viewer, tx.now)
-    if viewer.seats(state).get(member) is some(was)
-        and was.role is :translator
-        and was.daily_words != seat.daily_words {
-      changes.settle_order(edit state, viewer)
-    }
+    moves_translations = viewer.seats(state).get(member) is some(was)
+      and was.role is :translator
+      and was.daily_words != seat.daily_words
 
     state.seats.put(viewer.key(member), Private(job, seat))
     check_staffed(state, viewer)
+    if moves_translations { changes.settle_order(edit state, viewer, tx.now) }
     changes.follow(edit state, viewer, before, :terms)
     http.json_of(200, view(member, seat))
   })
