@@ -2,9 +2,13 @@
 import random { Rng }
 import ./allowance
 import ./checkpoints
+import ./crew { Seat }
+import ./pace { Tempo }
 import ./passage { Passage, SomeWords, Source, Stage, Work }
 import ./report { Report }
-import ./samples { answer, ask, leave_spare_days, shared_job, who_is_behind, work_a_day }
+import ./samples {
+  answer, ask, leave_spare_days, march_at, shared_job, started_job, who_is_behind, work_a_day,
+}
 import ./snapshot { Snapshot }
 
 fn ask_about(edit job: Snapshot, id: Str, about: [Int]) {
@@ -224,4 +228,33 @@ test "after a client's change, a team that does each day's words is never behind
   }
 
   expect Report(job).status == :done
+}
+
+test "a hidden lag that has been made up with other words doesn't come back" {
+  var job = started_job(12, [2_000, 2_000])
+  job.works[0].record(:translation, 1, 1_000)
+  job.seats["rae"] = Seat { name: "Rae", role: :reviewer, daily_words: 500 }
+  job.tempo = Tempo(job)
+  job.now = march_at(3, 17)
+  expect lag_in(lags(job), "rae").0 > 0
+  ask_about(edit job, "q", [0])
+  for id in ["tom", "rae"] { report_words(edit job, id, 2_000) }
+  answer(edit job)
+  expect lag_in(lags(job), "rae").0 == 0
+}
+
+test "words that are added for one translator leave another's checkpoints alone" {
+  var job = started_job(19, [4_000, 4_000])
+  job.seats["una"] = Seat { name: "Una", role: :translator, daily_words: 1_000 }
+  job.seats["sam"] = Seat { name: "Sam", role: :reviewer, daily_words: 2_000 }
+  job.works[1].passage = Passage("", Source { words: 4_000 }, "una", "sam")
+  job.tempo = Tempo(job)
+  job.now = march_at(2, 17)
+  before = job
+  job.works[1].passage.revise(Source { words: 7_000 })
+  adjust.follow(edit job, before, :new_text)
+
+  expect lags(job) == lags(before) and lag_in(lags(job), "tom").0 == 800
+  expect checkpoints.upcoming(job, none, 99).map(it => it.people[..2].map(each => each.words))
+    == checkpoints.upcoming(before, none, 99).map(it => it.people[..2].map(each => each.words))
 }

@@ -479,6 +479,78 @@ test "an answer brings back the lag that its question hid, and no more" {
   })
 }
 
+test "a manager's later change doesn't charge a stall to the team" {
+  change = each("replan", "delete", "capacity", "deadline", "holiday")
+  with_server(() => {
+    (team, ids) = answered_after_a_stall()
+    expect team.translate(ids[0], 2_500).status() == 200
+    wait(8h)
+    reply = match change {
+      "replan" => team.call("POST", "/replan")
+      "delete" => team.call("DELETE", "/passages/{ids[0]}")
+      "capacity" => team.seat(team.translator, "translator", 2_600)
+      "deadline" => team.call("PATCH", "", `{"deadline":"2027-03-10"}`)
+      else => team.call("PATCH", "", `{"holidays":["2027-03-04","2027-03-09"]}`)
+    }
+
+    expect reply.status() < 300 and lags(team) == []
+    expect team.translate(ids[1], 2_000).status() == 200
+    wait(day)
+    expect lags(team) == [("translator", if change == "capacity" { 600 } else { 500 })]
+  })
+}
+
+test "only the answer brings back a hidden lag, and it survives a restart" {
+  with_server(() => {
+    (team, ids) = fast_team([4_000; 5])
+    team.start()
+    earlier = team.ask([ids[4]])
+    wait(day)
+    question = team.ask(ids[..4])
+    expect team.revise(ids[0], 4_100).status() == 201
+    _ = team.add_passage(1_000)
+    expect team.answer(earlier).status() == 200
+    expect lags(team) == []
+
+    power_loss()
+    start([])
+    expect team.answer(question).status() == 200
+    expect lags(team) == [("translator", 2_125)]
+  })
+}
+
+test "changes late in the day don't excuse the rest of it" {
+  with_server(() => {
+    (team, ids) = fast_team([4_000; 5])
+    team.start()
+    wait(7h)
+    expect team.answer(team.ask(ids)).status() == 200
+    expect team.revise(ids[4], 4_000).status() == 201
+    expect lags(team) == []
+    wait(1h)
+    expect lags(team) is [("translator", 2_124..=2_126)]
+  })
+}
+
+test "an answer, a new passage and a report that arrive together put nobody behind" {
+  with_server(() => {
+    (team, ids) = fast_team([4_000; 2])
+    team.start()
+    expect team.translate(ids[0], 3_000).status() == 200
+    question = team.ask([ids[1]])
+    wait(3 * day)
+    simulate(only: [], () => {
+      _ = tasks.map_index(3, i => match i {
+        0 => expect team.answer(question).status() == 200
+        1 => expect team.translate(ids[0], 4_000).status() == 200
+        else => expect team.revise(ids[1], 9_000).status() == 201
+      })
+    })
+
+    expect lags(team) == []
+  })
+}
+
 // A job that's due on March 26 and on pace, on the morning of Thursday, March 4.
 fn on_pace_for_three_days() -> Team {
   (team, ids) = fast_team([4_000; 5])
