@@ -222,10 +222,8 @@ fn load(
     left,
     slots: slots_of(plans.in_order, member, stage),
     settled_slots: slots_of(plans.as_settled, member, stage),
-    unblocked_slots: plans.blocked_last
-      .filter(it => unblocked.has(it.passage))
-      .map(it => it.slot(stage)),
-    promised_slots: promised.filter(it => unblocked.has(it.passage)).map(it => it.slot(stage)),
+    unblocked_slots: slots_in(plans.blocked_last, member, stage, unblocked),
+    promised_slots: slots_in(promised, member, stage, unblocked),
     deadline: job.clock.close_of(job.deadline),
 
     // Nobody is shown an order that was kept, so they can't be expected to follow it.
@@ -235,6 +233,13 @@ fn load(
 
 fn slots_of(bookings: [Booking], member: Str, stage: Stage) -> List<Slot> {
   bookings.filter(it => it.slot(stage).task.person == member).map(it => it.slot(stage))
+}
+
+// Comparing the person first is much faster than looking every passage up.
+fn slots_in(bookings: [Booking], member: Str, stage: Stage, passages: Set<Text>) -> List<Slot> {
+  bookings
+    .filter(it => it.slot(stage).task.person == member and passages.has(it.passage))
+    .map(it => it.slot(stage))
 }
 
 // The weighted words that have been done, in the passages that are now this person's.

@@ -73,10 +73,11 @@ fn change(
 ) -> Response {
   database.write(request, caller, (state, tx) => {
     viewer = changes.begin(edit state, tx, job, :manage)
-    before = changes.if_started(state, viewer, tx.now)
     var row = viewer.job(state)
     current = Editable { title: row.title, deadline: row.deadline, holidays: row.calendar.holidays }
     edited = patch.applied_to(current)
+    is_rescheduled = edited.deadline != current.deadline or edited.holidays != current.holidays
+    before = if is_rescheduled { changes.if_started(state, viewer, tx.now) } else { none }
     row.title = edited.title
     row.deadline = edited.deadline
     row.calendar.holidays = edited.holidays

@@ -51,10 +51,10 @@ fn set_seat(
     viewer = changes.begin(edit state, tx, job, :manage)
     if tx.members.get(member) is none { fail error.not_found() }
     seat = Seat { name: new.name, role: new.role, daily_words: new.daily_words }
-    before = changes.if_started(state, viewer, tx.now)
-    moves_translations = viewer.seats(state).get(member) is some(was)
-      and was.role is :translator
-      and was.daily_words != seat.daily_words
+    was = viewer.seats(state).get(member)
+    is_renaming = was is some(held) and held == Seat { ..seat, name: held.name }
+    before = if is_renaming { none } else { changes.if_started(state, viewer, tx.now) }
+    moves_translations = was?.role == Role.translator and was?.daily_words != seat.daily_words
 
     state.seats.put(viewer.key(member), Private(job, seat))
     check_staffed(state, viewer)
