@@ -1,5 +1,5 @@
 // Gives the built server a job with as many passages and questions as it allows, kills it, and
-// checks what it reports after a restart.
+// checks what it reports after a restart, and after the client's changes.
 import exec
 import json
 import settings
@@ -35,8 +35,8 @@ fn hire(api: web.Client, job: Str, role: Str) -> Text {
   id
 }
 
-// Adds 5,000 passages of a million words, and asks about 4,000 of them.
-fn fill(api: web.Client, job: Str) {
+// Adds 5,000 passages of a million words, and asks about 4,000 of them. Returns another's id.
+fn fill(api: web.Client, job: Str) -> Text {
   passage = json.object()
     .put("title", "t".repeat(200))
     .object("source", json.object().put("words", 1_000_000))
@@ -54,6 +54,16 @@ fn fill(api: web.Client, job: Str) {
       json.object().put("text", "q".repeat(4_000)).put("passages", copy ids[first..first + 100])
     _ = send(api, "POST", "/jobs/{job}/questions", question.finish())
   }
+
+  ids[4_999]
+}
+
+// Makes the changes that replan the whole job. One of them discards 1,000 translated words.
+fn change(api: web.Client, job: Str, question: Str, passage: Str) {
+  _ = send(api, "POST", "/jobs/{job}/questions/{question}/answer", `{"text":"Yes."}`)
+  _ = send(api, "PUT", "/jobs/{job}/passages/{passage}/translated", `{"revision":1,"words":1000}`)
+  _ = send(api, "POST", "/jobs/{job}/passages/{passage}/revisions", `{"source":{"words":1000000}}`)
+  _ = send(api, "PATCH", "/jobs/{job}", `{"deadline":"2999-12-31"}`)
 }
 
 fn main() {
@@ -61,7 +71,7 @@ fn main() {
   var api = web.Client { site: web.site(url) }, server = start_server()
   api.auth = web.bearer_from_secret(join(api, "manager").at("token").text(), url)
   job = send(api, "POST", "/jobs", `{"title":"Archive","deadline":"9999-12-31"}`).at("id").text()
-  fill(api, job)
+  unblocked = fill(api, job)
   _ = send(api, "POST", "/jobs/{job}/start")
 
   _ = exec.stop(server, :kill, 0s)
@@ -73,6 +83,12 @@ fn main() {
 
   page = json.parse(api.get("/jobs/{job}/checkpoints?limit=200").body)
   if page.at("items").items().count() != 200 { panic("checkpoints are missing") }
+
+  change(api, job, report.at("answers_needed").item(0).at("question").text(), unblocked)
+  changed = json.parse(api.get("/jobs/{job}/report").body)
+  if changed.at("extension").at("added_weighted_words").int() != 1_000 {
+    panic("discarded work is lost")
+  }
 
   _ = api.request("/jobs/{job}", web.Request { method: "DELETE" })
   if exec.stop(server, :term, 10s) is not :exited(0) { panic("the server didn't stop cleanly") }
