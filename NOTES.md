@@ -4,7 +4,7 @@
 - Is the part of a day before a question a lag? Blocked words can't be reported, so if the question is
   still open at that day's close, it isn't. The answer brings back only the lag that had been shown.
 - Should a passage that's handed over bring its lag along? It doesn't, since its new translator or
-  reviewer couldn't work on it. It's still due in their checkpoint today, and counts as they could do it.
+  reviewer couldn't work on it. Their checkpoint still asks for the shortfall today.
 
 ## What must always hold
 1. Every word is counted once, as waiting, blocked, translated or reviewed.
@@ -53,15 +53,16 @@
 - Checkpoints are worked out from the work that's left, so later days can shift, and past ones aren't
   kept. Any shortfall is due today, even if that's beyond someone's capacity.
 - Nobody is behind until a working day has closed since the start or the last replan. A replan wipes
-  hidden lags too, and a lag that had been limited to someone's capacity stays limited, from zero.
-- While a lag is limited like that, an earlier deadline or a lower capacity can't raise it past the
-  limit.
+  hidden lags too.
+- After a client's change or a handover, and for a reviewer once a translation has reached them, a lag
+  is at most what it was then, plus what they could have done since and didn't. An earlier deadline or
+  a lower capacity can't raise it past that, and a replan starts the count again from zero.
 - A client's change slows only the people whose work no longer keeps the job's pace, and the reviewers
   who wait for them. Someone who was ahead uses that up first. If the deadline then moves or work is
   taken away, the job's own pace comes back before any lag shrinks.
 - A late translation isn't spread, so its reviewer's checkpoint can ask for more than their lag shows.
 - A hidden lag comes back as far as the answer frees words, less any that other work has made up. One
-  that was hidden before this was recorded doesn't come back.
+  that was hidden under a release that didn't record it doesn't come back.
 - A reviewer's lag on a passage ends when that passage is revised.
 - After a replan with no work left, targets are just the minimums until the next one.
 - The forecast knows only what's been reported, so a tight job can show as late, or need an answer

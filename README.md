@@ -84,7 +84,8 @@ The **report** has:
 
 An answer, a revision, a new passage, a handover or a translation reaching its reviewer gives nobody a
 new or larger lag, and the words that it brings count against someone no faster than their capacity.
-The lag that they had stays. If a question hides it, the answer brings it back.
+A client's change doesn't wipe someone's own lag, so long as they have that many words to work on. If
+a question hides it, the answer brings it back.
 
 If the job still fits after an answer, a revision or a new passage, the checkpoints spread the work
 over the days left, and ask nobody for more in a day than their capacity plus their own lag. If it
@@ -144,9 +145,10 @@ Proved of reading a job:
 
 Only tested:
 - Working time: how hours, holidays and time zones turn into it, and back into dates. The proofs
-  about silence, the extension and lateness all take that as given.
+  about silence, the extension, urgency and lateness all take that as given.
 - The words and the team's capacity that a start records, and an extension's `working_days`.
-- That the schedule is no longer than working in its order takes. Another order may be shorter.
+- That the three orders are as described, and that a schedule is no longer than working in its order
+  takes. Another order may be shorter.
 - The daily targets beyond those bounds, who is listed as behind, and by just how much. That includes
   all of what a change, a question or an answer does to a lag, and how the work is then spread.
 - When answers are needed, that meeting the checkpoints keeps those times, and that the report lists
