@@ -5,9 +5,9 @@ import json { Json }
 import server/http { Created, Reply, Request, Response, SignedIn }
 import server/private_rows { Private }
 import server/verbs { Verbs }
-import ../access
+import ../access { Viewer }
 import ../changes
-import ../state { Answer, database, Message, PassageIds, Question }
+import ../state { Answer, database, Message, opened, PassageIds, Question, State }
 import ./paging { Page, Wanted }
 
 pub fn add_routes(edit router: http.Router<Text>) {
@@ -72,15 +72,28 @@ fn record_answer(
 ) -> Response {
   database.write(request, caller, (state, tx) => {
     viewer = changes.begin(edit state, tx, job, :manage)
-    var question = viewer.open(error.found(state.questions.get(viewer.key(id))))
-    if question.answer is not none {
-      fail error.conflict("it already has an answer", code: "answered")
-    }
-
     before = viewer.snapshot(state, tx.now)  // The order matters even before the start.
-    question.answer = Answer { text: new.text, at: tx.now }
-    state.questions.put(viewer.key(id), Private(job, question))
+    question = save_answer(edit state, viewer, id, Answer { text: new.text, at: tx.now })
     changes.follow(edit state, viewer, before, :answer(id))
     http.json_of(200, view(id, question))
   })
+}
+
+fn save_answer(edit state: State, viewer: Viewer, id: Str, answer: Answer) -> Question {
+  claim if succeeds {
+    state.questions.differs_only_at(old state.questions, viewer.key(id))
+      and opened((old state.questions).row(viewer.key(id)), viewer.job_id()) is some(was)
+      and opened(state.questions.row(viewer.key(id)), viewer.job_id()) is some(saved)
+      and was.answer is none
+      and saved.passages == was.passages
+  }
+
+  var question = viewer.open(error.found(state.questions.get(viewer.key(id))))
+  if question.answer is not none {
+    fail error.conflict("it already has an answer", code: "answered")
+  }
+
+  question.answer = answer
+  state.questions.put(viewer.key(id), Private(viewer.job_id(), question))
+  question
 }
