@@ -1,10 +1,9 @@
 # Notes
 
 ## Open questions
-- Is the part of a day before a question a lag? Blocked words can't be reported, so if the question is
-  still open at that day's close, it isn't. The answer brings back only the lag that had been shown.
-- Should a passage that's handed over bring its lag along? It doesn't, since its new translator or
-  reviewer couldn't work on it. Their checkpoint still asks for the shortfall today.
+- Should the checkpoints go on past the deadline for someone who is off until then? They don't, so that
+  person's shortfall shows in none until the day that they're back. The job is `late` meanwhile.
+- Should past dates count toward a person's 1,000? They do, though they can't be cleared.
 
 ## What must always hold
 1. Every word is counted once, as waiting, blocked, translated or reviewed.
@@ -24,6 +23,10 @@
 10. A passage's translator isn't its reviewer.
 11. Work that's already been translated is never subtracted from the extension.
 12. An answer never makes a job finish later.
+13. Nobody is asked for words on their day off, or runs up a lag during it.
+14. A job that isn't `late` can be finished by its deadline with nobody working beyond any day's
+    capacity.
+15. Nobody's days ever change the extension.
 
 ## Other rules
 - A deadline is the close of work on its date, or on the last working day before it.
@@ -51,7 +54,8 @@
 - A question can raise a checkpoint, to clear other work before the answer's time, but it never raises
   a lag. Rounding can move a lag by a word.
 - Checkpoints are worked out from the work that's left, so later days can shift, and past ones aren't
-  kept. Any shortfall is due today, even if that's beyond someone's capacity.
+  kept. Any shortfall is due today, or on the next day that its person works, even if that's beyond
+  their capacity. Until that day, both of their totals are just the words that they've done.
 - Nobody is behind until a working day has closed since the start or the last replan. A replan wipes
   hidden lags too.
 - After a client's change or a handover, and for a reviewer once a translation has reached them, a lag
@@ -60,6 +64,14 @@
 - A client's change slows only the people whose work no longer keeps the job's pace, and the reviewers
   who wait for them. Someone who was ahead uses that up first. If the deadline then moves or work is
   taken away, the job's own pace comes back before any lag shrinks.
+- The part of a day before a question that's still open at the close isn't owed, since blocked words
+  can't be reported. The answer brings back only the lag that had been shown.
+- A handover brings no lag along. The new person's checkpoint still asks for the shortfall.
+- Setting or clearing days gives nobody a new or larger lag, and lowers nobody's `below_target`. From
+  then on, a lag grows no faster than each day's capacity.
+- If a job with days fits at its start, at a replan, after a client's change or after days are set, its
+  work is spread over the days left, and no reviewer is asked for words before they're due to be
+  translated.
 - A late translation isn't spread, so its reviewer's checkpoint can ask for more than their lag shows.
 - A hidden lag comes back as far as the answer frees words, less any that other work has made up. One
   that was hidden under a release that didn't record it doesn't come back.
