@@ -71,6 +71,13 @@ pub fn WorkClock.close_of(self, date: Date) -> WorkTime {
   @days_before(date.day_number() + 1) * @day_length
 }
 
+// Whether closing time has come on this date, which needn't be a working day.
+pub fn WorkClock.has_closed(self, date: Date, now: Moment) -> Bool {
+  local = @latest_shown(now)
+  since_opening = local.time.ms_since_midnight() - @opens.ms_since_midnight()
+  date < local.date or (date == local.date and since_opening >= @day_length)
+}
+
 pub fn WorkClock.time_at(self, moment: Moment) -> WorkTime {
   local = @latest_shown(moment)
   since_opening = max(local.time.ms_since_midnight() - @opens.ms_since_midnight(), 0)

@@ -106,3 +106,10 @@ test "a time at the calendar's end can be read back, in any zone" {
     expect time.parse(json.encode(moment).replace(`"`, "")) == moment
   }
 }
+
+test "a date closes by the job's own clock" {
+  clock = WorkClock(Calendar { time_zone: "America/Los_Angeles" })
+  date = Date.of(2027, 3, 2) else panic("it's a date")
+  close = date.start_of_day() + 25h
+  expect clock.has_closed(date, close) and not clock.has_closed(date, close - 1ms)
+}

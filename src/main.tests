@@ -736,6 +736,99 @@ test "a stall is counted through an outage, and not again if the clock is set ba
   })
 }
 
+// The translator's `days`, as JSON.
+fn listed_days(team: Team) -> Text {
+  people = team.get("/people")
+  for i in 0..people.int_at("items.size") {
+    if people.text_at("items.{i}.id") == team.translator.id {
+      return people.json_at("items.{i}.days")
+    }
+  }
+
+  panic("the translator is on the job")
+}
+
+test "days are set and cleared by range and weekday, and listed in order" {
+  with_server(() => {
+    team = Team()
+    team.set_days(team.translator, 15, 15, 0)
+    some_days = `{"from":"2027-03-01","to":"2027-03-12","weekdays":["fri","sat"],"words":1000}`
+    reply = team.send_days(team.translator, some_days)
+    expect reply.int_at("daily_words") == 1_000 and reply.json_at("days") == listed_days(team)
+    expect listed_days(team)
+      == `[{"date":"2027-03-05","words":1000},{"date":"2027-03-06","words":1000},`
+        + `{"date":"2027-03-12","words":1000},{"date":"2027-03-15","words":0}]`
+
+    fridays = `{"from":"2027-03-01","to":"9999-12-31","weekdays":["fri"],"words":null}`
+    expect team.send_days(team.translator, fridays).json_at("days")
+      == `[{"date":"2027-03-06","words":1000},{"date":"2027-03-15","words":0}]`
+  })
+}
+
+test "days belong to one job, and last until their person leaves it or manages it" {
+  method = each("DELETE", "PUT")
+  with_server(() => {
+    team = Team()
+    other = Team { ..Team("other"), translator: team.translator }
+    expect other.seat(team.translator, "translator", 1_000).status() == 200
+    team.set_days(team.translator, 3, 3, 0)
+    expect listed_days(other) == "[]"
+    expect team.seat(User { ..team.translator, name: "Thomas" }, "reviewer", 3_000).json_at("days")
+      == `[{"date":"2027-03-03","words":0}]`
+
+    body = if method == "PUT" { `{"name":"Tom","role":"manager"}` } else { "" }
+    expect team.call(method, "/people/{team.translator.id}", body).status() < 300
+    expect team.seat(team.translator, "translator", 1_000).json_at("days") == "[]"
+  })
+}
+
+test "days that are refused change nothing" {
+  with_server(() => {
+    team = Team()
+    (tom, off) = (team.translator, `{"from":"2027-03-03","words":0}`)
+    expect tom.client.put("{team.path}/people/{tom.id}/days", off).status() == 403
+    expect team.send_days(join("bo"), off).status() == 404
+    expect team.send_days(team.manager, off).text_at("error") == "no_capacity"
+    for body in [
+      `{"from":"2027-03-03"}`,
+      `{"words":0}`,
+      `{"from":"2027-03-03","words":-1}`,
+      `{"from":"2027-03-03","words":1000001}`,
+      `{"from":"2027-03-03","to":"2027-03-02","words":0}`,
+      `{"from":"2027-03-03","weekdays":[],"words":0}`,
+    ] {
+      expect team.send_days(tom, body).status() == 400
+    }
+
+    expect team.send_days(tom, `{"from":"2027-04-01","to":"9999-12-31","words":0}`).status() == 409
+    expect listed_days(team) == "[]"
+
+    for _ in 0..2 {
+      most = `{"from":"2027-04-01","to":"2029-12-25","words":0}`
+      expect team.send_days(tom, most).int_at("days.size") == 1_000
+    }
+
+    full = listed_days(team)
+    expect team.send_days(tom, `{"from":"2029-12-26","words":0}`).status() == 409
+    expect listed_days(team) == full
+  })
+}
+
+test "a date can be set until its closing time, whether or not it's worked" {
+  (today, from) = each((2, "2027-03-02"), (6, "2027-03-06"))
+  with_server(() => {
+    team = Team()
+    wait_until(march_at(today, 17) - 1m)
+    team.set_days(team.translator, today, today, 500)
+    set = listed_days(team)
+    wait_until(march_at(today, 17))
+    days = json.object().put("from", from).put("to", "2027-03-09").put("words", 0).finish()
+    reply = team.send_days(team.translator, days)
+    expect reply.status() == 409 and reply.text_at("error") == "day_closed"
+    expect listed_days(team) == set
+  })
+}
+
 type Steps = List<Step> where it.size <= 24
 
 test "the words and the extension agree with a plain model" (steps: Steps) {
@@ -837,6 +930,7 @@ fn set_up_customer(name: Str) -> Customer {
   _ = team.ask([team.add_passage(2)])
   team.finish(team.add_passage(2), 1)
   expect team.revise(team.add_passage(2), 3).status() == 201
+  team.set_days(team.translator, 3, 4, 0)
   team.start()
   spare = join("{name}spare")
   expect team.call("PUT", "/people/{spare.id}", `{"name":"Bo","role":"manager"}`).status() == 200

@@ -44,6 +44,19 @@ pub fn Team.seat(self, user: User, role: Str, daily_words: Int) -> Reply {
   @call("PUT", "/people/{user.id}", seat)
 }
 
+// Sets someone's capacity from one day of March through another. None clears it.
+pub fn Team.set_days(self, user: User, from: Int, to: Int, words: Int?) {
+  days = json.object()
+    .put("from", "2027-03-{from.zero_pad(2)}")
+    .put("to", "2027-03-{to.zero_pad(2)}")
+    .put("words", words)
+  expect @send_days(user, days.finish()).status() == 200
+}
+
+pub fn Team.send_days(self, user: User, body: Str) -> Reply {
+  @call("PUT", "/people/{user.id}/days", body)
+}
+
 // Returns the new passage's id.
 pub fn Team.add_passage(self, words: Int) -> Text {
   passage = json.object()

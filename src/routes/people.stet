@@ -1,12 +1,14 @@
 // The routes for a job's people, their roles and their daily capacities.
 import error
 import json { Json }
+import time { Date }
 import server/http { Request, Response, SignedIn }
 import server/private_rows { Private }
 import server/verbs { Verbs }
 import ../access { Viewer }
+import ../calendar { Weekdays, WorkClock }
 import ../changes
-import ../crew { Capacity, Role, Seat }
+import ../crew { Capacity, Dates, DayCapacity, Days, Role, Seat }
 import ../passage { Stage }
 import ../state { database, State, Title }
 import ./paging { Page, Wanted }
@@ -15,12 +17,15 @@ pub fn add_routes(edit router: http.Router<Text>) {
   router.read("GET /jobs/:job/people", list)
   router.write("PUT /jobs/:job/people/:member", set_seat)
   router.write("DELETE /jobs/:job/people/:member", remove)
+  router.write("PUT /jobs/:job/people/:member/days", set_days)
 }
 
-data PersonView is Json { id: Text, name: Text, role: Role, daily_words: Int? }
+data PersonView is Json { id: Text, name: Text, role: Role, daily_words: Int?, days: List<DayView> }
+data DayView { date: Date, words: Int }
 
 fn view(id: Str, seat: Seat) -> PersonView {
-  PersonView { id, name: seat.name, role: seat.role, daily_words: seat.daily_words }
+  days = seat.days.map((date, words) => DayView { date, words }).sorted_by(day => day.date)
+  PersonView { id, name: seat.name, role: seat.role, daily_words: seat.daily_words, days }
 }
 
 fn list(caller: SignedIn<Text>, request: Request, job: Str, wanted: Wanted) -> Page<PersonView> {
@@ -50,8 +55,9 @@ fn set_seat(
   database.write(request, caller, (state, tx) => {
     viewer = changes.begin(edit state, tx, job, :manage)
     if tx.members.get(member) is none { fail error.not_found() }
-    seat = Seat { name: new.name, role: new.role, daily_words: new.daily_words }
-    was = viewer.seats(state).get(member)
+    was = state.seats.get(viewer.key(member)).map(row => viewer.open(row))
+    days = if new.role is :manager { Days() } else { was?.days else Days() }
+    seat = Seat { name: new.name, role: new.role, daily_words: new.daily_words, days }
     is_renaming = was is some(held) and held == Seat { ..seat, name: held.name }
     before = if is_renaming { none } else { changes.if_started(state, viewer, tx.now) }
     moves_translations = was?.role == Role.translator and was?.daily_words != seat.daily_words
@@ -60,6 +66,39 @@ fn set_seat(
     check_staffed(state, viewer)
     if moves_translations { changes.settle_order(edit state, viewer, tx.now) }
     changes.follow(edit state, viewer, before, :terms)
+    http.json_of(200, view(member, seat))
+  })
+}
+
+// `words` has to be sent, and null clears the dates.
+data NewDays is Json { from: Date, to: Date?, weekdays: Weekdays?, words: DayCapacity?? }
+
+fn set_days(
+  caller: SignedIn<Text>,
+  request: Request,
+  job: Str,
+  member: Str,
+  new: NewDays,
+) -> Response {
+  words = error.check_field("words", new.words, "is needed")
+  dates = Dates { from: new.from, to: new.to else new.from, weekdays: new.weekdays }
+  error.check(dates.from <= dates.to, "`to` can't be before `from`")
+
+  database.write(request, caller, (state, tx) => {
+    viewer = changes.begin(edit state, tx, job, :manage)
+    was = viewer.open(error.found(state.seats.get(viewer.key(member))))
+    if was.role is :manager {
+      fail error.conflict("a manager has no capacity", code: "no_capacity")
+    }
+
+    clock = WorkClock(viewer.job(state).calendar)
+    if clock.has_closed(dates.from, tx.now) {
+      fail error.conflict("the first of those days has closed", code: "day_closed")
+    }
+
+    seat = was.with_days(dates, words)
+      else fail error.conflict("a person can have at most 1,000 dates", code: "too_many_days")
+    state.seats.put(viewer.key(member), Private(job, seat))
     http.json_of(200, view(member, seat))
   })
 }
