@@ -6,6 +6,7 @@ import server/saved_state { Tx }
 import ./calendar { WorkClock }
 import ./crew { Role, Seat }
 import ./passage { Passage, Stage, Work }
+import ./roster
 import ./snapshot { OpenQuestion, Snapshot }
 import ./state { Job, opened, Question, State }
 
@@ -153,16 +154,19 @@ pub fn Viewer.snapshot(self, state: State, now: Moment) -> Snapshot {
     and result.now == now
 
   Job { calendar, deadline, baseline, tempo, .. } = @job(state)
+  (clock, seats) = (WorkClock(calendar), @seats(state))
+  rosters = roster.of_team(seats, clock, deadline)
   Snapshot {
     now,
-    clock: WorkClock(calendar),
+    clock,
     deadline,
     baseline,
     tempo,
     head_starts: state.head_starts.get(@job_id()).map(row => @open(row)) else Map(),
     places: state.places.get(@job_id()).map(row => @open(row)) else Map(),
     allowances: state.allowances.get(@job_id()).map(row => @open(row)) else Map(),
-    seats: @seats(state),
+    seats,
+    rosters,
     works: @works(state),
     open_questions: @open_questions(state),
   }

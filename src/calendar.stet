@@ -71,6 +71,10 @@ pub fn WorkClock.close_of(self, date: Date) -> WorkTime {
   @days_before(date.day_number() + 1) * @day_length
 }
 
+pub fn WorkClock.works_on(self, date: Date) -> Bool {
+  @days_before(date.day_number() + 1) > @day_from(date)
+}
+
 // Whether closing time has come on this date, which needn't be a working day.
 pub fn WorkClock.has_closed(self, date: Date, now: Moment) -> Bool {
   local = @latest_shown(now)

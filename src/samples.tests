@@ -28,6 +28,7 @@ pub fn started_job(due: Int, sizes: [SomeWords]) -> Snapshot {
     places: Map(),
     allowances: Map(),
     seats: Map(),
+    rosters: Map(),
     works: [],
     open_questions: [],
   }

@@ -7,6 +7,7 @@ import ./extension { Baseline }
 import ./order { Places }
 import ./pace { HeadStarts, Tempo }
 import ./passage { Stage, Work }
+import ./roster { Rosters }
 
 pub data OpenQuestion { id: Text, passages: List<Text>, asked_at: Moment }
 
@@ -20,6 +21,7 @@ pub data Snapshot {
   places: Places,
   allowances: Allowances,
   seats: Map<Text, Seat>,
+  rosters: Rosters,
   works: List<Work>,
   open_questions: List<OpenQuestion>,
 }
