@@ -163,6 +163,7 @@ pub fn Viewer.snapshot(self, state: State, now: Moment) -> Snapshot {
     baseline,
     tempo,
     head_starts: state.head_starts.get(@job_id()).map(row => @open(row)) else Map(),
+    settled_at: state.settled_at.get(@job_id()).map(row => @open(row)),
     places: state.places.get(@job_id()).map(row => @open(row)) else Map(),
     allowances: state.allowances.get(@job_id()).map(row => @open(row)) else Map(),
     seats,

@@ -18,7 +18,7 @@ pub fn follow(edit job: Snapshot, before: Snapshot, change: Change) {
 
   old_plans = Plans(before)
   if change is :answer(_) { job.places = order.kept_for_answer(before, old_plans) }
-  plans = if change.is_from_client() { order.plan_to_fit(edit job) } else { Plans(job) }
+  plans = plan_after(edit job, change)
   usual = job.tempo else return
   fits = order.fits(job, plans.length())
 
@@ -47,6 +47,11 @@ pub fn follow(edit job: Snapshot, before: Snapshot, change: Change) {
     if change is not :handover | :terms { own.keep_hidden(job, load, usual) }
     job.allowances[load.member] = own
   }
+}
+
+fn plan_after(edit job: Snapshot, change: Change) -> Plans {
+  if not change.is_from_client() { return Plans(job) }
+  if job.has_days() { order.plan_around_days(edit job) } else { order.plan_to_fit(edit job) }
 }
 
 // Puts off all that's due from this person but their own lag, over the days that are left.

@@ -829,6 +829,82 @@ test "a date can be set until its closing time, whether or not it's worked" {
   })
 }
 
+// The job's status and earliest finish, to the minute.
+fn outlook(team: Team) -> Text {
+  report = team.report()
+  "{report.text_at("status")} {report.text_at("earliest_finish")[5..16]}"
+}
+
+test "the finish goes by the capacity on the dates when the work would be done" {
+  cases: List<(List<(Text, Int, Int, Int)>, Text)> = [
+    ([], "on_track 03-11T13:00"),
+    ([("tom", 3, 5, 0)], "late 03-16T13:00"),
+    ([("tom", 3, 3, 0)], "on_track 03-12T13:00"),
+    ([("tom", 5, 6, 1_000), ("tom", 12, 12, 1_000)], "on_track 03-12T09:48"),
+    ([("tom", 12, 31, 0)], "on_track 03-11T13:00"),
+    ([("rae", 11, 12, 0)], "late 03-15T13:00"),
+    ([("rae", 11, 12, 0), ("tom", 1, 1, 5_000)], "on_track 03-10T13:00"),
+    ([("rae", 1, 1, 0)], "on_track 03-11T13:00"),
+  ]
+  (days, expected) = each(cases)
+  with_server(() => {
+    (team, _) = fast_team([4_000; 5])
+    for (who, from, to, words) in days {
+      team.set_days(if who == "tom" { team.translator } else { team.reviewer }, from, to, words)
+    }
+
+    team.start()
+    expect outlook(team) == expected and lags(team) == []
+  })
+}
+
+test "an answer is needed sooner if a later day is short, or off" {
+  (words, needed_by, flags) = each(
+    (2_500, "2027-03-02T13:00:00.000Z", "on_track false false"),
+    (1_500, "2027-03-02T09:48:00.000Z", "on_track false false"),
+    (0, "2027-03-01T13:00:00.000Z", "at_risk true false"),
+  )
+  with_server(() => {
+    (team, ids) = fast_team([4_000; 5])
+    team.set_days(team.translator, 9, 9, words)
+    team.start()
+    _ = team.ask(ids)
+    expect team.report().text_at("answers_needed.0.needed_by") == needed_by
+    expect urgency(team) == flags
+  })
+}
+
+test "a reviewer doesn't wait for a translator who is off, while another has work for them" {
+  with_server(() => {
+    ((team, ids), una) = (fast_team([2_500, 5_000]), join("una"))
+    expect team.seat(una, "translator", 2_500).status() == 200
+    expect team.seat(team.reviewer, "reviewer", 1_000).status() == 200
+    expect team.reassign(ids[1], una).status() == 200
+    team.set_days(team.translator, 1, 5, 0)
+    team.start()
+    expect outlook(team) == "on_track 03-12T13:00"
+  })
+}
+
+test "days off don't change what a stall or added text earns" {
+  (asked, silence_minutes) = each((5, 1_440), (4, 0))
+  with_server(() => {
+    (team, ids) = fast_team([4_000; 5])
+    team.set_days(team.translator, 1, 2, 0)
+    team.start()
+    question = team.ask(ids[..asked])
+    for _ in 0..3 {
+      expect team.report().json_at("is_stalled") == "{asked == 5}"
+      wait(day)
+    }
+
+    expect team.answer(question).status() == 200
+    _ = team.add_passage(3_000)
+    expect team.report().int_at("extension.silence_minutes") == silence_minutes
+    expect added_text(team) == (3_000, 576)
+  })
+}
+
 type Steps = List<Step> where it.size <= 24
 
 test "the words and the extension agree with a plain model" (steps: Steps) {
@@ -849,6 +925,7 @@ test "each kind of change agrees with the model, in a stall that spans a weekend
     :replan,
     :move_deadline,
     :slow_down,
+    :set_days(0, 2),
     :crash,
   )
   days = List.filled(4, Step.pass(20))

@@ -20,6 +20,7 @@ pub type Step =
   | replan
   | move_deadline
   | slow_down
+  | set_days(Pick, Pick)
   | crash
   | pass(Hours)
 
@@ -75,6 +76,10 @@ pub fn Model.take_step(edit self, step: Step) {
     :replan => expect @team.call("POST", "/replan").status() == 204
     :move_deadline => expect @team.call("PATCH", "", `{"deadline":"2027-04-02"}`).status() == 200
     :slow_down => expect @team.seat(@team.translator, "translator", 50).status() == 200
+    :set_days(size, length) => {
+      tomorrow = @hour / 24 + 2
+      @team.set_days(@team.translator, tomorrow, tomorrow + length, 700 * size)
+    }
     :crash => {
       power_loss()
       start([])

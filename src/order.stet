@@ -9,12 +9,21 @@ pub type Places = Map<Text, Int>
 
 // The order that a job has to keep if it's to finish no later once a question has been answered.
 pub fn kept_for_answer(job: Snapshot, plans: Plans) -> Places {
-  length = schedule.length(plans.blocked_last)
-  if length < schedule.length(plans.in_order) and length < schedule.length(pace.forecast(job)) {
+  needed = time_needed(job, plans.blocked_last)
+  if needed < time_needed(job, plans.in_order) and needed < time_needed(job, pace.forecast(job)) {
     return places_in(plans.blocked_last)
   }
 
   if job.places.is_empty() { Places() } else { places_in(plans.in_order) }
+}
+
+fn time_needed(job: Snapshot, bookings: [Booking]) -> Int {
+  schedule.time_needed(bookings, job.time_left())
+}
+
+fn take_head_starts(edit job: Snapshot) {
+  job.head_starts = pace.head_starts(job.works)
+  job.settled_at = job.now
 }
 
 fn places_in(bookings: [Booking]) -> Places {
@@ -30,7 +39,7 @@ pub fn fits(job: Snapshot, length: Int) -> Bool { length - job.time_left() < 1m.
 // Plans the job so that its checkpoints fit the deadline if any of the orders does.
 pub fn plan_to_fit(edit job: Snapshot) -> Plans {
   // Head starts can't move a passage that has a place, and without them its targets might not fit.
-  if not job.places.is_empty() { job.head_starts = pace.head_starts(job.works) }
+  if not job.places.is_empty() { take_head_starts(edit job) }
 
   // The checkpoints ask for the lesser of these two.
   plans = Plans(job)
@@ -46,13 +55,33 @@ pub fn plan_to_fit(edit job: Snapshot) -> Plans {
     return plans
   }
 
-  job.head_starts = pace.head_starts(job.works)
+  take_head_starts(edit job)
   Plans(job)
+}
+
+// The same for a job with days. When its passages become ready depends on the date, so its order is
+// settled afresh. If that would finish later, it keeps the best order that it had.
+pub fn plan_around_days(edit job: Snapshot) -> Plans {
+  best = soonest(job, Plans(job))
+  settle(edit job)
+  settled = Plans(job)
+  needed = min(time_needed(job, settled.in_order), time_needed(job, settled.blocked_last))
+  if needed <= time_needed(job, best) { return settled }
+
+  job.places = places_in(best)
+  Plans(job)
+}
+
+fn soonest(job: Snapshot, take plans: Plans) -> List<Booking> {
+  is_in_order = time_needed(job, plans.in_order) <= time_needed(job, plans.blocked_last)
+  if is_in_order { plans.in_order } else { plans.blocked_last }
 }
 
 // Settles the order from the work that's left. One that was kept stays only if it's shorter.
 pub fn settle(edit job: Snapshot) {
-  job.head_starts = pace.head_starts(job.works)
+  take_head_starts(edit job)
   if job.places.is_empty() { return }
-  if schedule.length(pace.forecast(job)) <= pace.time_needed(job) { job.places.clear() }
+  if time_needed(job, pace.forecast(job)) <= time_needed(job, pace.if_settled_now(job)) {
+    job.places.clear()
+  }
 }

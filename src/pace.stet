@@ -5,19 +5,20 @@ import ./passage { Stage, Work }
 import ./schedule { Booking, Item, Lead, Slot, Task }
 import ./snapshot { Snapshot }
 
-// The working time that the job needed at full capacity, and the time that it had. Targets stretch
-// the schedule by that ratio, so that spare time is spread over the job and not all spent first.
-// It's saved, since a ratio that was worked out afresh each day would excuse any lag.
+// The working time that the job needed at everyone's `daily_words`, and the time that it had.
+// Targets stretch the schedule by that ratio, so that spare time is spread over the job and not all
+// spent first. It's saved, since a ratio that was worked out afresh each day would excuse any lag.
 pub data Tempo { set_at: Moment, needed: Int, available: Int }
 
 pub fn Tempo.new(job: Snapshot) -> Tempo {
-  Tempo { set_at: job.now, needed: time_needed(job), available: job.time_left() }
+  needed = schedule.length(if_settled_now(Snapshot { ..job, rosters: Map() }))
+  Tempo { set_at: job.now, needed, available: job.time_left() }
 }
 
-// The working time that the job would need at full capacity, if its order were settled now.
-pub fn time_needed(job: Snapshot) -> Int {
+// The job's schedule, if its order were settled now.
+pub fn if_settled_now(job: Snapshot) -> List<Booking> {
   items = job.works.map(work => Item { ..item(job, work), place: job.place_of(work.id) })
-  schedule.length(schedule.plan(items))
+  schedule.plan(items, job.time_left())
 }
 
 // The point in the full-capacity schedule that a team at this tempo has reached.
@@ -52,12 +53,17 @@ pub fn Plans.new(job: Snapshot) -> Plans {
   claim gets_done(job, result.blocked_last)
 
   Plans {
-    in_order: schedule.plan(job.works.map(work => settled_item(job, work, goes_last: false))),
-    blocked_last: schedule.plan(job.works.map(work => settled_item(job, work, work.is_held))),
-    as_settled: schedule.plan(job.works.map(work => {
+    in_order: settled_plan(job, job.works.map(work => settled_item(job, work, goes_last: false))),
+    blocked_last: settled_plan(job, job.works.map(work => settled_item(job, work, work.is_held))),
+    as_settled: settled_plan(job, job.works.map(work => {
       Item { ..settled_item(job, work, goes_last: false), translation: settled_task(job, work) }
     })),
   }
+}
+
+fn settled_plan(job: Snapshot, items: [Item]) -> List<Booking> {
+  settled_at = if job.tempo is some(tempo) { job.settled_at else tempo.set_at } else { job.now }
+  schedule.plan(items, job.clock.close_of(job.deadline) - job.clock.time_at(settled_at))
 }
 
 // The working time that the shorter schedule needs.
@@ -86,7 +92,7 @@ pub fn Plans.latest_starts(self, job: Snapshot) -> Map<Text, WorkTime> {
 pub fn forecast(job: Snapshot) -> List<Booking> {
   claim gets_done(job, result)
 
-  schedule.plan(job.works.map(work => item(job, work)))
+  schedule.plan(job.works.map(work => item(job, work)), job.time_left())
 }
 
 // The bookings can all be kept, and there's one for each passage, with all of its remaining work.
@@ -135,12 +141,18 @@ fn item(job: Snapshot, work: Work) -> Item {
   claim is_task_for(job, work, :review, result.review)
 
   (translation, review) = (task(job, work, :translation), task(job, work, :review))
-  Item { passage: work.id, translation, review, queued_length: translation.length }
+  Item {
+    passage: work.id,
+    translation,
+    review,
+    queued_words: translation.words,
+    queued_length: translation.length,
+  }
 }
 
 fn settled_item(job: Snapshot, work: Work, goes_last: Bool) -> Item {
-  queued_length = settled_task(job, work).length
-  Item { ..item(job, work), queued_length, place: job.place_of(work.id), goes_last }
+  Task { words: queued_words, length: queued_length, .. } = settled_task(job, work)
+  Item { ..item(job, work), queued_words, queued_length, place: job.place_of(work.id), goes_last }
 }
 
 // The translation that a passage still needed when the order was settled. Until the job starts,
@@ -154,18 +166,19 @@ fn settled_task(job: Snapshot, work: Work) -> Task {
 
   // More is left than there was if a report has since been corrected downward.
   words = max(work.passage.source.weighted_words() - head_start, left.words)
-  Task(left.person, words, daily_words, job.clock.day_length)
+  Task { ..Task(left.person, words, daily_words, job.clock.day_length), roster: left.roster }
 }
 
 fn task(job: Snapshot, work: Work, stage: Stage) -> Task {
   claim is_task_for(job, work, stage, result)
 
   (person, words) = (work.passage.person(stage), work.passage.work_left(stage))
-  if words == 0 { return Task { person, words, length: 0 } }  // They may have left the job since.
+  roster = job.rosters.get(person)
+  if words == 0 { return Task { person, words, length: 0, roster } }  // They may have left the job.
 
   daily_words =
     job.seats.get(person)?.daily_words else panic("unfinished work has someone to do it")
-  Task(person, words, daily_words, job.clock.day_length)
+  Task { ..Task(person, words, daily_words, job.clock.day_length), roster }
 }
 
 // One translator's or reviewer's part of a job, in weighted words.

@@ -66,15 +66,23 @@ pub fn Report.new(job: Snapshot) -> Report {
   }
 
   (plans, forecast) = (Plans(job), pace.forecast(job))
-  needed = min(schedule.length(forecast), plans.length())
+  time_left = job.time_left()
+  needed = min(
+    schedule.time_needed(forecast, time_left),
+    min(
+      schedule.time_needed(plans.in_order, time_left),
+      schedule.time_needed(plans.blocked_last, time_left),
+    ),
+  )
+  is_finished = schedule.length(forecast) == 0
   proof pace.no_time_is_needed_once_done(job, forecast)
   behind = lags(job, plans)
   answers_needed = needed_answers(job, plans)
   is_keeping_up = behind.is_empty() and not answers_needed.any(answer => answer.is_urgent)
   Report {
-    status: status_of(needed == 0, needed <= job.time_left(), is_keeping_up),
+    status: status_of(is_finished, needed <= time_left, is_keeping_up),
     deadline: job.deadline,
-    earliest_finish: if needed == 0 {
+    earliest_finish: if is_finished {
       none
     } else {
       job.clock.end_moment(job.clock.time_at(job.now) + needed)

@@ -25,6 +25,7 @@ pub fn started_job(due: Int, sizes: [SomeWords]) -> Snapshot {
     baseline: none,
     tempo: none,
     head_starts: Map(),
+    settled_at: none,
     places: Map(),
     allowances: Map(),
     seats: Map(),

@@ -1,11 +1,13 @@
 // Works backward from a deadline, to the latest time at which each piece of work can be done.
 import ./passage { Stage }
+import ./roster { Roster }
 
 // Milliseconds of working time before the deadline. A larger lead is earlier.
 pub type Lead = Int
 
-// One person's work on one passage, and how long it takes them at full capacity.
-pub data Task { person: Text, words: Size, length: Size }
+// One person's work on one passage, and how long it takes at their `daily_words`. If they have a
+// roster, the time that it's given goes by that instead.
+pub data Task { person: Text, words: Size, length: Size, roster: Frozen<Roster>? = none }
 
 // The length is rounded down, so that many tasks that exactly fill a day don't overrun it.
 pub fn Task.new(person: Str, words: Size, daily_words: Int, day_length: Int) -> Task {
@@ -18,12 +20,13 @@ pub fn Task.new(person: Str, words: Size, daily_words: Int, day_length: Int) -> 
   Task { person, words, length }
 }
 
-// `queued_length` is how long the translation counts as taking, in deciding the order of reviews.
-// An item comes after those with a lower `place`.
+// `queued_words` and `queued_length` are the size that the translation counts as, in deciding the
+// order of reviews. An item comes after those with a lower `place`.
 pub data Item {
   passage: Text,
   translation: Task,
   review: Task,
+  queued_words: Size,
   queued_length: Size,
   place: Int = 0,
   goes_last: Bool = false,
@@ -52,19 +55,25 @@ pub fn Slot.words_due(self, lead: Lead) -> Int {
 
   if lead <= @end { return @task.words }
   if lead >= @start { return 0 }
+  if @task.roster is some(days) {
+    (passed, whole) = (days.effort_between(@start, lead), days.effort_between(@start, @end))
+    return Int((passed * @task.words + whole - 1) / whole)
+  }
+
   @task.words.mul_div(@start - lead, @start - @end, :ceiling)
     else panic("a share of the words fits")
 }
 
-// Books every item once, and returns the last to be worked on first.
-pub fn plan(items: [Item]) -> List<Booking> {
+// Books every item once, and returns the last to be worked on first. The order of reviews is that
+// in which translations would be ready, if they were begun at `queued_at`.
+pub fn plan(items: [Item], queued_at: Lead = 0) -> List<Booking> {
   claim is_workable(result) and result.size == items.size
   claim is_within_total(result)
   claim is_permutation(result.map(booking => booking.tasks()), items.map(item => item.tasks()))
   claim every item in items { result.any(booking => booking.tasks() == item.tasks()) }
   claim every booking in result { items.any(item => booking.tasks() == item.tasks()) }
 
-  last_first = in_working_order(items).reversed()
+  last_first = in_working_order(items, queued_at).reversed()
   proof permutation_map(last_first, items, item => item.tasks())
   bookings = book_backward(last_first)
   prove bookings.map(booking => booking.tasks()) == last_first.map(item => item.tasks())
@@ -83,19 +92,58 @@ pub fn length(bookings: [Booking]) -> Int {
   bookings.map(booking => booking.translation.start).max() else 0
 }
 
+// The working time that a plan's order needs from now. That differs from its length if the work
+// would then fall on days with other capacities.
+pub fn time_needed(bookings: [Booking], time_left: Int) -> Int {
+  claim (result <= time_left) == (length(bookings) <= time_left)
+
+  booked = length(bookings)
+  if bookings.all(it => it.translation.task.roster is none and it.review.task.roster is none) {
+    return booked
+  }
+
+  // The two directions round differently, and a day off can turn a millisecond into days. So the
+  // bookings say which side of the deadline the finish is on.
+  needed = time_left - finish_from(bookings, time_left)
+  if booked <= time_left { min(needed, time_left) } else { max(needed, time_left + 1) }
+}
+
+// When the work is done, if it's begun now and everyone takes it in the plan's order.
+fn finish_from(last_first: [Booking], now: Lead) -> Lead {
+  var free_from = Map<Text, Lead>(), finish = now
+  for booking in reverse last_first {
+    var ready = now
+    for stage in Stage.all {
+      task = booking.slot(stage).task
+      if task.length == 0 { continue }
+      edit free = free_from.get_or_insert(task.person, now)
+      free = end_of(task.words, task.length, task.roster, min(ready, free))
+      ready = free
+    }
+
+    finish = min(finish, ready)
+  }
+
+  finish
+}
+
+fn end_of(words: Size, usual_length: Size, days: Frozen<Roster>?, start: Lead) -> Lead {
+  if words > 0 and days is some(own) { own.end_of(words, start) } else { start - usual_length }
+}
+
 // Each translator takes their passages in the given order, and reviewers take them as they become
 // ready. So a reviewer doesn't wait for one translator while another has work for them.
-fn in_working_order(items: [Item]) -> List<Item> {
+fn in_working_order(items: [Item], queued_at: Lead = 0) -> List<Item> {
   claim is_permutation(result, items)
 
-  var busy_for = Map<Text, Int>(), arrivals = List<(Int, Item)>()
+  var free_from = Map<Text, Lead>(), arrivals = List<(Int, Item)>()
   queue = items.sorted_by(each => (each.goes_last, each.place))
   for at, item in queue {
     invariant arrivals.map(each => each.1) == queue[..at]
 
-    edit busy = busy_for.get_or_insert(item.translation.person, 0)
-    busy += item.queued_length
-    arrivals.push((if item.translation.length == 0 { 0 } else { busy }, item))
+    edit free = free_from.get_or_insert(item.translation.person, queued_at)
+    free = end_of(item.queued_words, item.queued_length, item.translation.roster, free)
+    arrivals.push((if item.translation.length == 0 { 0 } else { queued_at - free }, item))
   }
 
   spec queued = arrivals
@@ -141,8 +189,9 @@ fn Diary.book(edit self, task: Task, due: Lead) -> Slot {
   if task.length == 0 { return Slot { task, start: due, end: due } }
 
   end = max(due, @free_until(task.person))
-  @starts[task.person] = end + task.length
-  Slot { task, start: end + task.length, end }
+  start = if task.roster is some(days) { days.start_of(task.words, end) } else { end + task.length }
+  @starts[task.person] = start
+  Slot { task, start, end }
 }
 
 spec fn Diary.has(self, slot: Slot) -> Bool {

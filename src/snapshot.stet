@@ -18,6 +18,7 @@ pub data Snapshot {
   baseline: Baseline?,
   tempo: Tempo?,
   head_starts: HeadStarts,
+  settled_at: Moment?,  // When the head starts were taken.
   places: Places,
   allowances: Allowances,
   seats: Map<Text, Seat>,
@@ -30,6 +31,9 @@ pub fn Snapshot.time_now(self) -> WorkTime { @clock.time_at(@now) }
 
 // The working time until the deadline, which is negative once work has gone on past it.
 pub fn Snapshot.time_left(self) -> Int { @clock.close_of(@deadline) - @clock.time_at(@now) }
+
+// Whether anyone's days have any effect.
+pub fn Snapshot.has_days(self) -> Bool { not @rosters.is_empty() }
 
 pub fn Snapshot.place_of(self, passage: Str) -> Int { @places.get(passage) else @places.size }
 

@@ -73,6 +73,7 @@ pub type State {
 
   // These are apart from their job's row, since they can be large, and each change rewrites that.
   pub head_starts: store.Table<Text, Private<HeadStarts>> = store.Table(),
+  pub settled_at: store.Table<Text, Private<Moment>> = store.Table(),
   pub places: store.Table<Text, Private<Places>> = store.Table(),
   pub allowances: store.Table<Text, Private<Allowances>> = store.Table(),
 }
@@ -104,10 +105,20 @@ pub fn State.save_job(edit self, id: Str, job: Job) {
 
 pub fn State.remove_job(edit self, job: Str) {
   // A new table won't compile until it's listed here.
-  State { jobs: _, seats: _, passages: _, questions: _, head_starts: _, places: _, allowances: _ } =
-    self
+  State {
+    jobs: _,
+    seats: _,
+    passages: _,
+    questions: _,
+    head_starts: _,
+    settled_at: _,
+    places: _,
+    allowances: _,
+  } = self
+
   @jobs.remove(job)
   @head_starts.remove(job)
+  @settled_at.remove(job)
   @places.remove(job)
   @allowances.remove(job)
   _ = @seats.remove_range(:under(job))
@@ -139,7 +150,7 @@ pub State is saved_state.Stored {
 
   fn rules(before: State, after: State, edit tx: Tx) {
     // A new table won't compile until it's listed here.
-    State { jobs, seats, passages, questions, head_starts, places, allowances } = after
+    State { jobs, seats, passages, questions, head_starts, settled_at, places, allowances } = after
 
     only_crew = jobs.all_changes(before.jobs, (job, _, _) => before.lets_in(tx.user_id, job))
       and seats.all_changes(before.seats, ((job, _), _, _) => before.lets_in(tx.user_id, job))
@@ -152,6 +163,7 @@ pub State is saved_state.Stored {
         before.head_starts,
         (job, _, _) => before.lets_in(tx.user_id, job),
       )
+      and settled_at.all_changes(before.settled_at, (job, _, _) => before.lets_in(tx.user_id, job))
       and places.all_changes(before.places, (job, _, _) => before.lets_in(tx.user_id, job))
       and allowances.all_changes(before.allowances, (job, _, _) => before.lets_in(tx.user_id, job))
     kept_only_crew = tx.keeps_rule("only a job's people change it", only_crew)

@@ -33,6 +33,7 @@ fn add_job(edit state: State, id: Str) {
   add_passage(edit state, id, "first")
   add_question(edit state, id, "why")
   state.head_starts.put(id, Private(id, pace.head_starts([])))
+  state.settled_at.put(id, Private(id, Moment.epoch()))
   state.places.put(id, Private(id, Places()))
   state.allowances.put(id, Private(id, Allowances()))
 }
@@ -62,6 +63,7 @@ test "only a job's people change it" {
   expect broken_rule("bo", state => add_manager(edit state, "job", "bo")) == rule
   expect broken_rule("bo", state => state.jobs.remove("job")) == rule
   expect broken_rule("bo", state => state.head_starts.remove("job")) == rule
+  expect broken_rule("bo", state => state.settled_at.remove("job")) == rule
   expect broken_rule("bo", state => state.places.remove("job")) == rule
   expect broken_rule("bo", state => state.allowances.remove("job")) == rule
   expect broken_rule("bo", state => add_passage(edit state, "job", "new")) == rule
