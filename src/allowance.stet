@@ -85,6 +85,11 @@ fn due(job: Snapshot, load: Load, usual: Tempo) -> Standing {
 // rounding loses nothing however often a limit is brought up to date.
 fn capacity_between(job: Snapshot, member: Str, from: WorkTime, to: WorkTime) -> Int {
   if to <= from { return 0 }
+  if job.rosters.get(member) is some(days) {
+    deadline = job.clock.close_of(job.deadline)
+    return days.words_between(deadline - from, deadline - to)
+  }
+
   daily_words = job.seats.get(member)?.daily_words else panic("only a manager has no capacity")
   day = job.clock.day_length
   (to / day - from / day) * daily_words

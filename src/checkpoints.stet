@@ -16,6 +16,7 @@ pub data Target {
   id: Text,
   name: Text,
   role: Role,
+  capacity: Int,
   words: Int,
   target_total: Int,
   minimum_total: Int,
@@ -38,10 +39,19 @@ pub fn upcoming(job: Snapshot, from: Date?, limit: Int) -> List<Checkpoint> {
   var checkpoints = List<Checkpoint>()
   for day in first..min(end, first + limit) {
     date = job.clock.date_of(day) else panic("a day from now to a deadline has a date")
-    close = (day + 1) * day_length
-    previous_close: WorkTime? = if day == today { none } else { close - day_length }
+    hours = Hours {
+      today: today * day_length,
+      opening: day * day_length,
+      close: (day + 1) * day_length,
+    }
+
     people = loads.map(load => {
-      Target(load, allowance.tempo_for(job, load.member, tempo), previous_close, close)
+      Target(
+        load,
+        allowance.tempo_for(job, load.member, tempo),
+        job.capacity_on(load.member, date),
+        hours,
+      )
     })
 
     checkpoints.push(Checkpoint { date, people })
@@ -50,20 +60,30 @@ pub fn upcoming(job: Snapshot, from: Date?, limit: Int) -> List<Checkpoint> {
   checkpoints
 }
 
-// Today has no `previous_close`, since any shortfall is due today.
-fn Target.new(load: Load, tempo: Tempo, previous_close: WorkTime?, close: WorkTime) -> Target {
+// When today opened, and when a checkpoint's day opens and closes.
+data Hours { today: WorkTime, opening: WorkTime, close: WorkTime }
+
+fn Target.new(load: Load, tempo: Tempo, capacity: Int, hours: Hours) -> Target {
   claim result.id == load.member and result.role == load.stage.role
   claim load.done <= result.minimum_total <= result.target_total
 
-  target = load.target_by(close, tempo)
-  earlier = previous_close.map(at => load.target_by(at, tempo)) else 0
+  // Nothing is due before the first day that they work, so any shortfall falls on that day.
+  has_worked = load.can_work(hours.today, hours.opening)
+  earlier = if has_worked { load.target_by(hours.opening, tempo) } else { 0 }
+  (target, minimum) = if capacity > 0 {
+    (load.target_by(hours.close, tempo), load.minimum_by(hours.close))
+  } else {
+    (earlier, if has_worked { load.minimum_by(hours.opening) } else { 0 })
+  }
+
   Target {
     id: load.member,
     name: load.name,
     role: load.stage.role,
+    capacity,
     words: target - earlier,
     target_total: load.done + target,
-    minimum_total: load.done + load.minimum_by(close),
+    minimum_total: load.done + minimum,
   }
 }
 

@@ -2,6 +2,7 @@
 import ./calendar { WorkTime }
 import ./extension
 import ./passage { Stage, Work }
+import ./roster { Roster }
 import ./schedule { Booking, Item, Lead, Slot, Task }
 import ./snapshot { Snapshot }
 
@@ -26,8 +27,21 @@ pub fn Tempo.stretch(self, lead: Lead) -> Lead {
   claim result <= lead              // So a target is never later than the schedule.
   claim if lead > 0 { result > 0 }  // And the schedule's end isn't due before the deadline.
 
-  if lead <= 0 or not 0 < @needed < @available { return lead }
+  if lead <= 0 or not @has_spare_time() { return lead }
   lead.mul_div(@needed, @available, :ceiling) else panic("a share of a lead fits")
+}
+
+fn Tempo.has_spare_time(self) -> Bool { 0 < @needed < @available }
+
+// The same for someone who may have days. The ratio is then a share of the capacity that they have
+// left, so their place in the schedule stands still while they're off.
+fn Tempo.stretch_for(self, days: Frozen<Roster>?, lead: Lead) -> Lead {
+  claim result <= lead
+
+  own = days else return @stretch(lead)
+  if lead <= 0 or not @has_spare_time() { return lead }
+  spare = own.effort_between(lead, 0) * (@available - @needed) / @available
+  min(own.earliest_end(lead, spare), lead)
 }
 
 // The weighted words that had been translated when the order of reviews was last settled, by
@@ -195,6 +209,7 @@ pub type Load {
   unblocked_slots: List<Slot>,
   promised_slots: List<Slot>,  // The unblocked work that the answer times count on.
   deadline: WorkTime,
+  roster: Frozen<Roster>?,
   is_any_order: Bool,  // Whether the words that they owe don't depend on which passages they take.
 }
 
@@ -238,6 +253,7 @@ fn load(
     unblocked_slots: slots_in(plans.blocked_last, member, stage, unblocked),
     promised_slots: slots_in(promised, member, stage, unblocked),
     deadline: job.clock.close_of(job.deadline),
+    roster: job.rosters.get(member),
 
     // Nobody is shown an order that was kept, so they can't be expected to follow it.
     is_any_order: not job.places.is_empty() and not job.works.any(work => work.is_held),
@@ -261,6 +277,12 @@ pub spec fn words_done(works: [Work], member: Str, stage: Stage) -> Int {
   theirs.sum(work => work.passage.source.weighted_words() - work.passage.work_left(stage))
 }
 
+// Whether any of this time is on a day that they work.
+pub fn Load.can_work(self, from: WorkTime, to: WorkTime) -> Bool {
+  days = @roster else return from < to
+  days.effort_between(@deadline - from, @deadline - to) > 0
+}
+
 // The further words that are needed by this time, if the deadline is to hold at full capacity.
 pub fn Load.minimum_by(self, time: WorkTime) -> Int {
   claim result >= 0
@@ -277,7 +299,7 @@ pub fn Load.target_by(self, time: WorkTime, tempo: Tempo) -> Int {
 }
 
 pub fn Load.owed_by(self, time: WorkTime, tempo: Tempo) -> Int {
-  @owed(tempo.stretch(@deadline - time))
+  @owed(tempo.stretch_for(@roster, @deadline - time))
 }
 
 // Other words are owed in place of blocked ones, but only until the person has done as many, in any
@@ -303,26 +325,39 @@ pub fn Load.shortfalls_at(self, time: WorkTime, tempo: Tempo) -> (Int, Int) {
 pub fn Load.due_in_order(self, time: WorkTime, tempo: Tempo) -> Int {
   claim result >= 0
 
-  words_due(@slots, tempo.stretch(@deadline - time))
+  words_due(@slots, tempo.stretch_for(@roster, @deadline - time))
 }
 
 // This tempo as of now, put back as far as it must be, or can be, for only this many words to be
 // due.
 pub fn Load.tempo_that_asks(self, words: Int, tempo: Tempo, job: Snapshot) -> Tempo {
-  reached = tempo.stretch(job.time_left())
-  if @owed(reached) <= words { return Tempo { ..tempo, set_at: job.now } }
+  (now, fitted) = (job.time_now(), tempo.as_of(job))
+  if @owed_by(now, tempo) <= words { return Tempo { ..tempo, set_at: job.now } }
 
-  needed = first_lead(reached, job.time_left(), lead => @owed(lead) <= words)
-  Tempo { set_at: job.now, needed, available: job.time_left() }
+  needed = first_lead(fitted.needed, fitted.available, lead => {
+    @owed_by(now, Tempo { ..fitted, needed: lead }) <= words
+  })
+
+  Tempo { ..fitted, needed }
 }
 
 // This tempo as of now, brought forward if that's needed for this many words to stay due.
 pub fn Load.tempo_that_keeps(self, words: Int, tempo: Tempo, job: Snapshot) -> Tempo {
-  reached = tempo.stretch(job.time_left())
-  if reached <= 0 or @owed(reached) >= words { return Tempo { ..tempo, set_at: job.now } }
+  (now, fitted) = (job.time_now(), tempo.as_of(job))
+  if fitted.needed <= 0 or @owed_by(now, tempo) >= words {
+    return Tempo { ..tempo, set_at: job.now }
+  }
 
-  too_late = first_lead(2, reached, lead => @owed(lead) < words)
-  Tempo { set_at: job.now, needed: too_late - 1, available: job.time_left() }
+  too_late = first_lead(2, fitted.needed, lead => {
+    @owed_by(now, Tempo { ..fitted, needed: lead }) < words
+  })
+
+  Tempo { ..fitted, needed: too_late - 1 }
+}
+
+// The same ratio, stated in the time that's left.
+fn Tempo.as_of(self, job: Snapshot) -> Tempo {
+  Tempo { set_at: job.now, needed: @stretch(job.time_left()), available: job.time_left() }
 }
 
 // The smallest lead from `from` that passes a test which larger ones pass too, or else `to`.

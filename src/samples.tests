@@ -4,11 +4,12 @@ import time { Date }
 import ./adjust
 import ./calendar { Calendar, WorkClock }
 import ./checkpoints
-import ./crew { Role, Seat }
+import ./crew { Dates, DayCapacity, Role, Seat }
 import ./pace { Tempo }
 import ./passage { Passage, SomeWords, Source, Stage, Work }
 import ./report { Report }
 import ./snapshot { OpenQuestion, Snapshot }
+import ./roster
 
 // A day of March 2027, which begins on a Monday.
 pub fn march(day: Int) -> Date { Date.of(2027, 3, day) else panic("March has that day") }
@@ -46,6 +47,13 @@ pub fn started_job(due: Int, sizes: [SomeWords]) -> Snapshot {
 
   job.tempo = Tempo(job)
   job
+}
+
+// Gives someone this capacity on some dates, without adjusting the job's plan.
+pub fn put_days(edit job: Snapshot, id: Str, from: Date, to: Date, words: DayCapacity?) {
+  seat = job.seats.get(id) else panic("they're on the job")
+  job.seats[id] = seat.with_days(Dates { from, to }, words) else panic("those are few dates")
+  job.rosters = roster.of_team(job.seats, job.clock, job.deadline)
 }
 
 pub fn who_is_behind(job: Snapshot) -> List<(Text, Int, Int)> {
@@ -118,5 +126,6 @@ pub fn answer(edit job: Snapshot, index: Int = 0) {
 pub fn leave_spare_days(edit job: Snapshot, days: Int) {
   finish = job.clock.time_at(Report(job).earliest_finish else panic("work is left"))
   job.deadline = job.clock.date_of(finish / job.clock.day_length + days) else panic("it has a date")
+  job.rosters = roster.of_team(job.seats, job.clock, job.deadline)
   job.tempo = Tempo(job)
 }

@@ -35,6 +35,12 @@ pub fn Snapshot.time_left(self) -> Int { @clock.close_of(@deadline) - @clock.tim
 // Whether anyone's days have any effect.
 pub fn Snapshot.has_days(self) -> Bool { not @rosters.is_empty() }
 
+pub fn Snapshot.capacity_on(self, member: Str, date: Date) -> Int {
+  seat = @seats.get(member) else panic("they're on the job")
+  if seat.days.get(date) is some(words) { return words }
+  seat.daily_words else panic("only a manager has no capacity")
+}
+
 pub fn Snapshot.place_of(self, passage: Str) -> Int { @places.get(passage) else @places.size }
 
 // The weighted words that are done in this person's passages. It's none unless they're a translator
