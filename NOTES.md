@@ -46,7 +46,8 @@
   passage's translator or a translator's capacity changes.
 - An order that was kept at an answer is fixed, for reviews too. Settling the order drops it,
   unless it's still shorter.
-- The report doesn't show a kept order. Once nothing is blocked, its targets can be met in any order.
+- The report doesn't show a kept order. Once nothing is blocked, its targets can be met in any order,
+  unless that brings a reviewer a passage after their last working day.
 - If after an answer, a revision or a new passage the checkpoints would miss the deadline by a minute
   or more, and another of the orders fits, they switch to it.
 - A translator's target counts words in any of their passages, so a job can go late with nobody

@@ -1,46 +1,65 @@
 // How a job's plan follows a change to the job.
-import ./allowance { Allowance }
+import ./allowance { Allowance, Standing }
 import ./order
 import ./pace { Load, Plans, Tempo }
 import ./snapshot { Snapshot }
 
 // `new_text` is a revision or a new passage, and `handover` gives a passage to someone else.
 // `terms` is a change that brings nobody any words: to the calendar, the deadline or a seat, or a
-// deletion.
-pub type Change = question(Text) | answer(Text) | new_text | handover | terms
+// deletion. `days` sets or clears someone's days.
+pub type Change = question(Text) | answer(Text) | new_text | handover | terms | days
 
 fn Change.is_from_client(self) -> Bool { self is :answer(_) | :new_text }
 
 // `job` is the job just after the change.
 pub fn follow(edit job: Snapshot, before: Snapshot, change: Change) {
   job.allowances = allowance.carried_over(job, before)
-  if change is :terms and job.allowances.all((_, own) => own.tempo is none) { return }
+  if change is :terms and not job.has_days() and job.allowances.all((_, own) => own.tempo is none) {
+    return
+  }
 
   old_plans = Plans(before)
   if change is :answer(_) { job.places = order.kept_for_answer(before, old_plans) }
   plans = plan_after(edit job, change)
   usual = job.tempo else return
-  fits = order.fits(job, plans.length())
+  loads = translators_first(job, plans)
 
-  // Translators come first, since a reviewer's tempo depends on theirs.
+  // The job's own tempo knows nothing of days, so even in a late job it could ask for too much.
+  has_days = job.has_days() or change is :days
+  can_spread = has_days or order.fits(job, plans.length())
+  is_refitted = change.is_from_client() or change is :days
+  base = if has_days and is_refitted { pace.tempo_with_days(job, loads, usual) } else { usual }
+
   old_loads = Map.of(pace.loads(before, old_plans), load => (load.member, load))
-  for load in pace.loads(job, plans).sorted_by(each => each.stage is :review) {
+  for load in loads {
     was = old_loads.get(load.member) else continue
     var own = allowance.held_at(job, load, before, was, usual)
 
     // Time that's given, or work that's taken away, first goes to restoring the job's own tempo.
     is_relieved = own.tempo is not none
-      and load.due_in_order(job.time_now(), usual) < was.due_in_order(before.time_now(), usual)
+      and (load.due_in_order(job.time_now(), usual) < was.due_in_order(before.time_now(), usual)
+        or (has_days and job.time_left() > before.time_left()))
     match change {
       :question(id) => if not own.hide(job, load, usual, id) and own.tempo is none { continue }
       :answer(id) => own.bring_back(job, load, was, id)
-      :terms => if not is_relieved { continue }
+      :terms => if not is_relieved and not is_spared(job, load) { continue }
+      :days => own.limit_today(job, load.member)
       :new_text | :handover => own.lower_to_ready(load.ready)
     }
 
-    if is_relieved { own.tempo = none }
-    if fits and (is_relieved or change.is_from_client()) { spread(edit own, job, load, usual) }
-    if change.is_from_client() {
+    if is_relieved or is_refitted {
+      if change is :days {
+        own.tempo = base
+      } else if has_days {
+        own.tempo = pace.roomier(job, own.tempo else usual, base)
+      } else if is_relieved {
+        own.tempo = none
+      }
+
+      if can_spread { spread(edit own, job, load, usual) }
+    }
+
+    if is_refitted {
       own.tempo = load.tempo_that_keeps(own.limit.target_now, own.tempo else usual, job)
     }
 
@@ -50,8 +69,21 @@ pub fn follow(edit job: Snapshot, before: Snapshot, change: Change) {
 }
 
 fn plan_after(edit job: Snapshot, change: Change) -> Plans {
+  if change is :days { return order.plan_around_days(edit job) }
   if not change.is_from_client() { return Plans(job) }
   if job.has_days() { order.plan_around_days(edit job) } else { order.plan_to_fit(edit job) }
+}
+
+// A reviewer's tempo depends on their translators'.
+fn translators_first(job: Snapshot, plans: Plans) -> List<Load> {
+  pace.loads(job, plans).sorted_by(each => each.stage is :review)
+}
+
+// Whether new terms have to leave this person's lag no larger. Either it's their day off, or the
+// terms have just given someone's days an effect, as dropping a holiday can.
+fn is_spared(job: Snapshot, load: Load) -> Bool {
+  is_off = not load.can_work(job.last_close(), job.last_close() + job.clock.day_length)
+  is_off or (job.has_days() and not job.allowances.has(load.member))
 }
 
 // Puts off all that's due from this person but their own lag, over the days that are left.
@@ -73,6 +105,17 @@ fn spread(edit own: Allowance, job: Snapshot, load: Load, usual: Tempo) {
 // Spreads the work that's left over the time that's left.
 pub fn replan(edit job: Snapshot) {
   order.settle(edit job)
-  job.tempo = Tempo(job)
+  usual = Tempo(job)
+  job.tempo = usual
   job.allowances = allowance.wiped(job)
+  if not job.has_days() { return }
+
+  // With days, everyone has a limit and a tempo of their own.
+  loads = translators_first(job, Plans(job))
+  tempo = pace.tempo_with_days(job, loads, usual)
+  for load in loads {
+    var own = Allowance { set_at: job.now, done: load.done, limit: Standing {}, tempo }
+    spread(edit own, job, load, usual)
+    job.allowances[load.member] = own
+  }
 }

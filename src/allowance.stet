@@ -182,7 +182,7 @@ pub fn held_at(job: Snapshot, load: Load, before: Snapshot, was: Load, usual: Te
 }
 
 // Today can't have added more to a lag than there has been time to do.
-fn Allowance.limit_today(edit self, job: Snapshot, member: Str) {
+pub fn Allowance.limit_today(edit self, job: Snapshot, member: Str) {
   today = capacity_between(job, member, job.last_close(), job.time_now())
   @limit.target_now = min(@limit.target_now, @limit.target + today)
   @limit.minimum_now = min(@limit.minimum_now, @limit.minimum + today)

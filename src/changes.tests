@@ -63,8 +63,12 @@ fn revise(edit job: Snapshot, edit rng: Rng) {
 
 // Reports up to this many more of a person's words, taking those that are ready in order.
 fn report_words(edit job: Snapshot, id: Str, words: Int) {
+  report_words_in(edit job, List.filled_by(job.works.size, i => i), id, words)
+}
+
+fn report_words_in(edit job: Snapshot, queue: [Int], id: Str, words: Int) {
   var left = words
-  for i in 0..job.works.size {
+  for i in queue {
     for stage in Stage.all {
       share = min(left, job.works[i].ready_for(id, stage))
       if share == 0 { continue }
@@ -257,4 +261,160 @@ test "words that are added for one translator leave another's checkpoints alone"
   expect lags(job) == lags(before) and lag_in(lags(job), "tom").0 == 800
   expect checkpoints.upcoming(job, none, 99).map(it => it.people[..2].map(each => each.words))
     == checkpoints.upcoming(before, none, 99).map(it => it.people[..2].map(each => each.words))
+}
+
+// Sets or clears a few of someone's days, soon or near the deadline.
+fn set_some_days(edit job: Snapshot, edit rng: Rng) {
+  (before, today) = (job, job.last_close() / job.clock.day_length)
+  days_left = max(job.time_left() / job.clock.day_length, 0)
+  first = today + [0, rng.below(days_left + 2), max(days_left - rng.below(3), 0)][rng.below(3)]
+  from = job.clock.date_of(first) else panic("it's soon")
+  to = job.clock.date_of(first + rng.below(5)) else panic("it's soon")
+  words = [0, 0, rng.below(1_000), rng.below(10_000), -1][rng.below(5)]
+  samples.put_days(edit job, job.seats.keys()[rng.below(4)], from, to, crew.DayCapacity.of(words))
+  adjust.follow(edit job, before, :days)
+}
+
+// An eventful job in which people have days too.
+fn job_with_days(seed: Int) -> Snapshot {
+  var job = shared_job(seed), rng = random.new(-seed)
+  while not job.has_days() or rng.below(3) > 0 { set_some_days(edit job, edit rng) }
+  leave_spare_days(edit job, rng.below(20))
+  adjust.replan(edit job)
+  for _ in 0..rng.below(16) {
+    job.now += 1h * rng.below(24)
+    if rng.below(8) == 0 { ask_about_some(edit job, edit rng) }
+    if rng.below(4) == 0 { set_some_days(edit job, edit rng) }
+    if rng.below(4) == 0 { do_todays_words(edit job) }
+    happen(edit job, if rng.below(2) == 0 { :worked } else { Event.all[rng.below(4)] }, edit rng)
+  }
+
+  job.now += 1h * rng.below(24)
+  job
+}
+
+// The passages in the order that the checkpoints follow. In another, one could reach its reviewer
+// after their last working day.
+fn planned_order(job: Snapshot) -> List<Int> {
+  pace.Plans(job).blocked_last.reversed().map(it => it.passage.to_int() else panic("it's an index"))
+}
+
+fn do_todays_words(edit job: Snapshot) {
+  queue = if job.places.is_empty() {
+    List.filled_by(job.works.size, i => i)
+  } else {
+    planned_order(job)
+  }
+
+  for target in checkpoints.upcoming(job, none, 1)[0].people {
+    report_words_in(edit job, queue, target.id, target.words)
+  }
+
+  pass_to_next_close(edit job)
+}
+
+test "days leave each lag as it was, and it then grows no faster than each day's capacity" {
+  seed = each(0..300)
+  var job = if each(false, true) { job_with_days(seed) } else { eventful_job(seed) }
+  var rng = random.new(seed), before = lags(job)
+  set_some_days(edit job, edit rng)
+  for id, lag in lags(job) {
+    expect lag.0 == lag_in(before, id).0 and lag.1 <= lag_in(before, id).1
+  }
+
+  for _ in 0..4 {
+    today = checkpoints.upcoming(job, none, 1)[0]
+    pass_to_next_close(edit job)
+    for target in today.people {
+      expect lag_in(lags(job), target.id).0 <= lag_in(before, target.id).0 + target.capacity + 1
+    }
+
+    before = lags(job)
+  }
+}
+
+test "a day off asks for nothing and moves no lag, whatever the others do" {
+  (seed, others_work) = (each(0..300), each(false, true))
+  var job = job_with_days(seed), rng = random.new(seed)
+  for _ in 0..8 {
+    (days, before) = (checkpoints.upcoming(job, none, 2), lags(job))
+    for target in days[0].people.filter(it => others_work and it.capacity > 0) {
+      report_words(edit job, target.id, rng.below(2 * target.capacity))
+    }
+
+    pass_to_next_close(edit job)
+    for i, target in days[0].people {
+      if days.get(1)?.people[i] is some(next) and next.capacity == 0 {
+        expect (next.words, next.target_total, next.minimum_total)
+          == (0, target.target_total, target.minimum_total)
+      }
+
+      if target.capacity > 0 { continue }
+      expect target.words == 0 and job.done_by(target.id) == target.target_total
+      (lag, was) = (lag_in(lags(job), target.id), lag_in(before, target.id))
+      expect lag.0 <= was.0 and lag.1 <= was.1
+      if not others_work { expect lag.0 == was.0 }
+    }
+  }
+}
+
+type Occasion = replan | days | answer | new_text
+
+// A job with days, just after its work has been spread. It's none if it wasn't, or the job is late.
+fn spread_around_days(seed: Int, occasion: Occasion) -> Snapshot? {
+  var job = job_with_days(seed), rng = random.new(seed)
+  match occasion {
+    :replan => adjust.replan(edit job)
+    :days => set_some_days(edit job, edit rng)
+    :answer => if job.open_questions.is_empty() { return none } else { answer(edit job) }
+    :new_text => happen(edit job, if seed % 2 == 0 { :added } else { :revised }, edit rng)
+  }
+
+  if Report(job).status is :late or not job.has_days() { none } else { job }
+}
+
+test "once work is spread, nobody is asked for more than a day's capacity and their own lag" {
+  job = spread_around_days(each(0..300), each(Occasion.all)) else return
+  var unpaid = lags(job)
+  for checkpoint in checkpoints.upcoming(job, none, 199) {
+    for target in checkpoint.people.filter(it => it.capacity > 0) {
+      expect 0 <= target.words <= target.capacity + lag_in(unpaid, target.id).0 + 1
+      unpaid[target.id] = (0, 0)
+    }
+  }
+}
+
+test "once work is spread around days, a team that follows it is never behind, and ends on time" {
+  var job = spread_around_days(each(0..200), each(Occasion.all)) else return
+  while not job.open_questions.is_empty() { answer(edit job) }
+  while job.time_left() > 0 {
+    working = checkpoints.upcoming(job, none, 1)[0].people.filter(it => it.capacity > 0)
+    do_todays_words(edit job)
+    for target in working { expect lag_in(lags(job), target.id).0 <= 1 }
+  }
+
+  expect Report(job).status == :done
+}
+
+test "no answer makes a job with days finish later" {
+  seed = each(0..300)
+  var job = job_with_days(seed), rng = random.new(seed)
+  for _ in 0..2 { ask_about_some(edit job, edit rng) }
+  while not job.open_questions.is_empty() {
+    finish = earliest_finish(job)
+    happen(edit job, :answered, edit rng)
+    expect earliest_finish(job) <= finish
+  }
+}
+
+test "long days spread the work of a job that wouldn't fit without them" {
+  var job = started_job(5, [2_000; 4])
+  before = job
+  for id in ["tom", "rae"] {
+    samples.put_days(edit job, id, samples.march(1), samples.march(5), 8_000)
+  }
+
+  adjust.follow(edit job, before, :days)
+  expect checkpoints.upcoming(job, none, 9).map(it => it.people[0].words)
+    == [2_000, 2_000, 2_000, 2_000, 0]
 }

@@ -905,6 +905,146 @@ test "days off don't change what a stall or added text earns" {
   })
 }
 
+// One field of each checkpoint, for the translator (0) or the reviewer (1).
+fn column(team: Team, person: Int, field: Str) -> List<Int> {
+  page = team.get("/checkpoints")
+  List.filled_by(page.int_at("items.size"), i => page.int_at("items.{i}.people.{person}.{field}"))
+}
+
+test "days off make a job late at once, and clearing them brings its old plan back" {
+  with_server(() => {
+    (team, _) = fast_team([4_000; 5])
+    team.set_days(team.translator, 3, 5, 0)
+    team.start()
+    expect daily_words(team)[2..5] == [0, 0, 0]
+    expect column(team, 0, "capacity")[1..6] == [2_500, 0, 0, 0, 2_500]
+
+    team.set_days(team.translator, 3, 5, none)
+    expect listed_days(team) == "[]" and outlook(team) == "on_track 03-11T13:00"
+    expect daily_words(team)[..9].all(it => it is 2_124..=2_126)
+  })
+}
+
+test "work is spread around a day off, and a team that follows it ends on time" {
+  with_server(() => {
+    (team, ids) = fast_team([4_000; 5])
+    team.set_days(team.translator, 3, 3, 0)
+    preview = daily_words(team)
+    team.start()
+    expect column(team, 0, "minimum_total")
+      == [1_250, 3_750, 3_750, 6_250, 8_750, 11_250, 13_750, 16_250, 18_750, 20_000]
+    words = daily_words(team)
+    expect words == preview and words.sum() == 20_000 and words[2] == 0
+    expect words.all(it => it <= 2_362)
+
+    (translated, reviewed) = (column(team, 0, "target_total"), column(team, 1, "target_total"))
+    for i, date in [1, 2, 3, 4, 5, 8, 9, 10, 11, 12] {
+      for n, id in ids {
+        expect team.translate(id, (translated[i] - 4_000 * n).clamp(0, 4_000)).status() == 200
+        expect team.review(id, (reviewed[i] - 4_000 * n).clamp(0, 4_000)).status() == 200
+      }
+
+      wait_until(march_at(date, 17))
+      expect lags(team) == []
+    }
+
+    expect team.report().text_at("status") == "done"
+  })
+}
+
+test "a reviewer who is off at the end has their work due before they go" {
+  with_server(() => {
+    (team, _) = fast_team([4_000; 5])
+    team.set_days(team.reviewer, 11, 12, 0)
+    team.set_days(team.translator, 1, 1, 5_000)
+    team.start()
+    expect column(team, 1, "target_total")[7..] == [20_000; 3]
+  })
+}
+
+test "a new capacity leaves the dates that have their own, and a Saturday gets no checkpoint" {
+  with_server(() => {
+    (team, _) = fast_team([4_000; 5])
+    team.set_days(team.translator, 5, 6, 1_000)
+    team.start()
+    expect team.get("/checkpoints").text_at("items.5.date") == "2027-03-08"
+    expect team.seat(team.translator, "translator", 3_000).int_at("days.size") == 2
+    expect column(team, 0, "capacity")[3..6] == [3_000, 1_000, 3_000]
+  })
+}
+
+test "a day off on a holiday has no effect until the holiday is dropped" {
+  with_server(() => {
+    (team, _) = fast_team([4_000; 5])
+    expect team.call("PATCH", "", `{"holidays":["2027-03-03"]}`).status() == 200
+    team.start()
+    wait(8h)
+    (report, page) = (team.report().body, team.get("/checkpoints").body)
+    team.set_days(team.translator, 3, 3, 0)
+    expect team.report().body == report and team.get("/checkpoints").body == page
+
+    expect team.call("PATCH", "", `{"holidays":[]}`).status() == 200
+    expect outlook(team) == "late 03-15T13:00" and daily_words(team)[1] == 0
+  })
+}
+
+test "a lag stands still through days off, and is due on the day back" {
+  with_server(() => {
+    (team, _) = fast_team([4_000; 5])
+    expect team.call("PATCH", "", `{"deadline":"2027-03-26"}`).status() == 200
+    team.start()
+    wait_until(march_at(2, 11))
+    expect lags(team) == [("translator", 1_063)]
+    team.set_days(team.translator, 2, 3, 0)
+    expect lags(team) == [("translator", 1_063)] and daily_words(team)[..2] == [0, 0]
+
+    wait_until(march_at(4, 9))
+    power_loss()
+    start([])
+    expect lags(team) == [("translator", 1_063)]
+    expect daily_words(team)[..2] is [2_250..=2_251, 1_187..=1_188]
+    wait(day)
+    expect lags(team) is [("translator", 2_250..=2_251)]
+  })
+}
+
+test "a new deadline raises no lag on a day off, or by adding days when the reviewer is off" {
+  is_off = each(true, false)
+  with_server(() => {
+    team = on_pace_for_three_days()
+    if is_off {
+      team.set_days(team.translator, 5, 5, 0)
+    } else {
+      team.set_days(team.reviewer, 29, 31, 0)
+    }
+
+    wait(day)
+    [toms] = lags(team) else panic("only Tom has had words due")
+    deadline = if is_off { `{"deadline":"2027-03-12"}` } else { `{"deadline":"2027-03-31"}` }
+    expect team.call("PATCH", "", deadline).status() == 200
+    expect lags(team).has(toms)
+    if is_off {
+      wait(day)
+      expect lags(team).has(toms)
+    }
+  })
+}
+
+test "days that are set together are all kept, and put nobody behind" {
+  with_server(() => {
+    team = on_pace_for_three_days()
+    simulate(only: [], () => {
+      _ = tasks.map_index(4, i => match i {
+        0 | 1 => team.set_days(team.translator, 8 + i, 8 + i, 0)
+        2 => team.set_days(team.reviewer, 24, 26, 0)
+        else => _ = team.add_passage(1_000)
+      })
+    })
+
+    expect lags(team) == [] and column(team, 0, "capacity")[1..5] == [2_500, 0, 0, 2_500]
+  })
+}
+
 type Steps = List<Step> where it.size <= 24
 
 test "the words and the extension agree with a plain model" (steps: Steps) {

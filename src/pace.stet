@@ -355,6 +355,24 @@ pub fn Load.tempo_that_keeps(self, words: Int, tempo: Tempo, job: Snapshot) -> T
   Tempo { ..fitted, needed: too_late - 1 }
 }
 
+// The tempo that people's own are fitted from, in a job with days. It's the job's, unless the work
+// that's left can be spread more thinly, as long days may allow.
+pub fn tempo_with_days(job: Snapshot, loads: [Load], usual: Tempo) -> Tempo {
+  (now, fitted) = (job.time_now(), usual.as_of(job))
+  if fitted.needed <= 0 or loads.all(each => each.left == 0) { return fitted }
+
+  needed = first_lead(1, fitted.needed, lead => {
+    loads.all(each => each.due_in_order(now, Tempo { ..fitted, needed: lead }) == 0)
+  })
+
+  Tempo { ..fitted, needed }
+}
+
+// The one of these that spreads the work more thinly.
+pub fn roomier(job: Snapshot, a: Tempo, b: Tempo) -> Tempo {
+  if a.stretch(job.time_left()) <= b.stretch(job.time_left()) { a } else { b }
+}
+
 // The same ratio, stated in the time that's left.
 fn Tempo.as_of(self, job: Snapshot) -> Tempo {
   Tempo { set_at: job.now, needed: @stretch(job.time_left()), available: job.time_left() }

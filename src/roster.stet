@@ -1,7 +1,7 @@
 // One person's capacity through a job's working time, with their days off, short days and long
 // days. A day's capacity is spread evenly over its hours.
 import time { Date }
-import ./calendar { WorkClock }
+import ./calendar { WorkClock, WorkTime }
 import ./crew { Capacity, DayCapacity, Seat }
 import ./schedule { Lead }
 
@@ -23,11 +23,7 @@ pub fn of_team(seats: Map<Text, Seat>, clock: WorkClock, deadline: Date) -> Rost
   var rosters = Rosters()
   for member, seat in seats {
     usual = seat.daily_words else continue
-    days = seat.days.filter_map((date, words) => {
-      if words == usual or not clock.works_on(date) { return none }
-      (end - clock.close_of(date), words)
-    })
-
+    days = unusual_days(seat, clock).map(((close, words)) => (end - close, words))
     if not days.is_empty() {
       rosters[member] = Frozen.of(Roster(usual, clock.day_length, days))
     }
@@ -36,9 +32,22 @@ pub fn of_team(seats: Map<Text, Seat>, clock: WorkClock, deadline: Date) -> Rost
   rosters
 }
 
-// Each of the `days` is given by the lead at which it closes.
-pub fn Roster.new(usual: Capacity, day_length: Int, days: [(Lead, DayCapacity)] = []) -> Roster {
-  last_first = days.sorted_by(day => day.0)
+// The close of each working day on which someone's capacity isn't their `daily_words`, last first.
+pub fn unusual_days(seat: Seat, clock: WorkClock) -> List<(WorkTime, DayCapacity)> {
+  days = seat.days.filter_map((date, words) => {
+    if seat.daily_words == words or not clock.works_on(date) { return none }
+    (clock.close_of(date), words)
+  })
+
+  days.sorted_by(day => -day.0)
+}
+
+// Each day is given by the lead at which it closes.
+pub fn Roster.new(
+  usual: Capacity,
+  day_length: Int,
+  last_first: [(Lead, DayCapacity)] = [],
+) -> Roster {
   var roster = Roster {
     spans: [Span { from: last_first.first().map(day => day.0) else 0, words: usual, effort: 0 }],
     day_length,

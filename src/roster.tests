@@ -9,7 +9,7 @@ type NearLead = Int where -30 <= it <= 60
 // that are given go back from the second after the deadline.
 fn roster_of(days: [Few?]) -> Roster {
   set = List.filled_by(days.size, i => i).filter_map(i => (5 * i - 10, DayCapacity(try days[i])))
-  Roster(3, 5, set.reversed())
+  Roster(3, 5, set)
 }
 
 // Adds up the effort a millisecond at a time.

@@ -94,7 +94,7 @@ fn days_of(person: Str, drawn: [FewADay]) -> List<FewADay> {
 fn task_on_days(person: Str, words: Size, drawn: [FewADay]) -> Task {
   own = days_of(person, drawn)
   days = List.filled_by(own.size, i => (48 - 12 * i, crew.DayCapacity(own[i])))
-  Task { ..Task(person, words, 2, 12), roster: Frozen.of(Roster(2, 12, days)) }
+  Task { ..Task(person, words, 2, 12), roster: Frozen.of(Roster(2, 12, days.reversed())) }
 }
 
 // Plays the work forward a millisecond at a time. As in a plan, a last part of one isn't counted.

@@ -10,6 +10,7 @@ import ../calendar { Weekdays, WorkClock }
 import ../changes
 import ../crew { Capacity, Dates, DayCapacity, Days, Role, Seat }
 import ../passage { Stage }
+import ../roster
 import ../state { database, State, Title }
 import ./paging { Page, Wanted }
 
@@ -98,7 +99,10 @@ fn set_days(
 
     seat = was.with_days(dates, words)
       else fail error.conflict("a person can have at most 1,000 dates", code: "too_many_days")
+    has_effect = roster.unusual_days(seat, clock) != roster.unusual_days(was, clock)
+    before = if has_effect { changes.if_started(state, viewer, tx.now) } else { none }
     state.seats.put(viewer.key(member), Private(job, seat))
+    changes.follow(edit state, viewer, before, :days)
     http.json_of(200, view(member, seat))
   })
 }

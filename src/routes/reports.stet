@@ -3,6 +3,7 @@ import time { Date }
 import server/http { Request, SignedIn }
 import server/verbs { Verbs }
 import ../access
+import ../adjust
 import ../checkpoints { Checkpoint }
 import ../report { Report }
 import ../state { database }
@@ -31,7 +32,10 @@ fn list_checkpoints(
 ) -> Page<Checkpoint> {
   now = Clock.now()
   database.read(request, state => {
-    snapshot = access.viewer_for(state, caller, job).snapshot(state, now)
+    var snapshot = access.viewer_for(state, caller, job).snapshot(state, now)
+
+    // A job that hasn't started is shown with the tempos that its start would give its people.
+    if snapshot.tempo is none and snapshot.has_days() { adjust.replan(edit snapshot) }
     var items = checkpoints.upcoming(snapshot, wanted.from, wanted.limit + 1)
     next = items.get(wanted.limit).map(checkpoint => "{checkpoint.date}")
     items.truncate(wanted.limit)
