@@ -3,6 +3,7 @@ import ./allowance { Allowance, Standing }
 import ./order
 import ./pace { Load, Plans, Tempo }
 import ./snapshot { Snapshot }
+import ./supply
 
 // `new_text` is a revision or a new passage, and `handover` gives a passage to someone else.
 // `terms` is a change that brings nobody any words: to the calendar, the deadline or a seat, or a
@@ -22,12 +23,16 @@ pub fn follow(edit job: Snapshot, before: Snapshot, change: Change) {
   if change is :answer(_) { job.places = order.kept_for_answer(before, old_plans) }
   plans = plan_after(edit job, change)
   usual = job.tempo else return
+  is_refitted = change.is_from_client() or change is :days
+  if is_refitted {
+    for _, edit own in job.allowances { own.skips_blocked = false }
+  }
+
   loads = translators_first(job, plans)
 
   // The job's own tempo knows nothing of days, so even in a late job it could ask for too much.
   has_days = job.has_days() or change is :days
   can_spread = has_days or order.fits(job, plans.length())
-  is_refitted = change.is_from_client() or change is :days
   base = if has_days and is_refitted { pace.tempo_with_days(job, loads, usual) } else { usual }
 
   old_loads = Map.of(pace.loads(before, old_plans), load => (load.member, load))
@@ -48,6 +53,7 @@ pub fn follow(edit job: Snapshot, before: Snapshot, change: Change) {
     }
 
     if is_relieved or is_refitted {
+      own.kept = none
       if change is :days {
         own.tempo = base
       } else if has_days {
@@ -65,6 +71,10 @@ pub fn follow(edit job: Snapshot, before: Snapshot, change: Change) {
 
     if change is not :handover | :terms { own.keep_hidden(job, load, usual) }
     job.allowances[load.member] = own
+  }
+
+  if has_days and change is not :question(_) {
+    supply.hold_reviewers_back(edit job, plans, loads, usual)
   }
 }
 
@@ -111,11 +121,14 @@ pub fn replan(edit job: Snapshot) {
   if not job.has_days() { return }
 
   // With days, everyone has a limit and a tempo of their own.
-  loads = translators_first(job, Plans(job))
+  plans = Plans(job)
+  loads = translators_first(job, plans)
   tempo = pace.tempo_with_days(job, loads, usual)
   for load in loads {
     var own = Allowance { set_at: job.now, done: load.done, limit: Standing {}, tempo }
     spread(edit own, job, load, usual)
     job.allowances[load.member] = own
   }
+
+  supply.hold_reviewers_back(edit job, plans, loads, usual)
 }

@@ -29,12 +29,16 @@ pub data Hidden { lag: Standing, questions: Set<Text>, is_answered: Bool = false
 
 // `limit` is as of `set_at`, when they had done `done`. It's negative for someone who has been
 // working faster than their capacity. `tempo` takes the place of the job's, for this person.
+// `kept` is the words that stay due, though that tempo was put back to wait for a translator. A
+// reviewer who `skips_blocked` isn't asked for other words in place of their blocked ones.
 pub data Allowance {
   set_at: Moment,
   done: Int,
   limit: Standing,
   hidden: Hidden? = none,
   tempo: Tempo? = none,
+  kept: Int? = none,
+  skips_blocked: Bool = false,
 }
 
 // By member id. Someone who has none is held to the schedule alone.
@@ -42,6 +46,18 @@ pub type Allowances = Map<Text, Allowance>
 
 pub fn tempo_for(job: Snapshot, member: Str, usual: Tempo) -> Tempo {
   job.allowances.get(member)?.tempo else usual
+}
+
+// The further words that are due from this person, whatever their tempo asks.
+pub fn kept_due(job: Snapshot, load: Load) -> Int {
+  own = job.allowances.get(load.member) else return 0
+  kept = own.kept else return 0
+  min(kept - (load.done - own.done), load.ready)
+}
+
+// Keeps their lag due, as far as these words go.
+pub fn Allowance.keep_due(edit self, words: Int) {
+  @kept = max(@kept else 0, min(words, @limit.target_now))
 }
 
 // How far this person is below their target and their minimum, before blocked words are left out.
@@ -71,7 +87,7 @@ fn due_at(job: Snapshot, load: Load, usual: Tempo, time: WorkTime) -> (Int, Int)
 
   tempo = job.allowances.get(load.member)?.tempo else return load.shortfalls_at(time, usual)
   (target, minimum) = load.shortfalls_at(time, tempo)
-  (max(target, load.owed_by(time, tempo)), minimum)
+  (max(target, max(load.owed_by(time, tempo), kept_due(job, load))), minimum)
 }
 
 // What the schedule alone holds against this person, of the words that are ready for them.
@@ -122,6 +138,7 @@ fn Allowance.advance(edit self, job: Snapshot, member: Str, done: Int) {
   }
 
   @limit = @limit_now(job, member, done)
+  @kept = @kept.map(words => words - (done - @done))
   @set_at = max(@set_at, job.now)
   @done = done
 }
@@ -134,6 +151,7 @@ pub fn carried_over(job: Snapshot, before: Snapshot) -> Allowances {
     var own = copy was
     own.advance(before, member, before.done_by(member) else continue)
     own.done = job.done_by(member) else continue
+    own.kept = own.kept.map(words => min(words, passage.ready_words(job.works, member, :review)))
     carried[member] = own
   }
 
@@ -191,7 +209,10 @@ pub fn Allowance.limit_today(edit self, job: Snapshot, member: Str) {
 // How far their whole lag is above what the job's own tempo would give, with nothing blocked.
 fn Allowance.excess(self, job: Snapshot, load: Load, usual: Tempo) -> Int {
   whole = max(@limit.target, 0) + (@hidden?.lag.target else 0)
-  max(whole - load.due_in_order(job.last_close(), usual), 0)
+
+  // The job's knows nothing of days.
+  tempo = if job.has_days() { @tempo else usual } else { usual }
+  max(whole - load.due_in_order(job.last_close(), tempo), 0)
 }
 
 // Keeps a hidden lag from being taken as made up because of the change that has just been made.

@@ -418,3 +418,65 @@ test "long days spread the work of a job that wouldn't fit without them" {
   expect checkpoints.upcoming(job, none, 9).map(it => it.people[0].words)
     == [2_000, 2_000, 2_000, 2_000, 0]
 }
+
+// The most words that a reviewer is asked for ahead of their translation, if the translators do
+// just their checkpoints' words, in the schedule's order.
+fn most_asked_too_soon(take job: Snapshot) -> Int {
+  queue = planned_order(job)
+  var most = 0
+  for checkpoint in checkpoints.upcoming(job, none, 199) {
+    for target in checkpoint.people.filter(it => it.role is :translator) {
+      report_words_in(edit job, queue, target.id, target.words)
+    }
+
+    for target in checkpoint.people.filter(it => it.role is :reviewer) {
+      done = job.done_by(target.id) else panic("they review")
+      most = max(most, target.target_total - done - ready(job, target.id))
+    }
+  }
+
+  most
+}
+
+test "once work is spread around days, no reviewer is asked for words that aren't yet due" {
+  // Jobs 224, 1,089 and 2,481 only fit with their blocked passages in their turn.
+  seed = each(List.filled_by(300, i => i) + [1_089, 2_481])
+  job = spread_around_days(seed, each(Occasion.all)) else return
+  expect most_asked_too_soon(job) <= 1
+}
+
+test "a reviewer who has to wait out a translator's days off still owes their own lag" {
+  var job = started_job(31, [1_000; 4])
+  job.seats["rae"] = Seat { name: "Rae", role: :reviewer, daily_words: 1_000 }
+  job.tempo = Tempo(job)
+  report_words(edit job, "tom", 1_000)
+  job.now = march_at(9, 9)
+  before = job
+  samples.put_days(edit job, "tom", samples.march(9), samples.march(19), 0)
+  adjust.follow(edit job, before, :days)
+
+  lag = lag_in(lags(job), "rae").0
+  expect lag == 305 and lags(job) == lags(before) and most_asked_too_soon(job) == 0
+  expect checkpoints.upcoming(job, none, 3).map(it => it.people[1].words) == [lag, 0, 0]
+  report_words(edit job, "rae", 100)
+  job.now = march_at(19, 9)
+  expect lag_in(lags(job), "rae").0 == lag - 100
+}
+
+test "with days, nobody is behind by more than they left of their day's words" {
+  seed = each(0..300)
+  var job = job_with_days(seed), rng = random.new(seed)
+  for _ in 0..8 {
+    working = checkpoints.upcoming(job, none, 1)[0].people.filter(it => it.capacity > 0)
+    for target in working {
+      words = [0, target.words / 2, target.words, target.words + rng.below(2_000)][rng.below(4)]
+      report_words(edit job, target.id, words)
+    }
+
+    pass_to_next_close(edit job)
+    for target in working {
+      undone = target.target_total - (job.done_by(target.id) else panic("they have a target"))
+      expect lag_in(lags(job), target.id).0 <= max(undone, 0)
+    }
+  }
+}

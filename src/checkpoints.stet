@@ -49,6 +49,7 @@ pub fn upcoming(job: Snapshot, from: Date?, limit: Int) -> List<Checkpoint> {
       Target(
         load,
         allowance.tempo_for(job, load.member, tempo),
+        allowance.kept_due(job, load),
         job.capacity_on(load.member, date),
         hours,
       )
@@ -63,15 +64,15 @@ pub fn upcoming(job: Snapshot, from: Date?, limit: Int) -> List<Checkpoint> {
 // When today opened, and when a checkpoint's day opens and closes.
 data Hours { today: WorkTime, opening: WorkTime, close: WorkTime }
 
-fn Target.new(load: Load, tempo: Tempo, capacity: Int, hours: Hours) -> Target {
+fn Target.new(load: Load, tempo: Tempo, kept: Int, capacity: Int, hours: Hours) -> Target {
   claim result.id == load.member and result.role == load.stage.role
   claim load.done <= result.minimum_total <= result.target_total
 
   // Nothing is due before the first day that they work, so any shortfall falls on that day.
   has_worked = load.can_work(hours.today, hours.opening)
-  earlier = if has_worked { load.target_by(hours.opening, tempo) } else { 0 }
+  earlier = if has_worked { max(load.target_by(hours.opening, tempo), kept) } else { 0 }
   (target, minimum) = if capacity > 0 {
-    (load.target_by(hours.close, tempo), load.minimum_by(hours.close))
+    (max(load.target_by(hours.close, tempo), kept), load.minimum_by(hours.close))
   } else {
     (earlier, if has_worked { load.minimum_by(hours.opening) } else { 0 })
   }

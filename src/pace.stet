@@ -203,7 +203,8 @@ pub type Load {
   pub readonly done: Int,
   pub readonly ready: Int,
   pub readonly has_blocked: Bool,
-  left: Int,
+  pub readonly left: Int,
+  skipped: Int,  // The blocked words that no others are owed in place of.
   slots: List<Slot>,
   settled_slots: List<Slot>,
   unblocked_slots: List<Slot>,
@@ -248,6 +249,11 @@ fn load(
     ready: passage.ready_words(theirs, member, stage),
     has_blocked: theirs.any(work => work.is_held and work.passage.work_left(stage) > 0),
     left,
+    skipped: if job.allowances.get(member)?.skips_blocked == true {
+      theirs.filter(work => work.is_held).sum(work => work.passage.work_left(stage))
+    } else {
+      0
+    },
     slots: slots_of(plans.in_order, member, stage),
     settled_slots: slots_of(plans.as_settled, member, stage),
     unblocked_slots: slots_in(plans.blocked_last, member, stage, unblocked),
@@ -306,7 +312,7 @@ pub fn Load.owed_by(self, time: WorkTime, tempo: Tempo) -> Int {
 // of their passages, as they would have with nothing blocked.
 fn Load.owed(self, lead: Lead) -> Int {
   can_wait = @settled_slots.sum(slot => slot.task.words - slot.words_due(lead))
-  owed = max(@left - can_wait, 0)
+  owed = max(@left - @skipped - can_wait, 0)
   if @is_any_order { owed } else { min(words_due(@unblocked_slots, lead), owed) }
 }
 
@@ -316,7 +322,10 @@ pub fn Load.shortfalls_at(self, time: WorkTime, tempo: Tempo) -> (Int, Int) {
   claim 0 <= result.1 <= result.0
 
   lead = @deadline - time
-  below_target = min(@target_by(time, tempo), @due_in_order(time, tempo))
+
+  // Without the skipped words, a colleague's progress could raise a minimum during the day.
+  asked = if @skipped > 0 { @owed_by(time, tempo) } else { @target_by(time, tempo) }
+  below_target = min(asked, @due_in_order(time, tempo))
   below_minimum = min(@minimum_by(time), words_due(@slots, lead))
   (below_target, min(below_minimum, below_target))
 }
@@ -326,6 +335,32 @@ pub fn Load.due_in_order(self, time: WorkTime, tempo: Tempo) -> Int {
   claim result >= 0
 
   words_due(@slots, tempo.stretch_for(@roster, @deadline - time))
+}
+
+// When this tempo asks for the last word of each of this person's unblocked tasks, which are given
+// last first. One that's overdue is asked for as soon as they next work.
+pub fn Load.times_due(self, unblocked: [Slot], tempo: Tempo, job: Snapshot) -> List<Lead> {
+  (days, now) = (job.roster_of(@member), job.time_left())
+  room = days.effort_between(now, 0)
+
+  // As in `owed`, it's not until the settled schedule lets only the words after it wait.
+  var times = List<Lead>(), at = 0, later = @left - unblocked.sum(slot => slot.task.words)
+  for slot in unblocked {
+    while @settled_slots[at].task.words <= later {
+      later -= @settled_slots[at].task.words
+      at += 1
+    }
+
+    settled = days.effort_between(@settled_slots[at].end, 0) + i128(later) * days.day_length
+    var after = min(days.effort_between(slot.end, 0), settled)
+    if tempo.has_spare_time() { after = after * tempo.available / tempo.needed }
+    times.push(
+      if after < room { days.earliest_end(now, room - after) } else { days.latest_start(0, room) }
+    )
+    later += slot.task.words
+  }
+
+  times
 }
 
 // This tempo as of now, put back as far as it must be, or can be, for only this many words to be

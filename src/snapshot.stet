@@ -7,7 +7,7 @@ import ./extension { Baseline }
 import ./order { Places }
 import ./pace { HeadStarts, Tempo }
 import ./passage { Stage, Work }
-import ./roster { Rosters }
+import ./roster { Roster, Rosters }
 
 pub data OpenQuestion { id: Text, passages: List<Text>, asked_at: Moment }
 
@@ -34,6 +34,12 @@ pub fn Snapshot.time_left(self) -> Int { @clock.close_of(@deadline) - @clock.tim
 
 // Whether anyone's days have any effect.
 pub fn Snapshot.has_days(self) -> Bool { not @rosters.is_empty() }
+
+pub fn Snapshot.roster_of(self, member: Str) -> Frozen<Roster> {
+  if @rosters.get(member) is some(days) { return days }
+  usual = @seats.get(member)?.daily_words else panic("only a manager has no capacity")
+  Frozen.of(Roster(usual, @clock.day_length))
+}
 
 pub fn Snapshot.capacity_on(self, member: Str, date: Date) -> Int {
   seat = @seats.get(member) else panic("they're on the job")
