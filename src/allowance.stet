@@ -212,7 +212,7 @@ fn Allowance.excess(self, job: Snapshot, load: Load, usual: Tempo) -> Int {
 
   // The job's knows nothing of days.
   tempo = if job.has_days() { @tempo else usual } else { usual }
-  max(whole - load.due_in_order(job.last_close(), tempo), 0)
+  max(whole - max(load.due_in_order(job.last_close(), tempo), @kept else 0), 0)
 }
 
 // Keeps a hidden lag from being taken as made up because of the change that has just been made.

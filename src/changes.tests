@@ -1,5 +1,6 @@
 // What a change to a job does to its report and its checkpoints, in drawn jobs.
 import random { Rng }
+import time
 import ./allowance
 import ./checkpoints
 import ./crew { Seat }
@@ -10,6 +11,7 @@ import ./samples {
   answer, ask, leave_spare_days, march_at, shared_job, started_job, who_is_behind, work_a_day,
 }
 import ./snapshot { Snapshot }
+import ./roster
 
 fn ask_about(edit job: Snapshot, id: Str, about: [Int]) {
   before = job
@@ -135,7 +137,7 @@ fn pass_to_next_close(edit job: Snapshot) {
 
 test "new words give nobody a larger lag, and a client's change wipes none" {
   (seed, event) = (each(0..300), each(Event.added, :revised, :worked))
-  var job = eventful_job(seed), rng = random.new(seed)
+  var job = drawn_job(seed, has_days: each(false, true)), rng = random.new(seed)
   before = lags(job)
   happen(edit job, event, edit rng)
   for id, (below_target, below_minimum) in lags(job) {
@@ -148,7 +150,7 @@ test "new words give nobody a larger lag, and a client's change wipes none" {
 test "questions and their answers leave each lag as it was" {
   // In job 1,162, a reviewer's hidden lag is on words that were revised before the answer.
   (seed, is_stall) = (each(List.filled_by(300, i => i) + [1_162]), each(false, true))
-  var job = eventful_job(seed), rng = random.new(seed)
+  var job = drawn_job(seed, has_days: each(false, true)), rng = random.new(seed)
   while not job.open_questions.is_empty() { answer(edit job) }
   before = lags(job)
   for _ in 0..3 { ask_about_some(edit job, edit rng) }
@@ -275,7 +277,26 @@ fn set_some_days(edit job: Snapshot, edit rng: Rng) {
   adjust.follow(edit job, before, :days)
 }
 
-// An eventful job in which people have days too.
+// Moves the deadline, changes a capacity, or hands a passage over.
+fn change_terms(edit job: Snapshot, edit rng: Rng) {
+  (before, kind) = (job, rng.below(3))
+  match kind {
+    0 => job.deadline = time.Date.from_day_number(job.deadline.day_number() + rng.below(9) - 3)
+    1 => if edit job.seats.get(before.seats.keys()[rng.below(4)]) is some(seat) {
+      seat = Seat { ..seat, daily_words: 500 + rng.below(3_000) }
+    }
+    else => job.works[rng.below(before.works.size)].passage.reviewer = "reviewer {rng.below(2)}"
+  }
+
+  job.rosters = roster.of_team(job.seats, job.clock, job.deadline)
+  adjust.follow(edit job, before, if kind == 2 { :handover } else { :terms })
+}
+
+fn drawn_job(seed: Int, has_days: Bool) -> Snapshot {
+  if has_days { job_with_days(seed) } else { eventful_job(seed) }
+}
+
+// An eventful job in which people have days too. In a third of them, the terms change as well.
 fn job_with_days(seed: Int) -> Snapshot {
   var job = shared_job(seed), rng = random.new(-seed)
   while not job.has_days() or rng.below(3) > 0 { set_some_days(edit job, edit rng) }
@@ -285,6 +306,7 @@ fn job_with_days(seed: Int) -> Snapshot {
     job.now += 1h * rng.below(24)
     if rng.below(8) == 0 { ask_about_some(edit job, edit rng) }
     if rng.below(4) == 0 { set_some_days(edit job, edit rng) }
+    if seed % 3 == 1 and rng.below(3) == 0 { change_terms(edit job, edit rng) }
     if rng.below(4) == 0 { do_todays_words(edit job) }
     happen(edit job, if rng.below(2) == 0 { :worked } else { Event.all[rng.below(4)] }, edit rng)
   }
@@ -315,7 +337,7 @@ fn do_todays_words(edit job: Snapshot) {
 
 test "days leave each lag as it was, and it then grows no faster than each day's capacity" {
   seed = each(0..300)
-  var job = if each(false, true) { job_with_days(seed) } else { eventful_job(seed) }
+  var job = drawn_job(seed, has_days: each(false, true))
   var rng = random.new(seed), before = lags(job)
   set_some_days(edit job, edit rng)
   for id, lag in lags(job) {
@@ -473,10 +495,11 @@ test "with days, nobody is behind by more than they left of their day's words" {
       report_words(edit job, target.id, words)
     }
 
+    // A report changes how tasks are rounded to the millisecond, which can move a word.
     pass_to_next_close(edit job)
     for target in working {
       undone = target.target_total - (job.done_by(target.id) else panic("they have a target"))
-      expect lag_in(lags(job), target.id).0 <= max(undone, 0)
+      expect lag_in(lags(job), target.id).0 <= max(undone, 0) + 1
     }
   }
 }

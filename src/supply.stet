@@ -24,11 +24,12 @@ pub fn hold_reviewers_back(edit job: Snapshot, plans: Plans, loads: [Load], usua
     if needed <= current.stretch(job.time_left()) and not skips_blocked { continue }
 
     owed = load.owed_by(job.time_now(), current)
-    tempo = Tempo { set_at: job.now, needed, available: job.time_left() }
-    edit own = job.allowances.get(load.member) else panic("with days, everyone has an allowance")
+    var own = job.allowances.get(load.member) else panic("with days, everyone has an allowance")
     own.keep_due(min(owed, load.ready))
-    own.tempo = tempo
+    own.tempo = Tempo { set_at: job.now, needed, available: job.time_left() }
     if skips_blocked { own.skips_blocked = true }
+    own.keep_hidden(job, load, usual)
+    job.allowances[load.member] = own
   }
 }
 
