@@ -29,6 +29,13 @@ pub fn upcoming(job: Snapshot, from: Date?, limit: Int) -> List<Checkpoint> {
     checkpoint.people.all(target => target.counts_work_done(job))
   }
 
+  // Nobody is asked for words on their day off.
+  claim every checkpoint in result {
+    every target in checkpoint.people {
+      if is_day_off(job, target.id, checkpoint.date) { target.words == 0 and target.capacity == 0 }
+    }
+  }
+
   day_length = job.clock.day_length
   today = job.clock.time_at(job.now) / day_length
   first = max(from.map(date => job.clock.day_from(date)) else today, today)
@@ -67,6 +74,7 @@ data Hours { today: WorkTime, opening: WorkTime, close: WorkTime }
 fn Target.new(load: Load, tempo: Tempo, kept: Int, capacity: Int, hours: Hours) -> Target {
   claim result.id == load.member and result.role == load.stage.role
   claim load.done <= result.minimum_total <= result.target_total
+  claim result.capacity == capacity and (capacity > 0 or result.words == 0)
 
   // Nothing is due before the first day that they work, so any shortfall falls on that day.
   has_worked = load.can_work(hours.today, hours.opening)
@@ -93,4 +101,8 @@ fn Target.new(load: Load, tempo: Tempo, kept: Int, capacity: Int, hours: Hours) 
 spec fn Target.counts_work_done(self, job: Snapshot) -> Bool {
   stage = if @role is :translator { Stage.translation } else { Stage.review }
   pace.words_done(job.works, @id, stage) <= @minimum_total <= @target_total
+}
+
+spec fn is_day_off(job: Snapshot, member: Str, date: Date) -> Bool {
+  job.seats.get(member) is some(seat) and seat.days.get(date) == 0
 }

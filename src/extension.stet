@@ -33,7 +33,16 @@ pub type TeamCapacity = Int where it >= 1
 
 // What a team can finish in a day, which the slower stage decides. It's none if a stage has nobody.
 pub fn team_capacity(seats: [Seat]) -> TeamCapacity? {
+  // It goes by `daily_words` alone, so nobody's days can change it.
+  claim if result is some(words) {
+    words == min(usual_words(seats, :translator), usual_words(seats, :reviewer))
+  }
+
   TeamCapacity.of(min(capacity_of(seats, :translator), capacity_of(seats, :reviewer)))
+}
+
+spec fn usual_words(seats: [Seat], role: Role) -> Int {
+  seats.sum(seat => if seat.role == role { Int(seat.daily_words else 0) } else { 0 })
 }
 
 fn capacity_of(seats: [Seat], role: Role) -> Int {

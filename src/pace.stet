@@ -124,9 +124,11 @@ spec fn is_booking_for(job: Snapshot, work: Work, booking: Booking) -> Bool {
     and is_task_for(job, work, :review, booking.review.task)
 }
 
-// The task is for the passage's own person, and takes their capacity's time, to the millisecond.
+// The task is for the passage's own person, and has their roster if there is one. Its length is the
+// time at their `daily_words`, to the millisecond.
 spec fn is_task_for(job: Snapshot, work: Work, stage: Stage, booked: Task) -> Bool {
   booked.person == work.passage.person(stage)
+    and identical(booked.roster, job.rosters.get(booked.person))
     and booked.words == work.passage.work_left(stage)
     and if booked.words == 0 {
       booked.length == 0
@@ -143,9 +145,7 @@ pub proof fn no_time_is_needed_once_done(job: Snapshot, bookings: [Booking]) {
   claim (schedule.length(bookings) == 0) == job.works.all(work => not extension.is_unfinished(work))
 
   if job.works.all(work => not extension.is_unfinished(work)) {
-    prove every booking in bookings {
-      booking.translation.task.length + booking.review.task.length == 0
-    }
+    prove every booking in bookings { booking.translation.span() + booking.review.span() == 0 }
   }
 }
 
@@ -305,6 +305,8 @@ pub fn Load.target_by(self, time: WorkTime, tempo: Tempo) -> Int {
 }
 
 pub fn Load.owed_by(self, time: WorkTime, tempo: Tempo) -> Int {
+  claim result >= 0
+
   @owed(tempo.stretch_for(@roster, @deadline - time))
 }
 

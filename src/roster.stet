@@ -14,6 +14,16 @@ data Span { from: Lead, words: DayCapacity, effort: Effort }
 
 // The first span also covers all the time after it, and the last all the time before it.
 pub type Roster { spans: List<Span>, pub readonly day_length: Int }
+  claim @day_length > 0 and @spans.size > 0
+  claim @spans[0].words > 0 and @spans[@spans.size - 1].words > 0
+  claim every i in 1..@spans.size { @spans[i].effort == @spans[i - 1].total_at(@spans[i].from) }
+  claim every j, later in @spans {
+    every i in 0..j {
+      @spans[i].from <= later.from
+        and @spans[i].effort <= later.effort
+        and (@spans[i].from < later.from or @spans[i].effort == later.effort)
+    }
+  }
 
 // By member id, for just those who have a working day that differs from their `daily_words`.
 pub type Rosters = Map<Text, Frozen<Roster>>
@@ -48,6 +58,8 @@ pub fn Roster.new(
   day_length: Int,
   last_first: [(Lead, DayCapacity)] = [],
 ) -> Roster {
+  require day_length > 0
+
   var roster = Roster {
     spans: [Span { from: last_first.first().map(day => day.0) else 0, words: usual, effort: 0 }],
     day_length,
@@ -70,11 +82,15 @@ fn Roster.add_earlier_day(edit self, close: Lead, words: DayCapacity) {
 fn Span.effort_at(self, lead: Lead) -> Effort { @effort + i128(lead - @from) * @words }
 
 fn Roster.effort_at(self, lead: Lead) -> Effort {
+  claim result == @total_at(lead)
+
   @spans[max(@spans.partition_point(span => span.from <= lead) - 1, 0)].effort_at(lead)
 }
 
 // What they can do from `start` to `end`. It's negative if `end` comes first.
 pub fn Roster.effort_between(self, start: Lead, end: Lead) -> Effort {
+  claim result == @total_at(start) - @total_at(end)
+
   @effort_at(start) - @effort_at(end)
 }
 
@@ -87,9 +103,19 @@ pub fn Roster.words_between(self, start: Lead, end: Lead) -> Int {
 // The last time at which they can begin this effort, to have made it by `end`. Like a task's
 // length, the time that it takes is rounded down.
 pub fn Roster.latest_start(self, end: Lead, effort: Effort) -> Lead {
+  claim @total_at(result) <= @total_at(end) + effort <= @total_at(result + 1)
+
   goal = @effort_at(end) + effort
-  span = @spans[max(@spans.partition_point(each => each.effort < goal) - 1, 0)]
-  span.from + Int((goal - span.effort).floor_div(span.words))
+  at = max(@spans.partition_point(each => each.effort < goal) - 1, 0)
+  start = @spans[at].from + Int((goal - @spans[at].effort).floor_div(@spans[at].words))
+  prove @spans[at].total_at(start) <= goal < @spans[at].total_at(start + 1)
+  proof total_in_span(self, at, start)
+  proof total_never_falls(self, start, start + 1)
+  prove if @covers(at, start + 1) { goal < @total_at(start + 1) } by {
+    total_in_span(self, at, start + 1)
+  }
+
+  start
 }
 
 // The first time by which they can have made this effort, from `start`. It's rounded the same way.
@@ -101,7 +127,16 @@ pub fn Roster.earliest_end(self, start: Lead, effort: Effort) -> Lead {
 
 // When some words have to be begun. They get at least a millisecond of a day that's worked.
 pub fn Roster.start_of(self, words: Int, end: Lead) -> Lead {
+  require words > 0
+  claim result > end and @has_just_room(words, result, end)
+
   start = @latest_start(end, i128(words) * @day_length)
+  prove if start < end { @total_at(start + 1) <= @total_at(end) } by {
+    total_never_falls(self, start + 1, end)
+  }
+
+  proof total_never_falls(self, start - 1, start)
+  proof total_never_falls(self, start + 1, start + 2)
   if @effort_between(start, end) > 0 { start } else { start + 1 }
 }
 
@@ -109,4 +144,45 @@ pub fn Roster.start_of(self, words: Int, end: Lead) -> Lead {
 pub fn Roster.end_of(self, words: Int, start: Lead) -> Lead {
   end = @earliest_end(start, i128(words) * @day_length)
   if @effort_between(start, end) > 0 { end } else { end - 1 }
+}
+
+spec fn Span.total_at(self, lead: Lead) -> Int { @effort + (lead - @from) * @words }
+
+spec fn Roster.span_at(self, lead: Lead) -> Int {
+  max(@spans.partition_point(span => span.from <= lead) - 1, 0)
+}
+
+// The running total of their capacity, going back in time.
+pub spec fn Roster.total_at(self, lead: Lead) -> Int { @spans[@span_at(lead)].total_at(lead) }
+
+// Their capacity from `start` to `end` is what these words need, to the millisecond.
+pub spec fn Roster.has_just_room(self, words: Int, start: Lead, end: Lead) -> Bool {
+  opaque
+  @total_at(start - 1) <= @total_at(end) + words * @day_length <= @total_at(start + 1)
+}
+
+spec fn Roster.covers(self, at: Int, lead: Lead) -> Bool {
+  0 <= at < @spans.size
+    and (at == 0 or @spans[at].from <= lead)
+    and (at == @spans.size - 1 or lead <= @spans[at + 1].from)
+}
+
+// The total grows at a span's own rate through all of it, including both ends.
+proof fn total_in_span(days: Roster, at: Int, lead: Lead) {
+  require days.covers(at, lead)
+  claim days.total_at(lead) == days.spans[at].total_at(lead)
+
+  prove days.covers(days.span_at(lead), lead)
+}
+
+pub proof fn total_never_falls(days: Roster, end: Lead, start: Lead) {
+  require end <= start
+  claim days.total_at(end) <= days.total_at(start)
+
+  spec i = days.span_at(end)
+  spec j = days.span_at(start)
+  prove days.covers(i, end) and days.covers(j, start) and i <= j
+  prove if i < j {
+    days.total_at(end) <= days.spans[i + 1].effort and days.spans[j].effort <= days.total_at(start)
+  }
 }

@@ -57,6 +57,8 @@ pub fn Slot.words_due(self, lead: Lead) -> Int {
   if lead >= @start { return 0 }
   if @task.roster is some(days) {
     (passed, whole) = (days.effort_between(@start, lead), days.effort_between(@start, @end))
+    proof roster.total_never_falls(days.value, @end, lead)
+    proof roster.total_never_falls(days.value, lead, @start)
     return Int((passed * @task.words + whole - 1) / whole)
   }
 
@@ -219,10 +221,18 @@ pub spec fn is_within_total(bookings: [Booking]) -> Bool {
 }
 
 pub spec fn total_length(bookings: [Booking]) -> Int {
-  bookings.sum(booking => booking.translation.task.length + booking.review.task.length)
+  bookings.sum(booking => booking.translation.span() + booking.review.span())
 }
 
-spec fn Slot.fits_task(self) -> Bool { @start - @end == @task.length }
+pub spec fn Slot.span(self) -> Int { @start - @end }
+
+spec fn Slot.fits_task(self) -> Bool {
+  if @task.length > 0 and @task.roster is some(days) {
+    @start > @end and days.has_just_room(@task.words, @start, @end)
+  } else {
+    @start - @end == @task.length
+  }
+}
 
 spec fn clash(a: Slot, b: Slot) -> Bool {
   a.task.person == b.task.person and min(a.start, b.start) > max(a.end, b.end)
