@@ -1,5 +1,5 @@
 // Gives the built server a job with as many passages and questions as it allows, kills it, and
-// checks what it reports after a restart, and after the client's changes.
+// checks what it reports after a restart, after the client's changes, and with the most days.
 import exec
 import json
 import settings
@@ -66,6 +66,25 @@ fn change(api: web.Client, job: Str, question: Str, passage: Str) {
   _ = send(api, "PATCH", "/jobs/{job}", `{"deadline":"2999-12-31"}`)
 }
 
+// Gives the translator and the reviewer a thousand short days each.
+fn set_days(api: web.Client, job: Str) {
+  people = json.parse(api.get("/jobs/{job}/people").body)
+  for person in people.at("items").items() {
+    if person.at("role").text() == "manager" { continue }
+    days = `{"from":"2997-04-06","to":"2999-12-31","words":1}`
+    reply = send(api, "PUT", "/jobs/{job}/people/{person.at("id").text()}/days", days)
+    if reply.at("days").items().count() != 1_000 { panic("days are lost") }
+  }
+
+  page = json.parse(api.get("/jobs/{job}/checkpoints?from=2998-01-01&limit=200").body)
+  for checkpoint in page.at("items").items() {
+    for target in checkpoint.at("people").items() {
+      if target.at("capacity").int() != 1 { panic("a short day is missing") }
+      if target.at("words").int() > 2 { panic("a short day asks for too much") }
+    }
+  }
+}
+
 fn main() {
   url = settings.url("URL") else panic("URL isn't set")
   var api = web.Client { site: web.site(url) }, server = start_server()
@@ -90,6 +109,7 @@ fn main() {
     panic("discarded work is lost")
   }
 
+  set_days(api, job)
   _ = api.request("/jobs/{job}", web.Request { method: "DELETE" })
   if exec.stop(server, :term, 10s) is not :exited(0) { panic("the server didn't stop cleanly") }
 }
