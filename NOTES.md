@@ -43,7 +43,9 @@
 - The schedule has reviewers take whole passages as they're due to become ready. People may work in
   any order, and review part of a passage.
 - For targets and answer times, the order of reviews is settled at the start, at a replan, and when a
-  passage's translator or a translator's capacity changes.
+  passage's translator or a translator's capacity changes. It goes by the translators' days. Setting
+  days settles it too, and so does a client's change to a job with days, unless the job would then
+  finish later, in which case it keeps the order that it had.
 - An order that was kept at an answer is fixed, for reviews too. Settling the order drops it,
   unless it's still shorter.
 - The report doesn't show a kept order. Once nothing is blocked, its targets can be met in any order,
@@ -72,7 +74,16 @@
   then on, a lag grows no faster than each day's capacity.
 - If a job with days fits at its start, at a replan, after a client's change or after days are set, its
   work is spread over the days left, and no reviewer is asked for words before they're due to be
-  translated.
+  translated. A reviewer who has to wait for that still owes their own lag.
+- Days off slow only the people whose work no longer keeps the job's pace, and the reviewers who wait
+  for them. Each day's words are in proportion to its capacity.
+- In a job with days, a lag is limited by capacity from the start, even if the job is late. A client's
+  change or a change of days spreads its work afresh if the whole team is ahead.
+- No change of deadline, calendar or capacity raises someone's lag on their day off.
+- Setting days that alter no working day's capacity leaves the plan alone. A job that has only such
+  dates counts as having no days.
+- A date that isn't worked still closes at the job's closing time. A manager's days can't be cleared
+  any more than set.
 - A late translation isn't spread, so its reviewer's checkpoint can ask for more than their lag shows.
 - A hidden lag comes back as far as the answer frees words, less any that other work has made up. One
   that was hidden under a release that didn't record it doesn't come back.

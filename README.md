@@ -52,6 +52,7 @@ their own progress. All other writes are for its managers, who can also report f
 | Below `/jobs/:job` | Body, or what it does |
 |-|-|
 | `GET /people`; `PUT`, `DELETE /people/:member` | `name`, `role` (`manager`, `translator` or `reviewer`), and `daily_words` for the last two |
+| `PUT /people/:member/days` | `from`, `words`, and optionally `to` and `weekdays`. See below |
 | `GET`, `POST /passages` | `title`, `source`, `translator`, `reviewer` |
 | `GET`, `PATCH`, `DELETE /passages/:id` | Any of `title`, `translator` and `reviewer` |
 | `POST /passages/:id/revisions` | A new `source`, which reopens the passage |
@@ -68,8 +69,15 @@ A `calendar` has `time_zone` (`"UTC"`), `weekdays` (`"mon"` to `"fri"`), `opens`
 
 Progress is in plain words. Capacities and targets are in *weighted* words, after the discount.
 
-A **checkpoint** is the close of a working day. For each person it has the `words` still to do that
-day, the `target_total` that keeps a steady pace, and the `minimum_total` that leaves no time spare.
+A person's **days** are the dates on which their capacity is `words`, in place of `daily_words`. That's
+0 for a day off, and null clears them. A request covers `from` through `to`, or just the `weekdays`
+among them, and `/people` lists each person's `days`. It gets 409 for a manager (`no_capacity`), if
+`from` has closed (`day_closed`), or if it would leave over 1,000 dates (`too_many_days`). The schedule
+goes by the capacity on the dates when the work would be done, and the extension never does.
+
+A **checkpoint** is the close of a working day. For each person it has that day's `capacity`, the
+`words` still to do that day, the `target_total` that keeps a steady pace, and the `minimum_total` that
+leaves no time spare. A day off asks for nothing, and any shortfall is due on the next day they work.
 
 The **report** has:
 - `status`: `done`, `late` (the schedule misses the deadline even at full capacity), `at_risk`
@@ -85,11 +93,12 @@ The **report** has:
 An answer, a revision, a new passage, a handover or a translation reaching its reviewer gives nobody a
 new or larger lag, and the words that it brings count against someone no faster than their capacity.
 A client's change doesn't wipe someone's own lag, so long as they have that many words to work on. If
-a question hides it, the answer brings it back.
+a question hides it, the answer brings it back. Setting or clearing days leaves everyone's
+`below_target` as it was, and a lag stands still through a day off.
 
-If the job still fits after an answer, a revision or a new passage, the checkpoints spread the work
-over the days left, and ask nobody for more in a day than their capacity plus their own lag. If it
-doesn't, it's `late`, and they show what the deadline demands.
+If the job still fits after an answer, a revision, a new passage or a change of days, the checkpoints
+spread the work over the days left, and ask nobody for more than a day's capacity plus their own lag.
+If it doesn't, it's `late`, and they show what the deadline demands.
 
 When a started job's passage is revised or deleted, the weighted words that were translated in it,
 rounded down, are *discarded work*. `added_weighted_words` is the job's weighted words now, plus all
@@ -99,7 +108,8 @@ Not every order of passages is searched. The finish is the earliest of three:
 1. The order entered.
 2. The order that the checkpoints follow. That's the order entered too, until an answer comes while
    the third is shorter than both others. The job then keeps that order, with the answered passages
-   still last, and any new ones after them.
+   still last, and any new ones after them. A job with days also keeps its order when a change
+   would otherwise replace it with a longer one.
 3. That order, with the passages that are blocked now last.
 
 Answer times come from the third if it fits the deadline or is no longer than the second, and
@@ -131,7 +141,8 @@ Proved of reading a job:
 - The report's four word counts are never negative, and add up to the job's words. A passage has
   blocked words only if it's held.
 - The full-capacity schedule books each passage's remaining work once, for its own translator and
-  reviewer. Each task has the time that their capacity needs, to the millisecond. Review follows
+  reviewer. Each task has the time that their capacity needs, to the millisecond. For someone with
+  days, that goes by their *roster*, which is their capacity through working time. Review follows
   translation and ends by the deadline, and nobody has two translations or two reviews at once.
 - A job is `done` just if every word is reviewed, and otherwise `late` just if that schedule would
   have had to begin already, in each of the three orders. Failing those, it's `at_risk` just if
@@ -140,17 +151,21 @@ Proved of reading a job:
   working day away.
 - Neither part of a lag is more than the unblocked weighted words that are ready for that person.
 - A checkpoint's `minimum_total` is at least the words that are done, and at most its `target_total`.
+- A checkpoint's `words` and `capacity` are 0 for someone who has its date set as a day off.
 - The report's extension is the counted silence, any stall since, and the starting team's time for
-  `added_weighted_words`. Their minutes are added to the deadline that was agreed.
+  `added_weighted_words`. Their minutes are added to the deadline that was agreed. Nobody's days are
+  part of that sum, or of a team's capacity.
 
 Only tested:
 - Working time: how hours, holidays and time zones turn into it, and back into dates. The proofs
   about silence, the extension, urgency and lateness all take that as given.
+- That a roster matches its person's days, that neither total rises on a day off, and that a job with
+  days asks no reviewer for words before they're due to be translated.
 - The words and the team's capacity that a start records, and an extension's `working_days`.
 - That the three orders are as described, and that a schedule is no longer than working in its order
   takes. Another order may be shorter.
 - The daily targets beyond those bounds, who is listed as behind, and by just how much. That includes
-  all of what a change, a question or an answer does to a lag, and how the work is then spread.
+  all of what a change, a question, an answer or a day off does to a lag, and how the work is spread.
 - When answers are needed, that meeting the checkpoints keeps those times, and that the report lists
   every open question.
 - The report's `earliest_finish`, that no answer makes it later, and that the checkpoints then meet
@@ -161,5 +176,5 @@ Only tested:
   retries.
 
 Checked at run time: overflow, and the quotas. Those are 1,000 jobs for each creator, and 200 people,
-5,000 passages and 2,000 questions for each job. A passage has up to a million words, and a question
-up to 100 passages.
+5,000 passages and 2,000 questions for each job. A passage has up to a million words, a question up to
+100 passages, and a person up to 1,000 dates.
