@@ -106,16 +106,8 @@ pub fn Roster.latest_start(self, end: Lead, effort: Effort) -> Lead {
   claim @total_at(result) <= @total_at(end) + effort <= @total_at(result + 1)
 
   goal = @effort_at(end) + effort
-  at = max(@spans.partition_point(each => each.effort < goal) - 1, 0)
-  start = @spans[at].from + Int((goal - @spans[at].effort).floor_div(@spans[at].words))
-  prove @spans[at].total_at(start) <= goal < @spans[at].total_at(start + 1)
-  proof total_in_span(self, at, start)
-  proof total_never_falls(self, start, start + 1)
-  prove if @covers(at, start + 1) { goal < @total_at(start + 1) } by {
-    total_in_span(self, at, start + 1)
-  }
-
-  start
+  span = @spans[max(@spans.partition_point(each => each.effort < goal) - 1, 0)]
+  span.from + Int((goal - span.effort).floor_div(span.words))
 }
 
 // The first time by which they can have made this effort, from `start`. It's rounded the same way.
@@ -131,9 +123,7 @@ pub fn Roster.start_of(self, words: Int, end: Lead) -> Lead {
   claim result > end and @has_just_room(words, result, end)
 
   start = @latest_start(end, i128(words) * @day_length)
-  prove if start < end { @total_at(start + 1) <= @total_at(end) } by {
-    total_never_falls(self, start + 1, end)
-  }
+  prove if start < end { @total_at(start + 1) <= @total_at(end) }
 
   proof total_never_falls(self, start - 1, start)
   proof total_never_falls(self, start + 1, start + 2)
@@ -161,28 +151,7 @@ pub spec fn Roster.has_just_room(self, words: Int, start: Lead, end: Lead) -> Bo
   @total_at(start - 1) <= @total_at(end) + words * @day_length <= @total_at(start + 1)
 }
 
-spec fn Roster.covers(self, at: Int, lead: Lead) -> Bool {
-  0 <= at < @spans.size
-    and (at == 0 or @spans[at].from <= lead)
-    and (at == @spans.size - 1 or lead <= @spans[at + 1].from)
-}
-
-// The total grows at a span's own rate through all of it, including both ends.
-proof fn total_in_span(days: Roster, at: Int, lead: Lead) {
-  require days.covers(at, lead)
-  claim days.total_at(lead) == days.spans[at].total_at(lead)
-
-  prove days.covers(days.span_at(lead), lead)
-}
-
 pub proof fn total_never_falls(days: Roster, end: Lead, start: Lead) {
   require end <= start
   claim days.total_at(end) <= days.total_at(start)
-
-  spec i = days.span_at(end)
-  spec j = days.span_at(start)
-  prove days.covers(i, end) and days.covers(j, start) and i <= j
-  prove if i < j {
-    days.total_at(end) <= days.spans[i + 1].effort and days.spans[j].effort <= days.total_at(start)
-  }
 }
