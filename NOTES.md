@@ -108,3 +108,4 @@
   time is then that year's last moment.
 - A title or a name has up to 200 bytes, which is 66 characters of Japanese. A question or an answer
   has up to 4,000.
+- A page of `/people` can hold fewer than its `limit` if they have many dates. Its `next` goes on.
