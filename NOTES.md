@@ -1,9 +1,9 @@
 # Notes
 
 ## Open questions
-- Should the checkpoints go on past the deadline for someone who is off until then? They don't, so that
-  person's shortfall shows in none until the day that they're back. The job is `late` meanwhile.
-- Should past dates count toward a person's 1,000? They do, though they can't be cleared.
+- Should `other_jobs` show a job that the reader isn't on? It doesn't, and `words_in_all_jobs` leaves
+  it out too, since rule 7 keeps a job from anyone else. So Tom sees all of his jobs, but a manager
+  sees his whole day only if they're on each of them.
 
 ## What must always hold
 1. Every word is counted once, as waiting, blocked, translated or reviewed.
@@ -27,9 +27,14 @@
 14. A job that isn't `late` can be finished by its deadline with nobody working beyond any day's
     capacity.
 15. Nobody's days ever change the extension.
+16. A figure in `other_jobs` is the one that its job's own checkpoints give at that moment.
+17. No job is counted twice in `words_in_all_jobs`.
+18. Work on one job never changes another job's targets, lags, status or extension.
 
 ## Other rules
 - A deadline is the close of work on its date, or on the last working day before it.
+- Checkpoints end at the deadline, even for someone who is off until then. Their shortfall shows in
+  none until the day that they're back, and the job is `late` meanwhile.
 - Only a manager moves the deadline. An earned extension doesn't, since the client has to agree.
 - A stall is about the whole job, so an idle translator earns nothing while a colleague can still
   translate or review.
@@ -39,6 +44,8 @@
 - Working time goes by the job's wall clock. When the clocks change, a repeated hour counts once, and
   a skipped hour still counts.
 - A capacity is for one job. Nothing compares a person's capacities across jobs.
+- `other_jobs` has only jobs that the reader is on, in any role, so two readers can see different
+  totals for one person. Nothing shows that a job was left out.
 - Weighted words are rounded up, and a passage weighs at least one.
 - The schedule has reviewers take whole passages as they're due to become ready. People may work in
   any order, and review part of a passage.
@@ -82,6 +89,7 @@
 - No change of deadline, calendar or capacity raises someone's lag on their day off.
 - Setting days that alter no working day's capacity leaves the plan alone. A job that has only such
   dates counts as having no days.
+- Past dates count toward a person's 1,000, though they can't be cleared.
 - A date that isn't worked still closes at the job's closing time. A manager's days can't be cleared
   any more than set.
 - A late translation isn't spread, so its reviewer's checkpoint can ask for more than their lag shows.
