@@ -503,3 +503,23 @@ test "with days, nobody is behind by more than they left of their day's words" {
     }
   }
 }
+
+test "the words asked on any dates are those of the job's own checkpoints" {
+  (seed, has_days) = (each(0..300), each(true, false))
+  var job = drawn_job(seed, has_days), rng = random.new(seed)
+  job.now += 24h * [0, rng.below(30)][rng.below(2)]  // That may be past the deadline.
+  members = Set.of(job.seats.keys().filter(_ => rng.below(4) > 0))
+  dates = List
+    .filled_by(90, i => time.Date.from_day_number(samples.march(1).day_number() + i))
+    .filter(_ => rng.below(4) > 0)
+
+  asked = checkpoints.words_asked(job, members, dates)
+  own = checkpoints.upcoming(job, none, 200)
+  for id, _ in job.seats {
+    for date in dates {
+      target = own.first_where(it => it.date == date)?.people.first_where(it => it.id == id)
+      expected = if members.has(id) { target?.words else 0 } else { 0 }
+      expect (asked.get(id)?.get(date) else 0) == expected
+    }
+  }
+}

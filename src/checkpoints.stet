@@ -36,40 +36,72 @@ pub fn upcoming(job: Snapshot, from: Date?, limit: Int) -> List<Checkpoint> {
     }
   }
 
-  day_length = job.clock.day_length
-  today = job.clock.time_at(job.now) / day_length
+  (today, end) = days_left(job)
   first = max(from.map(date => job.clock.day_from(date)) else today, today)
-  end = max(job.clock.close_of(job.deadline) / day_length, today + 1)
 
-  tempo = job.tempo else Tempo(job)  // A job that hasn't started is shown as if it started now.
+  tempo = tempo_shown(job)
   loads = pace.loads(job, Plans(job))
   var checkpoints = List<Checkpoint>()
   for day in first..min(end, first + limit) {
     date = job.clock.date_of(day) else panic("a day from now to a deadline has a date")
-    hours = Hours {
-      today: today * day_length,
-      opening: day * day_length,
-      close: (day + 1) * day_length,
-    }
-
-    people = loads.map(load => {
-      Target(
-        load,
-        allowance.tempo_for(job, load.member, tempo),
-        allowance.kept_due(job, load),
-        job.capacity_on(load.member, date),
-        hours,
-      )
-    })
-
+    hours = Hours(job, today, day)
+    people = loads.map(load => target_on(job, load, tempo, date, hours))
     checkpoints.push(Checkpoint { date, people })
   }
 
   checkpoints
 }
 
+// Weighted words, by member id and then by date.
+pub type WordsAsked = Map<Text, Map<Date, Int>>
+
+// The `words` that the job's checkpoints give these people on these dates. Where it has no figure,
+// they give none, or 0.
+pub fn words_asked(job: Snapshot, members: Set<Text>, dates: [Date]) -> WordsAsked {
+  (today, end) = days_left(job)
+  days = dates.filter_map(date => {
+    day = job.clock.day_from(date)
+    if job.clock.works_on(date) and today <= day < end {
+      (date, Hours(job, today, day))
+    } else {
+      none
+    }
+  })
+
+  tempo = tempo_shown(job)
+  loads = pace.loads(job, Plans(job)).filter(load => members.has(load.member))
+  Map.of(loads, load => {
+    words = Map.of(days, ((date, hours)) => (date, target_on(job, load, tempo, date, hours).words))
+    (load.member, words)
+  })
+}
+
+// The first working day that has a checkpoint, and the one after the last.
+fn days_left(job: Snapshot) -> (Int, Int) {
+  today = job.time_now() / job.clock.day_length
+  (today, max(job.clock.close_of(job.deadline) / job.clock.day_length, today + 1))
+}
+
+// A job that hasn't started is shown as if it started now.
+fn tempo_shown(job: Snapshot) -> Tempo { job.tempo else Tempo(job) }
+
+fn target_on(job: Snapshot, load: Load, usual: Tempo, date: Date, hours: Hours) -> Target {
+  Target(
+    load,
+    allowance.tempo_for(job, load.member, usual),
+    allowance.kept_due(job, load),
+    job.capacity_on(load.member, date),
+    hours,
+  )
+}
+
 // When today opened, and when a checkpoint's day opens and closes.
 data Hours { today: WorkTime, opening: WorkTime, close: WorkTime }
+
+fn Hours.new(job: Snapshot, today: Int, day: Int) -> Hours {
+  length = job.clock.day_length
+  Hours { today: today * length, opening: day * length, close: (day + 1) * length }
+}
 
 fn Target.new(load: Load, tempo: Tempo, kept: Int, capacity: Int, hours: Hours) -> Target {
   claim result.id == load.member and result.role == load.stage.role

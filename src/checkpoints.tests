@@ -1,3 +1,4 @@
+import ./calendar
 import ./crew { Seat }
 import ./passage { Percent, Source, Stage }
 import ./samples { march, march_at, put_days, started_job }
@@ -142,4 +143,16 @@ test "in a late job, a shortfall waits for the next day that its person works" {
   expect daily_words(job, "tom") == [0]
   job.now = march_at(9, 9)
   expect daily_words(job, "tom") == [3_700]
+}
+
+test "words are asked only on the dates that have a checkpoint" {
+  var job = started_job(5, [1_000, 1_000])
+  job.clock = calendar.WorkClock(calendar.Calendar { holidays: [march(3)] })
+  (tom, dates) = (Set.of([Text("tom")]), List.filled_by(9, i => march(i + 1)))
+  asked = words_asked(job, tom, dates)
+  expect asked.keys() == ["tom"]
+  expect asked.get("tom")?.keys() == [march(1), march(2), march(4), march(5)]
+
+  job.now = march_at(6, 12)  // It's Saturday, so all that's left is due on Monday.
+  expect words_asked(job, tom, dates).get("tom") == Map.of_pairs([(march(8), 2_000)])
 }
