@@ -6,7 +6,8 @@ import ../access
 import ../adjust
 import ../checkpoints { Checkpoint }
 import ../report { Report }
-import ../state { database }
+import ../state { database, State }
+import ../workload { Day, Demand, Demands }
 import ./paging { Page, PageSize }
 
 pub fn add_routes(edit router: http.Router<Text>) {
@@ -29,7 +30,7 @@ fn list_checkpoints(
   request: Request,
   job: Str,
   wanted: WantedDays,
-) -> Page<Checkpoint> {
+) -> Page<Day> {
   now = Clock.now()
   database.read(request, state => {
     var snapshot = access.viewer_for(state, caller, job).snapshot(state, now)
@@ -39,6 +40,33 @@ fn list_checkpoints(
     var items = checkpoints.upcoming(snapshot, wanted.from, wanted.limit + 1)
     next = items.get(wanted.limit).map(checkpoint => "{checkpoint.date}")
     items.truncate(wanted.limit)
-    Page { items, next }
+    others = other_demands(state, caller, job, items, now)
+    Page { items: items.map(checkpoint => Day(checkpoint, others)), next }
   })
+}
+
+// What the other started jobs ask of a page's people on its dates. Only a job's own people can see
+// it, so these are just the jobs that the caller is on.
+fn other_demands(
+  state: State,
+  caller: SignedIn<Text>,
+  job: Str,
+  page: [Checkpoint],
+  now: Moment,
+) -> Demands {
+  first = page.first() else return Demands()
+  members = Set.of(first.people.map(target => target.id))
+  dates = page.map(checkpoint => checkpoint.date)
+
+  var others = Demands()
+  for (id, _) in state.seats.all_with_key(it => it.member, caller.id).keys() {
+    if id == job or not members.any(member => state.seats.has((id, member))) { continue }
+    viewer = access.viewer_for(state, caller, id)
+    other = viewer.job(state)
+    if other.baseline is none { continue }
+    words = checkpoints.words_asked(viewer.snapshot(state, now), members, dates)
+    others[id] = Demand { title: other.title, words }
+  }
+
+  others
 }
