@@ -507,8 +507,12 @@ test "with days, nobody is behind by more than they left of their day's words" {
 test "the words asked on any dates are those of the job's own checkpoints" {
   (seed, has_days) = (each(0..300), each(true, false))
   var job = drawn_job(seed, has_days), rng = random.new(seed)
+  for id in job.seats.keys() {
+    if rng.below(4) == 0 { report_words(edit job, id, 100_000) }  // They do all that's ready.
+  }
+
   job.now += 24h * [0, rng.below(30)][rng.below(2)]  // That may be past the deadline.
-  members = Set.of(job.seats.keys().filter(_ => rng.below(4) > 0))
+  members = Set.of(job.seats.keys().filter(_ => rng.below(2) == 0))
   dates = List
     .filled_by(90, i => time.Date.from_day_number(samples.march(1).day_number() + i))
     .filter(_ => rng.below(4) > 0)

@@ -68,8 +68,17 @@ pub fn words_asked(job: Snapshot, members: Set<Text>, dates: [Date]) -> WordsAsk
     }
   })
 
+  // Most of an agency's jobs are finished, and those needn't be scheduled.
+  has_work = job.works.any(work => {
+    Stage.all.any(stage => {
+      work.passage.work_left(stage) > 0 and members.has(work.passage.person(stage))
+    })
+  })
+
+  if days.is_empty() or not has_work { return WordsAsked() }
+
   tempo = tempo_shown(job)
-  loads = pace.loads(job, Plans(job)).filter(load => members.has(load.member))
+  loads = pace.loads_where(job, Plans(job), member => members.has(member))
   Map.of(loads, load => {
     words = Map.of(days, ((date, hours)) => (date, target_on(job, load, tempo, date, hours).words))
     (load.member, words)

@@ -217,12 +217,20 @@ pub type Load {
 pub fn loads(job: Snapshot, plans: Plans) -> List<Load> {
   claim every each in result { each.done == words_done(job.works, each.member, each.stage) }
 
+  loads_where(job, plans, _ => true)
+}
+
+// The same for just some members, since each load takes a pass through the whole job.
+pub fn loads_where(job: Snapshot, plans: Plans, is_wanted: pure fn(Str) -> Bool) -> List<Load> {
+  claim every each in result { each.done == words_done(job.works, each.member, each.stage) }
+
   // All of today counts, since its progress may not have been reported yet.
   time_left = job.clock.close_of(job.deadline) - job.last_close()
   var promised = plans.for_answers(time_left)
   if schedule.length(promised) > time_left { promised.clear() }  // It can't be kept.
 
   job.seats.filter_map((member, seat) => {
+    if not is_wanted(member) { return none }
     stage = try Stage.all.first_where(each => each.role == seat.role)
     load(job, plans, promised, member, seat.name, stage)
   })

@@ -65,7 +65,7 @@ fn other_demands(
     other = viewer.job(state)
     if other.baseline is none { continue }
     words = checkpoints.words_asked(viewer.snapshot(state, now), members, dates)
-    others[id] = Demand { title: other.title, words }
+    if not words.is_empty() { others[id] = Demand { title: other.title, words } }
   }
 
   others
