@@ -1,5 +1,6 @@
 // Gives the built server a job with as many passages and questions as it allows, kills it, and
-// checks what it reports after a restart, after the client's changes, and with the most days.
+// checks what it reports after a restart, after the client's changes, with the most days, and
+// beside the most other jobs.
 import exec
 import json
 import settings
@@ -85,6 +86,53 @@ fn set_days(api: web.Client, job: Str) {
   }
 }
 
+// Gives the translator and the reviewer a new job that asks for a few words each day.
+fn add_job(api: web.Client, translator: Str, reviewer: Str) -> Text {
+  job = send(api, "POST", "/jobs", `{"title":"Leaflet","deadline":"2999-12-31"}`).at("id").text()
+  for (id, role, words) in [(translator, "translator", 100), (reviewer, "reviewer", 1_000_000)] {
+    seat = json.object().put("name", role).put("role", role).put("daily_words", words)
+    _ = send(api, "PUT", "/jobs/{job}/people/{id}", seat.finish())
+  }
+
+  passage = json.object()
+    .put("title", "All")
+    .object("source", json.object().put("words", 1_000_000))
+    .put("translator", translator)
+    .put("reviewer", reviewer)
+  _ = send(api, "POST", "/jobs/{job}/passages", passage.finish())
+  _ = send(api, "POST", "/jobs/{job}/start")
+  job
+}
+
+// The translator's `words`, `words_in_all_jobs` and number of other jobs, on each of 200 dates.
+fn workloads(api: web.Client, job: Str) -> List<(Int, Int, Int)> {
+  page = json.parse(api.get("/jobs/{job}/checkpoints?from=2100-01-01&limit=200").body)
+  var days = List<(Int, Int, Int)>()
+  for checkpoint in page.at("items").items() {
+    for entry in checkpoint.at("people").items() {
+      if entry.at("role").text() != "translator" { continue }
+      others = entry.at("other_jobs").items().count()
+      days.push((entry.at("words").int(), entry.at("words_in_all_jobs").int(), others))
+    }
+  }
+
+  days
+}
+
+// Adds as many jobs as the manager may have. The total has to be the same from either side.
+fn share_people(api: web.Client, job: Str, passage: Str) {
+  people = json.parse(api.get("/jobs/{job}/passages/{passage}").body)
+  (translator, reviewer) = (people.at("translator").text(), people.at("reviewer").text())
+  others = List.filled_by(999, _ => add_job(api, translator, reviewer))
+  (large, small) = (workloads(api, job), workloads(api, others[0]))
+  if large.size != 200 { panic("checkpoints are missing") }
+  for i, (words, total, count) in large {
+    if words == 0 { panic("the large job asks for nothing") }
+    if count != 999 or small[i].2 != 999 { panic("other jobs are missing") }
+    if total != small[i].1 or total < words + 999 { panic("a total is wrong") }
+  }
+}
+
 fn main() {
   url = settings.url("URL") else panic("URL isn't set")
   var api = web.Client { site: web.site(url) }, server = start_server()
@@ -110,6 +158,7 @@ fn main() {
   }
 
   set_days(api, job)
+  share_people(api, job, unblocked)
   _ = api.request("/jobs/{job}", web.Request { method: "DELETE" })
   if exec.stop(server, :term, 10s) is not :exited(0) { panic("the server didn't stop cleanly") }
 }
