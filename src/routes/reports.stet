@@ -6,7 +6,7 @@ import ../access
 import ../adjust
 import ../checkpoints { Checkpoint }
 import ../report { Report }
-import ../state { database, State }
+import ../state { database, opened, State }
 import ../workload { Day, Demand, Demands }
 import ./paging { Page, PageSize }
 
@@ -54,6 +54,16 @@ fn other_demands(
   page: [Checkpoint],
   now: Moment,
 ) -> Demands {
+  claim if succeeds {
+    every id, demand in result {
+      id != job
+        and state.seats.has((id, caller.id))
+        and opened(state.jobs.row(id), id) is some(other)
+        and other.baseline is not none
+        and other.title == demand.title
+    }
+  }
+
   first = page.first() else return Demands()
   members = Set.of(first.people.map(target => target.id))
   dates = page.map(checkpoint => checkpoint.date)
