@@ -79,6 +79,12 @@ A **checkpoint** is the close of a working day. For each person it has that day'
 `words` still to do that day, the `target_total` that keeps a steady pace, and the `minimum_total` that
 leaves no time spare. A day off asks for nothing, and any shortfall is due on the next day they work.
 
+Each person's entry also lists their `other_jobs` that have started and ask them for words on that
+date, each in its own time zone. Those have the job's `id` and `title`, and the `words` from its own
+checkpoints, with the most first and ties by `id`. `words_in_all_jobs` adds them to the entry's `words`.
+**Both cover only the jobs that you're on too,** and neither changes any job's plan. A page that would
+list about a million of them can run out of memory and get 507, so ask again with a lower `limit`.
+
 The **report** has:
 - `status`: `done`, `late` (the schedule misses the deadline even at full capacity), `at_risk`
   (someone is behind, or an answer is urgent) or `on_track`
@@ -152,6 +158,9 @@ Proved of reading a job:
 - Neither part of a lag is more than the unblocked weighted words that are ready for that person.
 - A checkpoint's `minimum_total` is at least the words that are done, and at most its `target_total`.
 - A checkpoint's `words` and `capacity` are 0 for someone who has its date set as a day off.
+- A job that's in `other_jobs` has started, has the reader on it, and isn't the one being read. It's
+  there once, for more than 0 words, and the list is in order. `words_in_all_jobs` is the entry's
+  `words` plus theirs, and adding these two fields changes none of the entry's others.
 - The report's extension is the counted silence, any stall since, and the starting team's time for
   `added_weighted_words`. Their minutes are added to the deadline that was agreed. Nobody's days are
   part of that sum, or of a team's capacity.
@@ -166,6 +175,8 @@ Only tested:
   takes. Another order may be shorter.
 - The daily targets beyond those bounds, who is listed as behind, and by just how much. That includes
   all of what a change, a question, an answer or a day off does to a lag, and how the work is spread.
+- That `other_jobs` misses none of the reader's jobs, that each figure there is the one in that job's
+  own checkpoints, and that work on one job leaves another's own figures alone.
 - When answers are needed, that meeting the checkpoints keeps those times, and that the report lists
   every open question.
 - The report's `earliest_finish`, that no answer makes it later, and that the checkpoints then meet
