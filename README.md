@@ -83,7 +83,7 @@ Each person's entry also lists their `other_jobs` that have started and ask them
 date, each in its own time zone. Those have the job's `id` and `title`, and the `words` from its own
 checkpoints, with the most first and ties by `id`. `words_in_all_jobs` adds them to the entry's `words`.
 **Both cover only the jobs that you're on too,** and neither changes any job's plan. A page that would
-list about a million of them can run out of memory and get 507, so ask again with a lower `limit`.
+list over 400,000 in all can run out of memory and get 507, so ask again with a lower `limit`.
 
 The **report** has:
 - `status`: `done`, `late` (the schedule misses the deadline even at full capacity), `at_risk`
