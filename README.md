@@ -123,58 +123,64 @@ otherwise from the second. So an answer may be asked for sooner than the best or
 
 ## What's proved, and what isn't
 
-The proofs trust sign-in and the store, and say nothing of a request that panics.
+The proofs trust sign-in and the store, and say nothing of a request that panics. Below, a passage is
+*held* while one of its job's unanswered questions names it.
 
 Proved of every route that saves, including any that's added later:
 - Only someone on a job changes it.
 - A job starts with nothing earned. What was agreed then never changes, and counted silence is never
   taken back.
-- When a started job's calendar, passages or questions change, its silence is counted from the rows
-  as they stood before. It gains the working time since the last count if work was left and all of
-  it was held, and otherwise nothing. Counts only move forward in time.
+- Before a started job's calendar, passages or questions change, the client's silence is counted. The
+  job earns the working time since the last count if work was left and all of it was held, and
+  otherwise nothing. Counts only move forward in time.
 - A passage's source changes only with a new revision, which clears its progress and changes no
   other passage.
-- When a started job's passage is revised or deleted, its discarded work grows by just the weighted
-  words that were translated there. It never shrinks.
+- When a started job's passage is revised or deleted, the job's discarded work grows by exactly the
+  weighted words that were translated there. It never shrinks.
 - A question keeps the passages that it names, and its answer is final.
 - A passage is never saved with its translator as its reviewer.
 
 Proved of reading a job:
-- Only someone on a job can read its rows. The check gives anyone else the same refusal, whether or
-  not the job exists.
-- A report or a checkpoint is worked out from each of the job's passages once. A passage there is
-  held just if one of that job's unanswered questions names it.
-- The report's four word counts are never negative, and add up to the job's words. A passage has
-  blocked words only if it's held.
+- Only someone on a job can read what's in it. The check gives anyone else the same refusal, whether
+  or not the job exists.
+- When a job is loaded for a report or for checkpoints, each of its passages is there once, and is
+  rightly marked as held or not.
+- The report's four word counts are never negative, and add up to the job's words. A passage's own
+  count has blocked words only if it's held.
 - The full-capacity schedule books each passage's remaining work once, for its own translator and
   reviewer. Each task has the time that their capacity needs, to the millisecond. For someone with
   days, that goes by their *roster*, which is their capacity through working time. Review follows
   translation and ends by the deadline, and nobody has two translations or two reviews at once.
-- A job is `done` just if every word is reviewed, and otherwise `late` just if that schedule would
-  have had to begin already, in each of the three orders. Failing those, it's `at_risk` just if
-  the report lists someone as behind or an answer as urgent.
-- A listed answer is overdue just if its time is past, and urgent just if it's past or at most one
-  working day away.
-- Neither part of a lag is more than the unblocked weighted words that are ready for that person.
+- A job is `done` exactly when every word is reviewed. Otherwise it's `late` exactly when that
+  schedule would have had to begin already, in each of the three orders. If it's neither, it's
+  `at_risk` exactly when the report lists someone as behind or an answer as urgent.
+- A listed answer is overdue exactly when its `needed_by` is past, and urgent exactly when that's past
+  or at most one working day away.
+- Nobody's `below_target` or `below_minimum` is more than the weighted words that they could work on
+  now.
 - A checkpoint's `minimum_total` is at least the words that are done, and at most its `target_total`.
 - A checkpoint's `words` and `capacity` are 0 for someone who has its date set as a day off.
 - A job that's in `other_jobs` has started, has the reader on it, and isn't the one being read. It's
   there once, for more than 0 words, and the list is in order. `words_in_all_jobs` is the entry's
   `words` plus theirs, and adding these two fields changes none of the entry's others.
-- The report's extension is the counted silence, any stall since, and the starting team's time for
-  `added_weighted_words`. Their minutes are added to the deadline that was agreed. Nobody's days are
-  part of that sum, or of a team's capacity.
+- The report's extension is the counted silence, any working time since then in which all the work
+  left was held, and the starting team's time for `added_weighted_words`. Those minutes are added to
+  the deadline that was agreed. Nobody's days are part of that sum, or of a team's capacity.
 
 Only tested:
 - Working time: how hours, holidays and time zones turn into it, and back into dates. The proofs
   about silence, the extension, urgency and lateness all take that as given.
 - That a roster matches its person's days, that neither total rises on a day off, and that a job with
   days asks no reviewer for words before they're due to be translated.
-- The words and the team's capacity that a start records, and an extension's `working_days`.
+- The words and the team's capacity that a start records, that only a revision or a deletion adds
+  discarded work, and an extension's `working_days`.
+- That the report puts each word in the right one of its four counts.
 - That the three orders are as described, and that a schedule is no longer than working in its order
   takes. Another order may be shorter.
-- The daily targets beyond those bounds, who is listed as behind, and by just how much. That includes
-  all of what a change, a question, an answer or a day off does to a lag, and how the work is spread.
+- The daily targets beyond the bounds above: that they add up to the work that isn't blocked, and how
+  it's spread.
+- Who is listed as behind, and by how much. That includes all of what a change, a question, an answer
+  or a day off does to a lag. REVIEWS.md has cases where this goes wrong.
 - That `other_jobs` misses none of the reader's jobs, that each figure there is the one in that job's
   own checkpoints, and that work on one job leaves another's own figures alone.
 - When answers are needed, that meeting the checkpoints keeps those times, and that the report lists
