@@ -1,9 +1,7 @@
 # Notes
 
 ## Open questions
-- Should `other_jobs` show a job that the reader isn't on? It doesn't, and `words_in_all_jobs` leaves
-  it out too, since rule 7 keeps a job from anyone else. So Tom sees all of his jobs, but a manager
-  sees his whole day only if they're on each of them.
+None.
 
 ## What must always hold
 1. Every word is counted once, as waiting, blocked, translated or reviewed.
@@ -15,7 +13,8 @@
    their capacity.
 6. Nobody is called behind for words that they can't work on, or for time in which they couldn't work
    on them. A question never clears a lag of their own for good.
-7. Only a job's own people can see or change it.
+7. Only a job's own people can see or change it. `other_jobs` never shows a job that the reader isn't
+   on, and `words_in_all_jobs` leaves it out too.
 8. What was agreed at a job's start never changes, and silence that's been counted is never taken
    back.
 9. Whoever does their checkpoint's words isn't behind that evening, whatever their colleagues do,
