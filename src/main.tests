@@ -1045,6 +1045,67 @@ test "days that are set together are all kept, and put nobody behind" {
   })
 }
 
+// A started job with these capacities, and the ids of its passages.
+fn started_team(translates: Int, reviews: Int, sizes: [Int]) -> (Team, List<Text>) {
+  team = Team()
+  expect team.seat(team.translator, "translator", translates).status() == 200
+  expect team.seat(team.reviewer, "reviewer", reviews).status() == 200
+  ids = sizes.map(words => team.add_passage(words))
+  team.start()
+  (team, ids)
+}
+
+// Reports up to this many more words for the translator (0) or the reviewer (1), taking these
+// passages in order. Returns how many weren't ready.
+fn work_through(team: Team, person: Int, ids: [Text], words: Int) -> Int {
+  var left = words
+  for id in ids {
+    text = team.get("/passages/{id}")
+    (stage, ready) = if person == 0 {
+      ("translated", "waiting")
+    } else {
+      ("reviewed", "translated")
+    }
+
+    share = min(left, text.int_at("tally.{ready}"))
+    if share == 0 { continue }
+    total = text.int_at("words_{stage}") + share
+    expect team.call("PUT", "/passages/{id}/{stage}", progress(total)).status() == 200
+    left -= share
+  }
+
+  left
+}
+
+// Both do today's words, as far as their capacity allows. Returns how many weren't ready.
+fn follow_checkpoint(team: Team, ids: [Text]) -> Int {
+  page = team.get("/checkpoints?limit=1")
+  var unready = 0
+  for person in 0..2 {
+    entry = "items.0.people.{person}"
+    words = min(page.int_at("{entry}.words"), page.int_at("{entry}.capacity"))
+    unready += work_through(team, person, ids, words)
+  }
+
+  unready
+}
+
+test "a second question doesn't put someone behind who did all that was asked" {
+  follows = each(true, false)
+  with_server(() => {
+    (team, ids) = started_team(2_500, 4_000, [4_000, 4_000, 8_000])
+    _ = team.ask([ids[1]])
+    expect follow_checkpoint(team, ids) == 0
+    wait_until(march_at(2, 9))
+    _ = team.ask([ids[2]])
+    expect lags(team) == []
+
+    if follows { _ = follow_checkpoint(team, ids) }
+    wait_until(march_at(3, 9))
+    if follows { expect lags(team) == [] } else { expect lags(team) is [("translator", 1..=2_500)] }
+  })
+}
+
 // A new job for this team, which has only its manager on it so far.
 fn Team.empty_job(self, title: Str, due: Int = 12, zone: Str = "UTC") -> Team {
   job = json.object()
