@@ -318,7 +318,9 @@ fn job_with_days(seed: Int) -> Snapshot {
 // The passages in the order that the checkpoints follow. In another, one could reach its reviewer
 // after their last working day.
 fn planned_order(job: Snapshot) -> List<Int> {
-  pace.Plans(job).blocked_last.reversed().map(it => it.passage.to_int() else panic("it's an index"))
+  pace.Plans(job).blocked_last.reversed().map(it => {
+    job.works.find_where(work => work.id == it.passage) else panic("it's one of the job's")
+  })
 }
 
 fn do_todays_words(edit job: Snapshot) {
@@ -525,5 +527,78 @@ test "the words asked on any dates are those of the job's own checkpoints" {
       expected = if members.has(id) { target?.words else 0 } else { 0 }
       expect (asked.get(id)?.get(date) else 0) == expected
     }
+  }
+}
+
+// A small job with little time to spare, after a few questions, changes and days of uneven work.
+fn tight_job(seed: Int) -> Snapshot {
+  var job = samples.small_job(seed), rng = random.new(-seed)
+  if seed % 4 == 3 { set_some_days(edit job, edit rng) }
+  leave_spare_days(edit job, rng.below(5))
+  adjust.replan(edit job)
+  for _ in 0..rng.below(12) {
+    match rng.below(10) {
+      0..=2 => ask_about_one(edit job, edit rng)
+      3 | 4 => follow_a_day(edit job)
+      5 => job.now += 1h * rng.below(24)
+      6 => happen(edit job, :answered, edit rng)
+      7 => change_terms(edit job, edit rng)
+      else => happen(edit job, Event.all[rng.below(4)], edit rng)
+    }
+  }
+
+  job
+}
+
+type Kind = eventful | with_days | tight
+
+fn job_of(kind: Kind, seed: Int) -> Snapshot {
+  if kind is :tight { tight_job(seed) } else { drawn_job(seed, has_days: kind is :with_days) }
+}
+
+fn ask_about_one(edit job: Snapshot, edit rng: Rng) {
+  ask_about(edit job, "{rng.below(1_000_000_000)}", [rng.below(job.works.size)])
+}
+
+fn todays_targets(job: Snapshot) -> List<checkpoints.Target> {
+  checkpoints.upcoming(job, none, 1)[0].people
+}
+
+// Everyone does today's words in the order entered, as far as their capacity and ready words allow.
+fn follow_a_day(edit job: Snapshot) {
+  for target in todays_targets(job) {
+    report_words(edit job, target.id, min(target.words, target.capacity))
+  }
+
+  pass_to_next_close(edit job)
+}
+
+// No lag is larger than it was `before`, and none then grows faster than each day's capacity.
+fn expect_no_new_lags(take job: Snapshot, before: Snapshot) {
+  var most = lags(before)
+  for id, lag in lags(job) {
+    expect lag.0 <= lag_in(most, id).0 and lag.1 <= lag_in(most, id).1
+  }
+
+  for _ in 0..3 {
+    for target in todays_targets(job) {
+      was = lag_in(most, target.id)
+      most[target.id] = (was.0 + target.capacity, was.1 + target.capacity)
+    }
+
+    pass_to_next_close(edit job)
+    for id, lag in lags(job) {
+      expect lag.0 <= lag_in(most, id).0 + 1 and lag.1 <= lag_in(most, id).1 + 1
+    }
+  }
+}
+
+test "a question gives nobody a larger lag, however many are open" {
+  seed = each(0..200)
+  var job = job_of(each(Kind.all), seed), rng = random.new(seed)
+  for _ in 0..3 {
+    before = job
+    ask_about_one(edit job, edit rng)
+    expect_no_new_lags(job, before)
   }
 }

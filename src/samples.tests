@@ -64,7 +64,7 @@ pub fn ask(edit job: Snapshot, id: Str, about: [Int]) {
   for index in about { job.works[index].is_held = true }
   job.open_questions.push(OpenQuestion {
     id,
-    passages: about.map(index => "{index}"),
+    passages: about.map(index => job.works[index].id),
     asked_at: job.now,
   })
 }
@@ -98,6 +98,24 @@ pub fn shared_job(seed: Int) -> Snapshot {
     work.passage.translator = "translator {rng.below(2)}"
     work.passage.reviewer = "reviewer {rng.below(2)}"
   }
+
+  job.tempo = Tempo(job)
+  job
+}
+
+// The same team with a few passages, in round numbers. Their order matters more, and times tie.
+pub fn small_job(seed: Int) -> Snapshot {
+  var job = shared_job(seed), rng = random.new(seed)
+  for _, edit seat in job.seats {
+    seat = Seat { ..seat, daily_words: 500 * (2 + rng.below(7)) }
+  }
+
+  (translators, reviewers) = (1 + rng.below(2), 1 + rng.below(2))
+  job.works = List.filled_by(2 + rng.below(4), i => {
+    source = Source { words: SomeWords([500, 1_000, 2_000, 4_000, 6_000, 8_000][rng.below(6)]) }
+    people = ("translator {rng.below(translators)}", "reviewer {rng.below(reviewers)}")
+    Work { id: "{i}", passage: Passage("", source, people.0, people.1), is_held: false }
+  })
 
   job.tempo = Tempo(job)
   job
