@@ -29,6 +29,7 @@ None.
 16. A figure in `other_jobs` is the one that its job's own checkpoints give at that moment.
 17. No job is counted twice in `words_in_all_jobs`.
 18. Work on one job never changes another job's targets, lags, status or extension.
+19. No question gives anyone a new or larger lag.
 
 ## Other rules
 - A deadline is the close of work on its date, or on the last working day before it.
@@ -60,8 +61,8 @@ None.
   or more, and another of the orders fits, they switch to it.
 - A translator's target counts words in any of their passages, so a job can go late with nobody
   behind if they leave a reviewer waiting.
-- A question can raise a checkpoint, to clear other work before the answer's time, but it never raises
-  a lag. Rounding can move a lag by a word.
+- A question can raise a checkpoint, to clear other work before the answer's time, but those words
+  count against someone no faster than their capacity. Rounding can move a lag by a word.
 - Checkpoints are worked out from the work that's left, so later days can shift, and past ones aren't
   kept. Any shortfall is due today, or on the next day that its person works, even if that's beyond
   their capacity. Until that day, both of their totals are just the words that they've done.

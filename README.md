@@ -96,8 +96,9 @@ The **report** has:
   `is_overdue` once its `needed_by` is past, and `is_urgent` from one working day before that
 - `extension`: the working time that silence and added text have earned, and the deadline it gives
 
-An answer, a revision, a new passage, a handover or a translation reaching its reviewer gives nobody a
-new or larger lag, and the words that it brings count against someone no faster than their capacity.
+A question, an answer, a revision, a new passage, a handover or a translation reaching its reviewer
+gives nobody a new or larger lag, and the words that it brings count against someone no faster than
+their capacity.
 A client's change doesn't wipe someone's own lag, so long as they have that many words to work on. If
 a question hides it, the answer brings it back. Setting or clearing days leaves everyone's
 `below_target` as it was, and a lag stands still through a day off.

@@ -45,7 +45,7 @@ pub fn follow(edit job: Snapshot, before: Snapshot, change: Change) {
       and (load.due_in_order(job.time_now(), usual) < was.due_in_order(before.time_now(), usual)
         or (has_days and job.time_left() > before.time_left()))
     match change {
-      :question(id) => if not own.hide(job, load, usual, id) and own.tempo is none { continue }
+      :question(id) => own.hide(job, load, usual, id)
       :answer(id) => own.bring_back(job, load, was, id)
       :terms => if not is_relieved and not is_spared(job, load) { continue }
       :days => own.limit_today(job, load.member)

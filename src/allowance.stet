@@ -1,6 +1,6 @@
-// The most that a person can be called behind. The schedule doesn't know when words reached them,
-// so each change that brings words fixes a limit at the lag that they had. From then on it rises
-// with their capacity, and falls with the words that they do.
+// The most that a person can be called behind. The schedule doesn't know when words reached them
+// or were first asked of them, so each change fixes a limit at the lag that they had. From then on
+// it rises with their capacity, and falls with the words that they do.
 import ./calendar { WorkTime }
 import ./pace { Load, Tempo }
 import ./passage { Stage }
@@ -221,17 +221,16 @@ pub fn Allowance.keep_hidden(edit self, job: Snapshot, load: Load, usual: Tempo)
   if edit @hidden is some(hidden) { hidden.surplus = excess }
 }
 
-// Sets aside the part of the lag that this question hides. Returns false if it hides none.
-pub fn Allowance.hide(edit self, job: Snapshot, load: Load, usual: Tempo, question: Str) -> Bool {
+// Sets aside the part of the lag that this question hides.
+pub fn Allowance.hide(edit self, job: Snapshot, load: Load, usual: Tempo, question: Str) {
   lost = @limit.combine(due(job, load, usual), (had, has) => max(had - has, 0))
-  if lost == Standing {} { return false }
+  if lost == Standing {} { return }
 
   var hidden = @hidden else Hidden { lag: Standing {}, questions: Set() }
   hidden.lag = hidden.lag.combine(lost, (a, b) => a + b)
   hidden.questions.add(question)
   @hidden = hidden
   @limit = @limit.combine(lost, (a, b) => a - b)
-  true
 }
 
 // Brings back a lag that this question hid, as far as there are words to work on. The rest comes
