@@ -1106,6 +1106,50 @@ test "a second question doesn't put someone behind who did all that was asked" {
   })
 }
 
+// Each open question, and when its answer is needed, to the minute.
+fn answer_times(team: Team) -> List<(Text, Text)> {
+  report = team.report()
+  List.filled_by(report.int_at("answers_needed.size"), i => {
+    due = report.text_at("answers_needed.{i}.needed_by")
+    (report.text_at("answers_needed.{i}.question"), Text(due[5..16]))
+  })
+}
+
+test "a second question leaves the finish and the first answer's time, whichever is answered first" {
+  answered = each([0, 1], [1, 0])
+  with_server(() => {
+    (team, ids) = started_team(3_000, 2_000, [8_000, 4_000])
+    first = team.ask([ids[0]])
+    wait_until(march_at(2, 16))
+    expect team.translate(ids[1], 3_200).status() == 200
+    wait_until(march_at(3, 9))
+    expect outlook(team) == "on_track 03-11T16:28"
+    expect answer_times(team) == [(first, "03-04T11:40")]
+
+    second = team.ask([ids[1]])
+    power_loss()
+    start([])
+    expect outlook(team) == "on_track 03-11T16:28"
+    expect answer_times(team) == [(second, "03-04T09:32"), (first, "03-04T11:40")]
+    for index in answered {
+      expect team.answer([first, second][index]).status() == 200
+      expect outlook(team) == "on_track 03-11T16:28"
+    }
+  })
+}
+
+test "a second question doesn't make a job finish later before it has started" {
+  with_server(() => {
+    team = Team()
+    expect team.seat(team.translator, "translator", 2_000).status() == 200
+    (short, long) = (team.add_passage(4_000), team.add_passage(11_000))
+    _ = team.ask([short])
+    expect outlook(team) == "on_track 03-12T11:00"
+    _ = team.ask([long])
+    expect outlook(team) == "at_risk 03-12T11:00"  // Its answer is needed today.
+  })
+}
+
 // A new job for this team, which has only its manager on it so far.
 fn Team.empty_job(self, title: Str, due: Int = 12, zone: Str = "UTC") -> Team {
   job = json.object()
