@@ -602,3 +602,27 @@ test "a question gives nobody a larger lag, however many are open" {
     expect_no_new_lags(job, before)
   }
 }
+
+fn overdue(shown: Report) -> List<Text> {
+  shown.answers_needed.filter(it => it.is_overdue).map(it => it.question)
+}
+
+test "neither a question nor an answer makes a job finish later, or an answer overdue" {
+  seed = each(0..200)
+  var job = job_of(each(Kind.all), seed), rng = random.new(seed), was = Report(job)
+  for _ in 0..6 {
+    if rng.below(3) == 0 {
+      happen(edit job, :answered, edit rng)
+    } else {
+      ask_about_one(edit job, edit rng)
+    }
+
+    now = Report(job)
+    expect (now.earliest_finish else job.now) <= (was.earliest_finish else job.now)
+    if was.status is not :late {
+      expect now.status is not :late and overdue(now).all(id => overdue(was).has(id))
+    }
+
+    was = now
+  }
+}
