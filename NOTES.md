@@ -21,7 +21,8 @@ None.
    unless the job was changed, a report corrected, or a question asked or answered meanwhile.
 10. A passage's translator isn't its reviewer.
 11. Work that's already been translated is never subtracted from the extension.
-12. An answer never makes a job finish later.
+12. Neither asking a question nor answering it makes a job's earliest finish later. In a job that
+    isn't `late`, a question makes no earlier one's answer overdue.
 13. Nobody is asked for words on their day off, or runs up a lag during it.
 14. A job that isn't `late` can be finished by its deadline with nobody working beyond any day's
     capacity.

@@ -111,16 +111,17 @@ When a started job's passage is revised or deleted, the weighted words that were
 rounded down, are *discarded work*. `added_weighted_words` is the job's weighted words now, plus all
 its discarded work, less its weighted words at the start, and never below zero.
 
-Not every order of passages is searched. The finish is the earliest of three:
+Not every order of passages is searched. The finish is the earliest of four:
 1. The order entered.
-2. The order that the checkpoints follow. That's the order entered too, until an answer comes while
-   the third is shorter than both others. The job then keeps that order, with the answered passages
-   still last, and any new ones after them. A job with days also keeps its order when a change
-   would otherwise replace it with a longer one.
+2. The order that the checkpoints follow.
 3. That order, with the passages that are blocked now last.
+4. A *fallback*, which is the order that was shortest just before the last question or answer, or the
+   last change to the second. New passages come last in it. So neither a question nor an answer makes
+   the finish later.
 
-Answer times come from the third if it fits the deadline or is no longer than the second, and
-otherwise from the second. So an answer may be asked for sooner than the best order needs.
+Answer times come from the first that fits the deadline of the third, the second and the fourth, or
+else from the shortest of them. So an answer may be asked for sooner than the best order needs, and
+another question may bring its time forward, though not into the past unless the job is `late`.
 
 ## What's proved, and what isn't
 
@@ -153,7 +154,7 @@ Proved of reading a job:
   days, that goes by their *roster*, which is their capacity through working time. Review follows
   translation and ends by the deadline, and nobody has two translations or two reviews at once.
 - A job is `done` exactly when every word is reviewed. Otherwise it's `late` exactly when that
-  schedule would have had to begin already, in each of the three orders. If it's neither, it's
+  schedule would have had to begin already, in each of the four orders. If it's neither, it's
   `at_risk` exactly when the report lists someone as behind or an answer as urgent.
 - A listed answer is overdue exactly when its `needed_by` is past, and urgent exactly when that's past
   or at most one working day away.
@@ -176,7 +177,7 @@ Only tested:
 - The words and the team's capacity that a start records, that only a revision or a deletion adds
   discarded work, and an extension's `working_days`.
 - That the report puts each word in the right one of its four counts.
-- That the three orders are as described, and that a schedule is no longer than working in its order
+- That the four orders are as described, and that a schedule is no longer than working in its order
   takes. Another order may be shorter.
 - The daily targets beyond the bounds above: that they add up to the work that isn't blocked, and how
   it's spread.
@@ -186,8 +187,8 @@ Only tested:
   own checkpoints, and that work on one job leaves another's own figures alone.
 - When answers are needed, that meeting the checkpoints keeps those times, and that the report lists
   every open question.
-- The report's `earliest_finish`, that no answer makes it later, and that the checkpoints then meet
-  the deadline.
+- The report's `earliest_finish`, that no question or answer makes it later, and that the checkpoints
+  then meet the deadline.
 - That each route accepts a valid request, saves what was asked and sends what was worked out, and
   which passages show as held in their list. A plain model checks the words and the extension.
 - What each role may do, that no other reply gives a job away, and that data survives crashes and

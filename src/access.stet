@@ -117,6 +117,18 @@ pub fn Viewer.held(self, state: State) -> Set<Text> {
   ids
 }
 
+// Whether all of these passages are waiting for an answer. It reads no more questions than it must.
+pub fn Viewer.holds_all(self, state: State, ids: [Text]) -> Bool {
+  var free = Set.of(ids)
+  for key in state.questions.all_with_key(it => it.unanswered, @job_id()).keys() {
+    question = @open(state.questions.get(key) else panic("an index lists rows that exist"))
+    for id in question.passages { _ = free.swap_remove(id) }
+    if free.is_empty() { break }
+  }
+
+  free.is_empty()
+}
+
 pub fn Viewer.work(self, state: State, id: Str) -> Work {
   claim if succeeds { result.id == id and state.has_work(@job_id(), result) }
 
@@ -165,6 +177,7 @@ pub fn Viewer.snapshot(self, state: State, now: Moment) -> Snapshot {
     head_starts: state.head_starts.get(@job_id()).map(row => @open(row)) else Map(),
     settled_at: state.settled_at.get(@job_id()).map(row => @open(row)),
     places: state.places.get(@job_id()).map(row => @open(row)) else Map(),
+    fallback: state.fallbacks.get(@job_id()).map(row => @open(row)) else Map(),
     allowances: state.allowances.get(@job_id()).map(row => @open(row)) else Map(),
     seats,
     rosters,

@@ -20,7 +20,7 @@ pub fn follow(edit job: Snapshot, before: Snapshot, change: Change) {
   }
 
   old_plans = Plans(before)
-  if change is :answer(_) { job.places = order.kept_for_answer(before, old_plans) }
+  if change is :question(_) | :answer(_) { job.fallback = order.shortest(before, old_plans) }
   plans = plan_after(edit job, change)
   usual = job.tempo else return
   is_refitted = change.is_from_client() or change is :days
@@ -79,9 +79,10 @@ pub fn follow(edit job: Snapshot, before: Snapshot, change: Change) {
 }
 
 fn plan_after(edit job: Snapshot, change: Change) -> Plans {
-  if change is :days { return order.plan_around_days(edit job) }
-  if not change.is_from_client() { return Plans(job) }
-  if job.has_days() { order.plan_around_days(edit job) } else { order.plan_to_fit(edit job) }
+  if not change.is_from_client() and change is not :days { return Plans(job) }
+  order.choose(edit job)
+  has_days = job.has_days() or change is :days
+  if has_days { order.plan_around_days(edit job) } else { order.plan_to_fit(edit job) }
 }
 
 // A reviewer's tempo depends on their translators'.

@@ -62,12 +62,13 @@ pub fn adjust_plan(
 ) -> Snapshot {
   var job = viewer.snapshot(state, now)
   (head_starts, places, allowances) = (job.head_starts, job.places, job.allowances)
-  settled_at = job.settled_at
+  (settled_at, fallback) = (job.settled_at, job.fallback)
   alter(edit job)
 
   id = viewer.job_id()
   if job.head_starts != head_starts { state.head_starts.put(id, Private(id, job.head_starts)) }
   if job.places != places { state.places.put(id, Private(id, job.places)) }
+  if job.fallback != fallback { state.fallbacks.put(id, Private(id, job.fallback)) }
   if job.allowances != allowances { state.allowances.put(id, Private(id, job.allowances)) }
   if job.settled_at != settled_at { state.settled_at.put(id, Private(id, now)) }
   job

@@ -7,14 +7,27 @@ import ./snapshot { Snapshot }
 // and passages that have been added since come last.
 pub type Places = Map<Text, Int>
 
-// The order that a job has to keep if it's to finish no later once a question has been answered.
-pub fn kept_for_answer(job: Snapshot, plans: Plans) -> Places {
-  needed = time_needed(job, plans.blocked_last)
-  if needed < time_needed(job, plans.in_order) and needed < time_needed(job, pace.forecast(job)) {
-    return places_in(plans.blocked_last)
-  }
+// The order that a job has to fall back on, if it's to finish no later once a question has been
+// asked or answered. It's empty if the job needs none.
+pub fn shortest(job: Snapshot, plans: Plans) -> Places {
+  var best = soonest_of_all(job, plans)
 
-  if job.places.is_empty() { Places() } else { places_in(plans.in_order) }
+  // The forecast is always tried for the finish, but answer times need an order that fits too.
+  if schedule.length(best) > job.time_left() { best = sooner(job, best, pace.forecast(job)) }
+  is_usual = job.places.is_empty() and time_needed(job, plans.in_order) <= time_needed(job, best)
+  if is_usual { Places() } else { places_in(best) }
+}
+
+// Has the checkpoints follow the fallback, if that's the shortest order.
+pub fn choose(edit job: Snapshot) {
+  if job.fallback.is_empty() { return }
+  plans = Plans(job)
+  fallback = plans.fallback else return
+  others = sooner(job, soonest(job, plans), pace.forecast(job))
+  if time_needed(job, fallback) < time_needed(job, others) {
+    swap(edit job.places, edit job.fallback)
+    take_head_starts(edit job)
+  }
 }
 
 fn time_needed(job: Snapshot, bookings: [Booking]) -> Int {
@@ -63,7 +76,7 @@ pub fn plan_to_fit(edit job: Snapshot) -> Plans {
 // settled afresh. If that would finish later, it keeps the best order that it had.
 pub fn plan_around_days(edit job: Snapshot) -> Plans {
   best = soonest(job, Plans(job))
-  settle(edit job)
+  settle_afresh(edit job)
   settled = Plans(job)
   needed = min(time_needed(job, settled.in_order), time_needed(job, settled.blocked_last))
   if needed <= time_needed(job, best) { return settled }
@@ -72,13 +85,27 @@ pub fn plan_around_days(edit job: Snapshot) -> Plans {
   Plans(job)
 }
 
-fn soonest(job: Snapshot, take plans: Plans) -> List<Booking> {
-  is_in_order = time_needed(job, plans.in_order) <= time_needed(job, plans.blocked_last)
-  if is_in_order { plans.in_order } else { plans.blocked_last }
+fn sooner(job: Snapshot, take a: List<Booking>, take b: List<Booking>) -> List<Booking> {
+  if time_needed(job, a) <= time_needed(job, b) { a } else { b }
 }
 
-// Settles the order from the work that's left. One that was kept stays only if it's shorter.
+fn soonest(job: Snapshot, take plans: Plans) -> List<Booking> {
+  sooner(job, plans.in_order, plans.blocked_last)
+}
+
+fn soonest_of_all(job: Snapshot, plans: Plans) -> List<Booking> {
+  settled = soonest(job, plans)
+  if plans.fallback is some(fallback) { sooner(job, settled, fallback) } else { settled }
+}
+
+// Settles the order from the work that's left.
 pub fn settle(edit job: Snapshot) {
+  settle_afresh(edit job)
+  choose(edit job)
+}
+
+// An order that was kept is still followed only if it's shorter.
+fn settle_afresh(edit job: Snapshot) {
   take_head_starts(edit job)
   if job.places.is_empty() { return }
   if time_needed(job, pace.forecast(job)) <= time_needed(job, pace.if_settled_now(job)) {

@@ -1,6 +1,7 @@
 // Turns the schedule of a job's remaining work into what each person owes by a given time.
 import ./calendar { WorkTime }
 import ./extension
+import ./order { Places }
 import ./passage { Stage, Work }
 import ./roster { Roster }
 import ./schedule { Booking, Item, Lead, Slot, Task }
@@ -17,8 +18,13 @@ pub fn Tempo.new(job: Snapshot) -> Tempo {
 }
 
 // The job's schedule, if its order were settled now.
-pub fn if_settled_now(job: Snapshot) -> List<Booking> {
-  items = job.works.map(work => Item { ..item(job, work), place: job.place_of(work.id) })
+pub fn if_settled_now(job: Snapshot) -> List<Booking> { plan_in(job, job.places) }
+
+fn plan_in(job: Snapshot, places: Places) -> List<Booking> {
+  claim gets_done(job, result)
+
+  items =
+    job.works.map(work => Item { ..item(job, work), place: places.get(work.id) else places.size })
   schedule.plan(items, job.time_left())
 }
 
@@ -60,11 +66,13 @@ pub data Plans {
   in_order: List<Booking>,  // As if every question were answered now.
   blocked_last: List<Booking>,
   as_settled: List<Booking>,  // Like `in_order`, but as if nothing had been translated since.
+  fallback: List<Booking>?,   // In the job's fallback order instead, if it has one.
 }
 
 pub fn Plans.new(job: Snapshot) -> Plans {
   claim gets_done(job, result.in_order)
   claim gets_done(job, result.blocked_last)
+  claim if result.fallback is some(bookings) { gets_done(job, bookings) }
 
   Plans {
     in_order: settled_plan(job, job.works.map(work => settled_item(job, work, goes_last: false))),
@@ -72,6 +80,7 @@ pub fn Plans.new(job: Snapshot) -> Plans {
     as_settled: settled_plan(job, job.works.map(work => {
       Item { ..settled_item(job, work, goes_last: false), translation: settled_task(job, work) }
     })),
+    fallback: if job.fallback.is_empty() { none } else { plan_in(job, job.fallback) },
   }
 }
 
@@ -80,16 +89,19 @@ fn settled_plan(job: Snapshot, items: [Item]) -> List<Booking> {
   schedule.plan(items, job.clock.close_of(job.deadline) - job.clock.time_at(settled_at))
 }
 
-// The working time that the shorter schedule needs.
+// The working time that the shorter schedule in the settled order needs.
 pub fn Plans.length(self) -> Int {
   min(schedule.length(@in_order), schedule.length(@blocked_last))
 }
 
 // The schedule that answer times come from. Blocked passages wait until all other work is done,
-// unless that order would itself make the job late, or later.
+// unless that order would itself make the job late, or later. The fallback is a last resort.
 fn Plans.for_answers(self, time_left: Int) -> List<Booking> {
   can_wait = schedule.length(@blocked_last) <= max(time_left, schedule.length(@in_order))
-  if can_wait { @blocked_last } else { @in_order }
+  settled = if can_wait { @blocked_last } else { @in_order }
+  fallback = @fallback else return settled
+  can_stay = schedule.length(settled) <= max(time_left, schedule.length(fallback))
+  if can_stay { settled } else { fallback }
 }
 
 // The latest time at which work on each unfinished passage can resume.

@@ -62,18 +62,25 @@ pub fn Report.new(job: Snapshot) -> Report {
     (result.status is :late)
       == (pace.forecast(job).any(booking => booking.translation.start > job.time_left())
         and Plans(job).in_order.any(booking => booking.translation.start > job.time_left())
-        and Plans(job).blocked_last.any(booking => booking.translation.start > job.time_left()))
+        and Plans(job).blocked_last.any(booking => booking.translation.start > job.time_left())
+        and if Plans(job).fallback is some(bookings) {
+          bookings.any(booking => booking.translation.start > job.time_left())
+        })
   }
 
   (plans, forecast) = (Plans(job), pace.forecast(job))
   time_left = job.time_left()
-  needed = min(
+  var needed = min(
     schedule.time_needed(forecast, time_left),
     min(
       schedule.time_needed(plans.in_order, time_left),
       schedule.time_needed(plans.blocked_last, time_left),
     ),
   )
+  if plans.fallback is some(bookings) {
+    needed = min(needed, schedule.time_needed(bookings, time_left))
+  }
+
   is_finished = schedule.length(forecast) == 0
   proof pace.no_time_is_needed_once_done(job, forecast)
   behind = lags(job, plans)

@@ -28,6 +28,7 @@ pub fn started_job(due: Int, sizes: [SomeWords]) -> Snapshot {
     head_starts: Map(),
     settled_at: none,
     places: Map(),
+    fallback: Map(),
     allowances: Map(),
     seats: Map(),
     rosters: Map(),

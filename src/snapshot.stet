@@ -19,7 +19,8 @@ pub data Snapshot {
   tempo: Tempo?,
   head_starts: HeadStarts,
   settled_at: Moment?,  // When the head starts were taken.
-  places: Places,
+  places: Places,       // The order that the checkpoints follow.
+  fallback: Places,     // An earlier order, which may be shorter.
   allowances: Allowances,
   seats: Map<Text, Seat>,
   rosters: Rosters,

@@ -75,6 +75,7 @@ pub type State {
   pub head_starts: store.Table<Text, Private<HeadStarts>> = store.Table(),
   pub settled_at: store.Table<Text, Private<Moment>> = store.Table(),
   pub places: store.Table<Text, Private<Places>> = store.Table(),
+  pub fallbacks: store.Table<Text, Private<Places>> = store.Table(),
   pub allowances: store.Table<Text, Private<Allowances>> = store.Table(),
 }
 
@@ -113,6 +114,7 @@ pub fn State.remove_job(edit self, job: Str) {
     head_starts: _,
     settled_at: _,
     places: _,
+    fallbacks: _,
     allowances: _,
   } = self
 
@@ -120,6 +122,7 @@ pub fn State.remove_job(edit self, job: Str) {
   @head_starts.remove(job)
   @settled_at.remove(job)
   @places.remove(job)
+  @fallbacks.remove(job)
   @allowances.remove(job)
   _ = @seats.remove_range(:under(job))
   _ = @passages.remove_range(:under(job))
@@ -150,7 +153,17 @@ pub State is saved_state.Stored {
 
   fn rules(before: State, after: State, edit tx: Tx) {
     // A new table won't compile until it's listed here.
-    State { jobs, seats, passages, questions, head_starts, settled_at, places, allowances } = after
+    State {
+      jobs,
+      seats,
+      passages,
+      questions,
+      head_starts,
+      settled_at,
+      places,
+      fallbacks,
+      allowances,
+    } = after
 
     only_crew = jobs.all_changes(before.jobs, (job, _, _) => before.lets_in(tx.user_id, job))
       and seats.all_changes(before.seats, ((job, _), _, _) => before.lets_in(tx.user_id, job))
@@ -165,6 +178,7 @@ pub State is saved_state.Stored {
       )
       and settled_at.all_changes(before.settled_at, (job, _, _) => before.lets_in(tx.user_id, job))
       and places.all_changes(before.places, (job, _, _) => before.lets_in(tx.user_id, job))
+      and fallbacks.all_changes(before.fallbacks, (job, _, _) => before.lets_in(tx.user_id, job))
       and allowances.all_changes(before.allowances, (job, _, _) => before.lets_in(tx.user_id, job))
     kept_only_crew = tx.keeps_rule("only a job's people change it", only_crew)
     proved require kept_only_crew

@@ -35,6 +35,7 @@ fn add_job(edit state: State, id: Str) {
   state.head_starts.put(id, Private(id, pace.head_starts([])))
   state.settled_at.put(id, Private(id, Moment.epoch()))
   state.places.put(id, Private(id, Places()))
+  state.fallbacks.put(id, Private(id, Places()))
   state.allowances.put(id, Private(id, Allowances()))
 }
 
@@ -65,6 +66,7 @@ test "only a job's people change it" {
   expect broken_rule("bo", state => state.head_starts.remove("job")) == rule
   expect broken_rule("bo", state => state.settled_at.remove("job")) == rule
   expect broken_rule("bo", state => state.places.remove("job")) == rule
+  expect broken_rule("bo", state => state.fallbacks.remove("job")) == rule
   expect broken_rule("bo", state => state.allowances.remove("job")) == rule
   expect broken_rule("bo", state => add_passage(edit state, "job", "new")) == rule
   expect broken_rule("bo", state => add_question(edit state, "job", "new")) == rule
@@ -83,6 +85,7 @@ test "removing a job removes its rows, and no others" {
   expect state.jobs.all().keys() == ["ab"]
   expect state.head_starts.all().keys() == ["ab"]
   expect state.places.all().keys() == ["ab"]
+  expect state.fallbacks.all().keys() == ["ab"]
   expect state.allowances.all().keys() == ["ab"]
   expect state.seats.all().keys() == [("ab", "ann")]
   expect state.passages.all().keys() == [("ab", "first")]

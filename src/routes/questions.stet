@@ -52,7 +52,8 @@ fn ask(caller: SignedIn<Text>, request: Request, job: Str, new: NewQuestion) -> 
       "this job has no such passage",
     )
 
-    before = changes.if_started(state, viewer, tx.now)
+    // The order matters even before the start, but only if more passages are blocked.
+    before = if viewer.holds_all(state, passages) { none } else { viewer.snapshot(state, tx.now) }
     question_id = tx.new_id()
     question = Question { text, passages, asked_by: tx.user_id, asked_at: tx.now }
     state.questions.insert(viewer.key(question_id), Private(job, question))

@@ -35,8 +35,8 @@ fn list_checkpoints(
   database.read(request, state => {
     var snapshot = access.viewer_for(state, caller, job).snapshot(state, now)
 
-    // A job that hasn't started is shown with the tempos that its start would give its people.
-    if snapshot.tempo is none and snapshot.has_days() { adjust.replan(edit snapshot) }
+    // A job that hasn't started is shown with the order and the tempos that its start would give.
+    if snapshot.tempo is none { adjust.replan(edit snapshot) }
     var items = checkpoints.upcoming(snapshot, wanted.from, wanted.limit + 1)
     next = items.get(wanted.limit).map(checkpoint => "{checkpoint.date}")
     items.truncate(wanted.limit)
