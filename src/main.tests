@@ -1150,6 +1150,21 @@ test "a second question doesn't make a job finish later before it has started" {
   })
 }
 
+test "after a prompt answer, a team that follows its checkpoints ends on time" {
+  head_start = each(100, 0)
+  with_server(() => {
+    (team, ids) = started_team(3_000, 2_000, [8_000, 4_000])
+    expect team.translate(ids[0], head_start).status() == 200
+    expect team.answer(team.ask([ids[0]])).status() == 200
+    for date in [1, 2, 3, 4, 5, 8, 9, 10, 11, 12] {
+      if date > 1 { wait_until(march_at(date, 9)) }
+      expect follow_checkpoint(team, ids) == 0
+      wait_until(march_at(date, 17))
+      expect team.report().text_at("status") == if date < 12 { "on_track" } else { "done" }
+    }
+  })
+}
+
 // A new job for this team, which has only its manager on it so far.
 fn Team.empty_job(self, title: Str, due: Int = 12, zone: Str = "UTC") -> Team {
   job = json.object()
