@@ -10,6 +10,7 @@ import ./report { Report }
 import ./samples {
   answer, ask, leave_spare_days, march_at, shared_job, started_job, who_is_behind, work_a_day,
 }
+import ./schedule
 import ./snapshot { Snapshot }
 import ./roster
 
@@ -625,4 +626,19 @@ test "neither a question nor an answer makes a job finish later, or an answer ov
 
     was = now
   }
+}
+
+test "if the order entered fits at the last answer, a team that follows it is never late" {
+  seed = each(0..200)
+  var job = job_of(each(Kind.all), seed), rng = random.new(seed)
+  ask_about_one(edit job, edit rng)
+  for _ in 0..rng.below(3) { follow_a_day(edit job) }
+  while not job.open_questions.is_empty() { happen(edit job, :answered, edit rng) }
+  if schedule.length(pace.forecast(job)) > job.time_left() { return }
+  while job.time_left() > 0 {
+    follow_a_day(edit job)
+    expect Report(job).status is not :late
+  }
+
+  expect Report(job).status == :done
 }
