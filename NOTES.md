@@ -10,7 +10,7 @@ None.
    hour is earned twice.
 4. Changing a passage reopens that passage alone.
 5. If a job fits its deadline, a team that keeps to the schedule meets it, with nobody working beyond
-   their capacity.
+   their capacity. If the order entered fits when the last question is answered, that's its order.
 6. Nobody is called behind for words that they can't work on, or for time in which they couldn't work
    on them. A question never clears a lag of their own for good.
 7. Only a job's own people can see or change it. `other_jobs` never shows a job that the reader isn't
@@ -54,12 +54,13 @@ None.
   passage's translator or a translator's capacity changes. It goes by the translators' days. Setting
   days settles it too, and so does a client's change to a job with days, unless the job would then
   finish later, in which case it keeps the order that it had.
-- An order that was kept at an answer is fixed, for reviews too. Settling the order drops it,
-  unless it's still shorter.
-- The report doesn't show a kept order. Once nothing is blocked, its targets can be met in any order,
-  unless that brings a reviewer a passage after their last working day.
-- If after an answer, a revision or a new passage the checkpoints would miss the deadline by a minute
-  or more, and another of the orders fits, they switch to it.
+- An answer settles the order of reviews too, if the order entered fits and the checkpoints had
+  followed another, would miss the deadline, or had a translator working beyond an unfinished passage.
+  Once a job has a fallback order, so does anything else that spreads its work.
+- An order other than the one entered is fixed, for reviews too. Its targets can be met in any order,
+  unless that brings a reviewer a passage too late.
+- If the checkpoints would miss the deadline by a minute or more when the work is spread, and another
+  of the orders fits, they switch to it.
 - A translator's target counts words in any of their passages, so a job can go late with nobody
   behind if they leave a reviewer waiting.
 - A question can raise a checkpoint, to clear other work before the answer's time, but those words

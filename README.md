@@ -123,6 +123,17 @@ Answer times come from the first that fits the deadline of the third, the second
 else from the shortest of them. So an answer may be asked for sooner than the best order needs, and
 another question may bring its time forward, though not into the past unless the job is `late`.
 
+**The checkpoints follow the order entered whenever it fits** with any blocked passages last. That's
+decided at each answer, and whenever else the work is spread. So if the order entered fits when the
+last question is answered, a team that follows the checkpoints in that order finishes by the deadline,
+and is `late` at no close.
+
+**If only another order fits,** the checkpoints follow that one, and no reply shows it. It puts passages
+that were held up after those that weren't, so finish the others before you go back to an answered
+passage. Whoever does their day's words still isn't behind, and a job that isn't `late` can still be
+finished on time. But a team that works in the order entered can go `late` with nobody behind, so
+watch `status` and `earliest_finish`.
+
 ## What's proved, and what isn't
 
 The proofs trust sign-in and the store, and say nothing of a request that panics. Below, a passage is

@@ -80,7 +80,7 @@ pub fn follow(edit job: Snapshot, before: Snapshot, change: Change) {
 
 fn plan_after(edit job: Snapshot, change: Change) -> Plans {
   if not change.is_from_client() and change is not :days { return Plans(job) }
-  order.choose(edit job)
+  if change is :answer(_) or job.has_other_order() { order.choose(edit job) }
   has_days = job.has_days() or change is :days
   if has_days { order.plan_around_days(edit job) } else { order.plan_to_fit(edit job) }
 }

@@ -18,16 +18,40 @@ pub fn shortest(job: Snapshot, plans: Plans) -> Places {
   if is_usual { Places() } else { places_in(best) }
 }
 
-// Has the checkpoints follow the fallback, if that's the shortest order.
+// Chooses the order that the checkpoints follow. Nobody is shown it, so it's the order entered if
+// that fits with any blocked passages last. Otherwise it's the fallback, if that's the shortest.
 pub fn choose(edit job: Snapshot) {
-  if job.fallback.is_empty() { return }
   plans = Plans(job)
+  is_as_entered = job.places.is_empty() and not has_skipped_ahead(job)
+  if is_as_entered and schedule.length(plans.blocked_last) <= job.time_left() { return }
+
+  var entered = Snapshot { ..job, places: Places() }
+  take_head_starts(edit entered)
+  if schedule.length(pace.blocked_last(entered)) <= job.time_left() {
+    job = Snapshot { ..entered, fallback: places_in(soonest_of_all(job, plans)) }
+    return
+  }
+
   fallback = plans.fallback else return
   others = sooner(job, soonest(job, plans), pace.forecast(job))
   if time_needed(job, fallback) < time_needed(job, others) {
     swap(edit job.places, edit job.fallback)
     take_head_starts(edit job)
   }
+}
+
+// Whether a translator has worked beyond an unfinished passage since the order was settled. Those
+// words would count in place of the ones that their reviewer needs first.
+fn has_skipped_ahead(job: Snapshot) -> Bool {
+  var unfinished = Set<Text>()
+  for work in job.works {
+    text = work.passage
+    head_start = job.head_starts.get((work.id, text.revision)) else 0
+    if text.work_translated() > head_start and unfinished.has(text.translator) { return true }
+    if text.work_left(:translation) > 0 { unfinished.add(text.translator) }
+  }
+
+  false
 }
 
 fn time_needed(job: Snapshot, bookings: [Booking]) -> Int {
@@ -101,7 +125,7 @@ fn soonest_of_all(job: Snapshot, plans: Plans) -> List<Booking> {
 // Settles the order from the work that's left.
 pub fn settle(edit job: Snapshot) {
   settle_afresh(edit job)
-  choose(edit job)
+  if job.has_other_order() { choose(edit job) }
 }
 
 // An order that was kept is still followed only if it's shorter.

@@ -76,12 +76,18 @@ pub fn Plans.new(job: Snapshot) -> Plans {
 
   Plans {
     in_order: settled_plan(job, job.works.map(work => settled_item(job, work, goes_last: false))),
-    blocked_last: settled_plan(job, job.works.map(work => settled_item(job, work, work.is_held))),
+    blocked_last: blocked_last(job),
     as_settled: settled_plan(job, job.works.map(work => {
       Item { ..settled_item(job, work, goes_last: false), translation: settled_task(job, work) }
     })),
     fallback: if job.fallback.is_empty() { none } else { plan_in(job, job.fallback) },
   }
+}
+
+pub fn blocked_last(job: Snapshot) -> List<Booking> {
+  claim gets_done(job, result)
+
+  settled_plan(job, job.works.map(work => settled_item(job, work, work.is_held)))
 }
 
 fn settled_plan(job: Snapshot, items: [Item]) -> List<Booking> {

@@ -48,6 +48,9 @@ pub fn Snapshot.capacity_on(self, member: Str, date: Date) -> Int {
   seat.daily_words else panic("only a manager has no capacity")
 }
 
+// Whether it has any order besides the one entered.
+pub fn Snapshot.has_other_order(self) -> Bool { not @places.is_empty() or not @fallback.is_empty() }
+
 pub fn Snapshot.place_of(self, passage: Str) -> Int { @places.get(passage) else @places.size }
 
 // The weighted words that are done in this person's passages. It's none unless they're a translator
