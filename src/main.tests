@@ -1165,6 +1165,146 @@ test "after a prompt answer, a team that follows its checkpoints ends on time" {
   })
 }
 
+fn move_deadline(team: Team, date: Int) {
+  body = json.object().put("deadline", "{march(date)}").finish()
+  expect team.call("PATCH", "", body).status() == 200
+}
+
+test "an earlier deadline puts nobody behind, whether or not the job still fits" {
+  still_fits = each(true, false)
+  with_server(() => {
+    (team, ids) = fast_team([4_000; 5])
+    move_deadline(team, 26)
+    team.start()
+    wait_until(march_at(5, 16))
+    team.finish(ids[0], 4_000)
+    expect team.translate(ids[1], 1_400).status() == 200
+    wait_until(march_at(8, 9))
+    move_deadline(team, if still_fits { 17 } else { 12 })
+    expect lags(team) == []
+    if still_fits {
+      expect team.report().text_at("status") == "on_track"
+      expect daily_words(team).sum() == 14_600 and daily_words(team).all(it => it <= 2_500)
+    } else {
+      expect team.report().text_at("status") == "late"
+      expect column(team, 0, "minimum_total")[0] == 11_250
+      expect team.translate(ids[1], 3_900).status() == 200
+      wait_until(march_at(9, 9))
+      expect lags(team) == []
+    }
+  })
+}
+
+test "a later deadline spreads the work, even for someone who joins afterward" {
+  with_server(() => {
+    (team, ids) = started_team(2_500, 8_000, [4_000; 5])
+    move_deadline(team, 26)
+    expect daily_words(team)[0] == 1_063
+
+    una = join("una")
+    expect team.seat(una, "translator", 2_500).status() == 200
+    for id in ids { expect team.reassign(id, una).status() == 200 }
+    expect column(team, 2, "words")[0] == 1_063
+  })
+}
+
+test "a later deadline forgives no lag, and moving it back adds none" {
+  with_server(() => {
+    (team, _) = started_team(2_500, 8_000, [4_000; 5])
+    wait_until(march_at(2, 9))
+    expect lags(team) == [("translator", 2_125)]
+    move_deadline(team, 26)
+    power_loss()
+    start([])
+    expect lags(team) == [("translator", 2_125)]
+    move_deadline(team, 12)
+    expect lags(team) == [("translator", 2_125)] and daily_words(team)[0] is 2_126..=4_625
+    expect team.call("POST", "/replan").status() == 204 and lags(team) == []
+  })
+}
+
+test "a lag outlasts a holiday on the only day that has closed" {
+  with_server(() => {
+    (team, _) = started_team(2_500, 8_000, [4_000; 5])
+    wait_until(march_at(2, 9))
+    expect team.call("PATCH", "", `{"holidays":["2027-03-01"]}`).status() == 200
+    expect lags(team) == [("translator", 2_125)]
+  })
+}
+
+test "a slip that's undone at once leaves no lag, and the same words" {
+  slip = each("earlier", "later", "capacity", "holiday")
+  with_server(() => {
+    (team, ids) = started_team(2_500, 8_000, [4_000])
+    _ = team.add_passage(4_000)
+    expect team.translate(ids[0], 925).status() == 200
+    wait_until(march_at(2, 9))
+    for is_undone in [false, true] {
+      match slip {
+        "earlier" => move_deadline(team, if is_undone { 12 } else { 10 })
+        "later" => move_deadline(team, if is_undone { 12 } else { 19 })
+        "capacity" => {
+          words = if is_undone { 2_500 } else { 250 }
+          expect team.seat(team.translator, "translator", words).status() == 200
+        }
+        else => {
+          holidays = if is_undone { `{"holidays":[]}` } else { `{"holidays":["2027-03-11"]}` }
+          expect team.call("PATCH", "", holidays).status() == 200
+        }
+      }
+
+      expect lags(team) == []
+    }
+
+    expect daily_words(team)[0] == 925
+  })
+}
+
+test "a deleted passage puts nobody behind" {
+  with_server(() => {
+    ((team, ids), ann) = (fast_team([500, 4_000, 6_000]), join("ann"))
+    expect team.seat(team.translator, "translator", 2_000).status() == 200
+    expect team.seat(team.reviewer, "reviewer", 2_000).status() == 200
+    expect team.seat(ann, "translator", 1_250).status() == 200
+    expect team.reassign(ids[1], ann).status() == 200
+    team.start()
+    expect daily_words(team)[0] == 0 and column(team, 2, "words")[0] == 1_025
+    expect work_through(team, 0, [ids[1]], 1_025) == 0
+
+    wait_until(march_at(2, 9))
+    expect team.call("DELETE", "/passages/{ids[0]}").status() == 204
+    expect lags(team) == [] and team.report().text_at("status") == "on_track"
+    expect daily_words(team).all(it => it <= 2_000)
+  })
+}
+
+test "a deleted passage's words come off a lag" {
+  with_server(() => {
+    (team, ids) = started_team(2_500, 8_000, [1_000, 3_000, 4_000, 4_000, 4_000, 4_000])
+    wait_until(march_at(2, 9))
+    expect team.call("DELETE", "/passages/{ids[0]}").status() == 204
+    expect lags(team) == [("translator", 1_125)]
+  })
+}
+
+test "a question, a new deadline and a report that arrive together put nobody behind" {
+  with_server(() => {
+    (team, ids) = started_team(2_500, 4_000, [4_000, 4_000, 8_000])
+    _ = team.ask([ids[1]])
+    expect follow_checkpoint(team, ids) == 0
+    wait_until(march_at(2, 9))
+    simulate(only: [], () => {
+      _ = tasks.map_index(3, i => match i {
+        0 => _ = team.ask([ids[2]])
+        1 => move_deadline(team, 10)
+        else => expect team.translate(ids[0], 3_100).status() == 200
+      })
+    })
+
+    expect lags(team) == []
+  })
+}
+
 // A new job for this team, which has only its manager on it so far.
 fn Team.empty_job(self, title: Str, due: Int = 12, zone: Str = "UTC") -> Team {
   job = json.object()
