@@ -2,8 +2,10 @@
 import random { Rng }
 import time
 import ./allowance
+import ./calendar { Calendar, WorkClock }
 import ./checkpoints
 import ./crew { Seat }
+import ./order
 import ./pace { Tempo }
 import ./passage { Passage, SomeWords, Source, Stage, Work }
 import ./report { Report }
@@ -54,7 +56,7 @@ fn add_passage(edit job: Snapshot, edit rng: Rng) {
   source = Source { words: SomeWords(1 + rng.below(4_000)) }
   passage = Passage("", source, "translator {rng.below(2)}", "reviewer {rng.below(2)}")
   before = job
-  job.works.push(Work { id: "{job.works.size}", passage, is_held: false })
+  job.works.push(Work { id: "{job.works.size} of {source.words} words", passage, is_held: false })
   adjust.follow(edit job, before, :new_text)
 }
 
@@ -399,7 +401,10 @@ fn spread_around_days(seed: Int, occasion: Occasion) -> Snapshot? {
 }
 
 test "once work is spread, nobody is asked for more than a day's capacity and their own lag" {
-  job = spread_around_days(each(0..300), each(Occasion.all)) else return
+  expect_within_capacity(spread_around_days(each(0..300), each(Occasion.all)) else return)
+}
+
+fn expect_within_capacity(job: Snapshot) {
   var unpaid = lags(job)
   for checkpoint in checkpoints.upcoming(job, none, 199) {
     for target in checkpoint.people.filter(it => it.capacity > 0) {
@@ -544,6 +549,7 @@ fn tight_job(seed: Int) -> Snapshot {
       5 => job.now += 1h * rng.below(24)
       6 => happen(edit job, :answered, edit rng)
       7 => change_terms(edit job, edit rng)
+      8 => amend(edit job, Amendment.all[rng.below(4)], edit rng)
       else => happen(edit job, Event.all[rng.below(4)], edit rng)
     }
   }
@@ -640,5 +646,80 @@ test "if the order entered fits at the last answer, a team that follows it is ne
     expect Report(job).status is not :late
   }
 
+  expect Report(job).status == :done
+}
+
+type Amendment = deadline | holidays | capacity | deletion
+
+// A manager's change, which may be far too large. Holidays can be past, or today.
+fn amend(edit job: Snapshot, amendment: Amendment, edit rng: Rng) {
+  before = job
+  var has_new_translation_pace = false
+  match amendment {
+    :deadline =>
+      job.deadline = time.Date.from_day_number(job.deadline.day_number() + rng.below(30) - 12)
+    :holidays => {
+      holidays = List.filled_by(rng.below(5), _ => samples.march(1 + rng.below(1 + rng.below(31))))
+      job.clock = WorkClock(Calendar { holidays })
+    }
+    :capacity => if edit job.seats.get(before.seats.keys()[rng.below(4)]) is some(seat) {
+      seat = Seat { ..seat, daily_words: 250 * (1 + rng.below(24)) }
+      has_new_translation_pace = seat.role is :translator
+    }
+    :deletion => if job.works.size > 1 { _ = job.works.remove(rng.below(job.works.size)) }
+  }
+
+  job.rosters = roster.of_team(job.seats, job.clock, job.deadline)
+  if has_new_translation_pace { order.settle(edit job) }
+  adjust.follow(edit job, before, :terms)
+}
+
+test "new terms or a deletion give nobody a larger lag, and only a deletion a smaller one" {
+  seed = each(0..200)
+  var job = job_of(each(Kind.all), seed), rng = random.new(seed)
+  for _ in 0..3 {
+    (before, amendment) = (job, Amendment.all[rng.below(4)])
+    amend(edit job, amendment, edit rng)
+    expect_no_new_lags(job, before)
+    if amendment is not :deletion {
+      expect lags(job).map((_, lag) => lag.0) == lags(before).map((_, lag) => lag.0)
+    }
+  }
+}
+
+test "a lag that's hidden while the terms change comes back whole" {
+  // In eventful job 678, today is made a holiday after it has opened.
+  seed = each(List.filled_by(100, i => i) + [678])
+  var job = job_of(each(Kind.all), seed), rng = random.new(seed)
+  while not job.open_questions.is_empty() { answer(edit job) }
+  before = lags(job)
+  for _ in 0..2 { ask_about_some(edit job, edit rng) }
+  for _ in 0..2 { amend(edit job, Amendment.all[rng.below(3)], edit rng) }
+  while not job.open_questions.is_empty() { happen(edit job, :answered, edit rng) }
+  for id, lag in lags(job) { expect lag.0 == lag_in(before, id).0 }
+}
+
+// A job just after a manager's change. It's none if the job is then late.
+fn fits_once_amended(kind: Kind, seed: Int) -> Snapshot? {
+  var job = job_of(kind, seed), rng = random.new(seed)
+  amend(edit job, Amendment.all[rng.below(4)], edit rng)
+  if Report(job).status is :late { none } else { job }
+}
+
+test "if new terms fit, nobody is asked for more than they can do and their own lag" {
+  job = fits_once_amended(each(Kind.all), each(0..200)) else return
+  expect_within_capacity(job)
+  expect most_asked_too_soon(job) <= 1
+}
+
+test "if new terms fit, work doesn't pause, and a team that follows it ends on time" {
+  var job = fits_once_amended(each(Kind.all), each(0..200)) else return
+  if not job.open_questions.is_empty() or Report(job).status is :done { return }
+
+  // With days, the person who sets the pace may be off, or waiting for someone who is. Without
+  // them, they may have done today's words already.
+  soon = checkpoints.upcoming(job, none, 2)
+  expect job.has_days() or soon.any(day => day.people.any(it => it.words > 0))
+  while job.time_left() > 0 { do_todays_words(edit job) }
   expect Report(job).status == :done
 }
