@@ -30,7 +30,7 @@ None.
 16. A figure in `other_jobs` is the one that its job's own checkpoints give at that moment.
 17. No job is counted twice in `words_in_all_jobs`.
 18. Work on one job never changes another job's targets, lags, status or extension.
-19. No question gives anyone a new or larger lag.
+19. No question, and no change of deadline, holidays or capacity, gives anyone a new or larger lag.
 
 ## Other rules
 - A deadline is the close of work on its date, or on the last working day before it.
@@ -68,14 +68,19 @@ None.
 - Checkpoints are worked out from the work that's left, so later days can shift, and past ones aren't
   kept. Any shortfall is due today, or on the next day that its person works, even if that's beyond
   their capacity. Until that day, both of their totals are just the words that they've done.
-- Nobody is behind until a working day has closed since the start or the last replan. A replan wipes
-  hidden lags too.
+- Nobody is behind until a working day has closed since the start or the last replan. Making that day a
+  holiday afterward wipes no lag. A replan wipes hidden lags too.
 - After a client's change or a handover, and for a reviewer once a translation has reached them, a lag
-  is at most what it was then, plus what they could have done since and didn't. An earlier deadline or
-  a lower capacity can't raise it past that, and a replan starts the count again from zero.
+  is at most what it was then, plus what they could have done since and didn't. The same goes after a
+  question, a deletion or *new terms*, which are a new deadline, holidays or `daily_words`. A replan
+  starts the count again from zero.
 - A client's change slows only the people whose work no longer keeps the job's pace, and the reviewers
-  who wait for them. Someone who was ahead uses that up first. If the deadline then moves or work is
-  taken away, the job's own pace comes back before any lag shrinks.
+  who wait for them. Someone who was ahead uses that up first. If work is then taken away, the job's
+  own pace comes back before any lag shrinks.
+- New terms or a deletion spread all the work beyond each lag afresh, and settle the order as an answer
+  does. A deletion lowers a lag to what the work that's left would give.
+- Seating someone new changes nobody else's checkpoints. If the team's work has been spread more thinly
+  than at the start or the last replan, theirs is too.
 - The part of a day before a question that's still open at the close isn't owed, since blocked words
   can't be reported. The answer brings back only the lag that had been shown.
 - A handover brings no lag along. The new person's checkpoint still asks for the shortfall.
@@ -88,7 +93,6 @@ None.
   for them. Each day's words are in proportion to its capacity.
 - In a job with days, a lag is limited by capacity from the start, even if the job is late. A client's
   change or a change of days spreads its work afresh if the whole team is ahead.
-- No change of deadline, calendar or capacity raises someone's lag on their day off.
 - Setting days that alter no working day's capacity leaves the plan alone. A job that has only such
   dates counts as having no days.
 - Past dates count toward a person's 1,000, though they can't be cleared.

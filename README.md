@@ -91,21 +91,24 @@ The **report** has:
 - `earliest_finish`: at full capacity from now, if every question were answered
 - `words`: how many are waiting, blocked, translated and reviewed
 - `is_stalled`: whether all the work that's left is blocked
-- `behind`: who is short of their last checkpoint, worked out for the job as it now stands
+- `behind`: who is short of their last checkpoint
 - `answers_needed`: when the schedule needs each open question's answer, soonest first. One
   `is_overdue` once its `needed_by` is past, and `is_urgent` from one working day before that
 - `extension`: the working time that silence and added text have earned, and the deadline it gives
 
 A question, an answer, a revision, a new passage, a handover or a translation reaching its reviewer
 gives nobody a new or larger lag, and the words that it brings count against someone no faster than
-their capacity.
-A client's change doesn't wipe someone's own lag, so long as they have that many words to work on. If
-a question hides it, the answer brings it back. Setting or clearing days leaves everyone's
-`below_target` as it was, and a lag stands still through a day off.
+their capacity. A client's change doesn't wipe someone's own lag, so long as they have that many words
+to work on. If a question hides it, the answer brings it back.
 
-If the job still fits after an answer, a revision, a new passage or a change of days, the checkpoints
-spread the work over the days left, and ask nobody for more than a day's capacity plus their own lag.
-If it doesn't, it's `late`, and they show what the deadline demands.
+A change to the deadline, the holidays, or anyone's `daily_words` or days leaves everyone's
+`below_target` as it was, and raises no `below_minimum`. Deleting a passage can only lower them. From
+then on a lag grows no faster than each day's capacity, and stands still through a day off. So a later
+deadline forgives no lag, but a replan does.
+
+If the job still fits after one of those changes, an answer, a revision or a new passage, the
+checkpoints spread the work over the days left, and ask nobody for more than a day's capacity plus
+their own lag. If it doesn't, it's `late`, and they show what the deadline demands.
 
 When a started job's passage is revised or deleted, the weighted words that were translated in it,
 rounded down, are *discarded work*. `added_weighted_words` is the job's weighted words now, plus all

@@ -6,57 +6,62 @@ import ./snapshot { Snapshot }
 import ./supply
 
 // `new_text` is a revision or a new passage, and `handover` gives a passage to someone else.
-// `terms` is a change that brings nobody any words: to the calendar, the deadline or a seat, or a
-// deletion. `days` sets or clears someone's days.
-pub type Change = question(Text) | answer(Text) | new_text | handover | terms | days
+// `terms` changes the deadline, the holidays or someone's `daily_words`, and `days` sets or clears
+// their days. `seat` is a new person or role, which moves no work.
+pub type Change =
+  | question(Text)
+  | answer(Text)
+  | new_text
+  | deletion
+  | handover
+  | terms
+  | days
+  | seat
 
-fn Change.is_from_client(self) -> Bool { self is :answer(_) | :new_text }
+// Whether the work is spread over the days left after it.
+fn Change.is_refitted(self) -> Bool { self is not :question(_) | :handover | :seat }
+
+// Whether that's done afresh, whatever tempos people had.
+fn Change.resets_tempos(self) -> Bool { self is :deletion | :terms | :days }
 
 // `job` is the job just after the change.
 pub fn follow(edit job: Snapshot, before: Snapshot, change: Change) {
   job.allowances = allowance.carried_over(job, before)
-  if change is :terms and not job.has_days() and job.allowances.all((_, own) => own.tempo is none) {
-    return
-  }
+  if change is :seat { return welcome(edit job) }
 
   old_plans = Plans(before)
   if change is :question(_) | :answer(_) { job.fallback = order.shortest(before, old_plans) }
   plans = plan_after(edit job, change)
   usual = job.tempo else return
-  is_refitted = change.is_from_client() or change is :days
-  if is_refitted {
+  if change.is_refitted() {
     for _, edit own in job.allowances { own.skips_blocked = false }
   }
 
   loads = translators_first(job, plans)
+  by_member = Map.of(pace.loads(before, old_plans), load => (load.member, load))
+  old_loads = loads.map(load => by_member.get(load.member) else panic("only a seat adds a person"))
+  for i, load in loads {
+    hold_lag(edit job, load, before, old_loads[i], usual, change)
+  }
 
-  // The job's own tempo knows nothing of days, so even in a late job it could ask for too much.
-  has_days = job.has_days() or change is :days
-  can_spread = has_days or order.fits(job, plans.length())
-  base = if has_days and is_refitted { pace.tempo_with_days(job, loads, usual) } else { usual }
+  // The job's own tempo knows nothing of days or new terms, so even in a late job it could ask for
+  // too much.
+  is_outdated = job.has_days() or change.resets_tempos()
+  can_spread = is_outdated or order.fits(job, plans.length())
+  base = if is_outdated { base_tempo(job, loads, usual, change) } else { usual }
+  had_reviewer_waiting = job.allowances.any((_, own) => (own.kept else 0) > 0)
+  for i, load in loads {
+    was = old_loads[i]
+    var own = copy job.allowances.get(load.member) else panic("each lag has been held")
 
-  old_loads = Map.of(pace.loads(before, old_plans), load => (load.member, load))
-  for load in loads {
-    was = old_loads.get(load.member) else continue
-    var own = allowance.held_at(job, load, before, was, usual)
-
-    // Time that's given, or work that's taken away, first goes to restoring the job's own tempo.
+    // Work that's taken away first goes to restoring the job's own tempo.
     is_relieved = own.tempo is not none
-      and (load.due_in_order(job.time_now(), usual) < was.due_in_order(before.time_now(), usual)
-        or (has_days and job.time_left() > before.time_left()))
-    match change {
-      :question(id) => own.hide(job, load, usual, id)
-      :answer(id) => own.bring_back(job, load, was, id)
-      :terms => if not is_relieved and not is_spared(job, load) { continue }
-      :days => own.limit_today(job, load.member)
-      :new_text | :handover => own.lower_to_ready(load.ready)
-    }
-
-    if is_relieved or is_refitted {
+      and load.due_in_order(job.time_now(), usual) < was.due_in_order(before.time_now(), usual)
+    if is_relieved or change.is_refitted() {
       own.kept = none
-      if change is :days {
+      if change.resets_tempos() {
         own.tempo = base
-      } else if has_days {
+      } else if is_outdated {
         own.tempo = pace.roomier(job, own.tempo else usual, base)
       } else if is_relieved {
         own.tempo = none
@@ -65,36 +70,77 @@ pub fn follow(edit job: Snapshot, before: Snapshot, change: Change) {
       if can_spread { spread(edit own, job, load, usual) }
     }
 
-    if is_refitted {
+    if change.is_refitted() {
       own.tempo = load.tempo_that_keeps(own.limit.target_now, own.tempo else usual, job)
     }
 
-    if change is not :handover | :terms { own.keep_hidden(job, load, usual) }
+    if change is not :handover { own.keep_hidden(job, load, usual) }
     job.allowances[load.member] = own
   }
 
-  if has_days and change is not :question(_) {
+  if (is_outdated or had_reviewer_waiting) and change is not :question(_) {
     supply.hold_reviewers_back(edit job, plans, loads, usual)
   }
 }
 
 fn plan_after(edit job: Snapshot, change: Change) -> Plans {
-  if not change.is_from_client() and change is not :days { return Plans(job) }
-  if change is :answer(_) or job.has_other_order() { order.choose(edit job) }
+  if not change.is_refitted() { return Plans(job) }
+  if change is :answer(_) | :terms | :deletion or job.has_other_order() { order.choose(edit job) }
   has_days = job.has_days() or change is :days
   if has_days { order.plan_around_days(edit job) } else { order.plan_to_fit(edit job) }
+}
+
+// Limits this person's lag to what the change leaves of it.
+fn hold_lag(
+  edit job: Snapshot,
+  load: Load,
+  before: Snapshot,
+  was: Load,
+  usual: Tempo,
+  change: Change,
+) {
+  var own = allowance.held_at(job, load, before, was, usual)
+  match change {
+    :question(id) => own.hide(job, load, usual, id)
+    :answer(id) => own.bring_back(job, load, was, id)
+    :terms | :days | :seat => own.limit_today(job, load.member)
+    :new_text | :handover => own.lower_to_ready(load.ready)
+    :deletion => {
+      // The job's own tempo comes back, and the lag is then no more than what's left would give.
+      own.tempo = pace.roomier(job, own.tempo else usual, usual)
+      job.allowances[load.member] = own
+      own = allowance.held_at(job, load, job, load, usual)
+    }
+  }
+
+  job.allowances[load.member] = own
+}
+
+// The tempo that people's own are fitted from. New terms spread what's left beyond each lag, so
+// that one person's lag doesn't put off their colleagues' work.
+fn base_tempo(job: Snapshot, loads: [Load], usual: Tempo, change: Change) -> Tempo {
+  if not change.is_refitted() { return usual }
+  pace.thinnest(job, loads, usual, member => {
+    if change is :terms | :deletion { allowance.whole_lag(job, member) } else { 0 }
+  })
+}
+
+// If the whole team's work has been spread more thinly than the job's own tempo would, so is a new
+// person's. Otherwise their reviewer would be asked for words long before they were.
+fn welcome(edit job: Snapshot) {
+  usual = job.tempo else return
+  tempos = job.allowances.map((_, own) => own.tempo else usual)
+  tempo = tempos.max_by(each => each.stretch(job.time_left())) else return
+  if tempo.stretch(job.time_left()) >= usual.stretch(job.time_left()) { return }
+  for member in job.seats.keys().filter(id => not job.allowances.has(id)) {
+    done = job.done_by(member) else continue
+    job.allowances[member] = Allowance { set_at: job.now, done, limit: Standing {}, tempo }
+  }
 }
 
 // A reviewer's tempo depends on their translators'.
 fn translators_first(job: Snapshot, plans: Plans) -> List<Load> {
   pace.loads(job, plans).sorted_by(each => each.stage is :review)
-}
-
-// Whether new terms have to leave this person's lag no larger. Either it's their day off, or the
-// terms have just given someone's days an effect, as dropping a holiday can.
-fn is_spared(job: Snapshot, load: Load) -> Bool {
-  is_off = not load.can_work(job.last_close(), job.last_close() + job.clock.day_length)
-  is_off or (job.has_days() and not job.allowances.has(load.member))
 }
 
 // Puts off all that's due from this person but their own lag, over the days that are left.
@@ -124,7 +170,7 @@ pub fn replan(edit job: Snapshot) {
   // With days, everyone has a limit and a tempo of their own.
   plans = Plans(job)
   loads = translators_first(job, plans)
-  tempo = pace.tempo_with_days(job, loads, usual)
+  tempo = pace.thinnest(job, loads, usual, _ => 0)
   for load in loads {
     var own = Allowance { set_at: job.now, done: load.done, limit: Standing {}, tempo }
     spread(edit own, job, load, usual)

@@ -31,6 +31,7 @@ pub data Hidden { lag: Standing, questions: Set<Text>, is_answered: Bool = false
 // working faster than their capacity. `tempo` takes the place of the job's, for this person.
 // `kept` is the words that stay due, though that tempo was put back to wait for a translator. A
 // reviewer who `skips_blocked` isn't asked for other words in place of their blocked ones.
+// `has_had_close` is whether a working day had closed since the start or the last replan.
 pub data Allowance {
   set_at: Moment,
   done: Int,
@@ -39,6 +40,7 @@ pub data Allowance {
   tempo: Tempo? = none,
   kept: Int? = none,
   skips_blocked: Bool = false,
+  has_had_close: Bool = false,
 }
 
 // By member id. Someone who has none is held to the schedule alone.
@@ -46,6 +48,12 @@ pub type Allowances = Map<Text, Allowance>
 
 pub fn tempo_for(job: Snapshot, member: Str, usual: Tempo) -> Tempo {
   job.allowances.get(member)?.tempo else usual
+}
+
+// The lag that this person was last held at, with any that questions hide.
+pub fn whole_lag(job: Snapshot, member: Str) -> Int {
+  own = job.allowances.get(member) else return 0
+  max(own.limit.target_now, 0) + (own.hidden?.lag.target_now else 0)
 }
 
 // The further words that are due from this person, whatever their tempo asks.
@@ -71,12 +79,18 @@ pub fn shortfalls(job: Snapshot, load: Load, usual: Tempo) -> (Int, Int) {
   (below_target, min(below_target, min(minimum, max(limit.minimum, 0))))
 }
 
+// Whether a working day has closed since the job's tempo was set, even one that's now a holiday.
+pub fn has_had_close(job: Snapshot, usual: Tempo) -> Bool {
+  job.last_close() > job.clock.time_at(usual.set_at)
+    or job.allowances.any((_, own) => own.has_had_close)
+}
+
 // A tempo says nothing of the time before it was set. So until the next close, the job's gives no
 // lag, and a person's own gives the one that it began with.
 fn due_at_close(job: Snapshot, load: Load, usual: Tempo) -> (Int, Int) {
   claim 0 <= result.1 <= result.0
 
-  if job.last_close() <= job.clock.time_at(usual.set_at) { return (0, 0) }
+  if not has_had_close(job, usual) { return (0, 0) }
   tempo = tempo_for(job, load.member, usual)
   due_at(job, load, usual, max(job.last_close(), job.clock.time_at(tempo.set_at)))
 }
@@ -187,6 +201,7 @@ pub fn held_at(job: Snapshot, load: Load, before: Snapshot, was: Load, usual: Te
     else Allowance { set_at: job.now, done: load.done, limit: had }
   own.lower_to(had)
   own.limit_today(before, load.member)
+  own.has_had_close = has_had_close(before, usual)
 
   // A hidden lag can be made up with other words, or show again as a lag on those.
   excess = own.excess(before, was, usual)
@@ -210,8 +225,9 @@ pub fn Allowance.limit_today(edit self, job: Snapshot, member: Str) {
 fn Allowance.excess(self, job: Snapshot, load: Load, usual: Tempo) -> Int {
   whole = max(@limit.target, 0) + (@hidden?.lag.target else 0)
 
-  // The job's knows nothing of days.
-  tempo = if job.has_days() { @tempo else usual } else { usual }
+  // The job's knows nothing of days, or of time that new terms have given.
+  own = @tempo else usual
+  tempo = if job.has_days() { own } else { pace.roomier(job, own, usual) }
   max(whole - max(load.due_in_order(job.last_close(), tempo), @kept else 0), 0)
 }
 
@@ -242,6 +258,7 @@ pub fn Allowance.bring_back(edit self, job: Snapshot, load: Load, was: Load, que
     back = hidden.lag.combine(room, min)
     @limit = @limit.combine(back, (a, b) => a + b)
     @limit_today(job, load.member)
+    @limit.target_now = max(@limit.target_now, @limit.target)  // Today may now be a holiday.
     hidden.lag = hidden.lag.combine(back, (a, b) => a - b)
     hidden.is_answered = true
   }

@@ -671,7 +671,7 @@ fn amend(edit job: Snapshot, amendment: Amendment, edit rng: Rng) {
 
   job.rosters = roster.of_team(job.seats, job.clock, job.deadline)
   if has_new_translation_pace { order.settle(edit job) }
-  adjust.follow(edit job, before, :terms)
+  adjust.follow(edit job, before, if amendment is :deletion { :deletion } else { :terms })
 }
 
 test "new terms or a deletion give nobody a larger lag, and only a deletion a smaller one" {

@@ -133,6 +133,7 @@ fn settle_afresh(edit job: Snapshot) {
   take_head_starts(edit job)
   if job.places.is_empty() { return }
   if time_needed(job, pace.forecast(job)) <= time_needed(job, pace.if_settled_now(job)) {
+    if job.fallback.is_empty() { job.fallback = job.places }  // The change may yet be undone.
     job.places.clear()
   }
 }

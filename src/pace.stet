@@ -418,14 +418,14 @@ pub fn Load.tempo_that_keeps(self, words: Int, tempo: Tempo, job: Snapshot) -> T
   Tempo { ..fitted, needed: too_late - 1 }
 }
 
-// The tempo that people's own are fitted from, in a job with days. It's the job's, unless the work
-// that's left can be spread more thinly, as long days may allow.
-pub fn tempo_with_days(job: Snapshot, loads: [Load], usual: Tempo) -> Tempo {
+// The job's own tempo, unless the work that's left can be spread more thinly, as long days or a
+// later deadline may allow, with no more than each member's `lag` due now.
+pub fn thinnest(job: Snapshot, loads: [Load], usual: Tempo, lag: fn(Str) -> Int) -> Tempo {
   (now, fitted) = (job.time_now(), usual.as_of(job))
   if fitted.needed <= 0 or loads.all(each => each.left == 0) { return fitted }
 
   needed = first_lead(1, fitted.needed, lead => {
-    loads.all(each => each.due_in_order(now, Tempo { ..fitted, needed: lead }) == 0)
+    loads.all(each => each.due_in_order(now, Tempo { ..fitted, needed: lead }) <= lag(each.member))
   })
 
   Tempo { ..fitted, needed }

@@ -116,7 +116,7 @@ fn lags(job: Snapshot, plans: Plans) -> List<Lag> {
   claim every found in result { found.is_fair(job.works) }
 
   tempo = job.tempo else return []
-  if job.last_close() <= job.clock.time_at(tempo.set_at) { return [] }
+  if not allowance.has_had_close(job, tempo) { return [] }
 
   pace.loads(job, plans)
     .filter_map(load => lag(job, load, tempo))

@@ -1,5 +1,5 @@
 // Keeps a reviewer's targets behind their translators'. Sharing a tempo is enough for that only
-// while they work the same days.
+// while they work the same days, and no lag has brought the reviewer's forward.
 import ./allowance
 import ./pace { Load, Plans, Tempo }
 import ./schedule { Lead }
@@ -24,7 +24,7 @@ pub fn hold_reviewers_back(edit job: Snapshot, plans: Plans, loads: [Load], usua
     if needed <= current.stretch(job.time_left()) and not skips_blocked { continue }
 
     owed = load.owed_by(job.time_now(), current)
-    var own = copy job.allowances.get(load.member) else panic("with days, everyone has one")
+    var own = copy job.allowances.get(load.member) else panic("each lag has been held")
     own.keep_due(min(owed, load.ready))
     own.tempo = Tempo { set_at: job.now, needed, available: job.time_left() }
     if skips_blocked { own.skips_blocked = true }

@@ -120,7 +120,7 @@ fn delete(caller: SignedIn<Text>, request: Request, job: Str, id: Str) -> Respon
     before = changes.if_started(state, viewer, tx.now)
     changes.discard(edit state, viewer, viewer.work(state, id).passage)
     state.passages.remove(viewer.key(id))
-    changes.follow(edit state, viewer, before, :terms)
+    changes.follow(edit state, viewer, before, :deletion)
     http.empty(204)
   })
 }

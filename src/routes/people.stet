@@ -61,12 +61,13 @@ fn set_seat(
     seat = Seat { name: new.name, role: new.role, daily_words: new.daily_words, days }
     is_renaming = was is some(held) and held == Seat { ..seat, name: held.name }
     before = if is_renaming { none } else { changes.if_started(state, viewer, tx.now) }
-    moves_translations = was?.role == Role.translator and was?.daily_words != seat.daily_words
+    has_new_capacity = was?.daily_words is not none and was?.daily_words != seat.daily_words
+    moves_translations = has_new_capacity and was?.role == Role.translator
 
     state.seats.put(viewer.key(member), Private(job, seat))
     check_staffed(state, viewer)
     if moves_translations { changes.settle_order(edit state, viewer, tx.now) }
-    changes.follow(edit state, viewer, before, :terms)
+    changes.follow(edit state, viewer, before, if has_new_capacity { :terms } else { :seat })
     http.json_of(200, view(member, seat))
   })
 }
