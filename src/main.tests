@@ -1305,6 +1305,24 @@ test "a question, a new deadline and a report that arrive together put nobody be
   })
 }
 
+test "with a question open, a day's words count in either unblocked passage" {
+  // In the second job, a slow reviewer needs the first passage well before the last.
+  (reviews, sizes) = each((4_000, [500, 1_000, 8_000]), (1_250, [2_000, 4_000, 2_000]))
+  first = each(0, 2)
+  with_server(() => {
+    (team, ids) = started_team(2_000, reviews, sizes)
+    expect team.answer(team.ask([ids[0]])).status() == 200
+    _ = team.ask([ids[1]])
+    words = daily_words(team)[0]
+    expect words > 0 and work_through(team, 0, ids[first..], words) == 0
+    power_loss()
+    start([])
+    expect daily_words(team)[0] == 0
+    wait_until(march_at(1, 17))
+    expect lags(team) == []
+  })
+}
+
 // A new job for this team, which has only its manager on it so far.
 fn Team.empty_job(self, title: Str, due: Int = 12, zone: Str = "UTC") -> Team {
   job = json.object()
