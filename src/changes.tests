@@ -543,9 +543,15 @@ fn tight_job(seed: Int) -> Snapshot {
   leave_spare_days(edit job, rng.below(5))
   adjust.replan(edit job)
   for _ in 0..rng.below(12) {
-    match rng.below(10) {
+    match rng.below(11) {
       0..=2 => ask_about_one(edit job, edit rng)
       3 | 4 => follow_a_day(edit job)
+      9 => report_words_anywhere(
+        edit job,
+        job.seats.keys()[rng.below(4)],
+        rng.below(3_000),
+        edit rng,
+      )
       5 => job.now += 1h * rng.below(24)
       6 => happen(edit job, :answered, edit rng)
       7 => change_terms(edit job, edit rng)
@@ -723,3 +729,45 @@ test "if new terms fit, work doesn't pause, and a team that follows it ends on t
   while job.time_left() > 0 { do_todays_words(edit job) }
   expect Report(job).status == :done
 }
+
+fn report_words_anywhere(edit job: Snapshot, id: Str, words: Int, edit rng: Rng) {
+  var queue = List.filled_by(job.works.size, i => i)
+  rng.shuffle(edit queue)
+  report_words_in(edit job, queue, id, words)
+}
+
+test "a day's words count in any of that person's unblocked passages" {
+  seed = each(0..200)
+  var job = job_of(each(Kind.all), seed), rng = random.new(seed)
+  for _ in 0..4 {
+    asked = todays_targets(job)
+    for i, target in asked {
+      (words, done) = (todays_targets(job)[i].words, words_done(job, target.id))
+      report_words_anywhere(edit job, target.id, target.words, edit rng)
+      expect todays_targets(job)[i].words <= max(words - (words_done(job, target.id) - done), 0)
+    }
+
+    // A reviewer's words may not all have been ready.
+    pass_to_next_close(edit job)
+    that_evening = lags(job)
+    for target in asked.filter(it => it.capacity > 0) {
+      expect lag_in(that_evening, target.id).0 <= target.target_total - words_done(job, target.id)
+    }
+  }
+}
+
+test "a day's words count in any passage even if they're reported after the close" {
+  seed = each(0..200)
+  var job = job_of(each(Kind.all), seed), rng = random.new(seed)
+  asked = todays_targets(job).filter(it => it.capacity > 0)
+  pass_to_next_close(edit job)
+  for target in asked {
+    report_words_anywhere(edit job, target.id, target.words, edit rng)
+  }
+
+  for target in asked {
+    expect lag_in(lags(job), target.id).0 <= target.target_total - words_done(job, target.id)
+  }
+}
+
+fn words_done(job: Snapshot, id: Str) -> Int { job.done_by(id) else panic("they aren't a manager") }
