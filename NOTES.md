@@ -17,8 +17,9 @@ None.
    on, and `words_in_all_jobs` leaves it out too.
 8. What was agreed at a job's start never changes, and silence that's been counted is never taken
    back.
-9. Whoever does their checkpoint's words isn't behind that evening, whatever their colleagues do,
-   unless the job was changed, a report corrected, or a question asked or answered meanwhile.
+9. Whoever does their checkpoint's words, in any unblocked passages, isn't behind that evening,
+   whatever their colleagues do, unless the job was changed, a report corrected, or a question asked
+   or answered meanwhile.
 10. A passage's translator isn't its reviewer.
 11. Work that's already been translated is never subtracted from the extension.
 12. Neither asking a question nor answering it makes a job's earliest finish later. In a job that
@@ -61,8 +62,11 @@ None.
   unless that brings a reviewer a passage too late.
 - If the checkpoints would miss the deadline by a minute or more when the work is spread, and another
   of the orders fits, they switch to it.
-- A translator's target counts words in any of their passages, so a job can go late with nobody
-  behind if they leave a reviewer waiting.
+- A day's words count in any unblocked passage, so a job can go late with nobody behind if a translator
+  leaves a reviewer waiting. Words that the schedule needed first are asked for on their next working
+  day, and count against them no faster than their capacity.
+- Once someone has reported words, their totals for that day don't rise, unless the job is changed, a
+  question is asked or answered, or a colleague corrects a report downward.
 - A question can raise a checkpoint, to clear other work before the answer's time, but those words
   count against someone no faster than their capacity. Rounding can move a lag by a word.
 - Checkpoints are worked out from the work that's left, so later days can shift, and past ones aren't

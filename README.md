@@ -78,6 +78,7 @@ goes by the capacity on the dates when the work would be done, and the extension
 A **checkpoint** is the close of a working day. For each person it has that day's `capacity`, the
 `words` still to do that day, the `target_total` that keeps a steady pace, and the `minimum_total` that
 leaves no time spare. A day off asks for nothing, and any shortfall is due on the next day they work.
+A day's words count in any of that person's unblocked passages, whether or not a question is open.
 
 Each person's entry also lists their `other_jobs` that have started and ask them for words on that
 date, each in its own time zone. Those have the job's `id` and `title`, and the `words` from its own
@@ -196,7 +197,8 @@ Only tested:
 - The daily targets beyond the bounds above: that they add up to the work that isn't blocked, and how
   it's spread.
 - Who is listed as behind, and by how much. That includes all of what a change, a question, an answer
-  or a day off does to a lag. REVIEWS.md has cases where this goes wrong.
+  or a day off does to a lag, and that a day's words count in any passage. The fourth bug of each
+  review in REVIEWS.md is a case where a lag is still wrongly lost or hidden.
 - That `other_jobs` misses none of the reader's jobs, that each figure there is the one in that job's
   own checkpoints, and that work on one job leaves another's own figures alone.
 - When answers are needed, that meeting the checkpoints keeps those times, and that the report lists

@@ -179,6 +179,7 @@ pub fn Viewer.snapshot(self, state: State, now: Moment) -> Snapshot {
     places: state.places.get(@job_id()).map(row => @open(row)) else Map(),
     fallback: state.fallbacks.get(@job_id()).map(row => @open(row)) else Map(),
     allowances: state.allowances.get(@job_id()).map(row => @open(row)) else Map(),
+    day_totals: state.day_totals.get(@job_id()).map(row => @open(row)) else Map(),
     seats,
     rosters,
     works: @works(state),

@@ -1,7 +1,9 @@
 // How a job's plan follows a change to the job.
 import ./allowance { Allowance, Standing }
+import ./day_total
 import ./order
 import ./pace { Load, Plans, Tempo }
+import ./passage { Passage, Stage }
 import ./snapshot { Snapshot }
 import ./supply
 
@@ -27,8 +29,12 @@ fn Change.resets_tempos(self) -> Bool { self is :deletion | :terms | :days }
 // `job` is the job just after the change.
 pub fn follow(edit job: Snapshot, before: Snapshot, change: Change) {
   job.allowances = allowance.carried_over(job, before)
-  if change is :seat { return welcome(edit job) }
+  if change is :seat {
+    job.day_totals.retain((id, _) => job.seats.get(id)?.role == before.seats.get(id)?.role)
+    return welcome(edit job)
+  }
 
+  job.day_totals.clear()  // Each lag is about to be held, and today's words may change.
   old_plans = Plans(before)
   if change is :question(_) | :answer(_) { job.fallback = order.shortest(before, old_plans) }
   plans = plan_after(edit job, change)
@@ -159,12 +165,24 @@ fn spread(edit own: Allowance, job: Snapshot, load: Load, usual: Tempo) {
   if eased.stretch(job.time_left()) > current.stretch(job.time_left()) { own.tempo = eased }
 }
 
+// Call this before a passage's running total for a stage is set to `words`.
+pub fn prepare_report(edit job: Snapshot, text: Passage, stage: Stage, words: Int) {
+  usual = job.tempo else return
+  if words < text.words_done(stage) {
+    day_total.release_colleagues(edit job, text.person(stage))
+  } else if words > text.words_done(stage) {
+    day_total.fix(edit job, text.person(stage), usual)
+    if stage is :translation { allowance.limit_to_ready(edit job, text.reviewer) }
+  }
+}
+
 // Spreads the work that's left over the time that's left.
 pub fn replan(edit job: Snapshot) {
   order.settle(edit job)
   usual = Tempo(job)
   job.tempo = usual
   job.allowances = allowance.wiped(job)
+  job.day_totals.clear()
   if not job.has_days() { return }
 
   // With days, everyone has a limit and a tempo of their own.

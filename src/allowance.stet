@@ -2,6 +2,7 @@
 // or were first asked of them, so each change fixes a limit at the lag that they had. From then on
 // it rises with their capacity, and falls with the words that they do.
 import ./calendar { WorkTime }
+import ./day_total
 import ./pace { Load, Tempo }
 import ./passage { Stage }
 import ./snapshot { Snapshot }
@@ -95,8 +96,16 @@ fn due_at_close(job: Snapshot, load: Load, usual: Tempo) -> (Int, Int) {
   due_at(job, load, usual, max(job.last_close(), job.clock.time_at(tempo.set_at)))
 }
 
-// A person's own tempo was fitted to their lag, so all that it asks of them counts.
 fn due_at(job: Snapshot, load: Load, usual: Tempo, time: WorkTime) -> (Int, Int) {
+  claim 0 <= result.1 <= result.0
+
+  (scheduled, minimum) = scheduled_by(job, load, usual, time)
+  target = day_total.owed_of(job, load, scheduled, time)
+  (target, min(minimum, target))
+}
+
+// A person's own tempo was fitted to their lag, so all that it asks of them counts.
+fn scheduled_by(job: Snapshot, load: Load, usual: Tempo, time: WorkTime) -> (Int, Int) {
   claim 0 <= result.1 <= result.0
 
   tempo = job.allowances.get(load.member)?.tempo else return load.shortfalls_at(time, usual)
@@ -113,7 +122,7 @@ fn due(job: Snapshot, load: Load, usual: Tempo) -> Standing {
 
 // The words that someone can do between two times. It's counted from the start of a day, so that
 // rounding loses nothing however often a limit is brought up to date.
-fn capacity_between(job: Snapshot, member: Str, from: WorkTime, to: WorkTime) -> Int {
+pub fn capacity_between(job: Snapshot, member: Str, from: WorkTime, to: WorkTime) -> Int {
   if to <= from { return 0 }
   if job.rosters.get(member) is some(days) {
     deadline = job.clock.close_of(job.deadline)

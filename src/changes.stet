@@ -62,7 +62,7 @@ pub fn adjust_plan(
 ) -> Snapshot {
   var job = viewer.snapshot(state, now)
   (head_starts, places, allowances) = (job.head_starts, job.places, job.allowances)
-  (settled_at, fallback) = (job.settled_at, job.fallback)
+  (settled_at, fallback, day_totals) = (job.settled_at, job.fallback, job.day_totals)
   alter(edit job)
 
   id = viewer.job_id()
@@ -70,6 +70,7 @@ pub fn adjust_plan(
   if job.places != places { state.places.put(id, Private(id, job.places)) }
   if job.fallback != fallback { state.fallbacks.put(id, Private(id, job.fallback)) }
   if job.allowances != allowances { state.allowances.put(id, Private(id, job.allowances)) }
+  if job.day_totals != day_totals { state.day_totals.put(id, Private(id, job.day_totals)) }
   if job.settled_at != settled_at { state.settled_at.put(id, Private(id, now)) }
   job
 }

@@ -1,7 +1,6 @@
 // What a change to a job does to its report and its checkpoints, in drawn jobs.
 import random { Rng }
 import time
-import ./allowance
 import ./calendar { Calendar, WorkClock }
 import ./checkpoints
 import ./crew { Seat }
@@ -78,7 +77,7 @@ fn report_words_in(edit job: Snapshot, queue: [Int], id: Str, words: Int) {
       share = min(left, job.works[i].ready_for(id, stage))
       if share == 0 { continue }
       text = job.works[i].passage
-      if stage is :translation { allowance.limit_to_ready(edit job, text.reviewer) }
+      adjust.prepare_report(edit job, text, stage, text.words_done(stage) + share)
       job.works[i].record(stage, text.revision, text.words_done(stage) + share)
       left -= share
     }

@@ -4,6 +4,7 @@ import time { Date }
 import ./allowance
 import ./calendar { WorkTime }
 import ./crew { Role }
+import ./day_total
 import ./pace { Load, Plans, Tempo }
 import ./passage { Stage }
 import ./snapshot { Snapshot }
@@ -99,31 +100,49 @@ fn target_on(job: Snapshot, load: Load, usual: Tempo, date: Date, hours: Hours) 
     load,
     allowance.tempo_for(job, load.member, usual),
     allowance.kept_due(job, load),
+    day_total.left_today(job, load),
     job.capacity_on(load.member, date),
     hours,
   )
 }
 
-// When today opened, and when a checkpoint's day opens and closes.
-data Hours { today: WorkTime, opening: WorkTime, close: WorkTime }
+// When today opens and closes, and when a checkpoint's day does.
+data Hours { today: WorkTime, tonight: WorkTime, opening: WorkTime, close: WorkTime }
 
 fn Hours.new(job: Snapshot, today: Int, day: Int) -> Hours {
   length = job.clock.day_length
-  Hours { today: today * length, opening: day * length, close: (day + 1) * length }
+  Hours {
+    today: today * length,
+    tonight: (today + 1) * length,
+    opening: day * length,
+    close: (day + 1) * length,
+  }
 }
 
-fn Target.new(load: Load, tempo: Tempo, kept: Int, capacity: Int, hours: Hours) -> Target {
+fn Target.new(
+  load: Load,
+  tempo: Tempo,
+  kept: Int,
+  left_today: Size?,
+  capacity: Int,
+  hours: Hours,
+) -> Target {
   claim result.id == load.member and result.role == load.stage.role
   claim load.done <= result.minimum_total <= result.target_total
   claim result.capacity == capacity and (capacity > 0 or result.words == 0)
 
   // Nothing is due before the first day that they work, so any shortfall falls on that day.
   has_worked = load.can_work(hours.today, hours.opening)
-  earlier = if has_worked { max(load.target_by(hours.opening, tempo), kept) } else { 0 }
-  (target, minimum) = if capacity > 0 {
-    (max(load.target_by(hours.close, tempo), kept), load.minimum_by(hours.close))
+  (earlier, earlier_minimum) = if has_worked {
+    due_by(load, tempo, kept, left_today, hours, hours.opening)
   } else {
-    (earlier, if has_worked { load.minimum_by(hours.opening) } else { 0 })
+    (0, 0)
+  }
+
+  (target, minimum) = if capacity > 0 {
+    due_by(load, tempo, kept, left_today, hours, hours.close)
+  } else {
+    (earlier, earlier_minimum)
   }
 
   Target {
@@ -135,6 +154,27 @@ fn Target.new(load: Load, tempo: Tempo, kept: Int, capacity: Int, hours: Hours) 
     target_total: load.done + target,
     minimum_total: load.done + minimum,
   }
+}
+
+// The further words that the target and the minimum need by this time. Any beyond those that are
+// left of today's wait for the next day that's worked.
+fn due_by(
+  load: Load,
+  tempo: Tempo,
+  kept: Int,
+  left_today: Size?,
+  hours: Hours,
+  time: WorkTime,
+) -> (Int, Int) {
+  claim 0 <= result.1 <= result.0
+
+  minimum = load.minimum_by(time)
+  target = max(max(load.owed_by(time, tempo), minimum), kept)
+  if left_today is some(most) and not load.can_work(hours.tonight, time) {
+    return (min(target, most), min(minimum, most))
+  }
+
+  (target, minimum)
 }
 
 // Neither total is less than the words that are done, and whoever meets the target meets the

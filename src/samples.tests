@@ -30,6 +30,7 @@ pub fn started_job(due: Int, sizes: [SomeWords]) -> Snapshot {
     places: Map(),
     fallback: Map(),
     allowances: Map(),
+    day_totals: Map(),
     seats: Map(),
     rosters: Map(),
     works: [],

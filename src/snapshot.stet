@@ -3,6 +3,7 @@ import time { Date }
 import ./allowance { Allowances }
 import ./calendar { WorkClock, WorkTime }
 import ./crew { Seat }
+import ./day_total { DayTotals }
 import ./extension { Baseline }
 import ./order { Places }
 import ./pace { HeadStarts, Tempo }
@@ -22,6 +23,7 @@ pub data Snapshot {
   places: Places,       // The order that the checkpoints follow.
   fallback: Places,     // An earlier order, which may be shorter.
   allowances: Allowances,
+  day_totals: DayTotals,
   seats: Map<Text, Seat>,
   rosters: Rosters,
   works: List<Work>,
@@ -71,3 +73,5 @@ pub fn Snapshot.done_by(self, member: Str) -> Int? {
 pub fn Snapshot.last_close(self) -> WorkTime {
   @clock.time_at(@now) / @clock.day_length * @clock.day_length
 }
+
+pub fn Snapshot.next_close(self) -> WorkTime { @last_close() + @clock.day_length }

@@ -8,6 +8,7 @@ import server/store
 import ./allowance { Allowances }
 import ./calendar { Calendar, WorkClock }
 import ./crew { Seat }
+import ./day_total { DayTotals }
 import ./extension { Baseline, Silence }
 import ./order { Places }
 import ./pace { HeadStarts, Tempo }
@@ -77,6 +78,7 @@ pub type State {
   pub places: store.Table<Text, Private<Places>> = store.Table(),
   pub fallbacks: store.Table<Text, Private<Places>> = store.Table(),
   pub allowances: store.Table<Text, Private<Allowances>> = store.Table(),
+  pub day_totals: store.Table<Text, Private<DayTotals>> = store.Table(),
 }
 
 pub State is store.Tables
@@ -116,6 +118,7 @@ pub fn State.remove_job(edit self, job: Str) {
     places: _,
     fallbacks: _,
     allowances: _,
+    day_totals: _,
   } = self
 
   @jobs.remove(job)
@@ -124,6 +127,7 @@ pub fn State.remove_job(edit self, job: Str) {
   @places.remove(job)
   @fallbacks.remove(job)
   @allowances.remove(job)
+  @day_totals.remove(job)
   _ = @seats.remove_range(:under(job))
   _ = @passages.remove_range(:under(job))
   _ = @questions.remove_range(:under(job))
@@ -163,6 +167,7 @@ pub State is saved_state.Stored {
       places,
       fallbacks,
       allowances,
+      day_totals,
     } = after
 
     only_crew = jobs.all_changes(before.jobs, (job, _, _) => before.lets_in(tx.user_id, job))
@@ -180,6 +185,7 @@ pub State is saved_state.Stored {
       and places.all_changes(before.places, (job, _, _) => before.lets_in(tx.user_id, job))
       and fallbacks.all_changes(before.fallbacks, (job, _, _) => before.lets_in(tx.user_id, job))
       and allowances.all_changes(before.allowances, (job, _, _) => before.lets_in(tx.user_id, job))
+      and day_totals.all_changes(before.day_totals, (job, _, _) => before.lets_in(tx.user_id, job))
     kept_only_crew = tx.keeps_rule("only a job's people change it", only_crew)
     proved require kept_only_crew
 

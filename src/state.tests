@@ -37,6 +37,7 @@ fn add_job(edit state: State, id: Str) {
   state.places.put(id, Private(id, Places()))
   state.fallbacks.put(id, Private(id, Places()))
   state.allowances.put(id, Private(id, Allowances()))
+  state.day_totals.put(id, Private(id, DayTotals()))
 }
 
 fn add_question(edit state: State, job: Str, id: Str) {
@@ -68,6 +69,7 @@ test "only a job's people change it" {
   expect broken_rule("bo", state => state.places.remove("job")) == rule
   expect broken_rule("bo", state => state.fallbacks.remove("job")) == rule
   expect broken_rule("bo", state => state.allowances.remove("job")) == rule
+  expect broken_rule("bo", state => state.day_totals.remove("job")) == rule
   expect broken_rule("bo", state => add_passage(edit state, "job", "new")) == rule
   expect broken_rule("bo", state => add_question(edit state, "job", "new")) == rule
 }
@@ -87,6 +89,7 @@ test "removing a job removes its rows, and no others" {
   expect state.places.all().keys() == ["ab"]
   expect state.fallbacks.all().keys() == ["ab"]
   expect state.allowances.all().keys() == ["ab"]
+  expect state.day_totals.all().keys() == ["ab"]
   expect state.seats.all().keys() == [("ab", "ann")]
   expect state.passages.all().keys() == [("ab", "first")]
   expect state.questions.all().keys() == [("ab", "why")]

@@ -5,7 +5,7 @@ import server/http { Created, Reply, Request, Response, SignedIn }
 import server/private_rows { Private }
 import server/verbs { Verbs }
 import ../access { Viewer }
-import ../allowance
+import ../adjust
 import ../changes
 import ../passage { Passage, Refusal, Source, Stage, Tally, Words, Work }
 import ../state { database, opened, State, Title }
@@ -199,15 +199,14 @@ fn report(
 ) -> Response {
   var work = viewer.work(state, id)
   viewer.permit_report(work, stage)
-  translated = work.passage.translated
+  was = work.passage
   work.record(stage, progress.revision, progress.words) catch refusal { fail explain(refusal) }
-  if work.passage.translated > translated and viewer.job(state).tempo is not none {
-    reviewer = work.passage.reviewer
+  if viewer.job(state).tempo is not none {
     _ = changes.adjust_plan(
       edit state,
       viewer,
       now,
-      job => allowance.limit_to_ready(edit job, reviewer),
+      job => adjust.prepare_report(edit job, was, stage, progress.words),
     )
   }
 
