@@ -1,5 +1,6 @@
 // How a job's plan follows a change to the job.
 import ./allowance { Allowance, Standing }
+import ./calendar { WorkTime }
 import ./day_total
 import ./order
 import ./pace { Load, Plans, Tempo }
@@ -73,7 +74,10 @@ pub fn follow(edit job: Snapshot, before: Snapshot, change: Change) {
         own.tempo = none
       }
 
-      if can_spread { spread(edit own, job, load, usual) }
+      // Otherwise even a later deadline could ask for more today.
+      is_done_today = change is :terms | :deletion and day_total.left_today(before, was) == 0
+      from = if is_done_today { job.next_close() } else { job.time_now() }
+      if can_spread { spread(edit own, job, load, usual, from) }
     }
 
     if change.is_refitted() {
@@ -149,8 +153,8 @@ fn translators_first(job: Snapshot, plans: Plans) -> List<Load> {
   pace.loads(job, plans).sorted_by(each => each.stage is :review)
 }
 
-// Puts off all that's due from this person but their own lag, over the days that are left.
-fn spread(edit own: Allowance, job: Snapshot, load: Load, usual: Tempo) {
+// Puts off all that's due from this person but their own lag, over the time after `from`.
+fn spread(edit own: Allowance, job: Snapshot, load: Load, usual: Tempo, from: WorkTime) {
   own.drop_credit()
 
   // A reviewer isn't asked to get ahead of their translators.
@@ -161,7 +165,7 @@ fn spread(edit own: Allowance, job: Snapshot, load: Load, usual: Tempo) {
 
   tempos = [current] + awaited.map(work => allowance.tempo_for(job, work.passage.translator, usual))
   latest = tempos.max_by(tempo => tempo.stretch(job.time_left())) else panic("it has their own")
-  eased = load.tempo_that_asks(own.limit.target_now, latest, job)
+  eased = load.tempo_that_asks(own.limit.target_now, from, latest, job)
   if eased.stretch(job.time_left()) > current.stretch(job.time_left()) { own.tempo = eased }
 }
 
@@ -191,7 +195,7 @@ pub fn replan(edit job: Snapshot) {
   tempo = pace.thinnest(job, loads, usual, _ => 0)
   for load in loads {
     var own = Allowance { set_at: job.now, done: load.done, limit: Standing {}, tempo }
-    spread(edit own, job, load, usual)
+    spread(edit own, job, load, usual, job.time_now())
     job.allowances[load.member] = own
   }
 

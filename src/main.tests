@@ -1323,6 +1323,21 @@ test "with a question open, a day's words count in either unblocked passage" {
   })
 }
 
+test "a deadline that still fits asks no more that day of someone who has done their words" {
+  deadline = each(19, 31)
+  with_server(() => {
+    (team, ids) = fast_team([4_000; 5])
+    move_deadline(team, 26)
+    team.start()
+    wait_until(march_at(1, 13))
+    expect follow_checkpoint(team, ids) == 0
+    move_deadline(team, deadline)
+    expect daily_words(team)[..2] is [0, 1..=2_500]
+    wait_until(march_at(1, 17))
+    expect lags(team) == []
+  })
+}
+
 // A new job for this team, which has only its manager on it so far.
 fn Team.empty_job(self, title: Str, due: Int = 12, zone: Str = "UTC") -> Team {
   job = json.object()

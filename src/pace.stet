@@ -392,13 +392,19 @@ pub fn Load.times_due(self, unblocked: [Slot], tempo: Tempo, job: Snapshot) -> L
 }
 
 // This tempo as of now, put back as far as it must be, or can be, for only this many words to be
-// due.
-pub fn Load.tempo_that_asks(self, words: Int, tempo: Tempo, job: Snapshot) -> Tempo {
-  (now, fitted) = (job.time_now(), tempo.as_of(job))
-  if @owed_by(now, tempo) <= words { return Tempo { ..tempo, set_at: job.now } }
+// due by `time`.
+pub fn Load.tempo_that_asks(
+  self,
+  words: Int,
+  time: WorkTime,
+  tempo: Tempo,
+  job: Snapshot,
+) -> Tempo {
+  if @owed_by(time, tempo) <= words { return Tempo { ..tempo, set_at: job.now } }
 
+  fitted = tempo.as_of(job)
   needed = first_lead(fitted.needed, fitted.available, lead => {
-    @owed_by(now, Tempo { ..fitted, needed: lead }) <= words
+    @owed_by(time, Tempo { ..fitted, needed: lead }) <= words
   })
 
   Tempo { ..fitted, needed }
