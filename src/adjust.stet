@@ -4,7 +4,7 @@ import ./calendar { WorkTime }
 import ./day_total
 import ./order
 import ./pace { Load, Plans, Tempo }
-import ./passage { Passage, Stage }
+import ./passage { Stage, Work }
 import ./snapshot { Snapshot }
 import ./supply
 
@@ -170,12 +170,18 @@ fn spread(edit own: Allowance, job: Snapshot, load: Load, usual: Tempo, from: Wo
 }
 
 // Call this before a passage's running total for a stage is set to `words`.
-pub fn prepare_report(edit job: Snapshot, text: Passage, stage: Stage, words: Int) {
+pub fn prepare_report(edit job: Snapshot, work: Work, stage: Stage, words: Int) {
   usual = job.tempo else return
+  text = work.passage
   if words < text.words_done(stage) {
     day_total.release_colleagues(edit job, text.person(stage))
   } else if words > text.words_done(stage) {
-    day_total.fix(edit job, text.person(stage), usual)
+    // Fixing a total schedules the whole job, and words in their turn can't call for a lower one.
+    member = text.person(stage)
+    if day_total.fixed_today(job, member) is none or not order.is_in_turn(job, work, stage) {
+      day_total.fix(edit job, member, usual)
+    }
+
     if stage is :translation { allowance.limit_to_ready(edit job, text.reviewer) }
   }
 }

@@ -77,7 +77,7 @@ fn report_words_in(edit job: Snapshot, queue: [Int], id: Str, words: Int) {
       share = min(left, job.works[i].ready_for(id, stage))
       if share == 0 { continue }
       text = job.works[i].passage
-      adjust.prepare_report(edit job, text, stage, text.words_done(stage) + share)
+      adjust.prepare_report(edit job, job.works[i], stage, text.words_done(stage) + share)
       job.works[i].record(stage, text.revision, text.words_done(stage) + share)
       left -= share
     }

@@ -1,6 +1,6 @@
 // Makes a day's words count in any passage. The schedule goes by which passages are left, so words
-// that are done out of its order may not lower what it asks. Each report of progress therefore
-// first fixes the total that today's checkpoint asks of its person.
+// that are done out of its order may not lower what it asks. A report of progress therefore first
+// fixes the total that today's checkpoint asks of its person.
 import ./allowance
 import ./calendar { WorkTime }
 import ./pace { Load, Plans, Tempo }
@@ -38,7 +38,7 @@ pub fn release_colleagues(edit job: Snapshot, member: Str) {
   }
 }
 
-fn fixed_today(job: Snapshot, member: Str) -> Int? {
+pub fn fixed_today(job: Snapshot, member: Str) -> Int? {
   total = try job.day_totals.get(member)
   if total.close == job.next_close() { total.at_close } else { none }
 }

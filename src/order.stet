@@ -1,5 +1,6 @@
 // Which order of passages a job's schedule keeps. Only a few are tried.
 import ./pace { Plans }
+import ./passage { Stage, Work }
 import ./schedule { Booking }
 import ./snapshot { Snapshot }
 
@@ -52,6 +53,15 @@ fn has_skipped_ahead(job: Snapshot) -> Bool {
   }
 
   false
+}
+
+// Whether this is sure to be work that every schedule of the job would have its person do next.
+pub fn is_in_turn(job: Snapshot, work: Work, stage: Stage) -> Bool {
+  if job.has_other_order() or not job.open_questions.is_empty() { return false }
+  if stage is :review { return true }  // A reviewer's tasks have no gaps between them.
+
+  next = job.works.first_where(each => each.ready_for(work.passage.translator, stage) > 0)
+  next?.id == work.id and not has_skipped_ahead(job)
 }
 
 fn time_needed(job: Snapshot, bookings: [Booking]) -> Int {

@@ -199,7 +199,7 @@ fn report(
 ) -> Response {
   var work = viewer.work(state, id)
   viewer.permit_report(work, stage)
-  was = work.passage
+  was = work
   work.record(stage, progress.revision, progress.words) catch refusal { fail explain(refusal) }
   if viewer.job(state).tempo is not none {
     _ = changes.adjust_plan(
