@@ -82,7 +82,8 @@ None.
   who wait for them. Someone who was ahead uses that up first. If work is then taken away, the job's
   own pace comes back before any lag shrinks.
 - New terms or a deletion spread all the work beyond each lag afresh, and settle the order as an answer
-  does. A deletion lowers a lag to what the work that's left would give.
+  does. Someone who has reported that day's words is asked for more only if the deadline needs it.
+- A deletion lowers a lag to what the work that's left would give.
 - Seating someone new changes nobody else's checkpoints. If the team's work has been spread more thinly
   than at the start or the last replan, theirs is too.
 - The part of a day before a question that's still open at the close isn't owed, since blocked words

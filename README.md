@@ -132,11 +132,11 @@ decided at each answer, and whenever else the work is spread. So if the order en
 last question is answered, a team that follows the checkpoints in that order finishes by the deadline,
 and is `late` at no close.
 
-**If only another order fits,** the checkpoints follow that one, and no reply shows it. It puts passages
-that were held up after those that weren't, so finish the others before you go back to an answered
-passage. Whoever does their day's words still isn't behind, and a job that isn't `late` can still be
-finished on time. But a team that works in the order entered can go `late` with nobody behind, so
-watch `status` and `earliest_finish`.
+**If only another order fits,** the checkpoints follow that one, and no reply shows it. It's an order
+that they followed while a question was open, with that question's passages last. So finish the other
+passages before you go back to those. Whoever does their day's words still isn't behind, and a job
+that isn't `late` can still be finished on time. But a team that works in the order entered can go
+`late` with nobody behind, so watch `status` and `earliest_finish`.
 
 ## What's proved, and what isn't
 
@@ -169,8 +169,8 @@ Proved of reading a job:
   days, that goes by their *roster*, which is their capacity through working time. Review follows
   translation and ends by the deadline, and nobody has two translations or two reviews at once.
 - A job is `done` exactly when every word is reviewed. Otherwise it's `late` exactly when that
-  schedule would have had to begin already, in each of the four orders. If it's neither, it's
-  `at_risk` exactly when the report lists someone as behind or an answer as urgent.
+  schedule would have had to begin already, in each of the orders above that it has. If it's neither,
+  it's `at_risk` exactly when the report lists someone as behind or an answer as urgent.
 - A listed answer is overdue exactly when its `needed_by` is past, and urgent exactly when that's past
   or at most one working day away.
 - Nobody's `below_target` or `below_minimum` is more than the weighted words that they could work on
