@@ -7,7 +7,10 @@ import server/scenarios { Reply, anonymous, day, move_clock, power_loss, start, 
 import server/two_worlds
 import ./model { Model, Step }
 import ./samples { march, march_at }
-import ./scenes { Team, User, join, progress, sign_up }
+import ./scenes {
+  Team, User, column_in, first_entry, join, on_pace_for_three_days, progress, sign_up, usual_job,
+  usual_sizes, wait_until,
+}
 
 with scenarios
 
@@ -244,7 +247,7 @@ test "silence is earned in working time from the start, and a later holiday take
     team.start()
     expect team.call("POST", "/start").text_at("error") == "started"
     wait(3 * day)  // It's Monday.
-    expect team.call("PATCH", "", `{"holidays":["2027-03-05"]}`).status() == 200
+    team.set_holidays([march(5)])
     expect team.report().int_at("extension.silence_minutes") == 8 * 60
 
     _ = team.add_passage(100)  // New work ends the stall.
@@ -268,7 +271,7 @@ test "added text earns the time that the original team needs for it" {
 
     // Neither a slower team nor a deadline that has been moved earns any more.
     expect team.seat(team.translator, "translator", 10).status() == 200
-    expect team.call("PATCH", "", `{"deadline":"2027-03-16"}`).status() == 200
+    team.move_deadline(march(16))
     earned = team.report()
     expect earned.int_at("extension.added_weighted_words") == 1_500
     expect earned.json_at("extension.working_days") == "1.50"
@@ -283,29 +286,13 @@ test "added text earns the time that the original team needs for it" {
 
 test "where review is the slower stage, added text is timed by it" {
   with_server(() => {
-    team = Team()
-    for reviewer in [team.reviewer, join("bo")] {
-      expect team.seat(reviewer, "reviewer", 100).status() == 200
-    }
-
+    team = Team(reviews: 100)
+    expect team.seat(join("bo"), "reviewer", 100).status() == 200
     _ = team.add_passage(100)
     team.start()
     _ = team.add_passage(100)
     expect team.report().int_at("extension.added_text_minutes") == 4 * 60
   })
-}
-
-// A team that translates 2,500 words a day and reviews 8,000, and the ids of its passages.
-fn fast_team(sizes: [Int]) -> (Team, List<Text>) {
-  team = Team()
-  expect team.seat(team.translator, "translator", 2_500).status() == 200
-  expect team.seat(team.reviewer, "reviewer", 8_000).status() == 200
-  (team, sizes.map(words => team.add_passage(words)))
-}
-
-fn added_text(team: Team) -> (Int, Int) {
-  report = team.report()
-  (report.int_at("extension.added_weighted_words"), report.int_at("extension.added_text_minutes"))
 }
 
 test "a client's change doesn't take translated words off the extension" {
@@ -316,11 +303,11 @@ test "a client's change doesn't take translated words off the extension" {
     ("delete untouched", (0, 0)),
   )
   with_server(() => {
-    (team, ids) = fast_team([5_000; 4])
+    (team, ids) = usual_job([5_000; 4])
     team.start()
     team.finish(ids[0], 5_000)
     _ = team.add_passage(3_000)
-    expect added_text(team) == (3_000, 576)
+    expect team.added_text() == (3_000, 576)
 
     match change {
       "extend" => expect team.revise(ids[0], 5_200, repeated: 5_000, discount: 90).status() == 201
@@ -331,40 +318,31 @@ test "a client's change doesn't take translated words off the extension" {
 
     power_loss()
     start([])
-    expect added_text(team) == earned
+    expect team.added_text() == earned
   })
 }
 
 test "discarded work is weighted and rounded down, and only counts after the start" {
   is_started = each(true, false)
   with_server(() => {
-    (team, ids) = fast_team([1_000])
+    (team, ids) = usual_job([1_000])
     expect team.revise(ids[0], 1_000, repeated: 500, discount: 50).status() == 201
     if is_started { team.start() }
     expect team.call("PUT", "/passages/{ids[0]}/translated", progress(333, 2)).status() == 200
     expect team.revise(ids[0], 1_000, repeated: 500, discount: 50).status() == 201
     if not is_started { team.start() }
 
-    expect added_text(team) == if is_started { (249, 47) } else { (0, 0) }
+    expect team.added_text() == if is_started { (249, 47) } else { (0, 0) }
     expect team.report().json_at("words")
       == `{"waiting":1000,"blocked":0,"translated":0,"reviewed":0}`
   })
 }
 
-fn wait_until(moment: Moment) { wait(moment - Clock.now()) }
-
-// The job's status, and whether its first answer is urgent and overdue.
-fn urgency(team: Team) -> Text {
-  report = team.report()
-  flags = ["is_urgent", "is_overdue"].map(flag => report.json_at("answers_needed.0.{flag}"))
-  "{report.text_at("status")} {flags.join(" ")}"
-}
-
 test "an answer is urgent for a working day before it's overdue" {
-  (deadline, urgent_on, needed_on) = each(("2027-03-12", 1, 2), ("2027-03-18", 5, 8))
+  (deadline, urgent_on, needed_on) = each((12, 1, 2), (18, 5, 8))
   with_server(() => {
-    (team, ids) = fast_team([4_000; 5])
-    expect team.call("PATCH", "", json.object().put("deadline", deadline).finish()).status() == 200
+    (team, ids) = usual_job()
+    team.move_deadline(march(deadline))
     team.start()
     _ = team.ask(ids)
     expect team.report().text_at("answers_needed.0.needed_by")
@@ -374,17 +352,16 @@ test "an answer is urgent for a working day before it's overdue" {
     expect team.report().text_at("status") == "on_track"
     wait(1m)
     expect team.report().text_at("status") == "at_risk"
-    expect urgency(team) == "at_risk true false"
+    expect team.urgency() == "at_risk true false"
     wait_until(march_at(needed_on, 13) + 1m)
-    expect urgency(team) == "late true true"
+    expect team.urgency() == "late true true"
   })
 }
 
 test "a prompt answer doesn't make a job late, whether or not it has started" {
   is_started = each(true, false)
   with_server(() => {
-    team = Team()
-    expect team.seat(team.translator, "translator", 2_000).status() == 200
+    team = Team(translates: 2_000)
     (first, _) = (team.add_passage(4_000), team.add_passage(11_000))
     if is_started { team.start() }
     question = team.ask([first])
@@ -397,7 +374,7 @@ test "a prompt answer doesn't make a job late, whether or not it has started" {
     for step in ["/start", "/replan"] {
       expect team.report().text_at("status") == "on_track"
       expect team.report().text_at("earliest_finish").starts_with("2027-03-12T11:00:0")
-      expect team.get("/checkpoints").int_at("items.0.people.0.words") <= 2_000
+      expect team.column(team.translator, "words")[0] <= 2_000
       _ = team.call("POST", step)
     }
 
@@ -407,32 +384,21 @@ test "a prompt answer doesn't make a job late, whether or not it has started" {
 
 test "an order that was kept for an answer goes once a handover makes it the longer one" {
   with_server(() => {
-    (team, una) = (Team(), join("una"))
-    for translator in [team.translator, una] {
-      expect team.seat(translator, "translator", 2_000).status() == 200
-    }
-
+    (team, una) = (Team(translates: 2_000), join("una"))
+    expect team.seat(una, "translator", 2_000).status() == 200
     (first, _) = (team.add_passage(4_000), team.add_passage(11_000))
     team.start()
     expect team.answer(team.ask([first])).status() == 200
     expect team.reassign(first, una).status() == 200
 
     // Una's passage is reviewed first again, so Tom has until 2.75 days before the deadline.
-    expect team.get("/checkpoints").int_at("items.6.people.0.minimum_total") == 10_500
-  })
-}
-
-// The role of each person who is behind, and how far they're below their target.
-fn lags(team: Team) -> List<(Text, Int)> {
-  report = team.report()
-  List.filled_by(report.int_at("behind.size"), i => {
-    (report.text_at("behind.{i}.role"), report.int_at("behind.{i}.below_target"))
+    expect team.column(team.translator, "minimum_total")[6] == 10_500
   })
 }
 
 // A job whose five passages were all blocked at its start, just after the answer on Thursday.
 fn answered_after_a_stall() -> (Team, List<Text>) {
-  (team, ids) = fast_team([4_000; 5])
+  (team, ids) = usual_job()
   team.start()
   question = team.ask(ids)
   wait(3 * day)
@@ -445,37 +411,37 @@ test "nobody is behind for a stall, then or later" {
     (team, ids) = answered_after_a_stall()
     expect team.report().text_at("status") == "late"
     expect team.report().int_at("extension.silence_minutes") == 1_440
-    expect lags(team) == []
+    expect team.lags() == []
 
     expect team.translate(ids[0], 2_500).status() == 200
     wait(day)
-    expect lags(team) == []
+    expect team.lags() == []
     power_loss()
     start([])
-    expect lags(team) == []
+    expect team.lags() == []
   })
 }
 
 test "being excused for a stall doesn't hide an idle day after it" {
   with_server(() => {
     (team, _) = answered_after_a_stall()
-    expect team.call("PATCH", "", `{"deadline":"2027-03-17"}`).status() == 200
+    team.move_deadline(march(17))
     wait(day)
-    expect lags(team) == [("translator", 2_125)]
+    expect team.lags() == [("translator", 2_125)]
   })
 }
 
 test "an answer brings back the lag that its question hid, and no more" {
   with_server(() => {
-    (team, ids) = fast_team([4_000; 5])
+    (team, ids) = usual_job()
     team.start()
     wait(day)
-    expect lags(team) == [("translator", 2_125)]
+    expect team.lags() == [("translator", 2_125)]
     question = team.ask(ids)
-    expect lags(team) == []
+    expect team.lags() == []
     wait(2 * day)
     expect team.answer(question).status() == 200
-    expect lags(team) == [("translator", 2_125)]
+    expect team.lags() == [("translator", 2_125)]
   })
 }
 
@@ -485,24 +451,24 @@ test "a manager's later change doesn't charge a stall to the team" {
     (team, ids) = answered_after_a_stall()
     expect team.translate(ids[0], 2_500).status() == 200
     wait(8h)
-    reply = match change {
-      "replan" => team.call("POST", "/replan")
-      "delete" => team.call("DELETE", "/passages/{ids[0]}")
-      "capacity" => team.seat(team.translator, "translator", 2_600)
-      "deadline" => team.call("PATCH", "", `{"deadline":"2027-03-10"}`)
-      else => team.call("PATCH", "", `{"holidays":["2027-03-04","2027-03-09"]}`)
+    match change {
+      "replan" => expect team.call("POST", "/replan").status() == 204
+      "delete" => expect team.call("DELETE", "/passages/{ids[0]}").status() == 204
+      "capacity" => expect team.seat(team.translator, "translator", 2_600).status() == 200
+      "deadline" => team.move_deadline(march(10))
+      else => team.set_holidays([march(4), march(9)])
     }
 
-    expect reply.status() < 300 and lags(team) == []
+    expect team.lags() == []
     expect team.translate(ids[1], 2_000).status() == 200
     wait(day)
-    expect lags(team) == [("translator", if change == "capacity" { 600 } else { 500 })]
+    expect team.lags() == [("translator", if change == "capacity" { 600 } else { 500 })]
   })
 }
 
 test "only the answer brings back a hidden lag, and it survives a restart" {
   with_server(() => {
-    (team, ids) = fast_team([4_000; 5])
+    (team, ids) = usual_job()
     team.start()
     earlier = team.ask([ids[4]])
     wait(day)
@@ -510,31 +476,31 @@ test "only the answer brings back a hidden lag, and it survives a restart" {
     expect team.revise(ids[0], 4_100).status() == 201
     _ = team.add_passage(1_000)
     expect team.answer(earlier).status() == 200
-    expect lags(team) == []
+    expect team.lags() == []
 
     power_loss()
     start([])
     expect team.answer(question).status() == 200
-    expect lags(team) == [("translator", 2_125)]
+    expect team.lags() == [("translator", 2_125)]
   })
 }
 
 test "changes late in the day don't excuse the rest of it" {
   with_server(() => {
-    (team, ids) = fast_team([4_000; 5])
+    (team, ids) = usual_job()
     team.start()
     wait(7h)
     expect team.answer(team.ask(ids)).status() == 200
     expect team.revise(ids[4], 4_000).status() == 201
-    expect lags(team) == []
+    expect team.lags() == []
     wait(1h)
-    expect lags(team) is [("translator", 2_124..=2_126)]
+    expect team.lags() is [("translator", 2_124..=2_126)]
   })
 }
 
 test "an answer, a new passage and a report that arrive together put nobody behind" {
   with_server(() => {
-    (team, ids) = fast_team([4_000; 2])
+    (team, ids) = usual_job([4_000; 2])
     team.start()
     expect team.translate(ids[0], 3_000).status() == 200
     question = team.ask([ids[1]])
@@ -547,33 +513,16 @@ test "an answer, a new passage and a report that arrive together put nobody behi
       })
     })
 
-    expect lags(team) == []
+    expect team.lags() == []
   })
-}
-
-// A job that's due on March 26 and on pace, on the morning of Thursday, March 4.
-fn on_pace_for_three_days() -> Team {
-  (team, ids) = fast_team([4_000; 5])
-  expect team.call("PATCH", "", `{"deadline":"2027-03-26"}`).status() == 200
-  team.start()
-  wait(2 * day + 8h)
-  expect team.translate(ids[0], 3_200).status() == 200
-  wait(16h)
-  team
 }
 
 test "added words put nobody behind" {
   with_server(() => {
     team = on_pace_for_three_days()
     _ = team.add_passage(4_000)
-    expect team.report().text_at("status") == "on_track" and lags(team) == []
+    expect team.report().text_at("status") == "on_track" and team.lags() == []
   })
-}
-
-// The translator's words in each checkpoint.
-fn daily_words(team: Team) -> List<Int> {
-  page = team.get("/checkpoints")
-  List.filled_by(page.int_at("items.size"), i => page.int_at("items.{i}.people.0.words"))
 }
 
 test "added words are spread over the days that are left" {
@@ -582,7 +531,7 @@ test "added words are spread over the days that are left" {
     _ = team.add_passage(4_000)
     power_loss()
     start([])
-    words = daily_words(team)
+    words = team.column(team.translator, "words")
     expect words.sum() == 20_800 and words.size == 17
     expect words[..16].all(it => it is 1_297 | 1_298)  // The last day is mostly for review.
   })
@@ -590,40 +539,40 @@ test "added words are spread over the days that are left" {
 
 test "once the deadline has moved by the length of a stall, the old pace is back" {
   with_server(() => {
-    (team, ids) = fast_team([4_000; 5])
+    (team, ids) = usual_job()
     team.start()
     question = team.ask(ids)
     wait(day)
     expect team.answer(question).status() == 200
-    expect daily_words(team)[0] is 2_361 | 2_362
-    expect team.call("PATCH", "", `{"deadline":"2027-03-15"}`).status() == 200
+    expect team.column(team.translator, "words")[0] is 2_361 | 2_362
+    team.move_deadline(march(15))
     wait(day)
-    expect lags(team) == [("translator", 2_125)]
+    expect team.lags() == [("translator", 2_125)]
   })
 }
 
 test "a late translation counts against its reviewer only from when it arrives" {
   with_server(() => {
-    (team, ids) = fast_team([4_000; 5])
+    (team, ids) = usual_job()
     team.start()
     wait(10 * day)
     for id in ids { expect team.translate(id, 4_000).status() == 200 }
-    expect lags(team) == []
+    expect team.lags() == []
     wait(day)
-    expect lags(team) == [("reviewer", 8_000)]
+    expect team.lags() == [("reviewer", 8_000)]
   })
 }
 
 test "a passage that's handed over doesn't put its new translator behind" {
   with_server(() => {
-    ((team, ids), una) = (fast_team([20_000]), join("una"))
+    ((team, ids), una) = (usual_job([20_000]), join("una"))
     expect team.seat(una, "translator", 2_500).status() == 200
     team.start()
     wait(2 * day)
     expect team.reassign(ids[0], una).status() == 200
-    expect lags(team) == []
+    expect team.lags() == []
     wait(day)
-    expect lags(team) == [("translator", 2_500)]
+    expect team.lags() == [("translator", 2_500)]
   })
 }
 
@@ -634,24 +583,23 @@ test "a missed day is owed on the next, until a manager replans" {
     expect team.call("POST", "/replan").text_at("error") == "not_started"
     team.start()
     page = team.get("/checkpoints?limit=5")
-    expect page.int_at("items.0.people.0.words") == 500
+    expect column_in(page, team.translator, "words")[0] == 500
     expect page.text_at("next") == "2027-03-08"
     expect team.get("/checkpoints?limit=5&from=2027-03-08").json_at("next") == "null"
 
     wait(2 * day)
-    expect team.get("/checkpoints").int_at("items.0.people.0.words") == 1_500
+    expect team.column(team.translator, "words")[0] == 1_500
     expect team.report().int_at("behind.0.below_target") == 1_000
     expect team.call("POST", "/replan").status() == 204
     expect team.report().text_at("status") == "on_track"
-    expect team.get("/checkpoints").int_at("items.0.people.0.words") == 625
+    expect team.column(team.translator, "words")[0] == 625
   })
 }
 
 // A started job in which the team's translator and Una each have 2,000 words. Review takes eight of
 // its ten days, so the passage that's reviewed first has to be begun at once.
 fn share_a_slow_reviewer(una: User) -> (Team, Text) {
-  team = Team()
-  expect team.seat(team.reviewer, "reviewer", 500).status() == 200
+  team = Team(reviews: 500)
   expect team.seat(una, "translator", 1_000).status() == 200
   _ = team.add_passage(2_000)
   unas = team.add_passage(2_000)
@@ -660,16 +608,11 @@ fn share_a_slow_reviewer(una: User) -> (Team, Text) {
   (team, unas)
 }
 
-// Today's words for the team's translator, and for Una, who signed up first.
-fn words_today(team: Team) -> (Int, Int) {
-  page = team.get("/checkpoints")
-  (page.int_at("items.0.people.1.words"), page.int_at("items.0.people.0.words"))
-}
-
 test "a translator who works ahead isn't blamed in place of an idle one" {
   with_server(() => {
-    (team, unas) = share_a_slow_reviewer(join("una"))
-    expect words_today(team) == (1_000, 0)
+    una = join("una")
+    (team, unas) = share_a_slow_reviewer(una)
+    expect team.column(team.translator, "words")[0] == 1_000 and team.column(una, "words")[0] == 0
     expect team.call("PUT", "/passages/{unas}/translated", progress(100)).status() == 200
     wait(8h)
     expect team.report().text_at("behind.0.name") == team.translator.name
@@ -687,7 +630,7 @@ test "the order of reviews stands until a manager replans, or changes who transl
     added = team.add_passage(1)
     expect team.call("PATCH", "/passages/{added}", `{"title":"End"}`).status() == 200
     expect team.seat(una, "translator", 1_000).status() == 200
-    expect words_today(team).1 == 0
+    expect team.column(una, "words")[0] == 0
 
     _ = match change {
       "replan" => team.call("POST", "/replan")
@@ -698,7 +641,7 @@ test "the order of reviews stands until a manager replans, or changes who transl
     power_loss()
     start([])
     expect team.translate(team.get("/passages").text_at("items.0.id"), 500).status() == 200
-    expect words_today(team).0 == 0
+    expect team.column(team.translator, "words")[0] == 0
   })
 }
 
@@ -710,7 +653,7 @@ test "a replan keeps the extension that has been earned" {
     _ = team.ask([id])
     wait(2h)
     _ = team.add_passage(500)
-    expect team.call("PATCH", "", `{"deadline":"2027-03-19"}`).status() == 200
+    team.move_deadline(march(19))
     earned = team.report()
     expect earned.text_at("extension.earned_deadline") == "2027-03-15T15:00:00.000Z"
 
@@ -829,12 +772,6 @@ test "a date can be set until its closing time, whether or not it's worked" {
   })
 }
 
-// The job's status and earliest finish, to the minute.
-fn outlook(team: Team) -> Text {
-  report = team.report()
-  "{report.text_at("status")} {report.text_at("earliest_finish")[5..16]}"
-}
-
 test "the finish goes by the capacity on the dates when the work would be done" {
   cases: List<(List<(Text, Int, Int, Int)>, Text)> = [
     ([], "on_track 03-11T13:00"),
@@ -848,13 +785,13 @@ test "the finish goes by the capacity on the dates when the work would be done" 
   ]
   (days, expected) = each(cases)
   with_server(() => {
-    (team, _) = fast_team([4_000; 5])
+    (team, _) = usual_job()
     for (who, from, to, words) in days {
       team.set_days(if who == "tom" { team.translator } else { team.reviewer }, from, to, words)
     }
 
     team.start()
-    expect outlook(team) == expected and lags(team) == []
+    expect team.outlook() == expected and team.lags() == []
   })
 }
 
@@ -865,31 +802,30 @@ test "an answer is needed sooner if a later day is short, or off" {
     (0, "2027-03-01T13:00:00.000Z", "at_risk true false"),
   )
   with_server(() => {
-    (team, ids) = fast_team([4_000; 5])
+    (team, ids) = usual_job()
     team.set_days(team.translator, 9, 9, words)
     team.start()
     _ = team.ask(ids)
     expect team.report().text_at("answers_needed.0.needed_by") == needed_by
-    expect urgency(team) == flags
+    expect team.urgency() == flags
   })
 }
 
 test "a reviewer doesn't wait for a translator who is off, while another has work for them" {
   with_server(() => {
-    ((team, ids), una) = (fast_team([2_500, 5_000]), join("una"))
+    ((team, ids), una) = (usual_job([2_500, 5_000], reviews: 1_000), join("una"))
     expect team.seat(una, "translator", 2_500).status() == 200
-    expect team.seat(team.reviewer, "reviewer", 1_000).status() == 200
     expect team.reassign(ids[1], una).status() == 200
     team.set_days(team.translator, 1, 5, 0)
     team.start()
-    expect outlook(team) == "on_track 03-12T13:00"
+    expect team.outlook() == "on_track 03-12T13:00"
   })
 }
 
 test "days off don't change what a stall or added text earns" {
   (asked, silence_minutes) = each((5, 1_440), (4, 0))
   with_server(() => {
-    (team, ids) = fast_team([4_000; 5])
+    (team, ids) = usual_job()
     team.set_days(team.translator, 1, 2, 0)
     team.start()
     question = team.ask(ids[..asked])
@@ -901,43 +837,38 @@ test "days off don't change what a stall or added text earns" {
     expect team.answer(question).status() == 200
     _ = team.add_passage(3_000)
     expect team.report().int_at("extension.silence_minutes") == silence_minutes
-    expect added_text(team) == (3_000, 576)
+    expect team.added_text() == (3_000, 576)
   })
-}
-
-// One field of each checkpoint, for the translator (0) or the reviewer (1).
-fn column(team: Team, person: Int, field: Str) -> List<Int> {
-  page = team.get("/checkpoints")
-  List.filled_by(page.int_at("items.size"), i => page.int_at("items.{i}.people.{person}.{field}"))
 }
 
 test "days off make a job late at once, and clearing them brings its old plan back" {
   with_server(() => {
-    (team, _) = fast_team([4_000; 5])
+    (team, _) = usual_job()
     team.set_days(team.translator, 3, 5, 0)
     team.start()
-    expect daily_words(team)[2..5] == [0, 0, 0]
-    expect column(team, 0, "capacity")[1..6] == [2_500, 0, 0, 0, 2_500]
+    expect team.column(team.translator, "words")[2..5] == [0, 0, 0]
+    expect team.column(team.translator, "capacity")[1..6] == [2_500, 0, 0, 0, 2_500]
 
     team.set_days(team.translator, 3, 5, none)
-    expect listed_days(team) == "[]" and outlook(team) == "on_track 03-11T13:00"
-    expect daily_words(team)[..9].all(it => it is 2_124..=2_126)
+    expect listed_days(team) == "[]" and team.outlook() == "on_track 03-11T13:00"
+    expect team.column(team.translator, "words")[..9].all(it => it is 2_124..=2_126)
   })
 }
 
 test "work is spread around a day off, and a team that follows it ends on time" {
   with_server(() => {
-    (team, ids) = fast_team([4_000; 5])
+    (team, ids) = usual_job()
     team.set_days(team.translator, 3, 3, 0)
-    preview = daily_words(team)
+    preview = team.column(team.translator, "words")
     team.start()
-    expect column(team, 0, "minimum_total")
+    expect team.column(team.translator, "minimum_total")
       == [1_250, 3_750, 3_750, 6_250, 8_750, 11_250, 13_750, 16_250, 18_750, 20_000]
-    words = daily_words(team)
+    words = team.column(team.translator, "words")
     expect words == preview and words.sum() == 20_000 and words[2] == 0
     expect words.all(it => it <= 2_362)
 
-    (translated, reviewed) = (column(team, 0, "target_total"), column(team, 1, "target_total"))
+    (translated, reviewed) =
+      (team.column(team.translator, "target_total"), team.column(team.reviewer, "target_total"))
     for i, date in [1, 2, 3, 4, 5, 8, 9, 10, 11, 12] {
       for n, id in ids {
         expect team.translate(id, (translated[i] - 4_000 * n).clamp(0, 4_000)).status() == 200
@@ -945,7 +876,7 @@ test "work is spread around a day off, and a team that follows it ends on time" 
       }
 
       wait_until(march_at(date, 17))
-      expect lags(team) == []
+      expect team.lags() == []
     }
 
     expect team.report().text_at("status") == "done"
@@ -954,57 +885,58 @@ test "work is spread around a day off, and a team that follows it ends on time" 
 
 test "a reviewer who is off at the end has their work due before they go" {
   with_server(() => {
-    (team, _) = fast_team([4_000; 5])
+    (team, _) = usual_job()
     team.set_days(team.reviewer, 11, 12, 0)
     team.set_days(team.translator, 1, 1, 5_000)
     team.start()
-    expect column(team, 1, "target_total")[7..] == [20_000; 3]
+    expect team.column(team.reviewer, "target_total")[7..] == [20_000; 3]
   })
 }
 
 test "a new capacity leaves the dates that have their own, and a Saturday gets no checkpoint" {
   with_server(() => {
-    (team, _) = fast_team([4_000; 5])
+    (team, _) = usual_job()
     team.set_days(team.translator, 5, 6, 1_000)
     team.start()
     expect team.get("/checkpoints").text_at("items.5.date") == "2027-03-08"
     expect team.seat(team.translator, "translator", 3_000).int_at("days.size") == 2
-    expect column(team, 0, "capacity")[3..6] == [3_000, 1_000, 3_000]
+    expect team.column(team.translator, "capacity")[3..6] == [3_000, 1_000, 3_000]
   })
 }
 
 test "a day off on a holiday has no effect until the holiday is dropped" {
   with_server(() => {
-    (team, _) = fast_team([4_000; 5])
-    expect team.call("PATCH", "", `{"holidays":["2027-03-03"]}`).status() == 200
+    (team, _) = usual_job()
+    team.set_holidays([march(3)])
     team.start()
     wait(8h)
     (report, page) = (team.report().body, team.get("/checkpoints").body)
     team.set_days(team.translator, 3, 3, 0)
     expect team.report().body == report and team.get("/checkpoints").body == page
 
-    expect team.call("PATCH", "", `{"holidays":[]}`).status() == 200
-    expect outlook(team) == "late 03-15T13:00" and daily_words(team)[1] == 0
+    team.set_holidays([])
+    expect team.outlook() == "late 03-15T13:00" and team.column(team.translator, "words")[1] == 0
   })
 }
 
 test "a lag stands still through days off, and is due on the day back" {
   with_server(() => {
-    (team, _) = fast_team([4_000; 5])
-    expect team.call("PATCH", "", `{"deadline":"2027-03-26"}`).status() == 200
+    (team, _) = usual_job()
+    team.move_deadline(march(26))
     team.start()
     wait_until(march_at(2, 11))
-    expect lags(team) == [("translator", 1_063)]
+    expect team.lags() == [("translator", 1_063)]
     team.set_days(team.translator, 2, 3, 0)
-    expect lags(team) == [("translator", 1_063)] and daily_words(team)[..2] == [0, 0]
+    expect team.lags() == [("translator", 1_063)]
+      and team.column(team.translator, "words")[..2] == [0, 0]
 
     wait_until(march_at(4, 9))
     power_loss()
     start([])
-    expect lags(team) == [("translator", 1_063)]
-    expect daily_words(team)[..2] is [2_250..=2_251, 1_187..=1_188]
+    expect team.lags() == [("translator", 1_063)]
+    expect team.column(team.translator, "words")[..2] is [2_250..=2_251, 1_187..=1_188]
     wait(day)
-    expect lags(team) is [("translator", 2_250..=2_251)]
+    expect team.lags() is [("translator", 2_250..=2_251)]
   })
 }
 
@@ -1019,13 +951,12 @@ test "a new deadline raises no lag on a day off, or by adding days when the revi
     }
 
     wait(day)
-    [toms] = lags(team) else panic("only Tom has had words due")
-    deadline = if is_off { `{"deadline":"2027-03-12"}` } else { `{"deadline":"2027-03-31"}` }
-    expect team.call("PATCH", "", deadline).status() == 200
-    expect lags(team).has(toms)
+    [toms] = team.lags() else panic("only Tom has had words due")
+    team.move_deadline(march(if is_off { 12 } else { 31 }))
+    expect team.lags().has(toms)
     if is_off {
       wait(day)
-      expect lags(team).has(toms)
+      expect team.lags().has(toms)
     }
   })
 }
@@ -1041,68 +972,29 @@ test "days that are set together are all kept, and put nobody behind" {
       })
     })
 
-    expect lags(team) == [] and column(team, 0, "capacity")[1..5] == [2_500, 0, 0, 2_500]
+    expect team.lags() == []
+      and team.column(team.translator, "capacity")[1..5] == [2_500, 0, 0, 2_500]
   })
-}
-
-// A started job with these capacities, and the ids of its passages.
-fn started_team(translates: Int, reviews: Int, sizes: [Int]) -> (Team, List<Text>) {
-  team = Team()
-  expect team.seat(team.translator, "translator", translates).status() == 200
-  expect team.seat(team.reviewer, "reviewer", reviews).status() == 200
-  ids = sizes.map(words => team.add_passage(words))
-  team.start()
-  (team, ids)
-}
-
-// Reports up to this many more words for the translator (0) or the reviewer (1), taking these
-// passages in order. Returns how many weren't ready.
-fn work_through(team: Team, person: Int, ids: [Text], words: Int) -> Int {
-  var left = words
-  for id in ids {
-    text = team.get("/passages/{id}")
-    (stage, ready) = if person == 0 {
-      ("translated", "waiting")
-    } else {
-      ("reviewed", "translated")
-    }
-
-    share = min(left, text.int_at("tally.{ready}"))
-    if share == 0 { continue }
-    total = text.int_at("words_{stage}") + share
-    expect team.call("PUT", "/passages/{id}/{stage}", progress(total)).status() == 200
-    left -= share
-  }
-
-  left
-}
-
-// Both do today's words, as far as their capacity allows. Returns how many weren't ready.
-fn follow_checkpoint(team: Team, ids: [Text]) -> Int {
-  page = team.get("/checkpoints?limit=1")
-  var unready = 0
-  for person in 0..2 {
-    entry = "items.0.people.{person}"
-    words = min(page.int_at("{entry}.words"), page.int_at("{entry}.capacity"))
-    unready += work_through(team, person, ids, words)
-  }
-
-  unready
 }
 
 test "a second question doesn't put someone behind who did all that was asked" {
   follows = each(true, false)
   with_server(() => {
-    (team, ids) = started_team(2_500, 4_000, [4_000, 4_000, 8_000])
+    (team, ids) = usual_job([4_000, 4_000, 8_000], reviews: 4_000)
+    team.start()
     _ = team.ask([ids[1]])
-    expect follow_checkpoint(team, ids) == 0
+    expect team.follow_checkpoint(ids) == 0
     wait_until(march_at(2, 9))
     _ = team.ask([ids[2]])
-    expect lags(team) == []
+    expect team.lags() == []
 
-    if follows { _ = follow_checkpoint(team, ids) }
+    if follows { _ = team.follow_checkpoint(ids) }
     wait_until(march_at(3, 9))
-    if follows { expect lags(team) == [] } else { expect lags(team) is [("translator", 1..=2_500)] }
+    if follows {
+      expect team.lags() == []
+    } else {
+      expect team.lags() is [("translator", 1..=2_500)]
+    }
   })
 }
 
@@ -1118,190 +1010,190 @@ fn answer_times(team: Team) -> List<(Text, Text)> {
 test "a second question leaves the finish and the first answer's time, whichever is answered first" {
   answered = each([0, 1], [1, 0])
   with_server(() => {
-    (team, ids) = started_team(3_000, 2_000, [8_000, 4_000])
+    (team, ids) = usual_job([8_000, 4_000], translates: 3_000, reviews: 2_000)
+    team.start()
     first = team.ask([ids[0]])
     wait_until(march_at(2, 16))
     expect team.translate(ids[1], 3_200).status() == 200
     wait_until(march_at(3, 9))
-    expect outlook(team) == "on_track 03-11T16:28"
+    expect team.outlook() == "on_track 03-11T16:28"
     expect answer_times(team) == [(first, "03-04T11:40")]
 
     second = team.ask([ids[1]])
     power_loss()
     start([])
-    expect outlook(team) == "on_track 03-11T16:28"
+    expect team.outlook() == "on_track 03-11T16:28"
     expect answer_times(team) == [(second, "03-04T09:32"), (first, "03-04T11:40")]
     for index in answered {
       expect team.answer([first, second][index]).status() == 200
-      expect outlook(team) == "on_track 03-11T16:28"
+      expect team.outlook() == "on_track 03-11T16:28"
     }
   })
 }
 
 test "a second question doesn't make a job finish later before it has started" {
   with_server(() => {
-    team = Team()
-    expect team.seat(team.translator, "translator", 2_000).status() == 200
+    team = Team(translates: 2_000)
     (short, long) = (team.add_passage(4_000), team.add_passage(11_000))
     _ = team.ask([short])
-    expect outlook(team) == "on_track 03-12T11:00"
+    expect team.outlook() == "on_track 03-12T11:00"
     _ = team.ask([long])
-    expect outlook(team) == "at_risk 03-12T11:00"  // Its answer is needed today.
+    expect team.outlook() == "at_risk 03-12T11:00"  // Its answer is needed today.
   })
 }
 
 test "after a prompt answer, a team that follows its checkpoints ends on time" {
   head_start = each(100, 0)
   with_server(() => {
-    (team, ids) = started_team(3_000, 2_000, [8_000, 4_000])
+    (team, ids) = usual_job([8_000, 4_000], translates: 3_000, reviews: 2_000)
+    team.start()
     expect team.translate(ids[0], head_start).status() == 200
     expect team.answer(team.ask([ids[0]])).status() == 200
     for date in [1, 2, 3, 4, 5, 8, 9, 10, 11, 12] {
       if date > 1 { wait_until(march_at(date, 9)) }
-      expect follow_checkpoint(team, ids) == 0
+      expect team.follow_checkpoint(ids) == 0
       wait_until(march_at(date, 17))
       expect team.report().text_at("status") == if date < 12 { "on_track" } else { "done" }
     }
   })
 }
 
-fn move_deadline(team: Team, date: Int) {
-  body = json.object().put("deadline", "{march(date)}").finish()
-  expect team.call("PATCH", "", body).status() == 200
-}
-
 test "an earlier deadline puts nobody behind, whether or not the job still fits" {
   still_fits = each(true, false)
   with_server(() => {
-    (team, ids) = fast_team([4_000; 5])
-    move_deadline(team, 26)
+    (team, ids) = usual_job()
+    team.move_deadline(march(26))
     team.start()
     wait_until(march_at(5, 16))
     team.finish(ids[0], 4_000)
     expect team.translate(ids[1], 1_400).status() == 200
     wait_until(march_at(8, 9))
-    move_deadline(team, if still_fits { 17 } else { 12 })
-    expect lags(team) == []
+    team.move_deadline(march(if still_fits { 17 } else { 12 }))
+    expect team.lags() == []
     if still_fits {
       expect team.report().text_at("status") == "on_track"
-      expect daily_words(team).sum() == 14_600 and daily_words(team).all(it => it <= 2_500)
+      expect team.column(team.translator, "words").sum() == 14_600
+        and team.column(team.translator, "words").all(it => it <= 2_500)
     } else {
       expect team.report().text_at("status") == "late"
-      expect column(team, 0, "minimum_total")[0] == 11_250
+      expect team.column(team.translator, "minimum_total")[0] == 11_250
       expect team.translate(ids[1], 3_900).status() == 200
       wait_until(march_at(9, 9))
-      expect lags(team) == []
+      expect team.lags() == []
     }
   })
 }
 
 test "a later deadline spreads the work, even for someone who joins afterward" {
   with_server(() => {
-    (team, ids) = started_team(2_500, 8_000, [4_000; 5])
-    move_deadline(team, 26)
-    expect daily_words(team)[0] == 1_063
+    (team, ids) = usual_job()
+    team.start()
+    team.move_deadline(march(26))
+    expect team.column(team.translator, "words")[0] == 1_063
 
     una = join("una")
     expect team.seat(una, "translator", 2_500).status() == 200
     for id in ids { expect team.reassign(id, una).status() == 200 }
-    expect column(team, 2, "words")[0] == 1_063
+    expect team.column(una, "words")[0] == 1_063
   })
 }
 
 test "a later deadline forgives no lag, and moving it back adds none" {
   with_server(() => {
-    (team, _) = started_team(2_500, 8_000, [4_000; 5])
+    (team, _) = usual_job()
+    team.start()
     wait_until(march_at(2, 9))
-    expect lags(team) == [("translator", 2_125)]
-    move_deadline(team, 26)
+    expect team.lags() == [("translator", 2_125)]
+    team.move_deadline(march(26))
     power_loss()
     start([])
-    expect lags(team) == [("translator", 2_125)]
-    move_deadline(team, 12)
-    expect lags(team) == [("translator", 2_125)] and daily_words(team)[0] is 2_126..=4_625
-    expect team.call("POST", "/replan").status() == 204 and lags(team) == []
+    expect team.lags() == [("translator", 2_125)]
+    team.move_deadline(march(12))
+    expect team.lags() == [("translator", 2_125)]
+      and team.column(team.translator, "words")[0] is 2_126..=4_625
+    expect team.call("POST", "/replan").status() == 204 and team.lags() == []
   })
 }
 
 test "a lag outlasts a holiday on the only day that has closed" {
   with_server(() => {
-    (team, _) = started_team(2_500, 8_000, [4_000; 5])
+    (team, _) = usual_job()
+    team.start()
     wait_until(march_at(2, 9))
-    expect team.call("PATCH", "", `{"holidays":["2027-03-01"]}`).status() == 200
-    expect lags(team) == [("translator", 2_125)]
+    team.set_holidays([march(1)])
+    expect team.lags() == [("translator", 2_125)]
   })
 }
 
 test "a slip that's undone at once leaves no lag, and the same words" {
   slip = each("earlier", "later", "capacity", "holiday")
   with_server(() => {
-    (team, ids) = started_team(2_500, 8_000, [4_000])
+    (team, ids) = usual_job([4_000])
+    team.start()
     _ = team.add_passage(4_000)
     expect team.translate(ids[0], 925).status() == 200
     wait_until(march_at(2, 9))
     for is_undone in [false, true] {
       match slip {
-        "earlier" => move_deadline(team, if is_undone { 12 } else { 10 })
-        "later" => move_deadline(team, if is_undone { 12 } else { 19 })
+        "earlier" => team.move_deadline(march(if is_undone { 12 } else { 10 }))
+        "later" => team.move_deadline(march(if is_undone { 12 } else { 19 }))
         "capacity" => {
           words = if is_undone { 2_500 } else { 250 }
           expect team.seat(team.translator, "translator", words).status() == 200
         }
-        else => {
-          holidays = if is_undone { `{"holidays":[]}` } else { `{"holidays":["2027-03-11"]}` }
-          expect team.call("PATCH", "", holidays).status() == 200
-        }
+        else => if is_undone { team.set_holidays([]) } else { team.set_holidays([march(11)]) }
       }
 
-      expect lags(team) == []
+      expect team.lags() == []
     }
 
-    expect daily_words(team)[0] == 925
+    expect team.column(team.translator, "words")[0] == 925
   })
 }
 
 test "a deleted passage puts nobody behind" {
   with_server(() => {
-    ((team, ids), ann) = (fast_team([500, 4_000, 6_000]), join("ann"))
-    expect team.seat(team.translator, "translator", 2_000).status() == 200
-    expect team.seat(team.reviewer, "reviewer", 2_000).status() == 200
+    (team, ids) = usual_job([500, 4_000, 6_000], translates: 2_000, reviews: 2_000)
+    ann = join("ann")
     expect team.seat(ann, "translator", 1_250).status() == 200
     expect team.reassign(ids[1], ann).status() == 200
     team.start()
-    expect daily_words(team)[0] == 0 and column(team, 2, "words")[0] == 1_025
-    expect work_through(team, 0, [ids[1]], 1_025) == 0
+    expect team.column(team.translator, "words")[0] == 0 and team.column(ann, "words")[0] == 1_025
+    expect team.work_through(ann, [ids[1]], 1_025) == 0
 
     wait_until(march_at(2, 9))
     expect team.call("DELETE", "/passages/{ids[0]}").status() == 204
-    expect lags(team) == [] and team.report().text_at("status") == "on_track"
-    expect daily_words(team).all(it => it <= 2_000)
+    expect team.lags() == [] and team.report().text_at("status") == "on_track"
+    expect team.column(team.translator, "words").all(it => it <= 2_000)
   })
 }
 
 test "a deleted passage's words come off a lag" {
   with_server(() => {
-    (team, ids) = started_team(2_500, 8_000, [1_000, 3_000, 4_000, 4_000, 4_000, 4_000])
+    (team, ids) = usual_job([1_000, 3_000, 4_000, 4_000, 4_000, 4_000])
+    team.start()
     wait_until(march_at(2, 9))
     expect team.call("DELETE", "/passages/{ids[0]}").status() == 204
-    expect lags(team) == [("translator", 1_125)]
+    expect team.lags() == [("translator", 1_125)]
   })
 }
 
 test "a question, a new deadline and a report that arrive together put nobody behind" {
   with_server(() => {
-    (team, ids) = started_team(2_500, 4_000, [4_000, 4_000, 8_000])
+    (team, ids) = usual_job([4_000, 4_000, 8_000], reviews: 4_000)
+    team.start()
     _ = team.ask([ids[1]])
-    expect follow_checkpoint(team, ids) == 0
+    expect team.follow_checkpoint(ids) == 0
     wait_until(march_at(2, 9))
     simulate(only: [], () => {
       _ = tasks.map_index(3, i => match i {
         0 => _ = team.ask([ids[2]])
-        1 => move_deadline(team, 10)
+        1 => team.move_deadline(march(10))
         else => expect team.translate(ids[0], 3_100).status() == 200
       })
     })
 
-    expect lags(team) == []
+    expect team.lags() == []
   })
 }
 
@@ -1310,53 +1202,38 @@ test "with a question open, a day's words count in either unblocked passage" {
   (reviews, sizes) = each((4_000, [500, 1_000, 8_000]), (1_250, [2_000, 4_000, 2_000]))
   first = each(0, 2)
   with_server(() => {
-    (team, ids) = started_team(2_000, reviews, sizes)
+    (team, ids) = usual_job(sizes, translates: 2_000, reviews: reviews)
+    team.start()
     expect team.answer(team.ask([ids[0]])).status() == 200
     _ = team.ask([ids[1]])
-    words = daily_words(team)[0]
-    expect words > 0 and work_through(team, 0, ids[first..], words) == 0
+    words = team.column(team.translator, "words")[0]
+    expect words > 0 and team.work_through(team.translator, ids[first..], words) == 0
     power_loss()
     start([])
-    expect daily_words(team)[0] == 0
+    expect team.column(team.translator, "words")[0] == 0
     wait_until(march_at(1, 17))
-    expect lags(team) == []
+    expect team.lags() == []
   })
 }
 
 test "a deadline that still fits asks no more that day of someone who has done their words" {
   deadline = each(19, 31)
   with_server(() => {
-    (team, ids) = fast_team([4_000; 5])
-    move_deadline(team, 26)
+    (team, ids) = usual_job()
+    team.move_deadline(march(26))
     team.start()
     wait_until(march_at(1, 13))
-    expect follow_checkpoint(team, ids) == 0
-    move_deadline(team, deadline)
-    expect daily_words(team)[..2] is [0, 1..=2_500]
+    expect team.follow_checkpoint(ids) == 0
+    team.move_deadline(march(deadline))
+    expect team.column(team.translator, "words")[..2] is [0, 1..=2_500]
     wait_until(march_at(1, 17))
-    expect lags(team) == []
+    expect team.lags() == []
   })
 }
 
-// A new job for this team, which has only its manager on it so far.
-fn Team.empty_job(self, title: Str, due: Int = 12, zone: Str = "UTC") -> Team {
-  job = json.object()
-    .put("title", title)
-    .put("deadline", "{march(due)}")
-    .object("calendar", json.object().put("time_zone", zone))
-  Team { ..self, path: "/jobs/{@manager.client.post("/jobs", job.finish()).text_at("id")}" }
-}
-
-// Seats the team at 2,500 and 8,000 words a day, and returns the ids of five new passages.
-fn Team.fill(self) -> List<Text> {
-  expect @seat(@translator, "translator", 2_500).status() == 200
-  expect @seat(@reviewer, "reviewer", 8_000).status() == 200
-  List.filled_by(5, _ => @add_passage(4_000))
-}
-
 fn Team.started_job(self, title: Str, due: Int = 12, zone: Str = "UTC") -> Team {
-  other = @empty_job(title, due, zone)
-  _ = other.fill()
+  other = @new_job(title, due, zone)
+  _ = other.add_passages(usual_sizes)
   other.start()
   other
 }
@@ -1400,9 +1277,9 @@ fn workloads(page: Reply, person: User) -> Map<Text, Text> {
 }
 
 fn Team.has_no_other_jobs(self) -> Bool {
-  [(0, @translator), (1, @reviewer)].all(((index, person)) => {
+  [@translator, @reviewer].all(person => {
     workloads(@get("/checkpoints"), person).values()
-      == column(self, index, "words").map(words => "{words} = {words}")
+      == @column(person, "words").map(words => "{words} = {words}")
   })
 }
 
@@ -1413,7 +1290,8 @@ test "two jobs that share their people each show what the other asks" {
     for (team, other, title) in [(manual, website, "Website"), (website, manual, "Manual")] {
       listed =
         json.object().put("id", other.get("").text_at("id")).put("title", title).put("words", 2_125)
-      expect team.get("/checkpoints").json_at("items.0.people.0.other_jobs.0") == listed.finish()
+      page = team.get("/checkpoints")
+      expect page.json_at("{first_entry(page, tom)}.other_jobs.0") == listed.finish()
       expect team.workload(tom, 1) == "2125 + {title} 2125 = 4250"
       expect team.workload(tom, 12) == "875 + {title} 875 = 1750"
       expect team.workload(rae, 1) == "0 = 0"
@@ -1426,8 +1304,8 @@ test "two jobs that share their people each show what the other asks" {
 test "another job counts once it has started, though the one that's read needn't have" {
   with_server(() => {
     manual = manual_job()
-    website = manual.empty_job("Website")
-    _ = website.fill()
+    website = manual.new_job("Website")
+    _ = website.add_passages(usual_sizes)
     expect manual.has_no_other_jobs()
     expect website.workload(manual.translator, 1) == "2125 + Manual 2125 = 4250"
   })
@@ -1450,8 +1328,8 @@ test "another job's figure follows its progress, its questions and its deletion"
   is_deleted = each(true, false)
   with_server(() => {
     manual = manual_job()
-    (website, tom) = (manual.empty_job("Website"), manual.translator)
-    ids = website.fill()
+    (website, tom) = (manual.new_job("Website"), manual.translator)
+    ids = website.add_passages(usual_sizes)
     website.start()
     expect website.translate(ids[0], 1_000).status() == 200
     expect manual.workload(tom, 1) == "2125 + Website 1125 = 3250"
@@ -1472,15 +1350,17 @@ test "another job's figure follows its progress, its questions and its deletion"
 test "a day off on one job leaves the other's words for that day" {
   with_server(() => {
     manual = manual_job()
-    (website, tom) = (manual.empty_job("Website"), manual.translator)
-    _ = website.fill()
+    (website, tom) = (manual.new_job("Website"), manual.translator)
+    _ = website.add_passages(usual_sizes)
     website.set_days(tom, 3, 3, 0)
     website.start()
     expect manual.workload(tom, 3) == "2125 = 2125"
-    expect daily_words(website)[0] == 2_362  // That's 2,361 and a ninth, rounded up.
+
+    // That's 2,361 and a ninth, rounded up.
+    expect website.column(website.translator, "words")[0] == 2_362
     expect manual.workload(tom, 1) == "2125 + Website 2362 = 4487"
     expect website.workload(tom, 3) == "0 + Manual 2125 = 2125"
-    expect column(website, 0, "capacity")[2] == 0
+    expect website.column(website.translator, "capacity")[2] == 0
   })
 }
 
@@ -1530,8 +1410,8 @@ test "a job that's past its deadline counts on its one checkpoint's date alone" 
 test "a page's figures are from one moment, while people report on the other job" {
   with_server(() => {
     manual = manual_job()
-    (website, tom) = (manual.empty_job("Website"), manual.translator)
-    ids = website.fill()
+    (website, tom) = (manual.new_job("Website"), manual.translator)
+    ids = website.add_passages(usual_sizes)
     website.start()
     replies = simulate(only: [], () => {
       tasks.map_index(3, i => {
@@ -1550,7 +1430,8 @@ test "a page's figures are from one moment, while people report on the other job
 // All of a job's own figures.
 fn own_figures(team: Team) -> (Text, List<List<Int>>) {
   fields: List<Text> = ["capacity", "words", "target_total", "minimum_total"]
-  (team.report().body, fields.flat_map(field => [0, 1].map(index => column(team, index, field))))
+  people: List<User> = [team.translator, team.reviewer]
+  (team.report().body, fields.flat_map(field => people.map(person => team.column(person, field))))
 }
 
 test "work on one job changes none of another's own figures" {
@@ -1558,11 +1439,11 @@ test "work on one job changes none of another's own figures" {
     manual = manual_job()
     _ = manual.add_passage(1_000)
     wait(8h)
-    expect lags(manual).size == 1
+    expect manual.lags().size == 1
     figures = own_figures(manual)
 
-    website = manual.empty_job("Website")
-    ids = website.fill()
+    website = manual.new_job("Website")
+    ids = website.add_passages(usual_sizes)
     website.start()
     expect own_figures(manual) == figures
     website.finish(ids[0], 4_000)

@@ -1,5 +1,6 @@
 // A plain model of a started job, written from SPEC.md and NOTES.md with none of the server's code.
 // Its time passes an hour at a time.
+import time { Date }
 import server/scenarios { power_loss, start, wait }
 import ./scenes { Team, progress }
 
@@ -74,7 +75,7 @@ pub fn Model.take_step(edit self, step: Step) {
       _ = @unanswered.remove(at)
     }
     :replan => expect @team.call("POST", "/replan").status() == 204
-    :move_deadline => expect @team.call("PATCH", "", `{"deadline":"2027-04-02"}`).status() == 200
+    :move_deadline => @team.move_deadline(Date.of(2027, 4, 2) else panic("April has that day"))
     :slow_down => expect @team.seat(@team.translator, "translator", 50).status() == 200
     :set_days(size, length) => {
       tomorrow = @hour / 24 + 2
