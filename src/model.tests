@@ -2,7 +2,7 @@
 // Its time passes an hour at a time.
 import time { Date }
 import server/scenarios { power_loss, start, wait }
-import ./scenes { Team, progress }
+import ./scenes/steps { Team, progress }
 
 // Picks a passage or a question. There are few, so that steps often meet.
 pub type Pick = Int where 0 <= it <= 2

@@ -2,7 +2,7 @@
 import json
 import time { Date }
 import server/scenarios { Reply, TestClient, anonymous, as_user, day, wait }
-import ./samples { march }
+import ../samples { march }
 
 pub data User { id: Text, name: Text, client: TestClient }
 
