@@ -1,4 +1,5 @@
 // What the checkpoints ask for, and how a change spreads the work.
+import json
 import server/scenarios { day, power_loss, start, wait }
 import ../main { with_server }
 import ../samples { march, march_at }
@@ -42,6 +43,38 @@ test "with a question open, a day's words count in either unblocked passage" {
     expect team.column(team.translator, "words")[0] == 0
     wait_until(march_at(1, 17))
     expect team.lags() == []
+  })
+}
+
+test "words that the schedule needed first are asked for on the next day" {
+  with_server(() => {
+    ((team, ids), bob) = (usual_job([4_000, 8_000]), join("bob"))
+    expect team.seat(bob, "reviewer", 550).status() == 200
+    to_bob = json.object().put("reviewer", bob.id).finish()
+    expect team.call("PATCH", "/passages/{ids[0]}", to_bob).status() == 200
+    team.start()
+    words = team.column(team.translator, "words")
+    expect words[..2] is [2_218, 1_782] | [2_219, 1_781]  // It starts a moment after 09:00.
+
+    expect team.translate(ids[1], words[0]).status() == 200
+    expect team.column(team.translator, "words")[..2] == [0, 2_182]
+    wait_until(march_at(1, 17))
+    expect team.report().text_at("status") == "on_track" and team.lags() == []
+  })
+}
+
+test "a colleague's correction can ask more that day of someone who has done their words" {
+  with_server(() => {
+    (team, ids) = usual_job([4_000; 2], translates: 2_000, reviews: 2_000)
+    team.start()
+    team.finish(ids[1], 4_000)
+    wait_until(march_at(5, 9))
+    expect team.translate(ids[0], 500).status() == 200
+    expect team.column(team.translator, "words")[0] == 0
+
+    expect team.review(ids[1], 0).status() == 200
+    expect team.column(team.translator, "words")[0] == 1_500
+    expect team.lags().all(((role, _)) => role != "translator")
   })
 }
 

@@ -1,9 +1,12 @@
 // Who is behind and by how much, through each kind of change to a job.
+import json
 import tasks
 import server/scenarios { day, power_loss, start, wait }
 import ../main { with_server }
 import ../samples { march, march_at }
-import ./steps { Team, join, on_pace_for_three_days, usual_job, wait_until }
+import ./steps {
+  Team, User, column_in, first_entry, join, on_pace_for_three_days, usual_job, wait_until,
+}
 
 with scenarios
 
@@ -15,6 +18,13 @@ fn answered_after_a_stall() -> (Team, List<Text>) {
   wait(3 * day)
   expect team.answer(question).status() == 200
   (team, ids)
+}
+
+// The `below_target` and `below_minimum` of the only person who is behind.
+fn only_lag(team: Team, person: User) -> (Int, Int) {
+  report = team.report()
+  expect report.int_at("behind.size") == 1 and report.text_at("behind.0.id") == person.id
+  (report.int_at("behind.0.below_target"), report.int_at("behind.0.below_minimum"))
 }
 
 // Stalls and questions.
@@ -112,6 +122,33 @@ test "only the answer brings back a hidden lag, and it survives a restart" {
   })
 }
 
+test "a lag that two questions hide comes back with the second answer" {
+  with_server(() => {
+    (team, ids) = usual_job()
+    team.start()
+    wait_until(march_at(2, 9))
+    expect team.lags() == [("translator", 2_125)]
+    (first, second) = (team.ask(ids), team.ask(ids))
+    expect team.lags() == []
+    expect team.answer(first).status() == 200 and team.lags() == []
+    expect team.answer(second).status() == 200 and team.lags() == [("translator", 2_125)]
+    expect team.column(team.translator, "words")[0] == 4_250
+  })
+}
+
+test "a replan wipes a hidden lag too" {
+  with_server(() => {
+    (team, ids) = usual_job()
+    team.start()
+    wait_until(march_at(2, 9))
+    question = team.ask(ids)
+    expect team.call("POST", "/replan").status() == 204
+    expect team.answer(question).status() == 200
+    expect team.report().text_at("status") == "on_track" and team.lags() == []
+    expect team.column(team.translator, "words")[0] == 2_362
+  })
+}
+
 test "a second question doesn't put someone behind who did all that was asked" {
   follows = each(true, false)
   with_server(() => {
@@ -178,6 +215,27 @@ test "a passage that's handed over doesn't put its new translator behind" {
     expect team.lags() == []
     wait(day)
     expect team.lags() == [("translator", 2_500)]
+  })
+}
+
+test "a new reviewer is asked for the shortfall, but is behind only by what they could have done" {
+  with_server(() => {
+    ((team, ids), bob) = (usual_job(), join("bob"))
+    expect team.seat(bob, "reviewer", 8_000).status() == 200
+    team.start()
+    expect team.work_through(team.translator, ids, 20_000) == 0
+    wait_until(march_at(11, 9))
+    expect only_lag(team, team.reviewer) == (6_400, 4_000)
+
+    to_bob = json.object().put("reviewer", bob.id).finish()
+    for id in ids {
+      expect team.call("PATCH", "/passages/{id}", to_bob).status() == 200
+    }
+
+    expect team.lags() == []
+    expect team.column(bob, "words")[0] == 13_200 and team.column(team.reviewer, "words")[0] == 0
+    wait_until(march_at(12, 9))
+    expect only_lag(team, bob) == (8_000, 8_000)
   })
 }
 
@@ -291,6 +349,25 @@ test "a slip that's undone at once leaves no lag, and the same words" {
   })
 }
 
+test "a new name or title isn't a new term, and moves no lag or checkpoint" {
+  with_server(() => {
+    (team, ids) = usual_job()
+    team.start()
+    wait_until(march_at(2, 9))
+    expect team.translate(ids[0], 1_000).status() == 200
+    (tom, rae) = (team.translator, team.reviewer)
+    (lag, toms, raes) = (only_lag(team, tom), team.column(tom, "words"), team.column(rae, "words"))
+    expect lag.0 == 1_125 and toms[0] == 3_250
+
+    expect team.seat(User { ..tom, name: "Thomas" }, "translator", 2_500).status() == 200
+    expect team.call("PATCH", "", `{"title":"Guide","deadline":"2027-03-12"}`).status() == 200
+    expect only_lag(team, tom) == lag and team.report().text_at("behind.0.name") == "Thomas"
+    page = team.get("/checkpoints")
+    expect column_in(page, tom, "words") == toms and column_in(page, rae, "words") == raes
+    expect page.text_at("{first_entry(page, tom)}.name") == "Thomas"
+  })
+}
+
 // Days off.
 
 test "a lag stands still through days off, and is due on the day back" {
@@ -311,6 +388,21 @@ test "a lag stands still through days off, and is due on the day back" {
     expect team.column(team.translator, "words")[..2] is [2_250..=2_251, 1_187..=1_188]
     wait(day)
     expect team.lags() is [("translator", 2_250..=2_251)]
+  })
+}
+
+test "someone who is off until the deadline keeps their lag, and is asked for nothing until then" {
+  with_server(() => {
+    (team, _) = usual_job()
+    team.start()
+    wait_until(march_at(2, 9))
+    team.set_days(team.translator, 2, 12, 0)
+    expect team.report().text_at("status") == "late" and team.lags() == [("translator", 2_125)]
+    expect team.column(team.translator, "words") == [0; 9]
+
+    wait_until(march_at(15, 9))
+    expect team.lags() == [("translator", 2_125)]
+    expect team.column(team.translator, "words") == [20_000]
   })
 }
 
