@@ -2,9 +2,11 @@
 import ./allowance { Allowance, Standing }
 import ./calendar { WorkTime }
 import ./day_total
+import ./load { Load }
 import ./order
-import ./pace { Load, Plans, Tempo }
+import ./pace { Tempo }
 import ./passage { Stage, Work }
+import ./planning { Plans }
 import ./snapshot { Snapshot }
 import ./supply
 
@@ -45,7 +47,7 @@ pub fn follow(edit job: Snapshot, before: Snapshot, change: Change) {
   }
 
   loads = translators_first(job, plans)
-  by_member = Map.of(pace.loads(before, old_plans), load => (load.member, load))
+  by_member = Map.of(load.of_team(before, old_plans), load => (load.member, load))
   old_loads = loads.map(load => by_member.get(load.member) else panic("only a seat adds a person"))
   for i, load in loads {
     hold_lag(edit job, load, before, old_loads[i], usual, change)
@@ -81,7 +83,7 @@ pub fn follow(edit job: Snapshot, before: Snapshot, change: Change) {
     }
 
     if change.is_refitted() {
-      own.tempo = load.tempo_that_keeps(own.limit.target_now, own.tempo else usual, job)
+      own.tempo = (own.tempo else usual).brought_forward(job, load, own.limit.target_now)
     }
 
     if change is not :handover { own.keep_hidden(job, load, usual) }
@@ -150,7 +152,7 @@ fn welcome(edit job: Snapshot) {
 
 // A reviewer's tempo depends on their translators'.
 fn translators_first(job: Snapshot, plans: Plans) -> List<Load> {
-  pace.loads(job, plans).sorted_by(each => each.stage is :review)
+  load.of_team(job, plans).sorted_by(each => each.stage is :review)
 }
 
 // Puts off all that's due from this person but their own lag, over the time after `from`.
@@ -165,7 +167,7 @@ fn spread(edit own: Allowance, job: Snapshot, load: Load, usual: Tempo, from: Wo
 
   tempos = [current] + awaited.map(work => allowance.tempo_for(job, work.passage.translator, usual))
   latest = tempos.max_by(tempo => tempo.stretch(job.time_left())) else panic("it has their own")
-  eased = load.tempo_that_asks(own.limit.target_now, from, latest, job)
+  eased = latest.put_back(job, load, own.limit.target_now, from)
   if eased.stretch(job.time_left()) > current.stretch(job.time_left()) { own.tempo = eased }
 }
 

@@ -3,7 +3,8 @@
 // it rises with their capacity, and falls with the words that they do.
 import ./calendar { WorkTime }
 import ./day_total
-import ./pace { Load, Tempo }
+import ./load { Load }
+import ./pace { Tempo }
 import ./passage { Stage }
 import ./snapshot { Snapshot }
 

@@ -14,6 +14,7 @@ import ./samples {
 import ./schedule
 import ./snapshot { Snapshot }
 import ./roster
+import ./planning
 
 fn ask_about(edit job: Snapshot, id: Str, about: [Int]) {
   before = job
@@ -320,7 +321,7 @@ fn job_with_days(seed: Int) -> Snapshot {
 // The passages in the order that the checkpoints follow. In another, one could reach its reviewer
 // after their last working day.
 fn planned_order(job: Snapshot) -> List<Int> {
-  pace.Plans(job).blocked_last.reversed().map(it => {
+  planning.Plans(job).blocked_last.reversed().map(it => {
     job.works.find_where(work => work.id == it.passage) else panic("it's one of the job's")
   })
 }
@@ -645,7 +646,7 @@ test "if the order entered fits at the last answer, a team that follows it is ne
   ask_about_one(edit job, edit rng)
   for _ in 0..rng.below(3) { follow_a_day(edit job) }
   while not job.open_questions.is_empty() { happen(edit job, :answered, edit rng) }
-  if schedule.length(pace.forecast(job)) > job.time_left() { return }
+  if schedule.length(planning.forecast(job)) > job.time_left() { return }
   while job.time_left() > 0 {
     follow_a_day(edit job)
     expect Report(job).status is not :late

@@ -5,8 +5,10 @@ import ./allowance
 import ./calendar { WorkTime }
 import ./crew { Role }
 import ./day_total
-import ./pace { Load, Plans, Tempo }
+import ./load { Load }
+import ./pace { Tempo }
 import ./passage { Stage }
+import ./planning { Plans }
 import ./snapshot { Snapshot }
 
 pub data Checkpoint { date: Date, people: List<Target> }
@@ -41,7 +43,7 @@ pub fn upcoming(job: Snapshot, from: Date?, limit: Int) -> List<Checkpoint> {
   first = max(from.map(date => job.clock.day_from(date)) else today, today)
 
   tempo = tempo_shown(job)
-  loads = pace.loads(job, Plans(job))
+  loads = load.of_team(job, Plans(job))
   var checkpoints = List<Checkpoint>()
   for day in first..min(end, first + limit) {
     date = job.clock.date_of(day) else panic("a day from now to a deadline has a date")
@@ -79,7 +81,7 @@ pub fn words_asked(job: Snapshot, members: Set<Text>, dates: [Date]) -> WordsAsk
   if days.is_empty() or not has_work { return WordsAsked() }
 
   tempo = tempo_shown(job)
-  loads = pace.loads_where(job, Plans(job), member => members.has(member))
+  loads = load.of_members(job, Plans(job), member => members.has(member))
   Map.of(loads, load => {
     words = Map.of(days, ((date, hours)) => (date, target_on(job, load, tempo, date, hours).words))
     (load.member, words)
@@ -181,7 +183,7 @@ fn due_by(
 // minimum.
 spec fn Target.counts_work_done(self, job: Snapshot) -> Bool {
   stage = if @role is :translator { Stage.translation } else { Stage.review }
-  pace.words_done(job.works, @id, stage) <= @minimum_total <= @target_total
+  load.words_done(job.works, @id, stage) <= @minimum_total <= @target_total
 }
 
 spec fn is_day_off(job: Snapshot, member: Str, date: Date) -> Bool {

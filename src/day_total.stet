@@ -3,7 +3,9 @@
 // fixes the total that today's checkpoint asks of its person.
 import ./allowance
 import ./calendar { WorkTime }
-import ./pace { Load, Plans, Tempo }
+import ./load { Load }
+import ./pace { Tempo }
+import ./planning { Plans }
 import ./snapshot { Snapshot }
 
 // The most weighted words in all that someone can owe, at either end of the day that ends at
@@ -16,16 +18,16 @@ pub type DayTotals = Map<Text, DayTotal>
 // Call this before more of this person's words are recorded.
 pub fn fix(edit job: Snapshot, member: Str, usual: Tempo) {
   close = job.next_close()
-  [load] = pace.loads_where(job, Plans(job), id => id == member)
+  [theirs] = load.of_members(job, Plans(job), id => id == member)
     else panic("unfinished work has someone to do it")
   tempo = allowance.tempo_for(job, member, usual)
-  kept = allowance.kept_due(job, load)
-  asked = load.done + max(load.target_by(close, tempo), kept)
+  kept = allowance.kept_due(job, theirs)
+  asked = theirs.done + max(theirs.target_by(close, tempo), kept)
   at_close = min(asked, fixed_today(job, member) else asked)
 
   // These may be yesterday's words, reported after its close.
   opening = max(job.last_close(), job.clock.time_at(tempo.set_at))
-  overdue = load.done + max(load.target_by(opening, tempo), kept)
+  overdue = theirs.done + max(theirs.target_by(opening, tempo), kept)
   at_opening = min(overdue, most_by(job, member, job.last_close()) else overdue)
   job.day_totals[member] = DayTotal { close, at_opening, at_close }
 }

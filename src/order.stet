@@ -1,6 +1,6 @@
 // Which order of passages a job's schedule keeps. Only a few are tried.
-import ./pace { Plans }
 import ./passage { Stage, Work }
+import ./planning { Plans }
 import ./schedule { Booking }
 import ./snapshot { Snapshot }
 
@@ -14,7 +14,7 @@ pub fn shortest(job: Snapshot, plans: Plans) -> Places {
   var best = soonest_of_all(job, plans)
 
   // The forecast is always tried for the finish, but answer times need an order that fits too.
-  if schedule.length(best) > job.time_left() { best = sooner(job, best, pace.forecast(job)) }
+  if schedule.length(best) > job.time_left() { best = sooner(job, best, planning.forecast(job)) }
   is_usual = job.places.is_empty() and time_needed(job, plans.in_order) <= time_needed(job, best)
   if is_usual { Places() } else { places_in(best) }
 }
@@ -28,13 +28,13 @@ pub fn choose(edit job: Snapshot) {
 
   var entered = Snapshot { ..job, places: Places() }
   take_head_starts(edit entered)
-  if schedule.length(pace.blocked_last(entered)) <= job.time_left() {
+  if schedule.length(planning.blocked_last(entered)) <= job.time_left() {
     job = Snapshot { ..entered, fallback: places_in(soonest_of_all(job, plans)) }
     return
   }
 
   fallback = plans.fallback else return
-  others = sooner(job, soonest(job, plans), pace.forecast(job))
+  others = sooner(job, soonest(job, plans), planning.forecast(job))
   if time_needed(job, fallback) < time_needed(job, others) {
     swap(edit job.places, edit job.fallback)
     take_head_starts(edit job)
@@ -69,7 +69,7 @@ fn time_needed(job: Snapshot, bookings: [Booking]) -> Int {
 }
 
 fn take_head_starts(edit job: Snapshot) {
-  job.head_starts = pace.head_starts(job.works)
+  job.head_starts = head_starts(job.works)
   job.settled_at = job.now
 }
 
@@ -96,7 +96,7 @@ pub fn plan_to_fit(edit job: Snapshot) -> Plans {
 
   if fits(job, schedule.length(plans.in_order)) {
     job.places = places_in(plans.in_order)
-  } else if fits(job, schedule.length(pace.forecast(job))) {
+  } else if fits(job, schedule.length(planning.forecast(job))) {
     job.places.clear()
   } else {
     return plans
@@ -142,8 +142,19 @@ pub fn settle(edit job: Snapshot) {
 fn settle_afresh(edit job: Snapshot) {
   take_head_starts(edit job)
   if job.places.is_empty() { return }
-  if time_needed(job, pace.forecast(job)) <= time_needed(job, pace.if_settled_now(job)) {
+  if time_needed(job, planning.forecast(job)) <= time_needed(job, planning.if_settled_now(job)) {
     if job.fallback.is_empty() { job.fallback = job.places }  // The change may yet be undone.
     job.places.clear()
   }
+}
+
+// The weighted words that had been translated when the order of reviews was last settled, by
+// passage and revision. If the order went by today's progress, whoever worked ahead would move to
+// the front of the queue, and so take over an idle colleague's lag.
+pub type HeadStarts = Map<(Text, Int), Int>
+
+pub fn head_starts(works: [Work]) -> HeadStarts {
+  Map.of(works.filter(work => work.passage.translated > 0), work => {
+    ((work.id, work.passage.revision), Int(work.passage.work_translated()))
+  })
 }

@@ -5,8 +5,10 @@ import time { Date }
 import ./allowance
 import ./crew { Role }
 import ./extension { Baseline }
-import ./pace { Load, Plans, Tempo }
+import ./load { Load }
+import ./pace { Tempo }
 import ./passage { Tally, Work }
+import ./planning { Plans }
 import ./schedule
 import ./snapshot { Snapshot }
 
@@ -60,7 +62,7 @@ pub fn Report.new(job: Snapshot) -> Report {
   // begin already.
   claim if result.status is not :done {
     (result.status is :late)
-      == (pace.forecast(job).any(booking => booking.translation.start > job.time_left())
+      == (planning.forecast(job).any(booking => booking.translation.start > job.time_left())
         and Plans(job).in_order.any(booking => booking.translation.start > job.time_left())
         and Plans(job).blocked_last.any(booking => booking.translation.start > job.time_left())
         and if Plans(job).fallback is some(bookings) {
@@ -68,7 +70,7 @@ pub fn Report.new(job: Snapshot) -> Report {
         })
   }
 
-  (plans, forecast) = (Plans(job), pace.forecast(job))
+  (plans, forecast) = (Plans(job), planning.forecast(job))
   time_left = job.time_left()
   var needed = min(
     schedule.time_needed(forecast, time_left),
@@ -82,7 +84,7 @@ pub fn Report.new(job: Snapshot) -> Report {
   }
 
   is_finished = schedule.length(forecast) == 0
-  proof pace.no_time_is_needed_once_done(job, forecast)
+  proof planning.no_time_is_needed_once_done(job, forecast)
   behind = lags(job, plans)
   answers_needed = needed_answers(job, plans)
   is_keeping_up = behind.is_empty() and not answers_needed.any(answer => answer.is_urgent)
@@ -118,7 +120,7 @@ fn lags(job: Snapshot, plans: Plans) -> List<Lag> {
   tempo = job.tempo else return []
   if not allowance.has_had_close(job, tempo) { return [] }
 
-  pace.loads(job, plans)
+  load.of_team(job, plans)
     .filter_map(load => lag(job, load, tempo))
     .sorted_by(each => -each.below_target)
 }

@@ -5,8 +5,8 @@ import ./calendar { WorkClock, WorkTime }
 import ./crew { Seat }
 import ./day_total { DayTotals }
 import ./extension { Baseline }
-import ./order { Places }
-import ./pace { HeadStarts, Tempo }
+import ./order { HeadStarts, Places }
+import ./pace { Tempo }
 import ./passage { Stage, Work }
 import ./roster { Roster, Rosters }
 

@@ -10,8 +10,8 @@ import ./calendar { Calendar, WorkClock }
 import ./crew { Seat }
 import ./day_total { DayTotals }
 import ./extension { Baseline, Silence }
-import ./order { Places }
-import ./pace { HeadStarts, Tempo }
+import ./order { HeadStarts, Places }
+import ./pace { Tempo }
 import ./passage { Passage, Work }
 
 pub type Title = Text where 1 <= it.size <= 200

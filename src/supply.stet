@@ -1,7 +1,9 @@
 // Keeps a reviewer's targets behind their translators'. Sharing a tempo is enough for that only
 // while they work the same days, and no lag has brought the reviewer's forward.
 import ./allowance
-import ./pace { Load, Plans, Tempo }
+import ./load { Load }
+import ./pace { Tempo }
+import ./planning { Plans }
 import ./schedule { Lead }
 import ./snapshot { Snapshot }
 
