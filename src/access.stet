@@ -5,6 +5,7 @@ import server/private_rows { Private, Reader }
 import server/saved_state { Tx }
 import ./calendar { WorkClock }
 import ./crew { Role, Seat }
+import ./order { Order }
 import ./passage { Passage, Stage, Work }
 import ./roster
 import ./snapshot { OpenQuestion, Snapshot }
@@ -176,8 +177,8 @@ pub fn Viewer.snapshot(self, state: State, now: Moment) -> Snapshot {
     tempo,
     head_starts: state.head_starts.get(@job_id()).map(row => @open(row)) else Map(),
     settled_at: state.settled_at.get(@job_id()).map(row => @open(row)),
-    places: state.places.get(@job_id()).map(row => @open(row)) else Map(),
-    fallback: state.fallbacks.get(@job_id()).map(row => @open(row)) else Map(),
+    fixed_order: Order.of(state.places.get(@job_id()).map(row => @open(row)) else Map()),
+    fallback: Order.of(state.fallbacks.get(@job_id()).map(row => @open(row)) else Map()),
     allowances: state.allowances.get(@job_id()).map(row => @open(row)) else Map(),
     day_totals: state.day_totals.get(@job_id()).map(row => @open(row)) else Map(),
     seats,

@@ -39,7 +39,7 @@ pub fn follow(edit job: Snapshot, before: Snapshot, change: Change) {
 
   job.day_totals.clear()  // Each lag is about to be held, and today's words may change.
   old_plans = Plans(before)
-  if change is :question(_) | :answer(_) { job.fallback = order.shortest(before, old_plans) }
+  if change is :question(_) | :answer(_) { job.fallback = order.fallback_for(before, old_plans) }
   plans = plan_after(edit job, change)
   usual = job.tempo else return
   if change.is_refitted() {
@@ -56,7 +56,7 @@ pub fn follow(edit job: Snapshot, before: Snapshot, change: Change) {
   // The job's own tempo knows nothing of days or new terms, so even in a late job it could ask for
   // too much.
   is_outdated = job.has_days() or change.resets_tempos()
-  can_spread = is_outdated or order.fits(job, plans.length())
+  can_spread = is_outdated or order.nearly_fits(job, plans.length())
   base = if is_outdated { base_tempo(job, loads, usual, change) } else { usual }
   had_reviewer_waiting = job.allowances.any((_, own) => (own.kept else 0) > 0)
   for i, load in loads {
@@ -97,9 +97,12 @@ pub fn follow(edit job: Snapshot, before: Snapshot, change: Change) {
 
 fn plan_after(edit job: Snapshot, change: Change) -> Plans {
   if not change.is_refitted() { return Plans(job) }
-  if change is :answer(_) | :terms | :deletion or job.has_other_order() { order.choose(edit job) }
+  if change is :answer(_) | :terms | :deletion or job.has_other_order() {
+    order.prefer_entered(edit job)
+  }
+
   has_days = job.has_days() or change is :days
-  if has_days { order.plan_around_days(edit job) } else { order.plan_to_fit(edit job) }
+  if has_days { order.reorder_around_days(edit job) } else { order.reorder_if_late(edit job) }
 }
 
 // Limits this person's lag to what the change leaves of it.
@@ -190,7 +193,7 @@ pub fn prepare_report(edit job: Snapshot, work: Work, stage: Stage, words: Int) 
 
 // Spreads the work that's left over the time that's left.
 pub fn replan(edit job: Snapshot) {
-  order.settle(edit job)
+  order.reorder_afresh(edit job)
   usual = Tempo(job)
   job.tempo = usual
   job.allowances = allowance.wiped(job)

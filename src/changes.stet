@@ -4,7 +4,7 @@ import server/saved_state { Tx }
 import ./access { Action, Viewer }
 import ./adjust { Change }
 import ./calendar { WorkClock }
-import ./order
+import ./order { Order, Places }
 import ./passage { Passage }
 import ./snapshot { Snapshot }
 import ./state { opened, stall_shows_in_works, State }
@@ -50,7 +50,7 @@ pub fn discard(edit state: State, viewer: Viewer, text: Passage) {
 
 // Settles the order of work afresh, from what's left now.
 pub fn settle_order(edit state: State, viewer: Viewer, now: Moment) {
-  _ = adjust_plan(edit state, viewer, now, job => order.settle(edit job))
+  _ = adjust_plan(edit state, viewer, now, job => order.reorder_afresh(edit job))
 }
 
 // Adjusts the job's plan as it stands now, and saves the parts of it that have their own tables.
@@ -61,19 +61,21 @@ pub fn adjust_plan(
   alter: fn(edit Snapshot),
 ) -> Snapshot {
   var job = viewer.snapshot(state, now)
-  (head_starts, places, allowances) = (job.head_starts, job.places, job.allowances)
+  (head_starts, fixed_order, allowances) = (job.head_starts, job.fixed_order, job.allowances)
   (settled_at, fallback, day_totals) = (job.settled_at, job.fallback, job.day_totals)
   alter(edit job)
 
   id = viewer.job_id()
   if job.head_starts != head_starts { state.head_starts.put(id, Private(id, job.head_starts)) }
-  if job.places != places { state.places.put(id, Private(id, job.places)) }
-  if job.fallback != fallback { state.fallbacks.put(id, Private(id, job.fallback)) }
+  if job.fixed_order != fixed_order { state.places.put(id, order_row(id, job.fixed_order)) }
+  if job.fallback != fallback { state.fallbacks.put(id, order_row(id, job.fallback)) }
   if job.allowances != allowances { state.allowances.put(id, Private(id, job.allowances)) }
   if job.day_totals != day_totals { state.day_totals.put(id, Private(id, job.day_totals)) }
   if job.settled_at != settled_at { state.settled_at.put(id, Private(id, now)) }
   job
 }
+
+fn order_row(job_id: Str, saved: Order?) -> Private<Places> { Private(job_id, saved else Places()) }
 
 // The job as it is before an edit, to pass to `follow` after it. It's none until the job starts.
 pub fn if_started(state: State, viewer: Viewer, now: Moment) -> Snapshot? {

@@ -327,7 +327,7 @@ fn planned_order(job: Snapshot) -> List<Int> {
 }
 
 fn do_todays_words(edit job: Snapshot) {
-  queue = if job.places.is_empty() {
+  queue = if job.fixed_order is none {
     List.filled_by(job.works.size, i => i)
   } else {
     planned_order(job)
@@ -676,7 +676,7 @@ fn amend(edit job: Snapshot, amendment: Amendment, edit rng: Rng) {
   }
 
   job.rosters = roster.of_team(job.seats, job.clock, job.deadline)
-  if has_new_translation_pace { order.settle(edit job) }
+  if has_new_translation_pace { order.reorder_afresh(edit job) }
   adjust.follow(edit job, before, if amendment is :deletion { :deletion } else { :terms })
 }
 

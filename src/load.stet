@@ -81,8 +81,8 @@ fn of_member(
     deadline: job.clock.close_of(job.deadline),
     roster: job.rosters.get(member),
 
-    // Nobody is shown an order that was kept, so they can't be expected to follow it.
-    is_any_order: not job.places.is_empty() and not job.works.any(work => work.is_held),
+    // Nobody is shown a fixed order, so they can't be expected to follow it.
+    is_any_order: job.fixed_order is not none and not job.works.any(work => work.is_held),
   }
 }
 

@@ -1,17 +1,18 @@
-// The full-capacity schedules of the work that a job has left, in each of its orders.
+// The full-capacity schedules of the work that a job has left. There's one for each of its four
+// orders: the `forecast` is in the order entered, and `Plans` has the other three.
 import ./calendar { WorkTime }
 import ./extension
-import ./order { Places }
+import ./order { Order }
 import ./passage { Stage, Work }
 import ./schedule { Booking, Item, Task }
 import ./snapshot { Snapshot }
 
-// Schedules of the work that's left, in the settled order.
+// The first three are in the order that the checkpoints follow, with the reviews as last settled.
 pub data Plans {
   in_order: List<Booking>,  // As if every question were answered now.
   blocked_last: List<Booking>,
   as_settled: List<Booking>,  // Like `in_order`, but as if nothing had been translated since.
-  fallback: List<Booking>?,   // In the job's fallback order instead, if it has one.
+  fallback: List<Booking>?,   // In the job's fallback order, if it has one.
 }
 
 pub fn Plans.new(job: Snapshot) -> Plans {
@@ -25,7 +26,7 @@ pub fn Plans.new(job: Snapshot) -> Plans {
     as_settled: settled_plan(job, job.works.map(work => {
       Item { ..settled_item(job, work, goes_last: false), translation: settled_task(job, work) }
     })),
-    fallback: if job.fallback.is_empty() { none } else { plan_in(job, job.fallback) },
+    fallback: if job.fallback is none { none } else { plan_in(job, job.fallback) },
   }
 }
 
@@ -43,6 +44,41 @@ fn settled_plan(job: Snapshot, items: [Item]) -> List<Booking> {
 // The working time that the shorter schedule in the settled order needs.
 pub fn Plans.length(self) -> Int {
   min(schedule.length(@in_order), schedule.length(@blocked_last))
+}
+
+// A schedule, and the working time that its order needs from now.
+pub data Timed { bookings: [Booking], time: Int }
+
+pub fn Timed.new(bookings: [Booking], time_left: Int) -> Timed {
+  Timed { bookings, time: schedule.time_needed(bookings, time_left) }
+}
+
+// A tie goes to this one.
+pub fn Timed.or_quicker(self, other: Timed) -> Timed {
+  if @time <= other.time { self } else { other }
+}
+
+// The order that the checkpoints follow, with its blocked passages in their turn or last.
+pub fn Plans.quickest_followed(self, time_left: Int) -> Timed {
+  Timed(@in_order, time_left).or_quicker(Timed(@blocked_last, time_left))
+}
+
+pub fn Plans.quickest_with_fallback(self, time_left: Int) -> Timed {
+  followed = @quickest_followed(time_left)
+  fallback = @fallback else return followed
+  followed.or_quicker(Timed(fallback, time_left))
+}
+
+// The working time that the job needs in the quickest of all its orders.
+pub fn Plans.time_to_finish(self, job: Snapshot) -> Int {
+  claim (result <= job.time_left())
+    == (schedule.length(forecast(job)) <= job.time_left()
+      or schedule.length(@in_order) <= job.time_left()
+      or schedule.length(@blocked_last) <= job.time_left()
+      or (@fallback is some(bookings) and schedule.length(bookings) <= job.time_left()))
+
+  time_left = job.time_left()
+  min(@quickest_with_fallback(time_left).time, schedule.time_needed(forecast(job), time_left))
 }
 
 // The schedule that answer times come from. Blocked passages wait until all other work is done,
@@ -73,13 +109,12 @@ pub fn forecast(job: Snapshot) -> List<Booking> {
 }
 
 // The job's schedule, if its order were settled now.
-pub fn if_settled_now(job: Snapshot) -> List<Booking> { plan_in(job, job.places) }
+pub fn if_settled_now(job: Snapshot) -> List<Booking> { plan_in(job, job.fixed_order) }
 
-fn plan_in(job: Snapshot, places: Places) -> List<Booking> {
+fn plan_in(job: Snapshot, places: Order?) -> List<Booking> {
   claim gets_done(job, result)
 
-  items =
-    job.works.map(work => Item { ..item(job, work), place: places.get(work.id) else places.size })
+  items = job.works.map(work => Item { ..item(job, work), place: order.place_in(places, work.id) })
   schedule.plan(items, job.time_left())
 }
 
@@ -140,7 +175,8 @@ fn item(job: Snapshot, work: Work) -> Item {
 
 fn settled_item(job: Snapshot, work: Work, goes_last: Bool) -> Item {
   Task { words: queued_words, length: queued_length, .. } = settled_task(job, work)
-  Item { ..item(job, work), queued_words, queued_length, place: job.place_of(work.id), goes_last }
+  place = order.place_in(job.fixed_order, work.id)
+  Item { ..item(job, work), queued_words, queued_length, place, goes_last }
 }
 
 // The translation that a passage still needed when the order was settled. Until the job starts,

@@ -70,26 +70,15 @@ pub fn Report.new(job: Snapshot) -> Report {
         })
   }
 
-  (plans, forecast) = (Plans(job), planning.forecast(job))
-  time_left = job.time_left()
-  var needed = min(
-    schedule.time_needed(forecast, time_left),
-    min(
-      schedule.time_needed(plans.in_order, time_left),
-      schedule.time_needed(plans.blocked_last, time_left),
-    ),
-  )
-  if plans.fallback is some(bookings) {
-    needed = min(needed, schedule.time_needed(bookings, time_left))
-  }
-
-  is_finished = schedule.length(forecast) == 0
-  proof planning.no_time_is_needed_once_done(job, forecast)
+  plans = Plans(job)
+  needed = plans.time_to_finish(job)
+  is_finished = schedule.length(plans.in_order) == 0
+  proof planning.no_time_is_needed_once_done(job, plans.in_order)
   behind = lags(job, plans)
   answers_needed = needed_answers(job, plans)
   is_keeping_up = behind.is_empty() and not answers_needed.any(answer => answer.is_urgent)
   Report {
-    status: status_of(is_finished, needed <= time_left, is_keeping_up),
+    status: status_of(is_finished, needed <= job.time_left(), is_keeping_up),
     deadline: job.deadline,
     earliest_finish: if is_finished {
       none

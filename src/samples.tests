@@ -27,8 +27,8 @@ pub fn started_job(due: Int, sizes: [SomeWords]) -> Snapshot {
     tempo: none,
     head_starts: Map(),
     settled_at: none,
-    places: Map(),
-    fallback: Map(),
+    fixed_order: none,
+    fallback: none,
     allowances: Map(),
     day_totals: Map(),
     seats: Map(),

@@ -5,7 +5,7 @@ import ./calendar { WorkClock, WorkTime }
 import ./crew { Seat }
 import ./day_total { DayTotals }
 import ./extension { Baseline }
-import ./order { HeadStarts, Places }
+import ./order { HeadStarts, Order }
 import ./pace { Tempo }
 import ./passage { Stage, Work }
 import ./roster { Roster, Rosters }
@@ -20,8 +20,8 @@ pub data Snapshot {
   tempo: Tempo?,
   head_starts: HeadStarts,
   settled_at: Moment?,  // When the head starts were taken.
-  places: Places,       // The order that the checkpoints follow.
-  fallback: Places,     // An earlier order, which may be shorter.
+  fixed_order: Order?,  // The order that the checkpoints follow in place of the one entered.
+  fallback: Order?,     // An earlier order, which may be quicker.
   allowances: Allowances,
   day_totals: DayTotals,
   seats: Map<Text, Seat>,
@@ -51,9 +51,7 @@ pub fn Snapshot.capacity_on(self, member: Str, date: Date) -> Int {
 }
 
 // Whether it has any order besides the one entered.
-pub fn Snapshot.has_other_order(self) -> Bool { not @places.is_empty() or not @fallback.is_empty() }
-
-pub fn Snapshot.place_of(self, passage: Str) -> Int { @places.get(passage) else @places.size }
+pub fn Snapshot.has_other_order(self) -> Bool { @fixed_order is not none or @fallback is not none }
 
 // The weighted words that are done in this person's passages. It's none unless they're a translator
 // or a reviewer on the job.

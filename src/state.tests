@@ -32,7 +32,7 @@ fn add_job(edit state: State, id: Str) {
   add_manager(edit state, id, "ann")
   add_passage(edit state, id, "first")
   add_question(edit state, id, "why")
-  state.head_starts.put(id, Private(id, order.head_starts([])))
+  state.head_starts.put(id, Private(id, HeadStarts()))
   state.settled_at.put(id, Private(id, Moment.epoch()))
   state.places.put(id, Private(id, Places()))
   state.fallbacks.put(id, Private(id, Places()))
