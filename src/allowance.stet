@@ -2,15 +2,26 @@
 // or were first asked of them, so each change fixes a limit at the lag that they had. From then on
 // it rises with their capacity, and falls with the words that they do.
 import ./calendar { WorkTime }
-import ./day_total
 import ./load { Load }
+import ./owed { Account, Owed }
 import ./pace { Tempo }
 import ./passage { Stage }
 import ./snapshot { Snapshot }
 
-// Weighted words below the target and the minimum, both at the last close, which is what's
-// reported, and with the share of today that has passed.
+// What someone owes at two times: at the last close, which is what's reported, and with the share
+// of today that has passed. Its fields are spelled out because that's how they're saved.
 pub data Standing { target: Int = 0, minimum: Int = 0, target_now: Int = 0, minimum_now: Int = 0 }
+
+fn Standing.new(at_close: Owed, now: Owed) -> Standing {
+  Standing {
+    target: at_close.target,
+    minimum: at_close.minimum,
+    target_now: now.target,
+    minimum_now: now.minimum,
+  }
+}
+
+fn Standing.at_close(self) -> Owed { Owed { target: @target, minimum: @minimum } }
 
 fn Standing.all(words: Int) -> Standing {
   Standing { target: words, minimum: words, target_now: words, minimum_now: words }
@@ -71,14 +82,14 @@ pub fn Allowance.keep_due(edit self, words: Int) {
 }
 
 // How far this person is below their target and their minimum, before blocked words are left out.
-pub fn shortfalls(job: Snapshot, load: Load, usual: Tempo) -> (Int, Int) {
-  claim 0 <= result.1 <= result.0
+pub fn shortfall(job: Snapshot, load: Load, usual: Tempo) -> Owed {
+  claim result.is_in_order()
 
-  (target, minimum) = due_at_close(job, load, usual)
-  own = job.allowances.get(load.member) else return (target, minimum)
-  limit = own.limit_now(job, load.member, load.done)
-  below_target = min(target, max(limit.target, 0))
-  (below_target, min(below_target, min(minimum, max(limit.minimum, 0))))
+  overdue = overdue_at_close(job, Account(job, load, usual), usual)
+  own = job.allowances.get(load.member) else return overdue
+  most = own.limit_now(job, load.member, load.done).at_close()
+  target = min(overdue.target, max(most.target, 0))
+  Owed { target, minimum: min(target, min(overdue.minimum, max(most.minimum, 0))) }
 }
 
 // Whether a working day has closed since the job's tempo was set, even one that's now a holiday.
@@ -87,38 +98,19 @@ pub fn has_had_close(job: Snapshot, usual: Tempo) -> Bool {
     or job.allowances.any((_, own) => own.has_had_close)
 }
 
-// A tempo says nothing of the time before it was set. So until the next close, the job's gives no
-// lag, and a person's own gives the one that it began with.
-fn due_at_close(job: Snapshot, load: Load, usual: Tempo) -> (Int, Int) {
-  claim 0 <= result.1 <= result.0
+// Nobody has a lag until a working day has closed.
+fn overdue_at_close(job: Snapshot, account: Account, usual: Tempo) -> Owed {
+  claim result.is_in_order()
 
-  if not has_had_close(job, usual) { return (0, 0) }
-  tempo = tempo_for(job, load.member, usual)
-  due_at(job, load, usual, max(job.last_close(), job.clock.time_at(tempo.set_at)))
+  if not has_had_close(job, usual) { return Owed {} }
+  account.overdue_at(job, account.last_reckoning(job))
 }
 
-fn due_at(job: Snapshot, load: Load, usual: Tempo, time: WorkTime) -> (Int, Int) {
-  claim 0 <= result.1 <= result.0
-
-  (scheduled, minimum) = scheduled_by(job, load, usual, time)
-  target = day_total.owed_of(job, load, scheduled, time)
-  (target, min(minimum, target))
-}
-
-// A person's own tempo was fitted to their lag, so all that it asks of them counts.
-fn scheduled_by(job: Snapshot, load: Load, usual: Tempo, time: WorkTime) -> (Int, Int) {
-  claim 0 <= result.1 <= result.0
-
-  tempo = job.allowances.get(load.member)?.tempo else return load.shortfalls_at(time, usual)
-  (target, minimum) = load.shortfalls_at(time, tempo)
-  (max(target, max(load.owed_by(time, tempo), kept_due(job, load))), minimum)
-}
-
-// What the schedule alone holds against this person, of the words that are ready for them.
+// The lag that this person would have with no limit, of the words that are ready for them.
 fn due(job: Snapshot, load: Load, usual: Tempo) -> Standing {
-  (target, minimum) = due_at_close(job, load, usual)
-  (target_now, minimum_now) = due_at(job, load, usual, job.time_now())
-  Standing { target, minimum, target_now, minimum_now }.combine(Standing.all(load.ready), min)
+  account = Account(job, load, usual)
+  at_close = overdue_at_close(job, account, usual).at_most(load.ready)
+  Standing(at_close, account.overdue_at(job, job.time_now()).at_most(load.ready))
 }
 
 // The words that someone can do between two times. It's counted from the start of a day, so that

@@ -1,11 +1,10 @@
 // What each person should have done by the close of each working day that's left.
 import json { Json }
 import time { Date }
-import ./allowance
 import ./calendar { WorkTime }
 import ./crew { Role }
-import ./day_total
 import ./load { Load }
+import ./owed { Account, Owed }
 import ./pace { Tempo }
 import ./passage { Stage }
 import ./planning { Plans }
@@ -48,7 +47,7 @@ pub fn upcoming(job: Snapshot, from: Date?, limit: Int) -> List<Checkpoint> {
   for day in first..min(end, first + limit) {
     date = job.clock.date_of(day) else panic("a day from now to a deadline has a date")
     hours = Hours(job, today, day)
-    people = loads.map(load => target_on(job, load, tempo, date, hours))
+    people = loads.map(load => Target(job, load, tempo, date, hours))
     checkpoints.push(Checkpoint { date, people })
   }
 
@@ -83,7 +82,7 @@ pub fn words_asked(job: Snapshot, members: Set<Text>, dates: [Date]) -> WordsAsk
   tempo = tempo_shown(job)
   loads = load.of_members(job, Plans(job), member => members.has(member))
   Map.of(loads, load => {
-    words = Map.of(days, ((date, hours)) => (date, target_on(job, load, tempo, date, hours).words))
+    words = Map.of(days, ((date, hours)) => (date, Target(job, load, tempo, date, hours).words))
     (load.member, words)
   })
 }
@@ -96,17 +95,6 @@ fn days_left(job: Snapshot) -> (Int, Int) {
 
 // A job that hasn't started is shown as if it started now.
 fn tempo_shown(job: Snapshot) -> Tempo { job.tempo else Tempo(job) }
-
-fn target_on(job: Snapshot, load: Load, usual: Tempo, date: Date, hours: Hours) -> Target {
-  Target(
-    load,
-    allowance.tempo_for(job, load.member, usual),
-    allowance.kept_due(job, load),
-    day_total.left_today(job, load),
-    job.capacity_on(load.member, date),
-    hours,
-  )
-}
 
 // When today opens and closes, and when a checkpoint's day does.
 data Hours { today: WorkTime, tonight: WorkTime, opening: WorkTime, close: WorkTime }
@@ -121,62 +109,27 @@ fn Hours.new(job: Snapshot, today: Int, day: Int) -> Hours {
   }
 }
 
-fn Target.new(
-  load: Load,
-  tempo: Tempo,
-  kept: Int,
-  left_today: Size?,
-  capacity: Int,
-  hours: Hours,
-) -> Target {
+fn Target.new(job: Snapshot, load: Load, usual: Tempo, date: Date, hours: Hours) -> Target {
   claim result.id == load.member and result.role == load.stage.role
   claim load.done <= result.minimum_total <= result.target_total
-  claim result.capacity == capacity and (capacity > 0 or result.words == 0)
+  claim result.capacity == job.capacity_on(load.member, date)
+    and (result.capacity > 0 or result.words == 0)
+
+  (account, capacity) = (Account(job, load, usual), job.capacity_on(load.member, date))
 
   // Nothing is due before the first day that they work, so any shortfall falls on that day.
   has_worked = load.can_work(hours.today, hours.opening)
-  (earlier, earlier_minimum) = if has_worked {
-    due_by(load, tempo, kept, left_today, hours, hours.opening)
-  } else {
-    (0, 0)
-  }
-
-  (target, minimum) = if capacity > 0 {
-    due_by(load, tempo, kept, left_today, hours, hours.close)
-  } else {
-    (earlier, earlier_minimum)
-  }
-
+  earlier = if has_worked { account.checkpoint_by(hours.opening, hours.tonight) } else { Owed {} }
+  by_close = if capacity > 0 { account.checkpoint_by(hours.close, hours.tonight) } else { earlier }
   Target {
     id: load.member,
     name: load.name,
     role: load.stage.role,
     capacity,
-    words: target - earlier,
-    target_total: load.done + target,
-    minimum_total: load.done + minimum,
+    words: by_close.target - earlier.target,
+    target_total: load.done + by_close.target,
+    minimum_total: load.done + by_close.minimum,
   }
-}
-
-// The further words that the target and the minimum need by this time. Any beyond those that are
-// left of today's wait for the next day that's worked.
-fn due_by(
-  load: Load,
-  tempo: Tempo,
-  kept: Int,
-  left_today: Size?,
-  hours: Hours,
-  time: WorkTime,
-) -> (Int, Int) {
-  claim 0 <= result.1 <= result.0
-
-  minimum = load.minimum_by(time)
-  target = max(max(load.owed_by(time, tempo), minimum), kept)
-  if left_today is some(most) and not load.can_work(hours.tonight, time) {
-    return (min(target, most), min(minimum, most))
-  }
-
-  (target, minimum)
 }
 
 // Neither total is less than the words that are done, and whoever meets the target meets the

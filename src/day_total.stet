@@ -4,6 +4,7 @@
 import ./allowance
 import ./calendar { WorkTime }
 import ./load { Load }
+import ./owed { Account }
 import ./pace { Tempo }
 import ./planning { Plans }
 import ./snapshot { Snapshot }
@@ -20,14 +21,12 @@ pub fn fix(edit job: Snapshot, member: Str, usual: Tempo) {
   close = job.next_close()
   [theirs] = load.of_members(job, Plans(job), id => id == member)
     else panic("unfinished work has someone to do it")
-  tempo = allowance.tempo_for(job, member, usual)
-  kept = allowance.kept_due(job, theirs)
-  asked = theirs.done + max(theirs.target_by(close, tempo), kept)
+  account = Account(job, theirs, usual)
+  asked = theirs.done + account.asked_by(close).target
   at_close = min(asked, fixed_today(job, member) else asked)
 
   // These may be yesterday's words, reported after its close.
-  opening = max(job.last_close(), job.clock.time_at(tempo.set_at))
-  overdue = theirs.done + max(theirs.target_by(opening, tempo), kept)
+  overdue = theirs.done + account.asked_by(account.last_reckoning(job)).target
   at_opening = min(overdue, most_by(job, member, job.last_close()) else overdue)
   job.day_totals[member] = DayTotal { close, at_opening, at_close }
 }
@@ -51,19 +50,12 @@ pub fn left_today(job: Snapshot, load: Load) -> Size? {
   max(total - load.done, 0)
 }
 
-// Words that the schedule still wants count against them no faster than their capacity.
-fn most_by(job: Snapshot, member: Str, time: WorkTime) -> Int? {
+// The most words in all that this person can owe by this time. Those that the schedule still wants
+// count against them no faster than their capacity.
+pub fn most_by(job: Snapshot, member: Str, time: WorkTime) -> Int? {
   total = try job.day_totals.get(member)
   opening = total.close - job.clock.day_length
   most = total.at_opening + allowance.capacity_between(job, member, opening, time)
   at_close = total.at_close else return most
   min(most, at_close + allowance.capacity_between(job, member, total.close, time))
-}
-
-// As many of these further words as this person can owe by this time.
-pub fn owed_of(job: Snapshot, load: Load, words: Int, time: WorkTime) -> Int {
-  claim min(words, 0) <= result <= words
-
-  most = most_by(job, load.member, time) else return words
-  min(words, max(most - load.done, 0))
 }

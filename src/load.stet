@@ -1,5 +1,6 @@
 // Each person's part of a job's schedules, and the words that it needs of them by a given time.
 import ./calendar { WorkTime }
+import ./owed { Owed }
 import ./pace { Tempo }
 import ./passage { Stage, Work }
 import ./planning { Plans }
@@ -109,22 +110,18 @@ pub fn Load.can_work(self, from: WorkTime, to: WorkTime) -> Bool {
   days.effort_between(@deadline - from, @deadline - to) > 0
 }
 
-// The further words that are needed by this time, if the deadline is to hold at full capacity.
-pub fn Load.minimum_by(self, time: WorkTime) -> Int {
-  claim result >= 0
+// The further words that the schedules need by this time. The minimum is what the deadline and the
+// answer times need at full capacity, and the target is never below it.
+pub fn Load.due_by(self, time: WorkTime, tempo: Tempo) -> Owed {
+  claim result.is_in_order()
 
   lead = @deadline - time
-  max(@owed(lead), words_due(@promised_slots, lead))
+  minimum = max(@owed(lead), words_due(@promised_slots, lead))
+  Owed { target: max(@at_tempo_by(time, tempo), minimum), minimum }
 }
 
-// The further words that are needed by this time to keep up the tempo.
-pub fn Load.target_by(self, time: WorkTime, tempo: Tempo) -> Int {
-  claim result >= @minimum_by(time)
-
-  max(@owed_by(time, tempo), @minimum_by(time))
-}
-
-pub fn Load.owed_by(self, time: WorkTime, tempo: Tempo) -> Int {
+// The further words that this tempo alone asks for by this time.
+pub fn Load.at_tempo_by(self, time: WorkTime, tempo: Tempo) -> Int {
   claim result >= 0
 
   @owed(tempo.stretch_for(@roster, @deadline - time))
@@ -140,16 +137,14 @@ fn Load.owed(self, lead: Lead) -> Int {
 
 // How far this person is below their target and their minimum for a time that has passed. A
 // question never puts them further behind.
-pub fn Load.shortfalls_at(self, time: WorkTime, tempo: Tempo) -> (Int, Int) {
-  claim 0 <= result.1 <= result.0
-
-  lead = @deadline - time
+pub fn Load.shortfall_at(self, time: WorkTime, tempo: Tempo) -> Owed {
+  claim result.is_in_order()
 
   // Without the skipped words, a colleague's progress could raise a minimum during the day.
-  asked = if @skipped > 0 { @owed_by(time, tempo) } else { @target_by(time, tempo) }
-  below_target = min(asked, @due_in_order(time, tempo))
-  below_minimum = min(@minimum_by(time), words_due(@slots, lead))
-  (below_target, min(below_minimum, below_target))
+  due = @due_by(time, tempo)
+  asked = if @skipped > 0 { @at_tempo_by(time, tempo) } else { due.target }
+  target = min(asked, @due_in_order(time, tempo))
+  Owed { target, minimum: min(min(due.minimum, words_due(@slots, @deadline - time)), target) }
 }
 
 // The further words that this tempo would need by this time, if nothing were blocked.

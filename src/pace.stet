@@ -41,11 +41,11 @@ pub fn Tempo.stretch_for(self, days: Frozen<Roster>?, lead: Lead) -> Lead {
 // This tempo as of now, put back as far as it must be, or can be, for only this many words to be
 // due by `time`.
 pub fn Tempo.put_back(self, job: Snapshot, load: Load, words: Int, time: WorkTime) -> Tempo {
-  if load.owed_by(time, self) <= words { return Tempo { ..self, set_at: job.now } }
+  if load.at_tempo_by(time, self) <= words { return Tempo { ..self, set_at: job.now } }
 
   fitted = @as_of(job)
   needed = first_lead(fitted.needed, fitted.available, lead => {
-    load.owed_by(time, Tempo { ..fitted, needed: lead }) <= words
+    load.at_tempo_by(time, Tempo { ..fitted, needed: lead }) <= words
   })
 
   Tempo { ..fitted, needed }
@@ -54,12 +54,12 @@ pub fn Tempo.put_back(self, job: Snapshot, load: Load, words: Int, time: WorkTim
 // This tempo as of now, brought forward if that's needed for this many words to stay due.
 pub fn Tempo.brought_forward(self, job: Snapshot, load: Load, words: Int) -> Tempo {
   (now, fitted) = (job.time_now(), @as_of(job))
-  if fitted.needed <= 0 or load.owed_by(now, self) >= words {
+  if fitted.needed <= 0 or load.at_tempo_by(now, self) >= words {
     return Tempo { ..self, set_at: job.now }
   }
 
   too_late = first_lead(2, fitted.needed, lead => {
-    load.owed_by(now, Tempo { ..fitted, needed: lead }) < words
+    load.at_tempo_by(now, Tempo { ..fitted, needed: lead }) < words
   })
 
   Tempo { ..fitted, needed: too_late - 1 }

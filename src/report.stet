@@ -122,12 +122,16 @@ fn lag(job: Snapshot, load: Load, tempo: Tempo) -> Lag? {
   claim if result is some(found) { found.is_fair(job.works) }
 
   ready = passage.ready_words(job.works, load.member, load.stage)
-  (short_of_target, short_of_minimum) = allowance.shortfalls(job, load, tempo)
-  below_target = min(short_of_target, ready)
-  if below_target <= 0 { return none }
+  short = allowance.shortfall(job, load, tempo).at_most(ready)
+  if short.target <= 0 { return none }
 
-  below_minimum = min(short_of_minimum, ready)
-  Lag { id: load.member, name: load.name, role: load.stage.role, below_target, below_minimum }
+  Lag {
+    id: load.member,
+    name: load.name,
+    role: load.stage.role,
+    below_target: short.target,
+    below_minimum: short.minimum,
+  }
 }
 
 // Neither part of a lag is more than the words that its person could work on now.

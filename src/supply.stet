@@ -25,7 +25,7 @@ pub fn hold_reviewers_back(edit job: Snapshot, plans: Plans, loads: [Load], usua
     skips_blocked = is_order_forced and load.has_blocked and needed == job.time_left()
     if needed <= current.stretch(job.time_left()) and not skips_blocked { continue }
 
-    owed = load.owed_by(job.time_now(), current)
+    owed = load.at_tempo_by(job.time_now(), current)
     var own = copy job.allowances.get(load.member) else panic("each lag has been held")
     own.keep_due(min(owed, load.ready))
     own.tempo = Tempo { set_at: job.now, needed, available: job.time_left() }
