@@ -1,5 +1,5 @@
 // How a job's plan follows a change to the job.
-import ./allowance { Allowance, Standing }
+import ./allowance { Allowance }
 import ./calendar { WorkTime }
 import ./day_total
 import ./load { Load }
@@ -37,7 +37,7 @@ pub fn follow(edit job: Snapshot, before: Snapshot, change: Change) {
     return welcome(edit job)
   }
 
-  job.day_totals.clear()  // Each lag is about to be held, and today's words may change.
+  job.day_totals.clear()  // Each lag is about to be limited, and today's words may change.
   old_plans = Plans(before)
   if change is :question(_) | :answer(_) { job.fallback = order.fallback_for(before, old_plans) }
   plans = plan_after(edit job, change)
@@ -50,7 +50,7 @@ pub fn follow(edit job: Snapshot, before: Snapshot, change: Change) {
   by_member = Map.of(load.of_team(before, old_plans), load => (load.member, load))
   old_loads = loads.map(load => by_member.get(load.member) else panic("only a seat adds a person"))
   for i, load in loads {
-    hold_lag(edit job, load, before, old_loads[i], usual, change)
+    limit_lag(edit job, load, before, old_loads[i], usual, change)
   }
 
   // The job's own tempo knows nothing of days or new terms, so even in a late job it could ask for
@@ -61,7 +61,7 @@ pub fn follow(edit job: Snapshot, before: Snapshot, change: Change) {
   had_reviewer_waiting = job.allowances.any((_, own) => (own.kept else 0) > 0)
   for i, load in loads {
     was = old_loads[i]
-    var own = copy job.allowances.get(load.member) else panic("each lag has been held")
+    var own = copy job.allowances.get(load.member) else panic("each lag has a limit")
 
     // Work that's taken away first goes to restoring the job's own tempo.
     is_relieved = own.tempo is not none
@@ -91,7 +91,7 @@ pub fn follow(edit job: Snapshot, before: Snapshot, change: Change) {
   }
 
   if (is_outdated or had_reviewer_waiting) and change is not :question(_) {
-    supply.hold_reviewers_back(edit job, plans, loads, usual)
+    supply.slow_reviewers(edit job, plans, loads, usual)
   }
 }
 
@@ -106,7 +106,7 @@ fn plan_after(edit job: Snapshot, change: Change) -> Plans {
 }
 
 // Limits this person's lag to what the change leaves of it.
-fn hold_lag(
+fn limit_lag(
   edit job: Snapshot,
   load: Load,
   before: Snapshot,
@@ -114,7 +114,7 @@ fn hold_lag(
   usual: Tempo,
   change: Change,
 ) {
-  var own = allowance.held_at(job, load, before, was, usual)
+  var own = allowance.limited_to_lag(job, load, before, was, usual)
   match change {
     :question(id) => own.hide(job, load, usual, id)
     :answer(id) => own.bring_back(job, load, was, id)
@@ -124,7 +124,7 @@ fn hold_lag(
       // The job's own tempo comes back, and the lag is then no more than what's left would give.
       own.tempo = pace.roomier(job, own.tempo else usual, usual)
       job.allowances[load.member] = own
-      own = allowance.held_at(job, load, job, load, usual)
+      own = allowance.limited_to_lag(job, load, job, load, usual)
     }
   }
 
@@ -149,7 +149,7 @@ fn welcome(edit job: Snapshot) {
   if tempo.stretch(job.time_left()) >= usual.stretch(job.time_left()) { return }
   for member in job.seats.keys().filter(id => not job.allowances.has(id)) {
     done = job.done_by(member) else continue
-    job.allowances[member] = Allowance { set_at: job.now, done, limit: Standing {}, tempo }
+    job.allowances[member] = Allowance(job, done, tempo)
   }
 }
 
@@ -205,10 +205,10 @@ pub fn replan(edit job: Snapshot) {
   loads = translators_first(job, plans)
   tempo = pace.thinnest(job, loads, usual, _ => 0)
   for load in loads {
-    var own = Allowance { set_at: job.now, done: load.done, limit: Standing {}, tempo }
+    var own = Allowance(job, load.done, tempo)
     spread(edit own, job, load, usual, job.time_now())
     job.allowances[load.member] = own
   }
 
-  supply.hold_reviewers_back(edit job, plans, loads, usual)
+  supply.slow_reviewers(edit job, plans, loads, usual)
 }

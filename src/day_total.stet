@@ -1,7 +1,6 @@
 // Makes a day's words count in any passage. The schedule goes by which passages are left, so words
 // that are done out of its order may not lower what it asks. A report of progress therefore first
 // fixes the total that today's checkpoint asks of its person.
-import ./allowance
 import ./calendar { WorkTime }
 import ./load { Load }
 import ./owed { Account }
@@ -55,7 +54,7 @@ pub fn left_today(job: Snapshot, load: Load) -> Size? {
 pub fn most_by(job: Snapshot, member: Str, time: WorkTime) -> Int? {
   total = try job.day_totals.get(member)
   opening = total.close - job.clock.day_length
-  most = total.at_opening + allowance.capacity_between(job, member, opening, time)
+  most = total.at_opening + job.capacity_between(member, opening, time)
   at_close = total.at_close else return most
-  min(most, at_close + allowance.capacity_between(job, member, total.close, time))
+  min(most, at_close + job.capacity_between(member, total.close, time))
 }

@@ -107,7 +107,7 @@ fn lags(job: Snapshot, plans: Plans) -> List<Lag> {
   claim every found in result { found.is_fair(job.works) }
 
   tempo = job.tempo else return []
-  if not allowance.has_had_close(job, tempo) { return [] }
+  if not job.has_had_close(tempo) { return [] }
 
   load.of_team(job, plans)
     .filter_map(load => lag(job, load, tempo))

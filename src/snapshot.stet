@@ -50,6 +50,22 @@ pub fn Snapshot.capacity_on(self, member: Str, date: Date) -> Int {
   seat.daily_words else panic("only a manager has no capacity")
 }
 
+// The words that someone can do between two times. It's counted from the start of a day, so that
+// rounding loses nothing however often a limit is brought up to date.
+pub fn Snapshot.capacity_between(self, member: Str, from: WorkTime, to: WorkTime) -> Int {
+  if to <= from { return 0 }
+  if @rosters.get(member) is some(days) {
+    deadline = @clock.close_of(@deadline)
+    return days.words_between(deadline - from, deadline - to)
+  }
+
+  daily_words = @seats.get(member)?.daily_words else panic("only a manager has no capacity")
+  day = @clock.day_length
+  (to / day - from / day) * daily_words
+    + to % day * daily_words / day
+    - from % day * daily_words / day
+}
+
 // Whether it has any order besides the one entered.
 pub fn Snapshot.has_other_order(self) -> Bool { @fixed_order is not none or @fallback is not none }
 
@@ -73,3 +89,8 @@ pub fn Snapshot.last_close(self) -> WorkTime {
 }
 
 pub fn Snapshot.next_close(self) -> WorkTime { @last_close() + @clock.day_length }
+
+// Whether a working day has closed since the job's tempo was set, even one that's now a holiday.
+pub fn Snapshot.has_had_close(self, usual: Tempo) -> Bool {
+  @last_close() > @clock.time_at(usual.set_at) or @allowances.any((_, own) => own.has_had_close)
+}

@@ -11,7 +11,7 @@ import ./snapshot { Snapshot }
 data Arrival { words: Int, lead: Lead }
 
 // Puts back each reviewer's tempo until it asks for no passage before that's due to be translated.
-pub fn hold_reviewers_back(edit job: Snapshot, plans: Plans, loads: [Load], usual: Tempo) {
+pub fn slow_reviewers(edit job: Snapshot, plans: Plans, loads: [Load], usual: Tempo) {
   if job.time_left() <= 0 { return }
 
   // If the job only fits with its blocked passages in their turn, other words may come too late to
@@ -26,7 +26,7 @@ pub fn hold_reviewers_back(edit job: Snapshot, plans: Plans, loads: [Load], usua
     if needed <= current.stretch(job.time_left()) and not skips_blocked { continue }
 
     owed = load.at_tempo_by(job.time_now(), current)
-    var own = copy job.allowances.get(load.member) else panic("each lag has been held")
+    var own = copy job.allowances.get(load.member) else panic("each lag has a limit")
     own.keep_due(min(owed, load.ready))
     own.tempo = Tempo { set_at: job.now, needed, available: job.time_left() }
     if skips_blocked { own.skips_blocked = true }

@@ -59,7 +59,7 @@ fn set_seat(
     was = state.seats.get(viewer.key(member)).map(row => viewer.open(row))
     days = if new.role is :manager { Days() } else { was?.days else Days() }
     seat = Seat { name: new.name, role: new.role, daily_words: new.daily_words, days }
-    is_renaming = was is some(held) and held == Seat { ..seat, name: held.name }
+    is_renaming = was is some(same) and same == Seat { ..seat, name: same.name }
     before = if is_renaming { none } else { changes.if_started(state, viewer, tx.now) }
     has_new_capacity = was?.daily_words is not none and was?.daily_words != seat.daily_words
     moves_translations = has_new_capacity and was?.role == Role.translator
