@@ -1,6 +1,6 @@
 // What the changes to a job have left each person with: a limit on their lag (lag_limit.stet), any
-// lag that questions hide (hidden_lag.stet), and a pace of their own. A change sets all three from
-// the same count of their words, so they're saved and carried over together.
+// lag that questions hide (hidden_lag.stet), and a pace of their own (spread.stet). A change sets
+// all three from the same count of their words, so they're saved and carried over together.
 part lag_limit, hidden_lag
 
 import ./load { Load }
@@ -34,6 +34,11 @@ pub type Allowances = Map<Text, Allowance>
 // For someone who owes nothing as of now.
 pub fn Allowance.new(job: Snapshot, done: Int, tempo: Tempo? = none) -> Allowance {
   Allowance { set_at: job.now, done, limit: Standing {}, tempo }
+}
+
+// A copy of this person's allowance, once a change has given everyone one.
+pub fn of(job: Snapshot, member: Str) -> Allowance {
+  job.allowances.get(member) else panic("each lag has a limit")
 }
 
 pub fn tempo_for(job: Snapshot, member: Str, usual: Tempo) -> Tempo {

@@ -5,7 +5,7 @@ import ./access { Action, Viewer }
 import ./adjust { Change }
 import ./calendar { WorkClock }
 import ./order { Order, Places }
-import ./passage { Passage }
+import ./passage { Passage, Stage, Work }
 import ./snapshot { Snapshot }
 import ./state { opened, stall_shows_in_works, State }
 
@@ -48,13 +48,51 @@ pub fn discard(edit state: State, viewer: Viewer, text: Passage) {
   }
 }
 
-// Settles the order of work afresh, from what's left now.
-pub fn settle_order(edit state: State, viewer: Viewer, now: Moment) {
-  _ = adjust_plan(edit state, viewer, now, job => order.reorder_afresh(edit job))
+// Adjusts the job's plan to the edit that has been made since the state was as it is in `before`.
+pub fn follow(edit state: State, viewer: Viewer, before: State, now: Moment, change: Change) {
+  if viewer.job(state).tempo is none {
+    // Until the start only the order can change, so most edits needn't load the job.
+    match change {
+      :question(_) | :answer(_) => {}
+      :new_translator | :translator_capacity => {
+        _ = adjust_plan(edit state, viewer, now, job => order.reorder_afresh(edit job))
+        return
+      }
+      :new_text | :deletion | :new_reviewer | :terms | :days | :seat => return
+    }
+  }
+
+  was = viewer.snapshot(before, now)
+  _ = adjust_plan(edit state, viewer, now, job => adjust.follow(edit job, was, change))
+}
+
+// Sets the job's tempo from the work and the time that are left, and wipes every lag.
+pub fn replan(edit state: State, viewer: Viewer, now: Moment) {
+  var row = viewer.job(state)
+  row.tempo = adjust_plan(edit state, viewer, now, job => adjust.replan(edit job)).tempo
+  state.save_job(viewer.job_id(), row)
+}
+
+// Call this before a passage's running total for a stage is saved as `words`.
+pub fn prepare_report(
+  edit state: State,
+  viewer: Viewer,
+  now: Moment,
+  was: Work,
+  stage: Stage,
+  words: Int,
+) {
+  if viewer.job(state).tempo is none { return }
+  _ = adjust_plan(
+    edit state,
+    viewer,
+    now,
+    job => adjust.prepare_report(edit job, was, stage, words),
+  )
 }
 
 // Adjusts the job's plan as it stands now, and saves the parts of it that have their own tables.
-pub fn adjust_plan(
+fn adjust_plan(
   edit state: State,
   viewer: Viewer,
   now: Moment,
@@ -76,14 +114,3 @@ pub fn adjust_plan(
 }
 
 fn order_row(job_id: Str, saved: Order?) -> Private<Places> { Private(job_id, saved else Places()) }
-
-// The job as it is before an edit, to pass to `follow` after it. It's none until the job starts.
-pub fn if_started(state: State, viewer: Viewer, now: Moment) -> Snapshot? {
-  if viewer.job(state).tempo is none { none } else { viewer.snapshot(state, now) }
-}
-
-// Adjusts the job's plan to the edit that has been made since `before`.
-pub fn follow(edit state: State, viewer: Viewer, before: Snapshot?, change: Change) {
-  was = before else return
-  _ = adjust_plan(edit state, viewer, was.now, job => adjust.follow(edit job, was, change))
-}

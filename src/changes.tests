@@ -4,7 +4,6 @@ import time
 import ./calendar { Calendar, WorkClock }
 import ./checkpoints
 import ./crew { Seat }
-import ./order
 import ./pace { Tempo }
 import ./passage { Passage, SomeWords, Source, Stage, Work }
 import ./report { Report }
@@ -292,7 +291,7 @@ fn change_terms(edit job: Snapshot, edit rng: Rng) {
   }
 
   job.rosters = roster.of_team(job.seats, job.clock, job.deadline)
-  adjust.follow(edit job, before, if kind == 2 { :handover } else { :terms })
+  adjust.follow(edit job, before, if kind == 2 { :new_reviewer } else { :terms })
 }
 
 fn drawn_job(seed: Int, has_days: Bool) -> Snapshot {
@@ -676,8 +675,13 @@ fn amend(edit job: Snapshot, amendment: Amendment, edit rng: Rng) {
   }
 
   job.rosters = roster.of_team(job.seats, job.clock, job.deadline)
-  if has_new_translation_pace { order.reorder_afresh(edit job) }
-  adjust.follow(edit job, before, if amendment is :deletion { :deletion } else { :terms })
+  change = match amendment {
+    :deletion => adjust.Change.deletion
+    _ if has_new_translation_pace => :translator_capacity
+    else => :terms
+  }
+
+  adjust.follow(edit job, before, change)
 }
 
 test "new terms or a deletion give nobody a larger lag, and only a deletion a smaller one" {

@@ -26,7 +26,7 @@ pub fn slow_reviewers(edit job: Snapshot, plans: Plans, loads: [Load], usual: Te
     if needed <= current.stretch(job.time_left()) and not skips_blocked { continue }
 
     owed = load.at_tempo_by(job.time_now(), current)
-    var own = copy job.allowances.get(load.member) else panic("each lag has a limit")
+    var own = allowance.of(job, load.member)
     own.keep_due(min(owed, load.ready))
     own.tempo = Tempo { set_at: job.now, needed, available: job.time_left() }
     if skips_blocked { own.skips_blocked = true }

@@ -6,7 +6,6 @@ import server/http { Created, Reply, Request, Response, SignedIn }
 import server/private_rows { Private }
 import server/verbs { Verbs }
 import ../access
-import ../adjust
 import ../calendar { Calendar, Holidays }
 import ../changes
 import ../crew { Seat }
@@ -77,12 +76,12 @@ fn change(
     current = Editable { title: row.title, deadline: row.deadline, holidays: row.calendar.holidays }
     edited = patch.applied_to(current)
     is_rescheduled = edited.deadline != current.deadline or edited.holidays != current.holidays
-    before = if is_rescheduled { changes.if_started(state, viewer, tx.now) } else { none }
+    before = copy state
     row.title = edited.title
     row.deadline = edited.deadline
     row.calendar.holidays = edited.holidays
     state.save_job(job, row)
-    changes.follow(edit state, viewer, before, :terms)
+    if is_rescheduled { changes.follow(edit state, viewer, before, tx.now, :terms) }
     http.json_of(200, view(job, row))
   })
 }
@@ -120,10 +119,8 @@ fn start(caller: SignedIn<Text>, request: Request, job: Str) -> Response {
       silence: Silence(tx.now),
     }
 
-    row.tempo =
-      changes.adjust_plan(edit state, viewer, tx.now, plan => adjust.replan(edit plan)).tempo
-
     state.save_job(job, row)
+    changes.replan(edit state, viewer, tx.now)
     http.json_of(200, view(job, row))
   })
 }
@@ -132,14 +129,11 @@ fn start(caller: SignedIn<Text>, request: Request, job: Str) -> Response {
 fn replan(caller: SignedIn<Text>, request: Request, job: Str) -> Response {
   database.write(request, caller, (state, tx) => {
     viewer = changes.begin(edit state, tx, job, :manage)
-    var row = viewer.job(state)
-    if row.baseline is none {
+    if viewer.job(state).baseline is none {
       fail error.conflict("it hasn't started", code: "not_started")
     }
 
-    row.tempo =
-      changes.adjust_plan(edit state, viewer, tx.now, plan => adjust.replan(edit plan)).tempo
-    state.save_job(job, row)
+    changes.replan(edit state, viewer, tx.now)
     http.empty(204)
   })
 }

@@ -5,7 +5,7 @@ import server/http { Created, Reply, Request, Response, SignedIn }
 import server/private_rows { Private }
 import server/verbs { Verbs }
 import ../access { Viewer }
-import ../adjust
+import ../adjust { Change }
 import ../changes
 import ../passage { Passage, Refusal, Source, Stage, Tally, Words, Work }
 import ../state { database, opened, State, Title }
@@ -72,9 +72,9 @@ fn create(caller: SignedIn<Text>, request: Request, job: Str, new: NewPassage) -
     entered = Passage(new.title, new.source, new.translator, new.reviewer)
     work = Work { id: tx.new_id(), passage: entered, is_held: false }
     if state.passages.has(viewer.key(work.id)) { panic("a new id isn't in use") }
-    before = changes.if_started(state, viewer, tx.now)
+    before = copy state
     save(edit state, viewer, work)
-    changes.follow(edit state, viewer, before, :new_text)
+    changes.follow(edit state, viewer, before, tx.now, :new_text)
     Created(view(work)).respond()
   })
 }
@@ -99,17 +99,20 @@ fn change(
     Passage { title, translator, reviewer, .. } = work.passage
     edited = patch.applied_to(Editable { title, translator, reviewer })
     has_new_translator = edited.translator != translator
-    is_handed_over = has_new_translator or edited.reviewer != reviewer
-    before = if is_handed_over { changes.if_started(state, viewer, tx.now) } else { none }
+    has_new_reviewer = edited.reviewer != reviewer
     if has_new_translator { check_seated(state, viewer, edited.translator, :translation) }
-    if edited.reviewer != reviewer { check_seated(state, viewer, edited.reviewer, :review) }
+    if has_new_reviewer { check_seated(state, viewer, edited.reviewer, :review) }
 
+    before = copy state
     work.passage.title = edited.title
     work.passage.translator = edited.translator
     work.passage.reviewer = edited.reviewer
     save(edit state, viewer, work)
-    if has_new_translator { changes.settle_order(edit state, viewer, tx.now) }
-    changes.follow(edit state, viewer, before, :handover)
+    if has_new_translator or has_new_reviewer {
+      handover = if has_new_translator { Change.new_translator } else { Change.new_reviewer }
+      changes.follow(edit state, viewer, before, tx.now, handover)
+    }
+
     http.json_of(200, view(work))
   })
 }
@@ -117,10 +120,10 @@ fn change(
 fn delete(caller: SignedIn<Text>, request: Request, job: Str, id: Str) -> Response {
   database.write(request, caller, (state, tx) => {
     viewer = changes.begin(edit state, tx, job, :manage)
-    before = changes.if_started(state, viewer, tx.now)
+    before = copy state
     changes.discard(edit state, viewer, viewer.work(state, id).passage)
     state.passages.remove(viewer.key(id))
-    changes.follow(edit state, viewer, before, :deletion)
+    changes.follow(edit state, viewer, before, tx.now, :deletion)
     http.empty(204)
   })
 }
@@ -136,9 +139,9 @@ fn revise(
 ) -> Response {
   database.write(request, caller, (state, tx) => {
     viewer = changes.begin(edit state, tx, job, :manage)
-    before = changes.if_started(state, viewer, tx.now)
+    before = copy state
     work = reopen(edit state, viewer, id, new.source)
-    changes.follow(edit state, viewer, before, :new_text)
+    changes.follow(edit state, viewer, before, tx.now, :new_text)
     Created(view(work)).respond()
   })
 }
@@ -201,15 +204,7 @@ fn report(
   viewer.permit_report(work, stage)
   was = work
   work.record(stage, progress.revision, progress.words) catch refusal { fail explain(refusal) }
-  if viewer.job(state).tempo is not none {
-    _ = changes.adjust_plan(
-      edit state,
-      viewer,
-      now,
-      job => adjust.prepare_report(edit job, was, stage, progress.words),
-    )
-  }
-
+  changes.prepare_report(edit state, viewer, now, was, stage, progress.words)
   save(edit state, viewer, work)
   http.json_of(200, view(work))
 }

@@ -6,6 +6,7 @@ import server/http { Request, Response, SignedIn }
 import server/private_rows { Private }
 import server/verbs { Verbs }
 import ../access { Viewer }
+import ../adjust { Change }
 import ../calendar { Weekdays, WorkClock }
 import ../changes
 import ../crew { Capacity, Dates, DayCapacity, Days, Role, Seat }
@@ -59,17 +60,27 @@ fn set_seat(
     was = state.seats.get(viewer.key(member)).map(row => viewer.open(row))
     days = if new.role is :manager { Days() } else { was?.days else Days() }
     seat = Seat { name: new.name, role: new.role, daily_words: new.daily_words, days }
-    is_renaming = was is some(same) and same == Seat { ..seat, name: same.name }
-    before = if is_renaming { none } else { changes.if_started(state, viewer, tx.now) }
-    has_new_capacity = was?.daily_words is not none and was?.daily_words != seat.daily_words
-    moves_translations = has_new_capacity and was?.role == Role.translator
-
+    before = copy state
     state.seats.put(viewer.key(member), Private(job, seat))
     check_staffed(state, viewer)
-    if moves_translations { changes.settle_order(edit state, viewer, tx.now) }
-    changes.follow(edit state, viewer, before, if has_new_capacity { :terms } else { :seat })
+    if change_of_seat(was, seat) is some(change) {
+      changes.follow(edit state, viewer, before, tx.now, change)
+    }
+
     http.json_of(200, view(member, seat))
   })
+}
+
+// It's none if only their name can have changed.
+fn change_of_seat(was: Seat?, seat: Seat) -> Change? {
+  earlier = was else return :seat
+  if earlier == Seat { ..seat, name: earlier.name } { return none }
+  if earlier.daily_words == seat.daily_words { return :seat }
+  match earlier.role {
+    :manager => :seat
+    :translator => :translator_capacity
+    :reviewer => :terms
+  }
 }
 
 // `words` has to be sent, and null clears the dates.
@@ -101,9 +112,9 @@ fn set_days(
     seat = was.with_days(dates, words)
       else fail error.conflict("a person can have at most 1,000 dates", code: "too_many_days")
     has_effect = roster.unusual_days(seat, clock) != roster.unusual_days(was, clock)
-    before = if has_effect { changes.if_started(state, viewer, tx.now) } else { none }
+    before = copy state
     state.seats.put(viewer.key(member), Private(job, seat))
-    changes.follow(edit state, viewer, before, :days)
+    if has_effect { changes.follow(edit state, viewer, before, tx.now, :days) }
     http.json_of(200, view(member, seat))
   })
 }

@@ -52,12 +52,14 @@ fn ask(caller: SignedIn<Text>, request: Request, job: Str, new: NewQuestion) -> 
       "this job has no such passage",
     )
 
-    // The order matters even before the start, but only if more passages are blocked.
-    before = if viewer.holds_all(state, passages) { none } else { viewer.snapshot(state, tx.now) }
+    before = copy state
     question_id = tx.new_id()
     question = Question { text, passages, asked_by: tx.user_id, asked_at: tx.now }
     state.questions.insert(viewer.key(question_id), Private(job, question))
-    changes.follow(edit state, viewer, before, :question(question_id))
+    if not viewer.holds_all(before, passages) {  // Otherwise it blocks nothing new.
+      changes.follow(edit state, viewer, before, tx.now, :question(question_id))
+    }
+
     Created(view(question_id, question)).respond()
   })
 }
@@ -73,9 +75,9 @@ fn record_answer(
 ) -> Response {
   database.write(request, caller, (state, tx) => {
     viewer = changes.begin(edit state, tx, job, :manage)
-    before = viewer.snapshot(state, tx.now)  // The order matters even before the start.
+    before = copy state
     question = save_answer(edit state, viewer, id, Answer { text: new.text, at: tx.now })
-    changes.follow(edit state, viewer, before, :answer(id))
+    changes.follow(edit state, viewer, before, tx.now, :answer(id))
     http.json_of(200, view(id, question))
   })
 }
