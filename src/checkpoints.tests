@@ -1,7 +1,7 @@
 import ./calendar
 import ./crew { Seat }
 import ./passage { Percent, Source, Stage }
-import ./samples { march, march_at, put_days, started_job }
+import ./samples { march, march_at, set_days, started_job }
 
 fn column(job: Snapshot, id: Str, field: fn(Target) -> Int) -> List<Int> {
   upcoming(job, none, 99).flat_map(day => day.people.filter(it => it.id == id)).map(it => field(it))
@@ -122,7 +122,7 @@ test "a passage that's reopened after a finished job was replanned isn't all due
 test "a day's words are in proportion to its capacity" {
   var job = started_job(5, [1_000, 1_000])
   for (day, words) in [(1, 500), (2, 0), (3, 2_500)] {
-    put_days(edit job, "tom", march(day), march(day), crew.DayCapacity(words))
+    set_days(edit job, :directly, "tom", march(day), march(day), crew.DayCapacity(words))
   }
 
   expect column(job, "tom", it => it.capacity) == [500, 0, 2_500, 1_000, 1_000]
@@ -132,13 +132,13 @@ test "a day's words are in proportion to its capacity" {
 test "in a late job, a shortfall waits for the next day that its person works" {
   var job = started_job(4, [2_000, 2_000])
   job.works[0].record(:translation, 1, 300)
-  put_days(edit job, "tom", march(1), march(2), 0)
+  set_days(edit job, :directly, "tom", march(1), march(2), 0)
   expect daily_words(job, "tom") == [0, 0, 3_700, 0]
   expect column(job, "tom", it => it.target_total) == [300, 300, 4_000, 4_000]
   expect column(job, "tom", it => it.minimum_total) == [300, 300, 4_000, 4_000]
   expect upcoming(job, march(3), 1)[0] == upcoming(job, none, 3)[2]
 
-  put_days(edit job, "tom", march(8), march(8), 0)
+  set_days(edit job, :directly, "tom", march(8), march(8), 0)
   job.now = march_at(8, 9)
   expect daily_words(job, "tom") == [0]
   job.now = march_at(9, 9)
